@@ -16,6 +16,8 @@ pub data Crab { cell: Cell, facing: Facing, claws: Claws }
 // A crab with nothing left to wave burrows into the sand, and is out of the game.
 pub fn Crab.is_out(self) -> Bool { @claws.are_empty() }
 
+pub fn Crab.is_at(self, cell: Cell) -> Bool { @cell == cell and not @is_out() }
+
 pub fn Crab.arc_toward(self, direction: Direction) -> Arc {
   match (direction + 6 - @facing) % 6 {
     0 | 1 => :right

@@ -49,7 +49,11 @@ pub fn Cell.distance_to(self, other: Cell) -> Int {
 // How many cells this one is from the middle.
 pub fn Cell.ring(self) -> Int { @distance_to(Cell(0, 0)) }
 
-pub fn Cell.is_on_shore(self) -> Bool { @ring() <= shore_radius }
+pub fn Cell.is_on_shore(self) -> Bool {
+  is_within_shore(@q) and is_within_shore(@r) and is_within_shore(@q + @r)
+}
+
+fn is_within_shore(coordinate: Int) -> Bool { -shore_radius <= coordinate <= shore_radius }
 
 // The matching cell on the other side of the middle.
 pub fn Cell.mirrored(self) -> Cell { Cell(-@q, -@r) }
