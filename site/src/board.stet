@@ -1,9 +1,9 @@
-// The six crabs on the shore, and the moves that they can make. Whose turn it is comes in
-// game.stet.
+// The six crabs on the shore, and the moves that they can make.
 import ./claws { Claw, Claws }
 import ./crab { Crab, Facing, facings }
 import ./hex { Cell }
 import ./theft
+import ./tide
 
 pub type Side = coral | indigo
 
@@ -114,6 +114,11 @@ spec fn is_sidestep(before: Crab, after: Crab) -> Bool {
     or (after.facing == before.facing and any distance in [-2, -1, 1, 2] {
       after.cell == before.cell.toward((before.facing + 1) % 6, distance: distance)
     })
+}
+
+// Regrows or withers one side's anemones, as its turn ends.
+pub fn Board.weather(edit self, side: Side, round: Int) {
+  for id in side.crab_ids() { @crabs[id].claws = tide.weathered(@crabs[id], round) }
 }
 
 // The board as it would be after a move, or none if that isn't allowed.
