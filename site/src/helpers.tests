@@ -1,7 +1,10 @@
+import random
 import ./board { Board }
 import ./claws { Anemone, AnemoneSize, Claws, whole }
 import ./crab { Crab, Facing }
+import ./game { Game }
 import ./hex { Cell }
+import ./pools { Pool }
 
 // A size of 0 leaves that claw empty.
 pub fn crab_at(q: Int, r: Int, facing: Facing = 0, left: Int = 0, right: Int = 0) -> Crab {
@@ -16,4 +19,20 @@ pub fn board_with(coral: [Crab], indigo: [Crab]) -> Board {
   for i, member in coral { crabs[i] = member }
   for i, member in indigo { crabs[3 + i] = member }
   Board.of(crabs, [Cell(-3, 0), Cell(3, 0)]) else panic("two things share a cell")
+}
+
+// A game that's been played at random for a while, with the crabs drawn toward each other.
+pub fn scuffle(seed: u32) -> Game {
+  var dice = random.new(seed)
+  var game = Pool.all[dice.below(Pool.all.size)].opening()
+  for _ in 0..4 + dice.below(30) {
+    moves = game.moves()
+    tries = List.filled_by(3, _ => moves[dice.below(moves.size)])
+    next = tries
+      .filter_map(move => game.after(:move(move)))
+      .min_by(option => option.board.crabs.sum(member => member.cell.ring()))
+    if next is some(chosen) and not chosen.is_over() { game = chosen }
+  }
+
+  game
 }

@@ -1,0 +1,59 @@
+import ./helpers { board_with, crab_at, scuffle }
+
+test "a weaker crab goes round to the empty claw" {
+  board = board_with([crab_at(-1, -1, right: 2)], [crab_at(0, 0, left: 5)])
+  [raid] = raids(board, 0, 4) else panic("there's one rival")
+  expect raid.approach == [:scuttle(:right, 2), :pivot(2)]
+  expect (raid.theft.encounter.victim_arc, raid.theft.prize.size) == (:right, 5)
+  expect raids(board, 0, 2).is_empty()
+}
+
+test "a crab with full claws drops the anemone that isn't facing its victim" {
+  board = board_with([crab_at(-1, 0, left: 4, right: 3)], [crab_at(0, 0, left: 2)])
+  expect raids(board, 0, 4).map(raid => raid.moves())
+    == [[Move(0, :drop(:left)), Move(0, :steal(3))]]
+}
+
+test "a warning allows for the guard withering first" {
+  board = board_with([crab_at(0, 3, left: 3)], [crab_at(-1, 3, right: 3)])
+  expect threats(Game(board, round: 3), :coral).is_empty()
+  expect threats(Game(board, round: 4), :coral).map(raid => raid.theft.prize.size) == [2]
+}
+
+// This tries every move of every crab, and knows nothing of the planner.
+fn can_be_robbed(game: Game, victim: CrabId) -> Bool {
+  game.turn != side_of(victim) and game.moves().any(move => {
+    move.step == :steal(victim)
+      or game.after(:move(move)) is some(next) and can_be_robbed(next, victim)
+  })
+}
+
+test "a crab is warned exactly when some turn could rob it" (seed: u32) {
+  game = scuffle(seed)
+  warnings = threats(game, game.turn)
+  for id in game.turn.crab_ids() {
+    expect warnings.any(raid => raid.victim == id) == can_be_robbed(game.left_by(game.turn), id)
+  }
+}
+
+fn can_rob_within(board: Board, thief: CrabId, victim: CrabId, moves: Int) -> Bool {
+  moves > 0 and board.steps(thief).any(step => {
+    if step is :steal(other) { return other == victim }
+    board.after(Move(thief, step)) is some(next) and can_rob_within(next, thief, victim, moves - 1)
+  })
+}
+
+test "every plan can be played, and no quicker one is missed" (seed: u32, thief: CrabId) {
+  start = scuffle(seed).board
+  plans = raids(start, thief, 4)
+  for victim in side_of(thief).rival().crab_ids() {
+    length = plans.first_where(raid => raid.victim == victim)?.length() else 5
+    expect not can_rob_within(start, thief, victim, length - 1)
+  }
+
+  for raid in plans {
+    var board = copy start
+    for move in raid.moves() { expect board.apply(move) }
+    expect board.crabs[thief].claws.get(raid.theft.into) == raid.theft.prize
+  }
+}
