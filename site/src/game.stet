@@ -61,6 +61,15 @@ pub fn Game.after(self, play: Play) -> Game? {
   if next.play(play) { next } else { none }
 }
 
+pub fn Game.after_all(self, plays: [Play]) -> Game? {
+  var next = self
+  for play in plays {
+    if not next.play(play) { return none }
+  }
+
+  next
+}
+
 // The game as the other side would find it, if this side did no more.
 pub fn Game.left_by(self, side: Side) -> Game {
   if @turn == side { @after(:rest) else self } else { self }

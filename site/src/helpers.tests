@@ -1,5 +1,5 @@
 import random
-import ./board { Board }
+import ./board { Board, CrabId, side_of }
 import ./claws { Anemone, AnemoneSize, Claws, whole }
 import ./crab { Crab, Facing }
 import ./game { Game }
@@ -35,4 +35,12 @@ pub fn scuffle(seed: u32) -> Game {
   }
 
   game
+}
+
+// This tries every move of every crab, and knows nothing of the planner.
+pub fn can_be_robbed(game: Game, victim: CrabId) -> Bool {
+  game.turn != side_of(victim) and game.moves().any(move => {
+    move.step == :steal(victim)
+      or game.after(:move(move)) is some(next) and can_be_robbed(next, victim)
+  })
 }

@@ -40,8 +40,8 @@ pub fn raids(board: Board, thief: CrabId, max_moves: Int) -> List<Raid> {
   var seen: List<Crab> = [board.crabs[thief]]
   for length in 1..=max_moves {
     for victim in victims {
-      best = routes.filter_map(route => route.strike(thief, victim)).min_by(raid => -raid.haul())
-      if best is some(raid) { found.push(raid) }
+      strikes = routes.filter_map(route => route.strike(thief, victim))
+      if strikes.max_by(raid => raid.haul()) is some(best) { found.push(best) }
     }
 
     victims.retain(victim => not found.any(raid => raid.victim == victim))

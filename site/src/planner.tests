@@ -1,4 +1,4 @@
-import ./helpers { board_with, crab_at, scuffle }
+import ./helpers { board_with, can_be_robbed, crab_at, scuffle }
 
 test "a weaker crab goes round to the empty claw" {
   board = board_with([crab_at(-1, -1, right: 2)], [crab_at(0, 0, left: 5)])
@@ -18,14 +18,6 @@ test "a warning allows for the guard withering first" {
   board = board_with([crab_at(0, 3, left: 3)], [crab_at(-1, 3, right: 3)])
   expect threats(Game(board, round: 3), :coral).is_empty()
   expect threats(Game(board, round: 4), :coral).map(raid => raid.theft.prize.size) == [2]
-}
-
-// This tries every move of every crab, and knows nothing of the planner.
-fn can_be_robbed(game: Game, victim: CrabId) -> Bool {
-  game.turn != side_of(victim) and game.moves().any(move => {
-    move.step == :steal(victim)
-      or game.after(:move(move)) is some(next) and can_be_robbed(next, victim)
-  })
 }
 
 test "a crab is warned exactly when some turn could rob it" (seed: u32) {

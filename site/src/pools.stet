@@ -5,10 +5,11 @@ import ./crab { Crab }
 import ./game { Game }
 import ./hex { Cell }
 
-pub table Pool | title: Str    | rock: Cell {
-  flats        | "The Flats"   | Cell(3, 0)
-  narrows      | "The Narrows" | Cell(2, 0)
-  keyhole      | "The Keyhole" | Cell(1, 0)
+pub table Pool | title: Str     | rock: Cell {
+  flats        | "The Flats"    | Cell(3, 0)
+  narrows      | "The Narrows"  | Cell(2, 0)
+  elbow        | "The Elbow"    | Cell(2, -1)
+  doorstep     | "The Doorstep" | Cell(1, 1)
 }
 
 const team = [

@@ -1,0 +1,108 @@
+// Chooses a whole turn, for the computer or as a hint.
+import random
+import ./board { CrabId, Move }
+import ./game { Game, Play }
+import ./outlook { risk, standing }
+import ./planner { Raid }
+
+// `whim` is the most that chance adds to a turn's score.
+pub table Level | title: Str  | manner: Str                                | whim: Int {
+  hatchling     | "Hatchling" | "Grabs what it sees, and forgets its back" | 400
+  scrapper      | "Scrapper"  | "Keeps its guard up"                       | 40
+  champion      | "Champion"  | "Thinks through your best reply"           | 15
+}
+
+// `feared` is the raid that talked it out of a split that had looked like its best turn.
+pub data Decision { plays: List<Play>, feared: Raid? }
+
+type Turn { plays: List<Play>, outcome: Game, score: Int = 0 }
+
+// The champion looks further into this many turns.
+const shortlist_size = 40
+
+pub fn decide(game: Game, level: Level, seed: u32) -> Decision {
+  claim split_weakness(game, result.plays) is none
+
+  turns = rank_at_a_glance(game, level.whim, seed)
+  sound = turns.filter(turn => split_weakness(game, turn.plays) is none)
+  choice = match level {
+    :hatchling => 0
+    :scrapper => safest(game, sound, 1)[0].index
+    :champion => best_after_reply(game, sound)
+  }
+
+  plays = sound[choice].plays
+  feared = split_weakness(game, turns[0].plays)
+  splits_anyway = feared is some(raid) and plays.has(split_by(raid.victim))
+  Decision { plays, feared: if splits_anyway { none } else { feared } }
+}
+
+// A raid that these plays invite by splitting. Its victim is a crab that splits, and that nobody
+// could have robbed if it had left the split out.
+pub fn split_weakness(game: Game, plays: [Play]) -> Raid? {
+  for id in game.turn.crab_ids() {
+    if not plays.has(split_by(id)) { continue }
+    raid = raid_after(game, plays, id) else continue
+    if raid_after(game, plays.filter(play => play != split_by(id)), id) is none { return raid }
+  }
+
+  none
+}
+
+fn split_by(id: CrabId) -> Play { :move(Move(id, :split)) }
+
+fn raid_after(game: Game, plays: [Play], victim: CrabId) -> Raid? {
+  planner.threats(try game.after_all(plays), game.turn).first_where(raid => raid.victim == victim)
+}
+
+// Every turn, with the best standing first.
+fn rank_at_a_glance(game: Game, whim: Int, seed: u32) -> List<Turn> {
+  var dice = random.new(seed), turns = List<Turn>(), seen = Set<Game>()
+  collect_turns(game, [], edit seen, edit turns)
+  for edit turn in turns {
+    turn.score = standing(turn.outcome, game.turn) + dice.below(whim + 1)
+  }
+
+  turns.sorted_by(turn => -turn.score)
+}
+
+// Adds one turn for each position that the side to move can leave.
+fn collect_turns(game: Game, so_far: [Play], edit seen: Set<Game>, edit turns: List<Turn>) {
+  for play in [Play.rest] + game.moves().map(move => Play.move(move)) {
+    next = game.after(play) else panic("a play on offer was refused")
+    if next.turn == game.turn and not next.is_over() {
+      collect_turns(next, so_far + [play], edit seen, edit turns)
+    } else if seen.add(next) {
+      turns.push(Turn { plays: so_far + [play], outcome: next })
+    }
+  }
+}
+
+type Rating { index: Int, score: Int }
+
+// The best few turns, once what the rival could steal is counted against them. That counts for a
+// little less than its worth, since a thief can often be robbed in turn.
+fn safest(game: Game, ranked: [Turn], count: Int) -> List<Rating> {
+  var best = List<Rating>()
+  for index, turn in ranked {
+    // Risk only lowers a score, so none of the rest can catch up.
+    if best.size == count and turn.score <= best[count - 1].score { break }
+
+    best.push(Rating { index, score: turn.score - risk(turn.outcome, game.turn) * 2 / 3 })
+    best.sort_by(rating => -rating.score)
+    best.truncate(min(count, best.size))
+  }
+
+  best
+}
+
+fn best_after_reply(game: Game, ranked: [Turn]) -> Int {
+  shortlist = safest(game, ranked, shortlist_size)
+  best = shortlist.max_by(rating => rating.score - 2 * reply_score(ranked[rating.index].outcome))
+  best?.index else panic("resting is always sound")
+}
+
+fn reply_score(game: Game) -> Int {
+  if game.is_over() { return 0 }
+  safest(game, rank_at_a_glance(game, 0, 0), 1)[0].score
+}

@@ -1,0 +1,63 @@
+import ./board { Side }
+import ./helpers { board_with, can_be_robbed, crab_at, scuffle }
+import ./pools { Pool }
+
+// Coral's 5 holds off the 5 next to it, but half of it wouldn't.
+const standoff = Game(board_with([crab_at(-1, 3, left: 5)], [crab_at(-2, 3, right: 5)]))
+
+test "a split is weak if it lets in a thief that the whole anemone kept out" {
+  expect split_weakness(standoff, [split_by(0), :rest])?.theft.prize.size == 3
+  expect split_weakness(standoff, [:rest]) is none
+}
+
+test "a split isn't weak if the half still holds, or if the crab was open anyway" {
+  holds = Game(board_with([crab_at(-1, 3, left: 5)], [crab_at(-2, 3, right: 3)]))
+  open = Game(board_with([crab_at(-1, 3, right: 5)], [crab_at(-2, 3, right: 4)]))
+  expect split_weakness(holds, [split_by(0), :rest]) is none
+  expect split_weakness(open, [split_by(0), :rest]) is none
+}
+
+test "it splits when no rival is near" {
+  game = Game(board_with([crab_at(-1, 2, left: 5)], [crab_at(3, -3, right: 2)]))
+  expect decide(game, each(Level.all), 1).plays.has(split_by(0))
+}
+
+test "it says which raid talked it out of a split" {
+  fears = List.filled_by(20, seed => decide(standoff, :hatchling, u32(seed)).feared)
+  expect fears.any(fear => fear is some(raid) and (raid.thief, raid.victim) == (3, 0))
+}
+
+test "it goes round a guard to win" {
+  game = Game(board_with([crab_at(-2, 1, right: 1)], [crab_at(0, 0, left: 5)]))
+  expect game.after_all(decide(game, each(Level.all), 1).plays)?.winner() == :coral
+}
+
+test "it plays a whole turn, and never splits a safe crab open" (seed: u32, level: Level) {
+  set_time_limit(2m)
+  game = scuffle(seed)
+  plays = decide(game, level, seed).plays
+  next = game.after_all(plays) else panic("a play was refused")
+  expect next.turn != game.turn or next.is_over()
+
+  for id in game.turn.crab_ids() {
+    if not plays.has(split_by(id)) or not can_be_robbed(next, id) { continue }
+    unsplit = game.after_all(plays.filter(play => play != split_by(id))) else panic("refused")
+    expect can_be_robbed(unsplit.left_by(game.turn), id)
+  }
+}
+
+fn duel(pool: Pool, coral: Level, indigo: Level) -> Side? {
+  var game = pool.opening()
+  while not game.is_over() {
+    level = if game.turn == :coral { coral } else { indigo }
+    game = game.after_all(decide(game, level, u32(game.round)).plays) else panic("refused")
+  }
+
+  game.winner()
+}
+
+test "the champion beats the hatchling from either side" {
+  set_time_limit(2m)
+  expect duel(:elbow, :champion, :hatchling) == :coral
+  expect duel(:elbow, :hatchling, :champion) == :indigo
+}
