@@ -1,0 +1,1 @@
+svg { width: 100%; height: 100dvh; display: block }
