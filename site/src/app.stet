@@ -1,5 +1,7 @@
+import ./board { crab_ids, side_of }
 import ./pools { Pool }
 import ./views/beach { Beach }
+import ./views/boxer { Boxer }
 import ./views/shore { Shore }
 
 var game = Pool.narrows.opening()
@@ -9,6 +11,9 @@ view Page() {
     <svg viewBox="-390 -360 780 720" role="group" aria-label="The tide pool">
       <Beach/>
       <Shore round={@game.round} rocks={@game.board.rocks}/>
+      for id in crab_ids {
+        <g id="crab-{id}"><Boxer crab={@game.board.crabs[id]} side={side_of(id)}/></g>
+      }
     </svg>
   </main>
 }

@@ -34,3 +34,10 @@ pub fn puddle(radius: F64, phase: F64) -> Text {
 }
 
 fn outline(points: [Point]) -> Text { "M{points.map(point => point.text()).join("L")}Z" }
+
+// The angle of a facing that takes the least turning from where a crab is now.
+pub fn nearest_angle(current: Int, facing: Int) -> Int {
+  current + (60 * facing - current + 180).floor_mod(360) - 180
+}
+
+expect nearest_angle(0, 5) == -60 and nearest_angle(300, 0) == 360
