@@ -1,0 +1,52 @@
+// A game, with who is playing it and all that has happened so far.
+import ./board { Board }
+import ./game { Game, Play }
+import ./opponent { Level }
+import ./pools { Pool }
+
+// The computer always plays indigo.
+pub type Setup = computer(Pool, Level) | friend(Pool)
+
+pub fn Setup.opening(self) -> Game {
+  match self {
+    :computer(pool, _) | :friend(pool) => pool.opening()
+  }
+}
+
+fn Setup.awaits_person(self, game: Game) -> Bool {
+  not game.is_over() and (game.turn == :coral or self is :friend(_))
+}
+
+pub data Entry { before: Game, play: Play, after: Game }
+
+// The board once the move was made, before anything regrew or withered.
+pub fn Entry.unweathered(self) -> Board {
+  :move(move) = @play else return @before.board
+  @before.board.after(move) else panic("an entry's move was refused")
+}
+
+pub type Bout {
+  pub readonly setup: Setup,
+  pub readonly game: Game,
+  pub readonly history: List<Entry>,
+}
+
+pub fn Bout.new(setup: Setup) -> Bout { Bout { setup, game: setup.opening(), history: [] } }
+
+pub fn Bout.awaits_person(self) -> Bool { @setup.awaits_person(@game) }
+
+// Returns false, and changes nothing, if the play isn't allowed.
+pub fn Bout.play(edit self, play: Play) -> Bool {
+  after = @game.after(play) else return false
+  @history.push(Entry { before: @game, play, after })
+  @game = after
+  true
+}
+
+// Takes back a person's last play, and whatever the computer has done since.
+pub fn Bout.undo(edit self) {
+  while @history.pop() is some(entry) {
+    @game = entry.before
+    if @awaits_person() { return }
+  }
+}

@@ -1,0 +1,78 @@
+// How the page describes crabs, moves and what came of them.
+import ./board { Board, CrabId, Move, Side, crab_ids }
+import ./bout { Entry }
+import ./claws { Claw }
+import ./theft { Encounter }
+
+const names = ["Pip", "Duchess", "Mango", "Jab", "Baron", "Squall"]
+const direction_names = ["northeast", "east", "southeast", "southwest", "west", "northwest"]
+const facing_names = ["north", "northeast", "southeast", "south", "southwest", "northwest"]
+
+pub fn name(id: CrabId) -> Str { names[id] }
+
+pub fn team(side: Side) -> Str {
+  if side == :coral { "Coral" } else { "Indigo" }
+}
+
+// All that the picture says about a crab, for someone who can't see it.
+pub fn portrait(board: Board, id: CrabId) -> Text {
+  member = board.crabs[id]
+  (row, place) = (member.cell.r + 4, member.cell.q + min(member.cell.r, 0) + 4)
+  held = Claw.all.map(claw => "{claw.name} claw {member.claws.size_in(claw)}").join(", ")
+  "{name(id)}, row {row} cell {place}, facing {facing_names[member.facing]}, {held}"
+}
+
+// A move as an instruction, such as "Scuttle 2 east". It has to be one that's allowed.
+pub fn order(board: Board, move: Move) -> Text {
+  (verb, rest) = phrase(board, move)
+  "{verb} {rest}"
+}
+
+// What happened in a play, a sentence at a time.
+pub fn report(entry: Entry) -> List<Text> {
+  var lines = List<Text>()
+  if entry.play is :move(move) {
+    (verb, rest) = phrase(entry.before.board, move)
+    lines.push("{name(move.crab)} {verb.lower_ascii()}s {rest}.")
+  } else {
+    lines.push("{team(entry.before.turn)} ends its turn.")
+  }
+
+  unweathered = entry.unweathered()
+  for id in crab_ids {
+    member = entry.after.board.crabs[id]
+    growth = member.claws.total() - unweathered.crabs[id].claws.total()
+    if growth > 0 { lines.push("{name(id)} regrows {growth} in the water.") }
+    if growth < 0 { lines.push("{name(id)} loses {-growth} to the sun.") }
+    if member.is_out() and not entry.before.board.crabs[id].is_out() {
+      lines.push("{name(id)} is empty-clawed, and burrows away.")
+    }
+  }
+
+  lines
+}
+
+// Why a theft works, such as "from behind".
+pub fn way_in(encounter: Encounter) -> Text {
+  if encounter.victim_arc == :back { return "from behind" }
+  if encounter.guard == 0 { return "past an empty {encounter.victim_arc.name} claw" }
+  "with a bigger {encounter.attack}"
+}
+
+fn phrase(board: Board, move: Move) -> (Text, Text) {
+  mover = board.crabs[move.crab]
+  match move.step {
+    :scuttle(leading, distance) =>
+      ("Scuttle", "{distance} {direction_names[mover.sideways(leading)]}")
+    :pivot(facing) => ("Pivot", "to face {facing_names[facing]}")
+    :drop(claw) => ("Drop", "the {claw.name} {mover.claws.size_in(claw)}")
+    :split => {
+      halves = mover.claws.split() else panic("that can't be split")
+      ("Split", "{mover.claws.total()} into {halves.size_in(:left)} + {halves.size_in(:right)}")
+    }
+    :steal(victim) => {
+      haul = theft.attempt(mover, board.crabs[victim]) else panic("that theft would fail")
+      ("Steal", "{name(victim)}’s {haul.prize.size} {way_in(haul.encounter)}")
+    }
+  }
+}

@@ -1,0 +1,27 @@
+import ./game { Game, Play }
+import ./helpers { board_with, crab_at }
+
+fn told(before: Game, play: Play) -> List<Text> {
+  report(Entry { before, play, after: before.after(play) else panic("refused") })
+}
+
+test "a theft is told with its reason" {
+  rivals = [crab_at(1, 0, left: 2, right: 5), crab_at(1, -1, left: 4)]
+  game = Game(board_with([crab_at(0, 0, right: 3), crab_at(2, -1, left: 1)], rivals))
+  expect told(game, :move(Move(0, :steal(3)))) == ["Pip steals Jab’s 2 with a bigger 3."]
+  expect order(game.board, Move(1, :steal(4))) == "Steal Baron’s 4 past an empty right claw"
+  expect told(game, :move(Move(0, :steal(4))))
+    == ["Pip steals Baron’s 4 from behind.", "Baron is empty-clawed, and burrows away."]
+}
+
+test "a turn's last move is told with what the tide did" {
+  board = board_with([crab_at(0, 0, right: 5), crab_at(0, 3, left: 3)], [crab_at(0, -2, left: 1)])
+  game = Game(board, round: 4).after(:move(Move(1, :pivot(1)))) else panic("refused")
+  expect told(game, :move(Move(0, :split)))
+    == ["Pip splits 5 into 2 + 3.", "Pip regrows 2 in the water.", "Duchess loses 1 to the sun."]
+}
+
+test "a portrait counts rows from the top, and cells from the left" {
+  board = board_with([crab_at(1, -3, facing: 2, right: 5)], [])
+  expect portrait(board, 0) == "Pip, row 1 cell 2, facing southeast, left claw 0, right claw 5"
+}
