@@ -5,6 +5,7 @@
 :root {
   --sand: #f2dfb8;
   --ink: #12343b;
+  --deep: #0e3037;
   --coral: #e8532f;
   --indigo: #4a43b5;
   --gold: #ffd75e;
@@ -13,7 +14,8 @@
   --radius: 10px;
 }
 
-body { background: var(--sand); color: var(--ink) }
+button:not(.primary, .ghost, .plain) { background: #ffffff17; border-color: #ffffff2b }
+button:not(.primary, :disabled):hover { background: #ffffff2b }
 
 .side-coral { --side: var(--coral); --side-dark: #6b1d0e; --side-light: #ffcdb2 }
 .side-indigo { --side: var(--indigo); --side-dark: #1b1750; --side-light: #cfd0ff }

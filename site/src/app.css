@@ -1,1 +1,22 @@
-svg { width: 100%; height: 100dvh; display: block }
+main { display: grid; grid-template-columns: minmax(0, 1fr); min-height: 100dvh }
+
+.stage { position: relative; overflow: clip; background: var(--sand); color: var(--ink) }
+header { position: relative; z-index: 1; display: flex; justify-content: space-between; padding: 0.8rem 1rem 0.3rem }
+h1 { margin: 0; color: #c93d1c; font: 800 1.7rem/1 var(--font-heading); letter-spacing: -0.02em }
+h1 span { display: block; margin-top: 0.2em; color: var(--ink); font-size: 0.58em; font-style: italic }
+
+aside { display: flex; flex-direction: column; gap: 0.9rem; padding: 1rem; background: var(--deep) }
+
+@media (min-width: 700px) and (orientation: landscape) {
+  main { grid-template: 100dvh / minmax(0, 1fr) clamp(19rem, 29vw, 25rem) }
+  .stage { display: flex; flex-direction: column }
+  .arena { flex: 1; min-height: 0 }
+  aside { overflow-y: auto; padding: 1.2rem }
+}
+
+/* On a wide stage, the heading fits in the corners that the pool leaves free. */
+@media (min-width: 700px) and (min-aspect-ratio: 3/2) {
+  header { position: absolute; inset: 0 0 auto; padding: 1.4rem 1.6rem; pointer-events: none }
+  h1 { font-size: clamp(1.7rem, 3vw, 3rem) }
+  .arena { margin-top: 0.8rem }
+}

@@ -1,19 +1,18 @@
-import ./board { crab_ids, side_of }
-import ./pools { Pool }
-import ./views/beach { Beach }
-import ./views/boxer { Boxer }
-import ./views/shore { Shore }
-
-var game = Pool.narrows.opening()
+import ./views/arena { Arena }
+import ./views/orders { Caption, Orders, Status }
 
 view Page() {
-  <main class="light">
-    <svg viewBox="-390 -360 780 720" role="group" aria-label="The tide pool">
-      <Beach/>
-      <Shore round={@game.round} rocks={@game.board.rocks}/>
-      for id in crab_ids {
-        <g id="crab-{id}"><Boxer crab={@game.board.crabs[id]} side={side_of(id)}/></g>
-      }
-    </svg>
+  <main class="dark">
+    <div class="stage">
+      <header>
+        <h1>"Pompoms " <span>"at Low Tide"</span></h1>
+      </header>
+      <div class="arena"><Arena/></div>
+      <Caption/>
+    </div>
+    <aside aria-label="Ringside">
+      <Status/>
+      <Orders/>
+    </aside>
   </main>
 }

@@ -15,3 +15,41 @@ test "a crab is drawn where it stands, with a guard on each side that holds an a
   expect tab.texts(css("#crab-3 .claw-right")) == ["5"]
   expect (tab.count(css("#crab-3 .guard.left")), tab.count(css("#crab-3 .guard.right"))) == (0, 1)
 }
+
+test "a crab scuttles and pivots by its marks, and undo takes each move back" {
+  tab = open_tab("/")
+  tab.click("Pivot to face northwest")
+  expect tab.is_visible("Coral has 1 move left")
+  tab.press_in("Scuttle 2 northeast", "enter")
+  expect tab.is_visible("Pip, row 4 cell 3, facing northwest, left claw 0, right claw 5")
+  tab.click("Undo")
+  tab.click("Undo")
+  expect tab.is_visible("Pip, row 6 cell 1, facing north, left claw 0, right claw 5")
+  expect tab.is_visible("Coral has 2 moves left") and tab.is_disabled("Undo")
+}
+
+test "a double click on Split splits once, and a drop frees the claw that it names" {
+  tab = open_tab("/")
+  expect tab.is_disabled("Drop right")
+  tab.double_click("Split")
+  expect tab.texts(css("#crab-0 .pompom")) == ["2", "3"]
+  tab.click("Drop right")
+  expect tab.texts(css("#crab-0 .pompom")) == ["2"]
+}
+
+test "only a crab whose turn it is can be selected" {
+  tab = open_tab("/")
+  tab.click(css("#spot-2"))
+  expect tab.is_disabled(css("#spot-4"))
+  tab.click("Split")
+  expect tab.texts(css("#crab-2 .pompom")) == ["2", "2"]
+}
+
+test "pointing at a move shows it without making it" {
+  tab = open_tab("/")
+  tab.hover("Split")
+  expect tab.texts(css(".ghost .pompom")) == ["2", "3"]
+  expect tab.texts(css(".caption")) == ["Split 5 into 2 + 3."]
+  tab.hover("End turn")
+  expect tab.count(css(".ghost")) == 0 and tab.texts(css("#crab-0 .pompom")) == ["5"]
+}

@@ -14,6 +14,17 @@ path { stroke-linecap: round; stroke-linejoin: round }
 .bands { fill: none; stroke: var(--side); stroke-width: 3.6; stroke-dasharray: 3 4; stroke-linecap: butt }
 .leg { animation: patter 0.18s 3 }
 
+.name {
+  fill: var(--side-dark);
+  stroke: #fffbe9;
+  stroke-width: 4;
+  stroke-linejoin: round;
+  paint-order: stroke;
+  font-size: 13px;
+  font-weight: 700;
+  text-anchor: middle;
+}
+
 @keyframes patter {
   25% { transform: rotate(13deg) }
   75% { transform: rotate(-13deg) }

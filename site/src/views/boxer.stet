@@ -5,7 +5,7 @@ import ../crab { Crab }
 import ./geometry { Point, center, nearest_angle, polar }
 import ./pompom { Pompom }
 
-pub view Boxer(crab: Crab, side: Side) {
+pub view Boxer(crab: Crab, side: Side, name: Str = "") {
   var angle = 60 * crab.facing
 
   task turn_the_short_way {
@@ -38,6 +38,11 @@ pub view Boxer(crab: Crab, side: Side) {
         }
       }
     </g>
+    if not crab.is_out() {
+      <text class="name" y={if 2 <= crab.facing <= 4 { -43 } else { 52 }}>
+        {name}
+      </text>
+    }
   </g>
 }
 

@@ -1,0 +1,41 @@
+// The bout that's on the page, and what the player is pointing at.
+import ./board { CrabId, Move, Step, side_of }
+import ./bout { Bout }
+import ./game { Play }
+
+pub var bout = Bout(:friend(:narrows))
+
+// A choice outlasts its turn, so that the same crab is ready when the next one comes.
+var chosen: CrabId = 0
+var pointed_at: Move? = none
+
+pub live game = @bout.game
+pub live can_play = @bout.awaits_person()
+
+pub live ready_crabs =
+  @game.turn.crab_ids().filter(id => @can_play and not @game.board.crabs[id].is_out())
+
+pub live selected: CrabId? = if @ready_crabs.has(@chosen) { @chosen } else { @ready_crabs.first() }
+pub live moves = @game.moves().filter(move => move.crab == @selected)
+pub live previewed = @moves.first_where(move => move == @pointed_at)
+
+pub fn select(id: CrabId) {
+  if @ready_crabs.has(id) { @chosen = id }
+}
+
+pub fn preview(move: Move?) { @pointed_at = move }
+
+// Has the selected crab take a step, if it can.
+pub fn take_step(step: Step) {
+  if @selected is some(id) { play(:move(Move(id, step))) }
+}
+
+pub fn end_turn() {
+  if @can_play { play(:rest) }
+}
+
+pub fn undo() { @bout.undo() }
+
+fn play(next: Play) {
+  if @bout.play(next) { @pointed_at = none }
+}

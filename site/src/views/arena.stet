@@ -1,0 +1,54 @@
+// The whole picture, from the sand up.
+import ../board { CrabId, crab_ids, side_of }
+import ../session
+import ../words
+import ./beach { Beach }
+import ./boxer { Boxer }
+import ./geometry { center, hexagon }
+import ./shore { Shore }
+import ./targets { Targets }
+
+pub view Arena() {
+  board = session.game.board
+
+  <svg viewBox="-385 -355 770 710" role="group" aria-label="The tide pool" tabindex="-1">
+    <Beach/>
+    <Shore round={session.game.round} rocks={board.rocks}/>
+    for id in crab_ids {
+      if not board.crabs[id].is_out() { <Spot id={id}/> }
+    }
+    <g class="figures" aria-hidden="true">
+      for id in crab_ids {
+        <g id="crab-{id}" class.faded={session.previewed?.crab == id}>
+          <Boxer crab={board.crabs[id]} side={side_of(id)} name={words.name(id)}/>
+        </g>
+      }
+      if session.previewed is some(move) and board.after(move) is some(next) {
+        <g class="ghost" key={words.order(board, move)}>
+          <Boxer crab={next.crabs[move.crab]} side={side_of(move.crab)}/>
+        </g>
+      }
+    </g>
+    <Targets/>
+  </svg>
+}
+
+// The cell under a crab, which is pressed to select it.
+view Spot(id: CrabId) {
+  is_ready = session.ready_crabs.has(id)
+
+  <path
+    id="spot-{id}"
+    class="spot"
+    d={hexagon(53.0)}
+    transform="translate({center(session.game.board.crabs[id].cell).text()})"
+    role="button"
+    tabindex={if is_ready { 0 } else { -1 }}
+    aria-label={words.portrait(session.game.board, id)}
+    aria-disabled={not is_ready}
+    aria-pressed={session.selected == id}
+    on.click={session.select(id)}
+    on.keydown.enter={session.select(id)}
+    on.keydown.space.prevent={session.select(id)}
+  />
+}

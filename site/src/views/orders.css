@@ -1,0 +1,25 @@
+.turn {
+  margin: 0;
+  padding: 0.6rem 1rem;
+  border-radius: var(--radius);
+  background: color-mix(in srgb, var(--side) 86%, black);
+  color: #fff;
+  font: 700 1.25rem var(--font-heading);
+  text-align: center;
+  transition: background 0.3s;
+}
+
+.orders { display: grid; grid-template-columns: repeat(6, 1fr); gap: 0.4rem }
+.orders button { grid-column: span 2; padding-inline: 0.4rem }
+.orders .half { grid-column: span 3 }
+
+.caption {
+  position: relative;
+  display: grid;
+  place-content: center;
+  height: 2.8rem;
+  margin: 0;
+  padding-inline: 1rem;
+  line-height: 1.25;
+  text-align: center;
+}

@@ -1,0 +1,61 @@
+// Whose turn it is, and the moves that aren't made in the picture.
+import icons { Icon }
+import ../board { Move, Step }
+import ../session
+import ../words
+
+pub view Status() {
+  game = session.game
+
+  <p role="status" class="turn side-{(game.winner() else game.turn).name}">
+    if game.winner() is some(winner) {
+      "{words.team(winner)} wins"
+    } else {
+      "{words.team(game.turn)} has {game.moves_left.with_noun("move", "moves")} left"
+    }
+  </p>
+}
+
+pub view Orders() {
+  <div class="orders" role="group" aria-label="Orders">
+    <StepButton step={:drop(:left)}>"Drop left"</StepButton>
+    <StepButton step={:split}><Icon name={icons.split}/>"Split"</StepButton>
+    <StepButton step={:drop(:right)}>"Drop right"</StepButton>
+    <button class="half" disabled={session.bout.history.is_empty()} on.click={session.undo()}>
+      <Icon name={icons.undo_2}/>"Undo"
+    </button>
+
+    // Between friends, a double click would otherwise throw away the other side's turn too.
+    <button
+      class="half"
+      disabled={not session.can_play}
+      on.click={if event.click_count < 2 { session.end_turn() }}
+    >
+      <Icon name={icons.check}/>"End turn"
+    </button>
+  </div>
+}
+
+view StepButton(step: Step, children: view()) {
+  live move: Move? = session.moves.first_where(offered => offered.step == step)
+
+  <button
+    disabled={@move is none}
+    on.click={session.take_step(step)}
+    on.pointerenter={session.preview(@move)}
+    on.pointerleave={session.preview(none)}
+  >
+    children()
+  </button>
+}
+
+// A line under the pool, which says what to do or what's being pointed at.
+pub view Caption() {
+  <p class="caption">
+    if session.previewed is some(move) {
+      "{words.order(session.game.board, move)}."
+    } else if session.selected is some(id) {
+      "{words.name(id)} is ready. A circle scuttles sideways, and an arrow pivots."
+    }
+  </p>
+}
