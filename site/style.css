@@ -6,6 +6,7 @@
   --sand: #f2dfb8;
   --ink: #12343b;
   --deep: #0e3037;
+  --mist: #9cc7c6;
   --coral: #e8532f;
   --indigo: #4a43b5;
   --gold: #ffd75e;
@@ -16,6 +17,14 @@
 
 button:not(.primary, .ghost, .plain) { background: #ffffff17; border-color: #ffffff2b }
 button:not(.primary, :disabled):hover { background: #ffffff2b }
+
+aside h2 {
+  margin: 0 0 0.4rem;
+  color: var(--mist);
+  font: 700 0.72rem var(--font-sans);
+  letter-spacing: 0.09em;
+  text-transform: uppercase;
+}
 
 .side-coral { --side: var(--coral); --side-dark: #6b1d0e; --side-light: #ffcdb2 }
 .side-indigo { --side: var(--indigo); --side-dark: #1b1750; --side-light: #cfd0ff }

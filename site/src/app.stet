@@ -1,4 +1,6 @@
+import ./session
 import ./views/arena { Arena }
+import ./views/gauges { Commentary, Score, TideGauge }
 import ./views/orders { Caption, Orders, Status }
 
 view Page() {
@@ -6,6 +8,7 @@ view Page() {
     <div class="stage">
       <header>
         <h1>"Pompoms " <span>"at Low Tide"</span></h1>
+        <TideGauge round={session.game.round}/>
       </header>
       <div class="arena"><Arena/></div>
       <Caption/>
@@ -13,6 +16,8 @@ view Page() {
     <aside aria-label="Ringside">
       <Status/>
       <Orders/>
+      <Score bout={session.bout}/>
+      <Commentary history={session.bout.history}/>
     </aside>
   </main>
 }

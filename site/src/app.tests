@@ -1,4 +1,4 @@
-import test_tabs { css, open_tab }
+import test_tabs { css, open_tab, wait }
 
 with test_tabs
 
@@ -52,4 +52,51 @@ test "pointing at a move shows it without making it" {
   expect tab.texts(css(".caption")) == ["Split 5 into 2 + 3."]
   tab.hover("End turn")
   expect tab.count(css(".ghost")) == 0 and tab.texts(css("#crab-0 .pompom")) == ["5"]
+}
+
+test "the computer takes its turn, and nobody can move for it" {
+  tab = open_tab("/")
+  tab.click("End turn")
+  expect tab.is_visible("Indigo has 2 moves left")
+  expect tab.count(css(".target")) == 0 and tab.is_disabled("End turn") and tab.is_disabled("Split")
+  wait(2s)
+  expect tab.is_visible("Coral has 2 moves left") and tab.is_visible("Round 2")
+}
+
+test "undo stops the computer in the middle of its turn" {
+  tab = open_tab("/")
+  tab.click("End turn")
+  wait(1s)
+  expect tab.is_visible("Indigo has 1 move left")
+  tab.click("Undo")
+  wait(5s)
+  expect tab.is_visible("Round 1") and tab.count(css(".commentary li")) == 0
+}
+
+test "a side that never moves is left on the sand, and loses" {
+  tab = open_tab("/")
+  var seen = List<(Int, Int, Text)>()
+  while not tab.is_visible("Indigo wins") {
+    seen.push(
+      (
+        tab.count(css(".cell.wet")),
+        tab.count(css(".cell.ebbing")),
+        tab.texts(css(".tide strong"))[0],
+      )
+    )
+    tab.click("End turn")
+    wait(2s)
+  }
+
+  expect seen[1..4] == [(37, 0, "Round 2"), (37, 18, "Round 3"), (19, 0, "Round 4")]
+  expect tab.texts(css(".score .side-coral b")) == ["0"]
+}
+
+test "the score and the commentary follow a split and a drop" {
+  tab = open_tab("/")
+  tab.click("Split")
+  expect tab.texts(css(".score b")) == ["15", "15"]
+  tab.click("Drop left")
+  expect tab.texts(css(".score b")) == ["13", "15"]
+  expect tab.texts(css(".commentary li")) == ["Pip drops the left 2.", "Pip splits 5 into 2 + 3."]
 }

@@ -2,6 +2,7 @@
 import ./board { Board }
 import ./game { Game, Play }
 import ./opponent { Level }
+import ./planner { Raid }
 import ./pools { Pool }
 
 // The computer always plays indigo.
@@ -17,7 +18,8 @@ fn Setup.awaits_person(self, game: Game) -> Bool {
   not game.is_over() and (game.turn == :coral or self is :friend(_))
 }
 
-pub data Entry { before: Game, play: Play, after: Game }
+// `feared` is a raid that kept the computer from splitting.
+pub data Entry { before: Game, play: Play, after: Game, feared: Raid? = none }
 
 // The board once the move was made, before anything regrew or withered.
 pub fn Entry.unweathered(self) -> Board {
@@ -35,10 +37,16 @@ pub fn Bout.new(setup: Setup) -> Bout { Bout { setup, game: setup.opening(), his
 
 pub fn Bout.awaits_person(self) -> Bool { @setup.awaits_person(@game) }
 
+// The computer's level, if it's the computer's turn.
+pub fn Bout.awaited_level(self) -> Level? {
+  if @game.is_over() or @awaits_person() { return none }
+  if @setup is :computer(_, level) { level } else { none }
+}
+
 // Returns false, and changes nothing, if the play isn't allowed.
-pub fn Bout.play(edit self, play: Play) -> Bool {
+pub fn Bout.play(edit self, play: Play, feared: Raid? = none) -> Bool {
   after = @game.after(play) else return false
-  @history.push(Entry { before: @game, play, after })
+  @history.push(Entry { before: @game, play, after, feared })
   @game = after
   true
 }

@@ -3,6 +3,7 @@ import ./board { Board, CrabId, Move, Side, crab_ids }
 import ./bout { Entry }
 import ./claws { Claw }
 import ./theft { Encounter }
+import ./tide
 
 const names = ["Pip", "Duchess", "Mango", "Jab", "Baron", "Squall"]
 const direction_names = ["northeast", "east", "southeast", "southwest", "west", "northwest"]
@@ -31,6 +32,12 @@ pub fn order(board: Board, move: Move) -> Text {
 // What happened in a play, a sentence at a time.
 pub fn report(entry: Entry) -> List<Text> {
   var lines = List<Text>()
+  if entry.feared is some(raid) {
+    lines.push(
+      "{name(raid.victim)} thinks better of a split, since {name(raid.thief)} could take a half."
+    )
+  }
+
   if entry.play is :move(move) {
     (verb, rest) = phrase(entry.before.board, move)
     lines.push("{name(move.crab)} {verb.lower_ascii()}s {rest}.")
@@ -74,5 +81,15 @@ fn phrase(board: Board, move: Move) -> (Text, Text) {
       haul = theft.attempt(mover, board.crabs[victim]) else panic("that theft would fail")
       ("Steal", "{name(victim)}’s {haul.prize.size} {way_in(haul.encounter)}")
     }
+  }
+}
+
+pub fn forecast(round: Int) -> Text {
+  if round >= tide.dry_round { return "The pool has dried up" }
+  last_round = round.ceil_div(tide.rounds_per_ebb) * tide.rounds_per_ebb
+  if round == last_round {
+    "The tide ebbs after this round"
+  } else {
+    "The tide ebbs after round {last_round}"
   }
 }

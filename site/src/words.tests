@@ -25,3 +25,14 @@ test "a portrait counts rows from the top, and cells from the left" {
   board = board_with([crab_at(1, -3, facing: 2, right: 5)], [])
   expect portrait(board, 0) == "Pip, row 1 cell 2, facing southeast, left claw 0, right claw 5"
 }
+
+test "the forecast names the last round before each ebb" {
+  expect [1, 3, 4, 11, 12, 13].map(forecast) == [
+    "The tide ebbs after round 3",
+    "The tide ebbs after this round",
+    "The tide ebbs after round 6",
+    "The tide ebbs after round 12",
+    "The tide ebbs after this round",
+    "The pool has dried up",
+  ]
+}

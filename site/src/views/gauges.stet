@@ -1,0 +1,62 @@
+// The parts of the page that say how the bout stands.
+import ../board { Side }
+import ../bout { Bout, Entry }
+import ../tide
+import ../words
+
+// Each bar is a round, and is as tall as the pool is wide.
+pub view TideGauge(round: Int) {
+  <div class="tide">
+    <div class="chart">
+      <strong>"Round {round}"</strong>
+      <svg viewBox="0 0 120 28" aria-hidden="true">
+        for bar in 1..tide.dry_round {
+          height = 7 * (tide.waterline(bar) + 1)
+          <rect
+            class.past={bar < round}
+            class.now={bar == round}
+            x={10 * bar - 8}
+            y={28 - height}
+            width="8"
+            height={height}
+            rx="2.5"
+          />
+        }
+      </svg>
+    </div>
+    <small>{words.forecast(round)}</small>
+  </div>
+}
+
+pub view Score(bout: Bout) {
+  <section class="score">
+    <h2>"Anemone in claw"</h2>
+    <div class="tug">
+      for side in Side.all {
+        total = bout.game.board.total(side)
+        <p class="side-{side.name}" style.flex-grow={total}>
+          <b>"{total}"</b>
+          <span>{player(bout, side)}</span>
+        </p>
+      }
+    </div>
+  </section>
+}
+
+fn player(bout: Bout, side: Side) -> Text {
+  :computer(_, level) = bout.setup else return words.team(side)
+  if side == :coral { "You" } else { level.title }
+}
+
+// The newest play comes first.
+pub view Commentary(history: [Entry]) {
+  <section class="commentary">
+    <h2>"Blow by blow"</h2>
+    if history.is_empty() { <p>"Claws up! The side that’s left empty-clawed loses."</p> }
+    <ol aria-live="polite">
+      for i, entry in reverse history key i {
+        <li class="side-{entry.before.turn.name}">{words.report(entry).join(" ")}</li>
+      }
+    </ol>
+  </section>
+}
