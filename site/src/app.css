@@ -7,7 +7,7 @@ h1 span { display: block; margin-top: 0.2em; color: var(--ink); font-size: 0.58e
 
 aside { display: flex; flex-direction: column; gap: 0.9rem; padding: 1rem; background: var(--deep) }
 
-@media (min-width: 700px) and (orientation: landscape) {
+@media (min-width: 800px) {
   main { grid-template: 100dvh / minmax(0, 1fr) clamp(19rem, 29vw, 25rem) }
   .stage { display: flex; flex-direction: column }
   .arena { flex: 1; min-height: 0 }
@@ -15,7 +15,7 @@ aside { display: flex; flex-direction: column; gap: 0.9rem; padding: 1rem; backg
 }
 
 /* On a wide stage, the heading fits in the corners that the pool leaves free. */
-@media (min-width: 700px) and (min-aspect-ratio: 3/2) {
+@media (min-width: 1240px) {
   header { position: absolute; inset: 0 0 auto; padding: 1.4rem 1.6rem; pointer-events: none }
   h1 { font-size: clamp(1.7rem, 3vw, 3rem) }
   .arena { margin-top: 0.8rem }

@@ -2,6 +2,7 @@ import ./session
 import ./views/arena { Arena }
 import ./views/gauges { Commentary, Score, TideGauge }
 import ./views/orders { Caption, Orders, Status }
+import ./views/plans { Plans }
 
 view Page() {
   <main class="dark">
@@ -14,9 +15,10 @@ view Page() {
       <Caption/>
     </div>
     <aside aria-label="Ringside">
+      <Score bout={session.bout}/>
       <Status/>
       <Orders/>
-      <Score bout={session.bout}/>
+      <Plans/>
       <Commentary history={session.bout.history}/>
     </aside>
   </main>

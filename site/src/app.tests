@@ -100,3 +100,17 @@ test "the score and the commentary follow a split and a drop" {
   expect tab.texts(css(".score b")) == ["13", "15"]
   expect tab.texts(css(".commentary li")) == ["Pip drops the left 2.", "Pip splits 5 into 2 + 3."]
 }
+
+test "a plan is listed, drawn, and followed a move at a time" {
+  tab = open_tab("/")
+  expect tab.texts(css(".plans b"))
+    == ["Baron’s 3 with a bigger 5", "Squall’s 4 past an empty right claw"]
+  expect tab.texts(css(".follow")) == ["4 moves", "5 moves"]
+  expect tab.count(css(".route")) == 0
+  tab.hover("Next move against Baron")
+  expect tab.attribute(css(".tracks"), "d") == "M-200.0 173.2L-200.0 173.2L-150.0 86.6L-50.0 -86.6"
+  tab.click("Next move against Baron")
+  tab.hover("End turn")
+  expect tab.attribute(css(".tracks"), "d") == "M-200.0 173.2L-150.0 86.6L-50.0 -86.6"
+  expect tab.is_visible("Scuttle 1 northeast → Scuttle 2 northeast → Steal with the right claw")
+}

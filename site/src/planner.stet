@@ -20,6 +20,8 @@ pub fn Raid.moves(self) -> List<Move> {
 
 pub fn Raid.length(self) -> Int { @approach.size + 1 }
 
+pub fn Raid.parties(self) -> (CrabId, CrabId) { (@thief, @victim) }
+
 // The thief as it strikes.
 pub fn Raid.stance(self) -> Crab { @poses[@approach.size] }
 
@@ -29,7 +31,7 @@ fn Raid.haul(self) -> Int { @stance().claws.total() + @theft.prize.size }
 type Route { board: Board, steps: List<Step>, poses: List<Crab> }
 
 // For each rival that a crab could rob if nothing else changed, the raid with the fewest moves, and
-// of those the one with the best haul. The quickest come first.
+// of those the one with the best haul.
 pub fn raids(board: Board, thief: CrabId, max_moves: Int) -> List<Raid> {
   var found = List<Raid>()
   var victims =
@@ -49,7 +51,7 @@ pub fn raids(board: Board, thief: CrabId, max_moves: Int) -> List<Raid> {
     routes = routes.flat_map(route => route.extended(thief, edit seen))
   }
 
-  found.sorted_by(raid => (raid.length(), -raid.haul()))
+  found.sorted_by(raid => raid.victim)
 }
 
 // The raids that a side would be open to in its rival's coming turn, if it did no more.
@@ -57,6 +59,14 @@ pub fn threats(game: Game, side: Side) -> List<Raid> {
   next = game.left_by(side)
   if next.is_over() { return [] }
   side.rival().crab_ids().flat_map(thief => raids(next.board, thief, next.moves_left))
+}
+
+// The worst raid that a crab would be open to, if its side made this move and no other.
+pub fn danger_after(game: Game, move: Move) -> Raid? {
+  next = try game.after(:move(move))
+  threats(next, game.turn)
+    .filter(raid => raid.victim == move.crab)
+    .max_by(raid => raid.theft.prize.size)
 }
 
 // This spares the search when a victim is plainly too far away.

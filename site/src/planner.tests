@@ -49,3 +49,9 @@ test "every plan can be played, and no quicker one is missed" (seed: u32, thief:
     expect board.crabs[thief].claws.get(raid.theft.into) == raid.theft.prize
   }
 }
+
+test "a split is a danger when it thins the guard that's facing a rival" {
+  game = Game(board_with([crab_at(0, 3, left: 4)], [crab_at(-2, 3, right: 3)]))
+  expect danger_after(game, Move(0, :split))?.theft.prize.size == 2
+  expect danger_after(game, Move(0, :scuttle(:left, 1))) is none
+}

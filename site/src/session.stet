@@ -8,11 +8,17 @@ import ./planner { Raid }
 // The computer waits this long before each move, so that a person can follow it.
 const pause = 900ms
 
+const longest_plan = 5
+
 pub var bout = Bout(:computer(:narrows, :hatchling))
 
 // A choice outlasts its turn, so that the same crab is ready when the next one comes.
 var chosen: CrabId = 0
 var pointed_at: Move? = none
+
+// A raid is remembered by its thief and its victim, so that its route keeps up as they move.
+var hovered_raid: (CrabId, CrabId)? = none
+var pinned_raid: (CrabId, CrabId)? = none
 
 pub live game = @bout.game
 pub live can_play = @bout.awaits_person()
@@ -24,15 +30,27 @@ pub live selected: CrabId? = if @ready_crabs.has(@chosen) { @chosen } else { @re
 pub live moves = @game.moves().filter(move => move.crab == @selected)
 pub live previewed = @moves.first_where(move => move == @pointed_at)
 
+pub live plans: List<Raid> = if @selected is some(id) {
+  planner.raids(@game.board, id, longest_plan)
+} else {
+  []
+}
+
+pub live threats: List<Raid> = if @can_play { planner.threats(@game, @game.turn) } else { [] }
+
+pub live traced =
+  (@plans + @threats).first_where(raid => raid.parties() == (@hovered_raid else @pinned_raid))
+
 task play_for_computer {
   run while @bout.awaited_level() is not none
 
   await sleep(pause)
   level = @bout.awaited_level() else return
   decision = opponent.decide(@game, level, u32(Random.below(1_000_000)))
-  for i, next in decision.plays {
-    if i > 0 { await sleep(pause) }
-    play(next, feared: if i == 0 { decision.feared } else { none })
+  play(decision.plays[0], feared: decision.feared)
+  for next in decision.plays[1..] {
+    await sleep(pause)
+    play(next)
   }
 }
 
@@ -41,6 +59,20 @@ pub fn select(id: CrabId) {
 }
 
 pub fn preview(move: Move?) { @pointed_at = move }
+
+pub fn hover(raid: Raid?) { @hovered_raid = raid?.parties() }
+
+pub fn is_pinned(raid: Raid) -> Bool { @pinned_raid == raid.parties() }
+
+pub fn toggle_pin(raid: Raid) {
+  @pinned_raid = if is_pinned(raid) { none } else { raid.parties() }
+}
+
+// Makes the first move of a plan, and keeps the rest of it in view.
+pub fn follow(plan: Raid) {
+  @pinned_raid = if plan.approach.is_empty() { none } else { plan.parties() }
+  take_step(plan.moves()[0].step)
+}
 
 // Has the selected crab take a step, if it can.
 pub fn take_step(step: Step) {
@@ -51,8 +83,17 @@ pub fn end_turn() {
   if @can_play { play(:rest) }
 }
 
-pub fn undo() { @bout.undo() }
+pub fn undo() {
+  @bout.undo()
+  stop_pointing()
+}
 
 fn play(next: Play, feared: Raid? = none) {
-  if @bout.play(next, feared: feared) { @pointed_at = none }
+  if @bout.play(next, feared: feared) { stop_pointing() }
+}
+
+// A control that's removed never hears the pointer leave it.
+fn stop_pointing() {
+  @pointed_at = none
+  @hovered_raid = none
 }

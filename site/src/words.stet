@@ -2,7 +2,8 @@
 import ./board { Board, CrabId, Move, Side, crab_ids }
 import ./bout { Entry }
 import ./claws { Claw }
-import ./theft { Encounter }
+import ./planner { Raid }
+import ./theft { Encounter, Theft }
 import ./tide
 
 const names = ["Pip", "Duchess", "Mango", "Jab", "Baron", "Squall"]
@@ -59,8 +60,27 @@ pub fn report(entry: Entry) -> List<Text> {
   lines
 }
 
-// Why a theft works, such as "from behind".
-pub fn way_in(encounter: Encounter) -> Text {
+// What a theft takes and why it works, such as "Jab’s 4 from behind".
+pub fn loot(victim: CrabId, haul: Theft) -> Text {
+  "{name(victim)}’s {haul.prize.size} {way_in(haul.encounter)}"
+}
+
+pub fn warning(raid: Raid) -> Text {
+  "{name(raid.thief)} could steal {loot(raid.victim, raid.theft)}"
+}
+
+pub fn itinerary(start: Board, raid: Raid) -> Text {
+  var board = copy start, steps = List<Text>()
+  for step in raid.approach {
+    steps.push(order(board, Move(raid.thief, step)))
+    if not board.apply(Move(raid.thief, step)) { panic("a raid was refused") }
+  }
+
+  steps.push("Steal with the {raid.theft.encounter.thief_arc.name} claw")
+  steps.join(" → ")
+}
+
+fn way_in(encounter: Encounter) -> Text {
   if encounter.victim_arc == :back { return "from behind" }
   if encounter.guard == 0 { return "past an empty {encounter.victim_arc.name} claw" }
   "with a bigger {encounter.attack}"
@@ -79,7 +99,7 @@ fn phrase(board: Board, move: Move) -> (Text, Text) {
     }
     :steal(victim) => {
       haul = theft.attempt(mover, board.crabs[victim]) else panic("that theft would fail")
-      ("Steal", "{name(victim)}’s {haul.prize.size} {way_in(haul.encounter)}")
+      ("Steal", loot(victim, haul))
     }
   }
 }

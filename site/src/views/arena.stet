@@ -5,6 +5,7 @@ import ../words
 import ./beach { Beach }
 import ./boxer { Boxer }
 import ./geometry { center, hexagon }
+import ./route { Alarm, Route }
 import ./shore { Shore }
 import ./targets { Targets }
 
@@ -18,6 +19,9 @@ pub view Arena() {
       if not board.crabs[id].is_out() { <Spot id={id}/> }
     }
     <g class="figures" aria-hidden="true">
+      if session.traced is some(raid) {
+        <Route raid={raid} goal={board.crabs[raid.victim].cell}/>
+      }
       for id in crab_ids {
         <g id="crab-{id}" class.faded={session.previewed?.crab == id}>
           <Boxer crab={board.crabs[id]} side={side_of(id)} name={words.name(id)}/>
@@ -27,6 +31,11 @@ pub view Arena() {
         <g class="ghost" key={words.order(board, move)}>
           <Boxer crab={next.crabs[move.crab]} side={side_of(move.crab)}/>
         </g>
+      }
+      for id in crab_ids {
+        if session.threats.any(raid => raid.victim == id) {
+          <Alarm id={id} cell={board.crabs[id].cell}/>
+        }
       }
     </g>
     <Targets/>

@@ -4,7 +4,8 @@ import ./geometry { Point, polar }
 
 data Pebble { at: Point, size: F64, angle: Int }
 
-const pebbles = scatter_pebbles()
+// There are none at the top or the bottom, where they would lie under words.
+const pebbles = scatter_pebbles().filter(pebble => -255.0 < pebble.at.y < 340.0)
 
 fn scatter_pebbles() -> List<Pebble> {
   var dice = random.new(7)

@@ -12,6 +12,9 @@
 .orders { display: grid; grid-template-columns: repeat(6, 1fr); gap: 0.4rem }
 .orders button { grid-column: span 2; padding-inline: 0.4rem }
 .orders .half { grid-column: span 3 }
+.orders .risky { border: 1px dashed #ff8f9c; color: #ffb9bd }
+
+.caption strong { color: #a5122d }
 
 .caption {
   position: relative;

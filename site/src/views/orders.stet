@@ -1,6 +1,7 @@
 // Whose turn it is, and the moves that aren't made in the picture.
 import icons { Icon }
 import ../board { Move, Step }
+import ../planner
 import ../session
 import ../words
 
@@ -41,6 +42,7 @@ view StepButton(step: Step, children: view()) {
 
   <button
     disabled={@move is none}
+    class.risky={@move is some(offered) and planner.danger_after(session.game, offered) is not none}
     on.click={session.take_step(step)}
     on.pointerenter={session.preview(@move)}
     on.pointerleave={session.preview(none)}
@@ -53,7 +55,12 @@ view StepButton(step: Step, children: view()) {
 pub view Caption() {
   <p class="caption">
     if session.previewed is some(move) {
-      "{words.order(session.game.board, move)}."
+      <span>
+        "{words.order(session.game.board, move)}."
+        if planner.danger_after(session.game, move) is some(raid) {
+          <strong>" Then {words.warning(raid)}."</strong>
+        }
+      </span>
     } else if session.selected is some(id) {
       "{words.name(id)} is ready. A circle scuttles sideways, and an arrow pivots."
     }

@@ -3,6 +3,7 @@
 .mark { fill: #fffbe9; stroke: var(--ink); stroke-width: 2 }
 .chevrons { fill: none; stroke: var(--ink); stroke-width: 3 }
 .prize { fill: var(--gold) }
+.risky .mark { fill: #ffb9bd; stroke: var(--alarm); stroke-dasharray: 4 4 }
 text { fill: var(--ink); font-size: 15px; font-weight: 800; text-anchor: middle }
 
 .lasso {

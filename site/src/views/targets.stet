@@ -1,5 +1,6 @@
 // The marks around the selected crab, each of which makes a move.
 import ../board { Move }
+import ../planner
 import ../session
 import ../words
 import ./geometry { center }
@@ -44,8 +45,12 @@ pub view Targets() {
 }
 
 view Target(move: Move, children: view(), ...g) {
+  live danger = planner.danger_after(session.game, move)
+
   <g
     class="target"
+    class.risky={@danger is not none}
+    aria-description={@danger.map(words.warning)}
     role="button"
     tabindex="0"
     aria-label={words.order(session.game.board, move)}

@@ -1,0 +1,58 @@
+// The raids that the selected crab could make, and those that its side should fear.
+import icons { Icon }
+import ../planner { Raid }
+import ../session
+import ../words
+
+pub view Plans() {
+  id = session.selected else return
+
+  <section class="plans" tabindex="-1">
+    <h2>"{words.name(id)}’s flanks " <span>"if nothing else changes"</span></h2>
+    if session.plans.is_empty() { <p>"{words.name(id)} has no quick way past any guard."</p> }
+    <ul>
+      for plan in session.plans key plan.victim {
+        <li on.pointerenter={session.hover(plan)} on.pointerleave={session.hover(none)}>
+          <RaidButton raid={plan} title={words.loot(plan.victim, plan.theft)}>
+            <small>{words.itinerary(session.game.board, plan)}</small>
+          </RaidButton>
+          <button
+            class="plain follow"
+            class.now={plan.length() <= session.game.moves_left}
+            aria-label="Next move against {words.name(plan.victim)}"
+            on.click={if event.click_count < 2 { session.follow(plan) }}
+          >
+            <Icon name={icons.step_forward}/>
+            {plan.length().with_noun("move", "moves")}
+          </button>
+        </li>
+      }
+    </ul>
+  </section>
+  if not session.threats.is_empty() { <Threats/> }
+}
+
+view Threats() {
+  <section class="threats">
+    <h2>"In danger " <span>"if the turn ends now"</span></h2>
+    <ul>
+      for raid in session.threats key "{raid.thief} {raid.victim}" {
+        <li on.pointerenter={session.hover(raid)} on.pointerleave={session.hover(none)}>
+          <RaidButton raid={raid} title={words.warning(raid)}/>
+        </li>
+      }
+    </ul>
+  </section>
+}
+
+// Pressing it keeps the raid's route on the pool, which is how a finger or a keyboard sees one.
+view RaidButton(raid: Raid, title: Str, children: view()) {
+  <button
+    class="plain raid"
+    aria-pressed={session.is_pinned(raid)}
+    on.click={session.toggle_pin(raid)}
+  >
+    <b>{title}</b>
+    children()
+  </button>
+}
