@@ -18,6 +18,9 @@
 button:not(.primary, .ghost, .plain) { background: #ffffff17; border-color: #ffffff2b }
 button:not(.primary, :disabled):hover { background: #ffffff2b }
 
+dialog { background: var(--deep) }
+dialog h2 { font-size: 1.6rem }
+
 aside h2 {
   margin: 0 0 0.4rem;
   color: var(--mist);

@@ -6,6 +6,8 @@ h1 { margin: 0; color: #c93d1c; font: 800 1.7rem/1 var(--font-heading); letter-s
 h1 span { display: block; margin-top: 0.2em; color: var(--ink); font-size: 0.58em; font-style: italic }
 
 aside { display: flex; flex-direction: column; gap: 0.9rem; padding: 1rem; background: var(--deep) }
+footer { display: flex; flex-wrap: wrap; justify-content: space-between; padding-top: 0.6rem; border-top: 1px solid #ffffff1f }
+footer button { padding-inline: 0.5rem }
 
 @media (min-width: 800px) {
   main { grid-template: 100dvh / minmax(0, 1fr) clamp(19rem, 29vw, 25rem) }

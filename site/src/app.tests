@@ -1,6 +1,15 @@
-import test_tabs { css, open_tab, wait }
+import test_tabs { BrowserTab, css, open_tab, wait }
 
 with test_tabs
+
+// Opens the page, with both sides played by the test.
+fn open_for_two() -> BrowserTab {
+  tab = open_tab("/")
+  tab.click("New bout")
+  tab.click(css("label", showing: "A friend"))
+  tab.click("Start")
+  tab
+}
 
 test "the pool starts full" {
   tab = open_tab("/")
@@ -48,10 +57,10 @@ test "only a crab whose turn it is can be selected" {
 test "pointing at a move shows it without making it" {
   tab = open_tab("/")
   tab.hover("Split")
-  expect tab.texts(css(".ghost .pompom")) == ["2", "3"]
+  expect tab.texts(css(".preview .pompom")) == ["2", "3"]
   expect tab.texts(css(".caption")) == ["Split 5 into 2 + 3."]
   tab.hover("End turn")
-  expect tab.count(css(".ghost")) == 0 and tab.texts(css("#crab-0 .pompom")) == ["5"]
+  expect tab.count(css(".preview")) == 0 and tab.texts(css("#crab-0 .pompom")) == ["5"]
 }
 
 test "the computer takes its turn, and nobody can move for it" {
@@ -90,6 +99,9 @@ test "a side that never moves is left on the sand, and loses" {
 
   expect seen[1..4] == [(37, 0, "Round 2"), (37, 18, "Round 3"), (19, 0, "Round 4")]
   expect tab.texts(css(".score .side-coral b")) == ["0"]
+  expect tab.texts(css(".result h2")) == ["The Hatchling wins"]
+  tab.click("Rematch")
+  expect tab.is_visible("Round 1") and tab.count(css(".result")) == 0
 }
 
 test "the score and the commentary follow a split and a drop" {
@@ -113,4 +125,57 @@ test "a plan is listed, drawn, and followed a move at a time" {
   tab.hover("End turn")
   expect tab.attribute(css(".tracks"), "d") == "M-200.0 173.2L-150.0 86.6L-50.0 -86.6"
   expect tab.is_visible("Scuttle 1 northeast → Scuttle 2 northeast → Steal with the right claw")
+}
+
+test "a warning comes true if it's ignored" {
+  tab = open_for_two()
+  for label in ["Pivot to face northwest", "Scuttle 2 northeast", "End turn"] { tab.click(label) }
+  tab.click("Scuttle 1 northeast")
+  expect tab.count(css(".alarm")) == 0
+
+  // Pip's 5 covers both the cells above it only while it faces northwest.
+  expect tab.count(css(`.risky[aria-label^="Pivot"]`)) == 5
+  warning = "Squall could steal Pip’s 5 past an empty left claw"
+  tab.hover("Pivot to face north")
+  expect tab.texts(css(".caption")) == ["Pivot to face north. Then {warning}."]
+  tab.click("Pivot to face north")
+  tab.click("End turn")
+  expect tab.texts(css(".threats li")) == [warning] and tab.count(css("#alarm-0")) == 1
+
+  tab.click("End turn")
+  tab.click(css("#spot-5"))
+  tab.click("Scuttle 1 east")
+  tab.click("Steal Pip’s 5 past an empty left claw")
+  expect tab.texts(css("#crab-5 .pompom")) == ["4", "5"]
+  expect tab.texts(css(".score b")) == ["10", "20"] and tab.count(css("#spot-0")) == 0
+}
+
+test "a double click on End turn doesn't end a friend's turn too" {
+  tab = open_for_two()
+  tab.double_click("End turn")
+  wait(5s)
+  expect tab.is_visible("Indigo has 2 moves left")
+}
+
+test "a new bout has the rival and pool that were chosen, and none of the old computer's turn" {
+  tab = open_tab("/")
+  tab.click("End turn")
+  wait(1s)
+  tab.click("New bout")
+  tab.click(css("label", showing: "Champion"))
+  tab.click(css("label", showing: "The Elbow"))
+  tab.click("Start")
+  wait(5s)
+  expect tab.texts(css(".score span")) == ["You", "Champion"]
+  expect tab.count(css(`.rock[transform="translate(150.0 -86.6)"]`)) == 1
+  expect tab.count(css(".commentary li")) == 0
+}
+
+test "canceling a new bout leaves the old one alone" {
+  tab = open_tab("/")
+  tab.click("Split")
+  tab.click("New bout")
+  tab.click(css("label", showing: "Champion"))
+  tab.click("Cancel")
+  expect tab.is_visible("Coral has 1 move left") and tab.is_visible("Hatchling")
 }

@@ -1,5 +1,5 @@
 // A game, with who is playing it and all that has happened so far.
-import ./board { Board }
+import ./board { Board, Side }
 import ./game { Game, Play }
 import ./opponent { Level }
 import ./planner { Raid }
@@ -8,11 +8,18 @@ import ./pools { Pool }
 // The computer always plays indigo.
 pub type Setup = computer(Pool, Level) | friend(Pool)
 
-pub fn Setup.opening(self) -> Game {
+pub fn Setup.pool(self) -> Pool {
   match self {
-    :computer(pool, _) | :friend(pool) => pool.opening()
+    :computer(pool, _) | :friend(pool) => pool
   }
 }
+
+// Returns none if a person plays indigo.
+pub fn Setup.level(self) -> Level? {
+  if self is :computer(_, level) { level } else { none }
+}
+
+fn Setup.opening(self) -> Game { @pool().opening() }
 
 fn Setup.awaits_person(self, game: Game) -> Bool {
   not game.is_over() and (game.turn == :coral or self is :friend(_))
@@ -39,8 +46,13 @@ pub fn Bout.awaits_person(self) -> Bool { @setup.awaits_person(@game) }
 
 // The computer's level, if it's the computer's turn.
 pub fn Bout.awaited_level(self) -> Level? {
-  if @game.is_over() or @awaits_person() { return none }
-  if @setup is :computer(_, level) { level } else { none }
+  if @game.is_over() or @awaits_person() { none } else { @setup.level() }
+}
+
+pub fn Bout.thefts_by(self, side: Side) -> Int {
+  @history.count(
+    entry => entry.before.turn == side and entry.play is :move(move) and move.step is :steal(_)
+  )
 }
 
 // Returns false, and changes nothing, if the play isn't allowed.

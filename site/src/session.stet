@@ -1,6 +1,6 @@
 // The bout that's on the page, and what the player is pointing at.
 import ./board { CrabId, Move, Step, side_of }
-import ./bout { Bout }
+import ./bout { Bout, Setup }
 import ./game { Play }
 import ./opponent
 import ./planner { Raid }
@@ -52,6 +52,13 @@ task play_for_computer {
     await sleep(pause)
     play(next)
   }
+}
+
+pub fn start(setup: Setup) {
+  @bout = Bout(setup)
+  @chosen = 0
+  @pinned_raid = none
+  stop_pointing()
 }
 
 pub fn select(id: CrabId) {

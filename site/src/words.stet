@@ -1,6 +1,6 @@
 // How the page describes crabs, moves and what came of them.
 import ./board { Board, CrabId, Move, Side, crab_ids }
-import ./bout { Entry }
+import ./bout { Bout, Entry, Setup }
 import ./claws { Claw }
 import ./planner { Raid }
 import ./theft { Encounter, Theft }
@@ -112,4 +112,15 @@ pub fn forecast(round: Int) -> Text {
   } else {
     "The tide ebbs after round {last_round}"
   }
+}
+
+pub fn verdict(setup: Setup, winner: Side) -> Text {
+  level = setup.level() else return "{team(winner)} wins!"
+  if winner == :coral { "You beat the {level.title}!" } else { "The {level.title} wins" }
+}
+
+pub fn summary(bout: Bout, winner: Side) -> Text {
+  thefts =
+    Side.all.map(side => "{team(side)} made {bout.thefts_by(side).with_noun("theft", "thefts")}")
+  "{team(winner.rival())} was left empty-clawed in round {bout.game.round}. {thefts.join(", and ")}."
 }

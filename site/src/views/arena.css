@@ -18,4 +18,4 @@ svg > :global([aria-hidden]) { pointer-events: none }
 .spot[aria-disabled][aria-pressed="true"] { fill: #fffbe9e6 }
 .spot:focus-visible { stroke: var(--ink); stroke-width: 9 }
 .faded { opacity: 0.3 }
-.ghost { opacity: 0.85 }
+.preview { opacity: 0.85 }

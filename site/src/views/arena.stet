@@ -28,7 +28,7 @@ pub view Arena() {
         </g>
       }
       if session.previewed is some(move) and board.after(move) is some(next) {
-        <g class="ghost" key={words.order(board, move)}>
+        <g class="preview" key={words.order(board, move)}>
           <Boxer crab={next.crabs[move.crab]} side={side_of(move.crab)}/>
         </g>
       }

@@ -1,0 +1,63 @@
+// Choosing a rival and a pool.
+import widgets/dialog
+import ../opponent { Level }
+import ../pools { Pool }
+import ../session
+import ./shore { Shore }
+
+pub view NewBout(on.close) {
+  // With no level, a friend plays indigo.
+  var level: Level? = session.bout.setup.level()
+  var pool: Pool = session.bout.setup.pool()
+
+  fn begin() {
+    session.start(if @level is some(level) { :computer(@pool, level) } else { :friend(@pool) })
+    on.close()
+  }
+
+  <dialog.Dialog aria-label="Start a new bout" on.close={on.close()}>
+    <form on.submit={begin()}>
+      <h2>"A new bout"</h2>
+      <fieldset class="rivals">
+        <legend>"Against"</legend>
+        for choice in Level.all {
+          <label>
+            <input
+              type="radio"
+              name="rival"
+              checked={@level == choice}
+              on.change={@level = choice}
+            />
+            <span><b>{choice.title}</b><small>{choice.manner}</small></span>
+          </label>
+        }
+        <label>
+          <input type="radio" name="rival" checked={@level is none} on.change={@level = none}/>
+          <span><b>"A friend"</b><small>"Takes turns on this screen"</small></span>
+        </label>
+      </fieldset>
+      <fieldset class="pools">
+        <legend>"In"</legend>
+        for choice in Pool.all {
+          <label>
+            <input
+              class="sr-only"
+              type="radio"
+              name="pool"
+              checked={@pool == choice}
+              on.change={@pool = choice}
+            />
+            <svg viewBox="-390 -360 780 720" aria-hidden="true">
+              <Shore round={1} rocks={choice.opening().board.rocks}/>
+            </svg>
+            <small>{choice.title}</small>
+          </label>
+        }
+      </fieldset>
+      <footer>
+        <button type="button" on.click={on.close()}>"Cancel"</button>
+        <button class="primary">"Start"</button>
+      </footer>
+    </form>
+  </dialog.Dialog>
+}
