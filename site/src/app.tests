@@ -179,3 +179,33 @@ test "canceling a new bout leaves the old one alone" {
   tab.click("Cancel")
   expect tab.is_visible("Coral has 1 move left") and tab.is_visible("Hatchling")
 }
+
+test "a reload in the computer's turn carries on, and can still be undone" {
+  tab = open_tab("/")
+  tab.click("Split")
+  tab.click("End turn")
+  wait(1s)
+  tab.reload()
+  expect tab.is_visible("Indigo has 1 move left")
+  wait(1s)
+  expect tab.is_visible("Round 2") and tab.texts(css("#crab-0 .pompom")) == ["2", "3"]
+  tab.click("Undo")
+  expect tab.is_visible("Coral has 1 move left")
+}
+
+test "a save that can't be read gives a fresh bout" {
+  tab = open_tab("/")
+  tab.click("Split")
+  tab.store(:local, "bout", `{"plays":[{"move":{"crab":9}}]}`)
+  tab.reload()
+  expect tab.is_visible("Coral has 2 moves left")
+}
+
+test "two tabs play their own bouts at once" {
+  (first, second) = (open_tab("/"), open_tab("/"))
+  first.click("End turn")
+  second.click("Split")
+  wait(2s)
+  expect first.is_visible("Round 2") and first.texts(css("#crab-0 .pompom")) == ["5"]
+  expect second.is_visible("Coral has 1 move left")
+}

@@ -1,4 +1,5 @@
 // The six crabs on the shore, and the moves that they can make.
+import json { Json }
 import ./claws { Claw, Claws }
 import ./crab { Crab, Facing, facings }
 import ./hex { Cell }
@@ -33,6 +34,9 @@ pub type Step =
   | steal(victim: CrabId)
 
 pub data Move { crab: CrabId, step: Step }
+
+pub Step is Json
+pub Move is Json
 
 pub fn Move.new(crab: CrabId, step: Step) -> Move { Move { crab, step } }
 

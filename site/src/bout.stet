@@ -1,4 +1,5 @@
 // A game, with who is playing it and all that has happened so far.
+import json { Json }
 import ./board { Board, Side }
 import ./game { Game, Play }
 import ./opponent { Level }
@@ -7,6 +8,8 @@ import ./pools { Pool }
 
 // The computer always plays indigo.
 pub type Setup = computer(Pool, Level) | friend(Pool)
+
+pub Setup is Json
 
 pub fn Setup.pool(self) -> Pool {
   match self {

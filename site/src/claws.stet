@@ -1,4 +1,5 @@
 // What a crab carries, and all the ways that it can change without another crab's help.
+import json { Json }
 
 pub const largest_size = 5
 
@@ -10,6 +11,8 @@ pub data Anemone { size: AnemoneSize, full_size: AnemoneSize } where size <= ful
 pub fn whole(size: AnemoneSize) -> Anemone { Anemone { size, full_size: size } }
 
 pub type Claw = left | right
+
+pub Claw is Json
 
 pub fn Claw.other(self) -> Claw {
   if self == :left { :right } else { :left }

@@ -1,4 +1,5 @@
 // Turns, rounds and winning.
+import json { Json }
 import ./board { Board, Move, Side, side_of }
 import ./tide
 
@@ -8,6 +9,8 @@ pub type MovesLeft = Int where 1 <= it <= moves_per_turn
 
 // To rest is to give up what's left of the turn.
 pub type Play = move(Move) | rest
+
+pub Play is Json
 
 pub type Game {
   pub readonly board: Board,

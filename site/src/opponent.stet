@@ -1,4 +1,5 @@
 // Chooses a whole turn, for the computer or as a hint.
+import json { Json }
 import random
 import ./board { CrabId, Move }
 import ./game { Game, Play }
@@ -11,6 +12,8 @@ pub table Level | title: Str  | manner: Str                                | whi
   scrapper      | "Scrapper"  | "Keeps its guard up"                       | 40
   champion      | "Champion"  | "Thinks through your best reply"           | 15
 }
+
+pub Level is Json
 
 // `feared` is the raid that talked it out of a split that had looked like its best turn.
 pub data Decision { plays: List<Play>, feared: Raid? }

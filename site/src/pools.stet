@@ -1,4 +1,5 @@
 // The places where a bout can begin. Each side's start is the other's, turned half way round.
+import json { Json }
 import ./board { Board }
 import ./claws { Claws, whole }
 import ./crab { Crab }
@@ -11,6 +12,8 @@ pub table Pool | title: Str     | rock: Cell {
   elbow        | "The Elbow"    | Cell(2, -1)
   doorstep     | "The Doorstep" | Cell(1, 1)
 }
+
+pub Pool is Json
 
 const team = [
   Crab { cell: Cell(-3, 2), facing: 0, claws: Claws { right: whole(5) } },

@@ -1,16 +1,21 @@
 // The bout that's on the page, and what the player is pointing at.
+import storage
 import ./board { CrabId, Move, Step, side_of }
 import ./bout { Bout, Setup }
 import ./game { Play }
 import ./opponent
 import ./planner { Raid }
+import ./saved { Saved }
 
 // The computer waits this long before each move, so that a person can follow it.
 const pause = 900ms
 
 const longest_plan = 5
 
-pub var bout = Bout(:computer(:narrows, :hatchling))
+// This is read only as the page opens, so two tabs never move each other's crabs.
+live last_bout = storage.slot("bout", Saved {})
+
+pub var bout = @last_bout.value.replayed()
 
 // A choice outlasts its turn, so that the same crab is ready when the next one comes.
 var chosen: CrabId = 0
@@ -40,6 +45,12 @@ pub live threats: List<Raid> = if @can_play { planner.threats(@game, @game.turn)
 
 pub live traced =
   (@plans + @threats).first_where(raid => raid.parties() == (@hovered_raid else @pinned_raid))
+
+task save {
+  restart on @bout
+
+  @last_bout.set(Saved.of(@bout))
+}
 
 task play_for_computer {
   run while @bout.awaited_level() is not none
