@@ -1,11 +1,12 @@
 import icons { Icon }
 import ./session
 import ./views/arena { Arena }
+import ./views/briefing { Briefing }
 import ./views/gauges { Commentary, Score, TideGauge }
 import ./views/new_bout { NewBout }
 import ./views/orders { Caption, Orders, Status }
 import ./views/plans { Plans }
-import ./views/result { Result }
+import ./views/result { LessonResult, Result }
 
 type Sheet = new_bout
 
@@ -20,17 +21,33 @@ view Page() {
       </header>
       <div class="arena"><Arena/></div>
       <Caption/>
-      <Result on.new_bout={@sheet = :new_bout}/>
+      if session.bout.setup is :lesson(lesson) {
+        <LessonResult lesson={lesson}/>
+      } else {
+        <Result on.new_bout={@sheet = :new_bout}/>
+      }
     </div>
     <aside aria-label="Ringside">
-      <Score bout={session.bout}/>
+      if session.bout.setup is :lesson(lesson) {
+        <Briefing lesson={lesson}/>
+      } else {
+        <Score bout={session.bout}/>
+      }
       <Status/>
       <Orders/>
+      if session.bout.history.is_empty() and session.bout.setup is not :lesson(_) {
+        <button class="primary" on.click={session.start(:lesson(:bigger))}>
+          <Icon name={icons.graduation_cap}/>"New here? Learn in two minutes"
+        </button>
+      }
       <Plans/>
       <Commentary history={session.bout.history}/>
       <footer>
         <button class="ghost" on.click={@sheet = :new_bout}>
           <Icon name={icons.swords}/>"New bout"
+        </button>
+        <button class="ghost" on.click={session.start(:lesson(:bigger))}>
+          <Icon name={icons.graduation_cap}/>"Lessons"
         </button>
       </footer>
     </aside>

@@ -209,3 +209,44 @@ test "two tabs play their own bouts at once" {
   expect first.is_visible("Round 2") and first.texts(css("#crab-0 .pompom")) == ["5"]
   expect second.is_visible("Coral has 1 move left")
 }
+
+const solutions = [
+  ("Scuttle 2 east", "Steal Jab’s 3 with a bigger 4"),
+  ("Pivot to face south", "Steal Jab’s 3 with a bigger 4"),
+  ("Scuttle 2 east", "Steal Jab’s 5 past an empty right claw"),
+  ("Drop right", "Steal Jab’s 5 from behind"),
+  ("Split", "End turn"),
+  ("Pivot to face northeast", "Scuttle 2 northwest"),
+]
+
+test "the lessons can be played through, and the bout is still there afterward" {
+  tab = open_tab("/")
+  tab.click("Split")
+  tab.click("Lessons")
+  for solution in solutions {
+    tab.click(solution.0)
+    tab.click(solution.1)
+    wait(2s)
+    tab.click("Next lesson")
+  }
+
+  expect tab.is_visible("Lesson 7 of 7")
+  tab.click(css("#spot-1"))
+  tab.click("Steal Jab’s 5 from behind")
+  tab.click(css("#spot-0"))
+  tab.click("Steal Jab’s 4 past an empty left claw")
+  wait(2s)
+  tab.click("Play a bout")
+  expect tab.is_visible("Coral has 1 move left") and tab.texts(css("#crab-0 .pompom")) == ["2", "3"]
+}
+
+test "a lesson that's failed says why, and can be tried again" {
+  tab = open_tab("/")
+  tab.click("New here? Learn in two minutes")
+  tab.click("End turn")
+  wait(5s)
+  expect tab.texts(css(".result p")) == ["Indigo still has an anemone."]
+  expect tab.count(css(".commentary li")) == 1
+  tab.click("Try again")
+  expect tab.is_visible("Lesson 1 of 7") and tab.is_visible("Coral has 2 moves left")
+}

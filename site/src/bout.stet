@@ -2,27 +2,34 @@
 import json { Json }
 import ./board { Board, Side }
 import ./game { Game, Play }
+import ./lessons { Lesson }
 import ./opponent { Level }
 import ./planner { Raid }
 import ./pools { Pool }
 
 // The computer always plays indigo.
-pub type Setup = computer(Pool, Level) | friend(Pool)
+pub type Setup = computer(Pool, Level) | friend(Pool) | lesson(Lesson)
 
 pub Setup is Json
 
-pub fn Setup.pool(self) -> Pool {
+pub fn Setup.pool(self) -> Pool? {
   match self {
     :computer(pool, _) | :friend(pool) => pool
+    :lesson(_) => none
   }
 }
 
-// Returns none if a person plays indigo.
+// Returns none unless the computer plays indigo.
 pub fn Setup.level(self) -> Level? {
   if self is :computer(_, level) { level } else { none }
 }
 
-fn Setup.opening(self) -> Game { @pool().opening() }
+fn Setup.opening(self) -> Game {
+  match self {
+    :computer(pool, _) | :friend(pool) => pool.opening()
+    :lesson(lesson) => lesson.opening()
+  }
+}
 
 fn Setup.awaits_person(self, game: Game) -> Bool {
   not game.is_over() and (game.turn == :coral or self is :friend(_))

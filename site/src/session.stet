@@ -12,7 +12,7 @@ const pause = 900ms
 
 const longest_plan = 5
 
-// This is read only as the page opens, so two tabs never move each other's crabs.
+// The bout doesn't follow changes to this, so two tabs never move each other's crabs.
 live last_bout = storage.slot("bout", Saved {})
 
 pub var bout = @last_bout.value.replayed()
@@ -49,7 +49,8 @@ pub live traced =
 task save {
   restart on @bout
 
-  @last_bout.set(Saved.of(@bout))
+  // A lesson isn't saved, so that the bout is still there to come back to.
+  if @bout.setup is not :lesson(_) { @last_bout.set(Saved.of(@bout)) }
 }
 
 task play_for_computer {
@@ -65,8 +66,12 @@ task play_for_computer {
   }
 }
 
-pub fn start(setup: Setup) {
-  @bout = Bout(setup)
+pub fn start(setup: Setup) { show(Bout(setup)) }
+
+pub fn leave_lessons() { show(@last_bout.value.replayed()) }
+
+fn show(take next: Bout) {
+  @bout = next
   @chosen = 0
   @pinned_raid = none
   stop_pointing()

@@ -2,6 +2,8 @@
 import ./board { Board, CrabId, Move, Side, crab_ids }
 import ./bout { Bout, Entry, Setup }
 import ./claws { Claw }
+import ./game { Game }
+import ./lessons { Lesson }
 import ./planner { Raid }
 import ./theft { Encounter, Theft }
 import ./tide
@@ -123,4 +125,11 @@ pub fn summary(bout: Bout, winner: Side) -> Text {
   thefts =
     Side.all.map(side => "{team(side)} made {bout.thefts_by(side).with_noun("theft", "thefts")}")
   "{team(winner.rival())} was left empty-clawed in round {bout.game.round}. {thefts.join(", and ")}."
+}
+
+// Why a lesson wasn't passed.
+pub fn shortfall(lesson: Lesson, game: Game) -> Text {
+  if game.is_over() { return "The sun took your last anemone." }
+  if lesson.goal == :win { return "Indigo still has an anemone." }
+  "{warning(planner.threats(game, :coral)[0])}."
 }

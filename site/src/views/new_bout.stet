@@ -7,8 +7,13 @@ import ./shore { Shore }
 
 pub view NewBout(on.close) {
   // With no level, a friend plays indigo.
-  var level: Level? = session.bout.setup.level()
-  var pool: Pool = session.bout.setup.pool()
+  var level: Level? = if session.bout.setup is :friend(_) {
+    none
+  } else {
+    session.bout.setup.level() else Level.hatchling
+  }
+
+  var pool: Pool = session.bout.setup.pool() else Pool.narrows
 
   fn begin() {
     session.start(if @level is some(level) { :computer(@pool, level) } else { :friend(@pool) })

@@ -11,6 +11,8 @@ pub view Status() {
   <p role="status" class="turn side-{(game.winner() else game.turn).name}">
     if game.winner() is some(winner) {
       "{words.team(winner)} wins"
+    } else if session.bout.setup is :lesson(_) and not session.can_play {
+      "The turn is over"
     } else {
       "{words.team(game.turn)} has {game.moves_left.with_noun("move", "moves")} left"
     }

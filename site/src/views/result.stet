@@ -3,6 +3,7 @@ import ../board { Side }
 import ../claws { Claws, whole }
 import ../crab { Crab }
 import ../hex { Cell }
+import ../lessons { Lesson }
 import ../session
 import ../words
 import ./boxer { Boxer }
@@ -11,6 +12,27 @@ const cheerleader = Crab {
   cell: Cell(0, 0),
   facing: 0,
   claws: Claws { left: whole(5), right: whole(4) },
+}
+
+pub view LessonResult(lesson: Lesson) {
+  if session.can_play { return }
+
+  if not lesson.is_passed(session.game) {
+    <Card side={:indigo} title="Not quite">
+      <p>{words.shortfall(lesson, session.game)}</p>
+      <button class="primary" on.click={session.start(:lesson(lesson))}>"Try again"</button>
+    </Card>
+  } else if lesson.next() is some(next) {
+    <Card side={:coral} title="That’s it!">
+      <p>"Up next: {next.title}."</p>
+      <button class="primary" on.click={session.start(:lesson(next))}>"Next lesson"</button>
+    </Card>
+  } else {
+    <Card side={:coral} title="You’re ready">
+      <p>"That’s every trick in the pool."</p>
+      <button class="primary" on.click={session.leave_lessons()}>"Play a bout"</button>
+    </Card>
+  }
 }
 
 pub view Result(on.new_bout) {

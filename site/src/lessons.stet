@@ -1,0 +1,84 @@
+// Puzzles of one turn each, which teach the rules in order.
+import json { Json }
+import ./board { Board }
+import ./claws { AnemoneSize, Claws, whole }
+import ./crab { Crab }
+import ./game { Game }
+import ./hex { Cell }
+import ./planner
+
+pub type Goal = win | stay_safe
+
+pub table Lesson | title: Str          | goal: Goal {
+  bigger         | "The bigger pompom" | :win
+  facing         | "About face"        | :win
+  flank          | "The bare side"     | :win
+  free_claw      | "A claw to spare"   | :win
+  split          | "One becomes two"   | :stay_safe
+  tide           | "Mind the tide"     | :stay_safe
+  teamwork       | "The old one-two"   | :win
+}
+
+pub Lesson is Json
+
+pub table briefing(lesson: Lesson) -> Str {
+  :bigger    => "Crabs only walk sideways. Press a circle to scuttle up to Jab, and then steal the 3 with your 4."
+  :facing    => "Each claw covers the two colored edges on its side. Press an arrow to turn your 4 toward Jab, and steal."
+  :flank     => "Only the claws that face each other count. Your 2 can’t beat a 5, so get round to Jab’s empty claw and steal."
+  :free_claw => "Nothing guards a crab’s back, but a thief needs a free claw. Drop the anemone that you don’t need, and steal."
+  :split     => "There’s a thief on each side, and a tie holds one off. Guard both sides, and end your turn out of danger."
+  :tide      => "Anemones wither on dry sand, and yours is down to 1. Reach the water, with your guard toward Jab."
+  :teamwork  => "Two moves can go to two crabs, so press one to select it. Leave Jab with nothing."
+}
+
+pub fn Lesson.next(self) -> Lesson? { Lesson.all.get(Int(self) + 1) }
+
+// Judges the game as coral's turn has left it.
+pub fn Lesson.is_passed(self, game: Game) -> Bool {
+  if game.winner() is some(winner) { return winner == :coral }
+  @goal == :stay_safe and planner.threats(game, :coral).is_empty()
+}
+
+pub fn Lesson.opening(self) -> Game {
+  match self {
+    :bigger => stage([right_handed(-2, 0, 4)], [left_handed(1, 0, 3)])
+    :facing => stage([left_handed(0, 0, 4)], [left_handed(1, 0, 3)])
+    :flank => stage([Crab { ..right_handed(-1, -1, 2), facing: 3 }], [left_handed(0, 0, 5)])
+    :free_claw => stage([two_handed(0, 1, 2, 4)], [left_handed(0, 0, 5)])
+    :split => stage(
+      [right_handed(1, -3, 4)],
+      [right_handed(0, -3, 2), left_handed(2, -3, 2)],
+      rocks: [Cell(0, -2), Cell(1, -2)],
+    )
+    :tide => stage([right_handed(0, 3, 1)], [left_handed(1, 1, 1)], round: 7)
+    :teamwork => stage([right_handed(-1, 0, 3), left_handed(0, 1, 1)], [two_handed(0, 0, 5, 4)])
+  }
+}
+
+fn stage(
+  coral: [Crab],
+  indigo: [Crab],
+  rocks: [Cell; 2] = [Cell(3, -2), Cell(-3, 2)],
+  round: Int = 1,
+) -> Game {
+  var crabs = [facing_north(0, 0, Claws {}); 6]
+  for i, member in coral { crabs[i] = member }
+  for i, member in indigo { crabs[3 + i] = member }
+  Game(Board.of(crabs, rocks) else panic("a lesson has two things in one cell"), round: round)
+}
+
+fn left_handed(q: Int, r: Int, size: AnemoneSize) -> Crab {
+  facing_north(q, r, Claws { left: whole(size) })
+}
+
+fn right_handed(q: Int, r: Int, size: AnemoneSize) -> Crab {
+  facing_north(q, r, Claws { right: whole(size) })
+}
+
+fn two_handed(q: Int, r: Int, left: AnemoneSize, right: AnemoneSize) -> Crab {
+  facing_north(q, r, Claws { left: whole(left), right: whole(right) })
+}
+
+fn facing_north(q: Int, r: Int, claws: Claws) -> Crab {
+  Crab { cell: Cell(q, r), facing: 0, claws }
+}
