@@ -1,4 +1,5 @@
 import icons { Icon }
+import ./keys
 import ./session
 import ./views/arena { Arena }
 import ./views/briefing { Briefing }
@@ -7,13 +8,14 @@ import ./views/new_bout { NewBout }
 import ./views/orders { Caption, Orders, Status }
 import ./views/plans { Plans }
 import ./views/result { LessonResult, Result }
+import ./views/rules { Rules }
 
-type Sheet = new_bout
+type Sheet = new_bout | rules
 
 var sheet: Sheet? = none
 
 view Page() {
-  <main class="dark">
+  <main class="dark" on.keydown={keys.press(event)}>
     <div class="stage">
       <header>
         <h1>"Pompoms " <span>"at Low Tide"</span></h1>
@@ -49,8 +51,12 @@ view Page() {
         <button class="ghost" on.click={session.start(:lesson(:bigger))}>
           <Icon name={icons.graduation_cap}/>"Lessons"
         </button>
+        <button class="ghost" on.click={@sheet = :rules}>
+          <Icon name={icons.book_open}/>"Rules"
+        </button>
       </footer>
     </aside>
     if @sheet == :new_bout { <NewBout on.close={@sheet = none}/> }
+    if @sheet == :rules { <Rules on.close={@sheet = none}/> }
   </main>
 }

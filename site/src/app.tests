@@ -250,3 +250,26 @@ test "a lesson that's failed says why, and can be tried again" {
   tab.click("Try again")
   expect tab.is_visible("Lesson 1 of 7") and tab.is_visible("Coral has 2 moves left")
 }
+
+test "a hint picks out a crab and its move, and goes once that's made" {
+  tab = open_tab("/")
+  tab.click("Lessons")
+  tab.click("Hint")
+  expect tab.texts(css(".caption")) == ["Hint for Pip: Scuttle 2 east."]
+  tab.click(css(".hinted"))
+  expect tab.count(css(".hinted")) == 0
+  tab.press("h")
+  tab.click(css(".hinted"))
+  expect tab.is_visible("Coral wins")
+}
+
+test "the keys play, but not for the computer or behind the rules" {
+  tab = open_tab("/")
+  tab.click("Rules")
+  tab.press("s")
+  tab.click("Close")
+  for key in ["c", "c", "s", "e", "e", "s"] { tab.press(key) }
+  expect tab.texts(css(".commentary li")) == ["Coral ends its turn.", "Mango splits 4 into 2 + 2."]
+  tab.press("u")
+  expect tab.is_visible("Coral has 1 move left")
+}

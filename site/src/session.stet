@@ -21,6 +21,8 @@ pub var bout = @last_bout.value.replayed()
 var chosen: CrabId = 0
 var pointed_at: Move? = none
 
+pub var hint: Play? = none
+
 // A raid is remembered by its thief and its victim, so that its route keeps up as they move.
 var hovered_raid: (CrabId, CrabId)? = none
 var pinned_raid: (CrabId, CrabId)? = none
@@ -74,11 +76,23 @@ fn show(take next: Bout) {
   @bout = next
   @chosen = 0
   @pinned_raid = none
-  stop_pointing()
+  clear_marks()
 }
 
 pub fn select(id: CrabId) {
   if @ready_crabs.has(id) { @chosen = id }
+}
+
+pub fn select_next() {
+  id = @selected else return
+  @chosen = @ready_crabs.first_where(other => other > id) else @ready_crabs[0]
+}
+
+pub fn ask_for_hint() {
+  if not @can_play { return }
+  advice = opponent.decide(@game, :champion, 0).plays[0]
+  if advice is :move(move) { @chosen = move.crab }
+  @hint = advice
 }
 
 pub fn preview(move: Move?) { @pointed_at = move }
@@ -108,15 +122,16 @@ pub fn end_turn() {
 
 pub fn undo() {
   @bout.undo()
-  stop_pointing()
+  clear_marks()
 }
 
 fn play(next: Play, feared: Raid? = none) {
-  if @bout.play(next, feared: feared) { stop_pointing() }
+  if @bout.play(next, feared: feared) { clear_marks() }
 }
 
-// A control that's removed never hears the pointer leave it.
-fn stop_pointing() {
+// These were about the old position, and a control that's removed never hears the pointer leave.
+fn clear_marks() {
   @pointed_at = none
   @hovered_raid = none
+  @hint = none
 }

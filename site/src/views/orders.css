@@ -9,9 +9,9 @@
   transition: background 0.3s;
 }
 
-.orders { display: grid; grid-template-columns: repeat(6, 1fr); gap: 0.4rem }
-.orders button { grid-column: span 2; padding-inline: 0.4rem }
-.orders .half { grid-column: span 3 }
+.orders { display: grid; grid-template-columns: repeat(3, 1fr); gap: 0.4rem }
+.orders button { min-height: 2.4rem; padding-inline: 0.4rem }
+.orders .hinted { box-shadow: 0 0 0 2px var(--gold) }
 .orders .risky { border: 1px dashed #ff8f9c; color: #ffb9bd }
 
 .caption strong { color: #a5122d }

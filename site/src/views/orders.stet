@@ -24,13 +24,15 @@ pub view Orders() {
     <StepButton step={:drop(:left)}>"Drop left"</StepButton>
     <StepButton step={:split}><Icon name={icons.split}/>"Split"</StepButton>
     <StepButton step={:drop(:right)}>"Drop right"</StepButton>
-    <button class="half" disabled={session.bout.history.is_empty()} on.click={session.undo()}>
+    <button disabled={session.bout.history.is_empty()} on.click={session.undo()}>
       <Icon name={icons.undo_2}/>"Undo"
+    </button>
+    <button disabled={not session.can_play} on.click={session.ask_for_hint()}>
+      <Icon name={icons.lightbulb}/>"Hint"
     </button>
 
     // Between friends, a double click would otherwise throw away the other side's turn too.
     <button
-      class="half"
       disabled={not session.can_play}
       on.click={if event.click_count < 2 { session.end_turn() }}
     >
@@ -44,6 +46,7 @@ view StepButton(step: Step, children: view()) {
 
   <button
     disabled={@move is none}
+    class.hinted={@move is some(offered) and session.hint == :move(offered)}
     class.risky={@move is some(offered) and planner.danger_after(session.game, offered) is not none}
     on.click={session.take_step(step)}
     on.pointerenter={session.preview(@move)}
@@ -63,6 +66,10 @@ pub view Caption() {
           <strong>" Then {words.warning(raid)}."</strong>
         }
       </span>
+    } else if session.hint is some(:move(move)) {
+      <b>"Hint for {words.name(move.crab)}: {words.order(session.game.board, move)}."</b>
+    } else if session.hint is some(:rest) {
+      <b>"Hint: End your turn."</b>
     } else if session.selected is some(id) {
       "{words.name(id)} is ready. A circle scuttles sideways, and an arrow pivots."
     }

@@ -4,6 +4,7 @@
 .chevrons { fill: none; stroke: var(--ink); stroke-width: 3 }
 .prize { fill: var(--gold) }
 .risky .mark { fill: #ffb9bd; stroke: var(--alarm); stroke-dasharray: 4 4 }
+.hinted .reach { fill: var(--gold); opacity: 0.6; animation: glow 0.6s infinite alternate }
 text { fill: var(--ink); font-size: 15px; font-weight: 800; text-anchor: middle }
 
 .lasso {
@@ -17,3 +18,4 @@ text { fill: var(--ink); font-size: 15px; font-weight: 800; text-anchor: middle 
 .target:is(:hover, :focus-visible) .mark { stroke-width: 5 }
 
 @keyframes circle { to { transform: rotate(1turn) } }
+@keyframes glow { from { opacity: 0.25 } to { opacity: 0.85 } }

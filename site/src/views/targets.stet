@@ -49,6 +49,7 @@ view Target(move: Move, children: view(), ...g) {
 
   <g
     class="target"
+    class.hinted={session.hint == :move(move)}
     class.risky={@danger is not none}
     aria-description={@danger.map(words.warning)}
     role="button"
