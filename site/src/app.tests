@@ -273,3 +273,10 @@ test "the keys play, but not for the computer or behind the rules" {
   tab.press("u")
   expect tab.is_visible("Coral has 1 move left")
 }
+
+test "regrowth is called out, and shows on the anemones" {
+  tab = open_for_two()
+  for label in ["Split", "End turn", "End turn", "End turn"] { tab.click(label) }
+  expect tab.texts(css(".callout")) == ["+2"]
+  expect tab.texts(css("#crab-0 .pompom")) == ["3", "4"]
+}

@@ -1,6 +1,6 @@
 // A game, with who is playing it and all that has happened so far.
 import json { Json }
-import ./board { Board, Side }
+import ./board { Board, CrabId, Side }
 import ./game { Game, Play }
 import ./lessons { Lesson }
 import ./opponent { Level }
@@ -42,6 +42,11 @@ pub data Entry { before: Game, play: Play, after: Game, feared: Raid? = none }
 pub fn Entry.unweathered(self) -> Board {
   :move(move) = @play else return @before.board
   @before.board.after(move) else panic("an entry's move was refused")
+}
+
+// How much a crab's anemones regrew as the turn ended. It's negative if they withered.
+pub fn Entry.growth(self, id: CrabId) -> Int {
+  @after.board.crabs[id].claws.total() - @unweathered().crabs[id].claws.total()
 }
 
 pub type Bout {

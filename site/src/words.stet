@@ -48,13 +48,11 @@ pub fn report(entry: Entry) -> List<Text> {
     lines.push("{team(entry.before.turn)} ends its turn.")
   }
 
-  unweathered = entry.unweathered()
   for id in crab_ids {
-    member = entry.after.board.crabs[id]
-    growth = member.claws.total() - unweathered.crabs[id].claws.total()
+    growth = entry.growth(id)
     if growth > 0 { lines.push("{name(id)} regrows {growth} in the water.") }
     if growth < 0 { lines.push("{name(id)} loses {-growth} to the sun.") }
-    if member.is_out() and not entry.before.board.crabs[id].is_out() {
+    if entry.after.board.crabs[id].is_out() and not entry.before.board.crabs[id].is_out() {
       lines.push("{name(id)} is empty-clawed, and burrows away.")
     }
   }

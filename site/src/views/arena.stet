@@ -1,9 +1,10 @@
 // The whole picture, from the sand up.
-import ../board { CrabId, crab_ids, side_of }
+import ../board { Board, CrabId, crab_ids, side_of }
 import ../session
 import ../words
 import ./beach { Beach }
 import ./boxer { Boxer }
+import ./effects { Effects, origin_of_gain }
 import ./geometry { center, hexagon }
 import ./route { Alarm, Route }
 import ./shore { Shore }
@@ -18,28 +19,46 @@ pub view Arena() {
     for id in crab_ids {
       if not board.crabs[id].is_out() { <Spot id={id}/> }
     }
-    <g class="figures" aria-hidden="true">
-      if session.traced is some(raid) {
-        <Route raid={raid} goal={board.crabs[raid.victim].cell}/>
-      }
-      for id in crab_ids {
-        <g id="crab-{id}" class.faded={session.previewed?.crab == id}>
-          <Boxer crab={board.crabs[id]} side={side_of(id)} name={words.name(id)}/>
-        </g>
-      }
-      if session.previewed is some(move) and board.after(move) is some(next) {
-        <g class="preview" key={words.order(board, move)}>
-          <Boxer crab={next.crabs[move.crab]} side={side_of(move.crab)}/>
-        </g>
-      }
-      for id in crab_ids {
-        if session.threats.any(raid => raid.victim == id) {
-          <Alarm id={id} cell={board.crabs[id].cell}/>
-        }
-      }
-    </g>
+    <Figures board={board}/>
     <Targets/>
+    if session.bout.history.last() is some(entry) {
+      <g aria-hidden="true" key={session.bout.history.size}><Effects entry={entry}/></g>
+    }
   </svg>
+}
+
+view Figures(board: Board) {
+  <g aria-hidden="true">
+    if session.traced is some(raid) {
+      <Route raid={raid} goal={board.crabs[raid.victim].cell}/>
+    }
+    for id in crab_ids {
+      <g id="crab-{id}" class.faded={session.previewed?.crab == id}>
+        <Boxer
+          crab={board.crabs[id]}
+          side={side_of(id)}
+          name={words.name(id)}
+          origin={
+            if session.bout.history.last() is some(entry) {
+              origin_of_gain(entry, id)
+            } else {
+              none
+            }
+          }
+        />
+      </g>
+    }
+    if session.previewed is some(move) and board.after(move) is some(next) {
+      <g class="preview" key={words.order(board, move)}>
+        <Boxer crab={next.crabs[move.crab]} side={side_of(move.crab)}/>
+      </g>
+    }
+    for id in crab_ids {
+      if session.threats.any(raid => raid.victim == id) {
+        <Alarm id={id} cell={board.crabs[id].cell}/>
+      }
+    }
+  </g>
 }
 
 // The cell under a crab, which is pressed to select it.

@@ -25,6 +25,13 @@ path { stroke-linecap: round; stroke-linejoin: round }
   text-anchor: middle;
 }
 
+.arriving { animation: arrive 0.6s ease-in-out }
+
+@keyframes arrive {
+  from { translate: var(--from-x) var(--from-y) }
+  50% { scale: 1.2 }
+}
+
 @keyframes patter {
   25% { transform: rotate(13deg) }
   75% { transform: rotate(-13deg) }

@@ -5,7 +5,8 @@ import ../crab { Crab }
 import ./geometry { Point, center, nearest_angle, polar }
 import ./pompom { Pompom }
 
-pub view Boxer(crab: Crab, side: Side, name: Str = "") {
+// An anemone that appears in a claw flies there from `origin`.
+pub view Boxer(crab: Crab, side: Side, name: Str = "", origin: Point? = none) {
   var angle = 60 * crab.facing
 
   task turn_the_short_way {
@@ -30,9 +31,17 @@ pub view Boxer(crab: Crab, side: Side, name: Str = "") {
       <Shell/>
       for claw in Claw.all {
         if crab.claws.get(claw) is some(anemone) {
-          <g class="claw-{claw.name}" transform="translate({grip(claw).text()})">
+          tip = claw_tip(crab, claw)
+          from = origin else tip
+          <g class="claw-{claw.name}" transform="translate({grip(claw, 0).text()})">
             <g class="upright" style.transform="rotate({-@angle}deg)">
-              <Pompom anemone={anemone}/>
+              <g
+                class="arriving"
+                style.--from-x="{from.x - tip.x}px"
+                style.--from-y="{from.y - tip.y}px"
+              >
+                <Pompom anemone={anemone}/>
+              </g>
             </g>
           </g>
         }
@@ -51,8 +60,14 @@ fn guarded_edges(hand: F64) -> Text {
   "M" + [4.0, 60.0, 120.0].map(angle => polar(hand * angle, 53.0).text()).join("L")
 }
 
-fn grip(claw: Claw) -> Point {
-  Point { x: if claw == :left { -25.0 } else { 25.0 }, y: -23.0 }
+pub fn claw_tip(crab: Crab, claw: Claw) -> Point {
+  (at, offset) = (center(crab.cell), grip(claw, crab.facing))
+  Point { x: at.x + offset.x, y: at.y + offset.y }
+}
+
+// Where a claw holds its anemone, from the middle of the crab.
+fn grip(claw: Claw, facing: Int) -> Point {
+  polar(60.0 * F64(facing) + if claw == :left { -50.0 } else { 50.0 }, 32.0)
 }
 
 // The legs and the claw on the right.
