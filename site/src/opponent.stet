@@ -58,10 +58,15 @@ fn raid_after(game: Game, plays: [Play], victim: CrabId) -> Raid? {
   planner.threats(try game.after_all(plays), game.turn).first_where(raid => raid.victim == victim)
 }
 
-// Every turn, with the best standing first.
+// One turn for each position that the side to move can leave, with the best standing first.
 fn rank_at_a_glance(game: Game, whim: Int, seed: u32) -> List<Turn> {
   var dice = random.new(seed), turns = List<Turn>(), seen = Set<Game>()
-  collect_turns(game, [], edit seen, edit turns)
+  collect_turns(game, [], edit turns)
+
+  // The shortest way to a position is the one that's kept, so that no crab dithers.
+  turns.sort_by(turn => turn.plays.count(play => play != :rest))
+  turns.retain(turn => seen.add(turn.outcome))
+
   for edit turn in turns {
     turn.score = standing(turn.outcome, game.turn) + dice.below(whim + 1)
   }
@@ -69,13 +74,12 @@ fn rank_at_a_glance(game: Game, whim: Int, seed: u32) -> List<Turn> {
   turns.sorted_by(turn => -turn.score)
 }
 
-// Adds one turn for each position that the side to move can leave.
-fn collect_turns(game: Game, so_far: [Play], edit seen: Set<Game>, edit turns: List<Turn>) {
+fn collect_turns(game: Game, so_far: [Play], edit turns: List<Turn>) {
   for play in [Play.rest] + game.moves().map(move => Play.move(move)) {
     next = game.after(play) else panic("a play on offer was refused")
     if next.turn == game.turn and not next.is_over() {
-      collect_turns(next, so_far + [play], edit seen, edit turns)
-    } else if seen.add(next) {
+      collect_turns(next, so_far + [play], edit turns)
+    } else {
       turns.push(Turn { plays: so_far + [play], outcome: next })
     }
   }

@@ -46,6 +46,12 @@ test "it plays a whole turn, and never splits a safe crab open" (seed: u32, leve
   }
 }
 
+test "it never pivots one crab twice in a turn" (seed: u32) {
+  if decide(scuffle(seed), :hatchling, seed).plays is [:move(first), :move(second)] {
+    expect first.crab != second.crab or first.step is not :pivot(_) or second.step is not :pivot(_)
+  }
+}
+
 fn duel(pool: Pool, coral: Level, indigo: Level) -> Side? {
   var game = pool.opening()
   while not game.is_over() {
