@@ -18,6 +18,7 @@
 button:not(.primary, .ghost, .plain) { background: #ffffff17; border-color: #ffffff2b }
 button:not(.primary, :disabled):hover { background: #ffffff2b }
 
+h2, h3 { font-family: var(--font-heading) }
 dialog { background: var(--deep) }
 dialog h2 { font-size: 1.6rem }
 

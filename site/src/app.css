@@ -9,6 +9,12 @@ aside { display: flex; flex-direction: column; gap: 0.9rem; padding: 1rem; backg
 footer { display: flex; flex-wrap: wrap; justify-content: space-between; padding-top: 0.6rem; border-top: 1px solid #ffffff1f }
 footer button { padding-inline: 0.5rem }
 
+/* A phone needs all of its width for the cells, so the sand around them is cropped. */
+@media (max-width: 520px) {
+  .arena { margin-inline: -4% }
+  .stage { padding-bottom: 0.4rem }
+}
+
 @media (min-width: 800px) {
   main { grid-template: 100dvh / minmax(0, 1fr) clamp(19rem, 29vw, 25rem) }
   .stage { display: flex; flex-direction: column }

@@ -16,7 +16,7 @@ var sheet: Sheet? = none
 
 view Page() {
   <main class="dark" on.keydown={keys.press(event)}>
-    <div class="stage">
+    <div id="stage" class="stage">
       <header>
         <h1>"Pompoms " <span>"at Low Tide"</span></h1>
         <TideGauge round={session.game.round}/>

@@ -1,4 +1,4 @@
-import test_tabs { BrowserTab, css, open_tab, wait }
+import test_tabs { BrowserTab, css, open_blank_tab, open_tab, wait }
 
 with test_tabs
 
@@ -42,7 +42,7 @@ test "a double click on Split splits once, and a drop frees the claw that it nam
   expect tab.is_disabled("Drop right")
   tab.double_click("Split")
   expect tab.texts(css("#crab-0 .pompom")) == ["2", "3"]
-  tab.click("Drop right")
+  tab.click("Drop right 3")
   expect tab.texts(css("#crab-0 .pompom")) == ["2"]
 }
 
@@ -108,7 +108,7 @@ test "the score and the commentary follow a split and a drop" {
   tab = open_tab("/")
   tab.click("Split")
   expect tab.texts(css(".score b")) == ["15", "15"]
-  tab.click("Drop left")
+  tab.click("Drop left 2")
   expect tab.texts(css(".score b")) == ["13", "15"]
   expect tab.texts(css(".commentary li")) == ["Pip drops the left 2.", "Pip splits 5 into 2 + 3."]
 }
@@ -163,7 +163,7 @@ test "a new bout has the rival and pool that were chosen, and none of the old co
   wait(1s)
   tab.click("New bout")
   tab.click(css("label", showing: "Champion"))
-  tab.click(css("label", showing: "The Elbow"))
+  tab.click(css("label", showing: "Elbow"))
   tab.click("Start")
   wait(5s)
   expect tab.texts(css(".score span")) == ["You", "Champion"]
@@ -214,7 +214,7 @@ const solutions = [
   ("Scuttle 2 east", "Steal Jab’s 3 with a bigger 4"),
   ("Pivot to face south", "Steal Jab’s 3 with a bigger 4"),
   ("Scuttle 2 east", "Steal Jab’s 5 past an empty right claw"),
-  ("Drop right", "Steal Jab’s 5 from behind"),
+  ("Drop right 4", "Steal Jab’s 5 from behind"),
   ("Split", "End turn"),
   ("Pivot to face northeast", "Scuttle 2 northwest"),
 ]
@@ -279,4 +279,23 @@ test "regrowth is called out, and shows on the anemones" {
   for label in ["Split", "End turn", "End turn", "End turn"] { tab.click(label) }
   expect tab.texts(css(".callout")) == ["+2"]
   expect tab.texts(css("#crab-0 .pompom")) == ["3", "4"]
+}
+
+test "a phone fits the page, plays by touch, and scrolls back up for a lesson" {
+  tab = open_blank_tab()
+  tab.add_touch_screen()
+  tab.resize(360, 640)
+  tab.visit("/")
+  expect not tab.overflows_horizontally(css("html"))
+  tab.tap("Pivot to face south")
+  expect tab.is_visible("Coral has 1 move left") and tab.count(css(".preview")) == 0
+  tab.tap("Lessons")
+  expect tab.bounding_box(css("h1")).y > 0.0
+}
+
+test "no run of random presses breaks the page" {
+  set_time_limit(2m)
+  tab = open_tab("/")
+  tab.run_random_steps(150)
+  expect tab.count(css("h1")) == 1
 }

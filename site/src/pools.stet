@@ -6,11 +6,11 @@ import ./crab { Crab }
 import ./game { Game }
 import ./hex { Cell }
 
-pub table Pool | title: Str     | rock: Cell {
-  flats        | "The Flats"    | Cell(3, 0)
-  narrows      | "The Narrows"  | Cell(2, 0)
-  elbow        | "The Elbow"    | Cell(2, -1)
-  doorstep     | "The Doorstep" | Cell(1, 1)
+pub table Pool | title: Str | rock: Cell {
+  flats        | "Flats"    | Cell(3, 0)
+  narrows      | "Narrows"  | Cell(2, 0)
+  elbow        | "Elbow"    | Cell(2, -1)
+  doorstep     | "Doorstep" | Cell(1, 1)
 }
 
 pub Pool is Json

@@ -73,6 +73,8 @@ pub fn start(setup: Setup) { show(Bout(setup)) }
 pub fn leave_lessons() { show(@last_bout.value.replayed()) }
 
 fn show(take next: Bout) {
+  // On a phone, the buttons that lead here are a long way below the pool.
+  Window.scroll_to("stage")
   @bout = next
   @chosen = 0
   @pinned_raid = none

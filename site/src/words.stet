@@ -131,3 +131,17 @@ pub fn shortfall(lesson: Lesson, game: Game) -> Text {
   if lesson.goal == :win { return "Indigo still has an anemone." }
   "{warning(planner.threats(game, :coral)[0])}."
 }
+
+// What the player most needs to know about the crab that's selected.
+pub fn guidance(game: Game, id: CrabId) -> Text {
+  cell = game.board.crabs[id].cell
+  if not tide.is_wet(cell, game.round) {
+    return "{name(id)} is on dry sand, where each anemone shrinks by 1 as the turn ends."
+  }
+
+  if not tide.is_wet(cell, game.round + 1) {
+    return "{name(id)}’s cell dries out after this round."
+  }
+
+  "Circles scuttle {name(id)} sideways, and arrows pivot. A red mark risks a theft."
+}

@@ -36,3 +36,10 @@ test "the forecast names the last round before each ebb" {
     "The pool has dried up",
   ]
 }
+
+test "guidance warns of the tide before it costs anything" {
+  board = board_with([crab_at(0, 3, left: 3)], [])
+  expect guidance(Game(board, round: 2), 0).starts_with("Circles scuttle Pip")
+  expect guidance(Game(board, round: 3), 0) == "Pip’s cell dries out after this round."
+  expect guidance(Game(board, round: 4), 0).starts_with("Pip is on dry sand")
+}

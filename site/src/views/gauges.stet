@@ -30,7 +30,7 @@ pub view TideGauge(round: Int) {
 
 pub view Score(bout: Bout) {
   <section class="score">
-    <h2>"Anemone in claw"</h2>
+    <h2>"Total size held"</h2>
     <div class="tug">
       for side in Side.all {
         total = bout.game.board.total(side)

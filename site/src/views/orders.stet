@@ -1,6 +1,7 @@
 // Whose turn it is, and the moves that aren't made in the picture.
 import icons { Icon }
 import ../board { Move, Step }
+import ../claws { Claw }
 import ../planner
 import ../session
 import ../words
@@ -21,9 +22,9 @@ pub view Status() {
 
 pub view Orders() {
   <div class="orders" role="group" aria-label="Orders">
-    <StepButton step={:drop(:left)}>"Drop left"</StepButton>
+    <DropButton claw={:left}/>
     <StepButton step={:split}><Icon name={icons.split}/>"Split"</StepButton>
-    <StepButton step={:drop(:right)}>"Drop right"</StepButton>
+    <DropButton claw={:right}/>
     <button disabled={session.bout.history.is_empty()} on.click={session.undo()}>
       <Icon name={icons.undo_2}/>"Undo"
     </button>
@@ -39,6 +40,17 @@ pub view Orders() {
       <Icon name={icons.check}/>"End turn"
     </button>
   </div>
+}
+
+// It gives the size too, since a crab that faces south has its left claw on the player's right.
+view DropButton(claw: Claw) {
+  <StepButton step={:drop(claw)}>
+    if session.selected is some(id) and session.game.board.crabs[id].claws.are_full() {
+      "Drop {claw.name} {session.game.board.crabs[id].claws.size_in(claw)}"
+    } else {
+      "Drop {claw.name}"
+    }
+  </StepButton>
 }
 
 view StepButton(step: Step, children: view()) {
@@ -71,7 +83,7 @@ pub view Caption() {
     } else if session.hint is some(:rest) {
       <b>"Hint: End your turn."</b>
     } else if session.selected is some(id) {
-      "{words.name(id)} is ready. A circle scuttles sideways, and an arrow pivots."
+      {words.guidance(session.game, id)}
     }
   </p>
 }

@@ -15,3 +15,7 @@ text { fill: var(--ink); font-size: 16px; font-weight: 800; text-anchor: middle 
 .kind-5 .sway { animation-duration: 3.1s }
 
 @keyframes sway { to { transform: rotate(16deg) scale(1.05) } }
+
+@media (max-width: 520px) {
+  text { scale: 1.3 }
+}

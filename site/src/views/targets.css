@@ -8,7 +8,7 @@
 text { fill: var(--ink); font-size: 15px; font-weight: 800; text-anchor: middle }
 
 .lasso {
-  fill: #ffd75e26;
+  fill: none;
   stroke: var(--gold);
   stroke-width: 5;
   stroke-dasharray: 14 11.13;

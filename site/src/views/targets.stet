@@ -8,7 +8,8 @@ import ./geometry { center }
 pub view Targets() {
   board = session.game.board
 
-  for move in session.moves key "{move.crab} {words.order(board, move)}" {
+  // Thefts are listed first. They go on top, so that a press on a victim never pivots the thief.
+  for move in session.moves.reversed() key "{move.crab} {words.order(board, move)}" {
     next = board.after(move) else continue
     mover = next.crabs[move.crab]
     match move.step {
@@ -27,7 +28,7 @@ pub view Targets() {
           move={move}
           transform="translate({center(mover.cell).text()}) rotate({60 * facing})"
         >
-          <circle class="reach" cy="-68" r="26"/>
+          <ellipse class="reach" cy="-72" rx="20" ry="28"/>
           <path class="mark" d="M0-86 11-71H4.5V-58H-4.5V-71H-11Z"/>
         </Target>
       }
