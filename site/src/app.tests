@@ -299,3 +299,19 @@ test "no run of random presses breaks the page" {
   tab.run_random_steps(150)
   expect tab.count(css("h1")) == 1
 }
+
+test "a double click on a turn's last move doesn't move for a friend" {
+  tab = open_for_two()
+  tab.click("Scuttle 1 east")
+  tab.double_click("Split")
+  expect tab.is_visible("Indigo has 2 moves left")
+}
+
+test "leaving the lessons comes back to this tab's bout, whatever another has saved" {
+  (first, second) = (open_tab("/"), open_tab("/"))
+  first.click("Split")
+  first.click("Lessons")
+  second.click("Scuttle 1 east")
+  first.click("Back to the bout")
+  expect first.texts(css(".commentary li")) == ["Pip splits 5 into 2 + 3."]
+}

@@ -2,7 +2,7 @@
 import storage
 import ./board { CrabId, Move, Step, side_of }
 import ./bout { Bout, Setup }
-import ./game { Play }
+import ./game { Play, moves_per_turn }
 import ./opponent
 import ./planner { Raid }
 import ./saved { Saved }
@@ -16,6 +16,9 @@ const longest_plan = 5
 live last_bout = storage.slot("bout", Saved {})
 
 pub var bout = @last_bout.value.replayed()
+
+// The bout to come back to after the lessons.
+var set_aside = Saved {}
 
 // A choice outlasts its turn, so that the same crab is ready when the next one comes.
 var chosen: CrabId = 0
@@ -68,9 +71,12 @@ task play_for_computer {
   }
 }
 
-pub fn start(setup: Setup) { show(Bout(setup)) }
+pub fn start(setup: Setup) {
+  if @bout.setup is not :lesson(_) { @set_aside = Saved.of(@bout) }
+  show(Bout(setup))
+}
 
-pub fn leave_lessons() { show(@last_bout.value.replayed()) }
+pub fn leave_lessons() { show(@set_aside.replayed()) }
 
 fn show(take next: Bout) {
   // On a phone, the buttons that lead here are a long way below the pool.
@@ -111,6 +117,12 @@ pub fn toggle_pin(raid: Raid) {
 pub fn follow(plan: Raid) {
   @pinned_raid = if plan.approach.is_empty() { none } else { plan.parties() }
   take_step(plan.moves()[0].step)
+}
+
+// Whether this is the rest of a double click that has already ended a turn. Between friends, it
+// would otherwise play for the other side.
+pub fn is_stray(click: PointerEvent) -> Bool {
+  click.click_count > 1 and @game.moves_left == moves_per_turn
 }
 
 // Has the selected crab take a step, if it can.

@@ -31,11 +31,9 @@ pub view Orders() {
     <button disabled={not session.can_play} on.click={session.ask_for_hint()}>
       <Icon name={icons.lightbulb}/>"Hint"
     </button>
-
-    // Between friends, a double click would otherwise throw away the other side's turn too.
     <button
       disabled={not session.can_play}
-      on.click={if event.click_count < 2 { session.end_turn() }}
+      on.click={if not session.is_stray(event) { session.end_turn() }}
     >
       <Icon name={icons.check}/>"End turn"
     </button>
@@ -60,7 +58,7 @@ view StepButton(step: Step, children: view()) {
     disabled={@move is none}
     class.hinted={@move is some(offered) and session.hint == :move(offered)}
     class.risky={@move is some(offered) and planner.danger_after(session.game, offered) is not none}
-    on.click={session.take_step(step)}
+    on.click={if not session.is_stray(event) { session.take_step(step) }}
     on.pointerenter={session.preview(@move)}
     on.pointerleave={session.preview(none)}
   >

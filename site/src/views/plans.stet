@@ -20,7 +20,7 @@ pub view Plans() {
             class="plain follow"
             class.now={plan.length() <= session.game.moves_left}
             aria-label="Next move against {words.name(plan.victim)}"
-            on.click={if event.click_count < 2 { session.follow(plan) }}
+            on.click={if not session.is_stray(event) { session.follow(plan) }}
           >
             <Icon name={icons.step_forward}/>
             {plan.length().with_noun("move", "moves")}

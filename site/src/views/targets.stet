@@ -56,7 +56,7 @@ view Target(move: Move, children: view(), ...g) {
     role="button"
     tabindex="0"
     aria-label={words.order(session.game.board, move)}
-    on.click={session.take_step(move.step)}
+    on.click={if not session.is_stray(event) { session.take_step(move.step) }}
     on.keydown.enter={session.take_step(move.step)}
     on.keydown.space.prevent={session.take_step(move.step)}
     on.pointerenter={session.preview(move)}
