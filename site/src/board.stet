@@ -90,6 +90,15 @@ pub fn Board.apply(edit self, move: Move) -> Bool {
     id == move.crab or move.step == :steal(id) or @crabs[id] == old @crabs[id]
   }
 
+  // A theft depends on its two crabs alone, and takes exactly its prize from the victim.
+  claim if move.step is :steal(victim) and side_of(victim) != side_of(move.crab) {
+    if old theft.attempt(@crabs[move.crab], @crabs[victim]) is some(haul) {
+      result and @crabs[victim].claws.total() == old @crabs[victim].claws.total() - haul.prize.size
+    } else {
+      not result
+    }
+  }
+
   claim every id: CrabId { is_sidestep(old @crabs[id], @crabs[id]) }
 
   id = move.crab
