@@ -315,3 +315,25 @@ test "leaving the lessons comes back to this tab's bout, whatever another has sa
   first.click("Back to the bout")
   expect first.texts(css(".commentary li")) == ["Pip splits 5 into 2 + 3."]
 }
+
+test "anemones, guards and marks are drawn on the side that their names say" {
+  tab = open_tab("/")
+  spot = tab.bounding_box(css("#spot-1"))
+  middle = spot.x + spot.width / 2.0
+  expect tab.bounding_box(css("#crab-1 .claw-right text")).x > middle
+  expect tab.bounding_box(css("#crab-1 .guard.right")).x
+    > tab.bounding_box(css("#crab-1 .guard.left")).x
+
+  tab.click(css("#spot-1"))
+  northeast = tab.bounding_box("Pivot to face northeast")
+  expect northeast.x > middle and northeast.y < tab.bounding_box("Pivot to face southeast").y
+  expect tab.bounding_box("Scuttle 1 east").x > middle
+}
+
+test "a plan lights up only while this turn has the moves for it" {
+  tab = open_tab("/")
+  tab.click("Lessons")
+  expect tab.texts(css(".follow.now")) == ["2 moves"]
+  tab.click("Scuttle 1 east")
+  expect tab.texts(css(".follow")) == ["2 moves"] and tab.count(css(".follow.now")) == 0
+}

@@ -55,3 +55,9 @@ test "a split is a danger when it thins the guard that's facing a rival" {
   expect danger_after(game, Move(0, :split))?.theft.prize.size == 2
   expect danger_after(game, Move(0, :scuttle(:left, 1))) is none
 }
+
+test "of two raids that are as quick, the richer one is planned" {
+  // A pivot would beat the 2, but a step round the back reaches the 5.
+  board = board_with([crab_at(-1, 0, facing: 1, left: 3)], [crab_at(0, 0, left: 2, right: 5)])
+  expect raids(board, 0, 4).map(raid => (raid.length(), raid.theft.prize.size)) == [(2, 5)]
+}

@@ -43,3 +43,20 @@ test "guidance warns of the tide before it costs anything" {
   expect guidance(Game(board, round: 3), 0) == "Pip’s cell dries out after this round."
   expect guidance(Game(board, round: 4), 0).starts_with("Pip is on dry sand")
 }
+
+test "a second thought names the crab that stayed whole, and the thief that it feared" {
+  before = Game(board_with([crab_at(0, 3, left: 4)], [crab_at(-2, 3, right: 3)]))
+  feared = planner.danger_after(before, Move(0, :split))
+  lines = report(Entry { before, play: :rest, after: before.left_by(:coral), feared })
+  expect lines[0] == "Pip thinks better of a split, since Jab could take a half."
+}
+
+test "the summary gives a theft to its thief, even when that ended the turn" {
+  var bout = Bout(:lesson(:teamwork))
+  expect bout.play(:move(Move(0, :pivot(1)))) and bout.play(:move(Move(1, :steal(3))))
+  while not bout.game.is_over() { expect bout.play(:rest) }
+
+  // Duchess's 5 is a ring out, and so withers in rounds 10 to 14.
+  expect summary(bout, :indigo)
+    == "Coral was left empty-clawed in round 14. Coral made 1 theft, and Indigo made 0 thefts."
+}
