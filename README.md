@@ -39,7 +39,7 @@ Two rules go beyond SPEC.md, since without them claws only fill up and nobody ca
   ends.
 
 The computer, at every level, won't split a crab if that lets it be robbed next turn when it would
-otherwise have been safe. The commentary says so when that changes its mind.
+otherwise have been safe. The commentary says so when such a split had looked like its best turn.
 
 ## What's proved
 
