@@ -36,10 +36,17 @@ pub fn attempt(thief: Crab, victim: Crab) -> Theft? {
       and thief.claws.get(theft.into) is none
   }
 
-  // A guard that's beaten is itself what's taken, so it always protects the other claw.
+  // A guard that's beaten is itself what's taken, so it always protects the other claw. A side with
+  // no guard gives up the bigger anemone, or the left one if they're equal.
   claim every direction: Direction {
     if result is some(theft) and victim.cell.direction_to(thief.cell) == direction {
-      facing_size(victim, direction) == 0 or theft.prize.size == facing_size(victim, direction)
+      if facing_size(victim, direction) > 0 {
+        theft.from == facing_claw(victim, direction)
+          and theft.prize.size == facing_size(victim, direction)
+      } else {
+        (theft.from == :left)
+          == ((victim.claws.left?.size else 0) >= (victim.claws.right?.size else 0))
+      }
     }
   }
 
@@ -63,9 +70,17 @@ spec fn is_contest(thief: Crab, victim: Crab) -> Bool {
 
 // The arcs again, in degrees, so that the claims don't lean on Crab.arc_toward. Each claw covers
 // the 120 degrees on its own side of straight ahead.
-spec fn facing_size(crab: Crab, direction: Int) -> Int {
+spec fn facing_claw(crab: Crab, direction: Int) -> Claw? {
   bearing = (360 + 30 + 60 * direction - 60 * crab.facing) % 360
-  if bearing < 120 { return crab.claws.right?.size else 0 }
-  if bearing > 240 { return crab.claws.left?.size else 0 }
-  0
+  if bearing < 120 { return :right }
+  if bearing > 240 { return :left }
+  none
+}
+
+spec fn facing_size(crab: Crab, direction: Int) -> Int {
+  match facing_claw(crab, direction) {
+    some(:left) => crab.claws.left?.size else 0
+    some(:right) => crab.claws.right?.size else 0
+    none => 0
+  }
 }

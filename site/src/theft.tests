@@ -11,6 +11,13 @@ test "a bigger anemone takes the smaller one that faces it, and not the one behi
     == Theft { encounter, prize: Anemone { size: 2, full_size: 2 }, from: :left, into: :left }
 }
 
+test "of two equal anemones, the guard that's beaten is taken, and from behind the left one" {
+  victim = crab_at(0, 0, left: 3, right: 3)
+  expect attempt(crab_at(1, 0, left: 4), victim)?.from == :right
+  expect attempt(crab_at(-1, 0, right: 4), victim)?.from == :left
+  expect attempt(crab_at(0, 1, left: 1), victim)?.from == :left
+}
+
 test "a tie holds" {
   expect prize_size(crab_at(-1, 0, right: 3), crab_at(0, 0, left: 3, right: 1)) == 0
 }
