@@ -1,6 +1,6 @@
 // The six crabs on the shore, and the moves that they can make.
 import json { Json }
-import ./claws { Claw, Claws }
+import ./claws { Anemone, Claw, Claws }
 import ./crab { Crab, Facing, facings }
 import ./hex { Cell }
 import ./theft
@@ -79,11 +79,18 @@ pub fn Board.total(self, side: Side) -> Int {
 
 // Returns false, and changes nothing, if the move isn't allowed.
 pub fn Board.apply(edit self, move: Move) -> Bool {
+  claim result == (old self).allows(move)
   claim result or identical(self, old self)
+  claim if result { is_outcome(old self, move, self) }
 
-  // Nothing but a drop changes how much anemone there is on the shore.
+  // Nothing but a drop changes how much anemone there is on the shore, and that loses just the
+  // anemone in the claw that it names.
   claim move.step is :drop(_)
     or @total(:coral) + @total(:indigo) == old (@total(:coral) + @total(:indigo))
+  claim if result and move.step is :drop(claw) {
+    @total(side_of(move.crab))
+      == old (@total(side_of(move.crab)) - @crabs[move.crab].claws.size_in(claw))
+  }
 
   // Nothing but a theft touches another crab.
   claim every id: CrabId {
@@ -121,6 +128,61 @@ pub fn Board.apply(edit self, move: Move) -> Bool {
   true
 }
 
+// When a move is legal, in the rules' own terms.
+pub spec fn Board.allows(self, move: Move) -> Bool {
+  mover = @crabs[move.crab]
+  (left, right) = (mover.claws.left?.size else 0, mover.claws.right?.size else 0)
+  left + right > 0 and match move.step {
+    :scuttle(leading, distance) =>
+      @is_vacant(beside(mover, leading, 1)) and @is_vacant(beside(mover, leading, distance))
+    :pivot(facing) => facing != mover.facing
+    :split => min(left, right) == 0 and max(left, right) >= 2
+    :drop(_) => min(left, right) > 0
+    :steal(victim) =>
+      (victim < 3) != (move.crab < 3) and theft.attempt(mover, @crabs[victim]) is not none
+  }
+}
+
+// All that a legal move does. It leaves only one board that `after` could be.
+pub spec fn is_outcome(before: Board, move: Move, after: Board) -> Bool {
+  (was, now) = (before.crabs[move.crab], after.crabs[move.crab])
+  after.rocks == before.rocks
+    and (every id: CrabId {
+      id == move.crab or move.step == :steal(id) or after.crabs[id] == before.crabs[id]
+    })
+    and match move.step {
+      :scuttle(leading, distance) => now == Crab { ..was, cell: beside(was, leading, distance) }
+      :pivot(facing) => now == Crab { ..was, facing }
+      :split => was.claws.split() is some(claws) and now == Crab { ..was, claws }
+      :drop(claw) => now == with_claw(was, claw, none)
+      :steal(victim) => theft.attempt(was, before.crabs[victim]) is some(haul)
+        and now == with_claw(was, haul.into, haul.prize)
+        and after.crabs[victim] == with_claw(before.crabs[victim], haul.from, none)
+    }
+}
+
+// A crab's right is a quarter turn clockwise from straight ahead, and its left is straight across.
+spec fn beside(member: Crab, side: Claw, distance: Distance) -> Cell {
+  member.cell.toward(
+    (member.facing + 1) % 6,
+    distance: if side == :right { distance } else { -distance },
+  )
+}
+
+spec fn Board.is_vacant(self, cell: Cell) -> Bool {
+  opaque
+  max(max(cell.q.abs(), cell.r.abs()), (cell.q + cell.r).abs()) <= hex.shore_radius
+    and not @rocks.has(cell)
+    and every id: CrabId { @crabs[id].cell != cell or @crabs[id].claws == Claws {} }
+}
+
+spec fn with_claw(member: Crab, claw: Claw, held: Anemone?) -> Crab {
+  match claw {
+    :left => Crab { ..member, claws: Claws { left: held, right: member.claws.right } }
+    :right => Crab { ..member, claws: Claws { left: member.claws.left, right: held } }
+  }
+}
+
 // A crab that has left its cell went one or two cells straight to one side, without turning.
 spec fn is_sidestep(before: Crab, after: Crab) -> Bool {
   after.cell == before.cell
@@ -136,12 +198,20 @@ pub fn Board.weather(edit self, side: Side, round: Int) {
 
 // The board as it would be after a move, or none if that isn't allowed.
 pub fn Board.after(self, move: Move) -> Board? {
+  claim (result is not none) == @allows(move)
+  claim if result is some(next) { is_outcome(self, move, next) }
+
   var next = self
   if next.apply(move) { next } else { none }
 }
 
 // Everything that one crab could do next.
 pub fn Board.steps(self, id: CrabId) -> List<Step> {
+  claim every step in result { @allows(Move(id, step)) }
+  claim every step: Step {
+    if @allows(Move(id, step)) { result.has(step) }
+  }
+
   mover = @crabs[id]
   var steps = List<Step>()
   if mover.is_out() { return steps }
@@ -150,14 +220,26 @@ pub fn Board.steps(self, id: CrabId) -> List<Step> {
     if theft.attempt(mover, @crabs[victim]) is not none { steps.push(:steal(victim)) }
   }
 
+  prove every victim: CrabId {
+    if @allows(Move(id, :steal(victim))) { steps.has(:steal(victim)) }
+  }
+
   for claw in Claw.all {
     if @walk(id, claw, 1) is not none { steps.push(:scuttle(claw, 1)) }
     if @walk(id, claw, 2) is not none { steps.push(:scuttle(claw, 2)) }
   }
 
+  prove every claw: Claw {
+    every distance: Distance {
+      if @allows(Move(id, :scuttle(claw, distance))) { steps.has(:scuttle(claw, distance)) }
+    }
+  }
+
   for facing in facings {
     if facing != mover.facing { steps.push(:pivot(facing)) }
   }
+
+  prove every facing: Facing { facing == mover.facing or steps.has(:pivot(facing)) }
 
   if mover.claws.split() is not none { steps.push(:split) }
   if mover.claws.are_full() { steps.extend([:drop(:left), :drop(:right)]) }
@@ -166,6 +248,10 @@ pub fn Board.steps(self, id: CrabId) -> List<Step> {
 
 // Where a scuttle would end, or none if anything is in its way.
 fn Board.walk(self, id: CrabId, leading: Claw, distance: Distance) -> Cell? {
+  spec end = beside(@crabs[id], leading, distance)
+  claim (result is not none) == (@is_vacant(beside(@crabs[id], leading, 1)) and @is_vacant(end))
+  claim result is none or result == end
+
   direction = @crabs[id].sideways(leading)
   first = @crabs[id].cell.toward(direction)
   last = @crabs[id].cell.toward(direction, distance: distance)
@@ -173,5 +259,7 @@ fn Board.walk(self, id: CrabId, leading: Claw, distance: Distance) -> Cell? {
 }
 
 fn Board.is_free(self, cell: Cell) -> Bool {
+  claim result == @is_vacant(cell)
+
   is_sand(cell, @rocks) and not @crabs.any(other => other.is_at(cell))
 }

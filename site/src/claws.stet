@@ -53,6 +53,15 @@ pub fn Claws.split(self) -> Claws? {
       and -1 <= left.size - right.size <= 1
   }
 
+  // Both halves can grow back to what their parent could, and the larger stays where it was.
+  claim every claw: Claw {
+    if result is some(halves) and @get(claw) is some(parent) {
+      halves.left?.full_size == parent.full_size
+        and halves.right?.full_size == parent.full_size
+        and halves.size_in(claw) >= halves.size_in(claw.other())
+    }
+  }
+
   claw = @stronger()
   anemone = try @get(claw)
   if @are_full() or anemone.size < 2 { return none }
