@@ -4,7 +4,7 @@ import ./claws { Anemone, Claw, Claws }
 import ./crab { Crab, Facing, facings }
 import ./hex { Cell }
 import ./theft
-import ./tide
+import ./tide { Round }
 
 pub type Side = coral | indigo
 
@@ -17,6 +17,8 @@ pub type CrabId = Int where 0 <= it <= 5
 pub const crab_ids: List<CrabId> = [0, 1, 2, 3, 4, 5]
 
 pub fn Side.crab_ids(self) -> [CrabId; 3] {
+  claim every id: CrabId { result.has(id) == (side_of(id) == self) }
+
   if self == :coral { [0, 1, 2] } else { [3, 4, 5] }
 }
 
@@ -192,8 +194,22 @@ spec fn is_sidestep(before: Crab, after: Crab) -> Bool {
 }
 
 // Regrows or withers one side's anemones, as its turn ends.
-pub fn Board.weather(edit self, side: Side, round: Int) {
+pub fn Board.weather(edit self, side: Side, round: Round) {
+  claim is_weathered(old self, side, round, self)
+
   for id in side.crab_ids() { @crabs[id].claws = tide.weathered(@crabs[id], round) }
+}
+
+// The tide has reached every crab of one side and none of the other, and has moved nothing.
+pub spec fn is_weathered(before: Board, side: Side, round: Round, after: Board) -> Bool {
+  after.rocks == before.rocks and every id: CrabId {
+    if side_of(id) == side {
+      after.crabs[id] == Crab { ..before.crabs[id], claws: after.crabs[id].claws }
+        and tide.is_weathered(before.crabs[id], round, after.crabs[id].claws)
+    } else {
+      after.crabs[id] == before.crabs[id]
+    }
+  }
 }
 
 // The board as it would be after a move, or none if that isn't allowed.

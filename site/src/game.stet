@@ -1,7 +1,7 @@
 // Turns, rounds and winning.
 import json { Json }
-import ./board { Board, Move, Side, side_of }
-import ./tide
+import ./board { Board, CrabId, Move, Side, is_weathered, side_of }
+import ./tide { Round }
 
 pub const moves_per_turn = 2
 
@@ -14,12 +14,14 @@ pub Play is Json
 
 pub type Game {
   pub readonly board: Board,
-  pub readonly round: Int,
+  pub readonly round: Round,
   pub readonly turn: Side,
   pub readonly moves_left: MovesLeft = moves_per_turn,
 }
 
-pub fn Game.new(board: Board, round: Int = 1, turn: Side = :coral) -> Game {
+pub fn Game.new(board: Board, round: Round = 1, turn: Side = :coral) -> Game {
+  claim result.moves_left == 2
+
   Game { board, round, turn }
 }
 
@@ -37,7 +39,9 @@ pub fn Game.is_over(self) -> Bool { @winner() is not none }
 
 // Returns false, and changes nothing, if the play isn't allowed.
 pub fn Game.play(edit self, play: Play) -> Bool {
+  claim result == (old self).allows(play)
   claim result or identical(self, old self)
+  claim if result { is_sequel(old self, play, self) }
   claim if old @is_over() { not result }
   claim if result and play is :move(move) { side_of(move.crab) == old @turn }
 
@@ -58,8 +62,40 @@ pub fn Game.play(edit self, play: Play) -> Bool {
   true
 }
 
+pub spec fn Game.allows(self, play: Play) -> Bool {
+  is_contested(@board) and match play {
+    :move(move) => side_of(move.crab) == @turn and @board.allows(move)
+    :rest => true
+  }
+}
+
+// All that a legal play does. A turn ends with a rest or with its second move, unless that wins.
+pub spec fn is_sequel(before: Game, play: Play, after: Game) -> Bool {
+  :move(move) = play else return is_next_turn(before, before.board, after)
+  moved = before.board.after(move) else return false
+  if before.moves_left == 1 and is_contested(moved) { return is_next_turn(before, moved, after) }
+
+  after.board == moved
+    and after.round == before.round
+    and after.turn == before.turn
+    and (after.moves_left == 1 or not is_contested(moved))
+}
+
+// The tide acts on the side that has just played, where its moves have left it. A round ends with
+// indigo's turn.
+spec fn is_next_turn(before: Game, moved: Board, after: Game) -> Bool {
+  is_new_round = before.turn == :indigo and is_contested(after.board)
+  is_weathered(moved, before.turn, before.round, after.board)
+    and after.round == before.round + (if is_new_round { 1 } else { 0 })
+    and after.turn != before.turn
+    and after.moves_left == 2
+}
+
 // The game as it would be after a play, or none if that isn't allowed.
 pub fn Game.after(self, play: Play) -> Game? {
+  claim (result is not none) == @allows(play)
+  claim if result is some(next) { is_sequel(self, play, next) }
+
   var next = self
   if next.play(play) { next } else { none }
 }
@@ -79,11 +115,23 @@ pub fn Game.left_by(self, side: Side) -> Game {
 }
 
 pub fn Game.moves(self) -> List<Move> {
+  claim every move in result { @allows(:move(move)) }
+  claim every move: Move {
+    if @allows(:move(move)) { result.has(move) }
+  }
+
   if @is_over() { return [] }
-  @turn.crab_ids().flat_map(id => @board.steps(id).map(step => Move(id, step)))
+  moves = @turn.crab_ids().flat_map(id => @board.steps(id).map(step => Move(id, step)))
+  prove every id in @turn.crab_ids() {
+    every step in @board.steps(id) { moves.has(Move(id, step)) }
+  }
+
+  moves
 }
 
 fn Game.end_turn(edit self) {
+  claim is_next_turn(old self, old @board, self)
+
   // Once the pool is dry, every turn costs its side something, so nobody can stall for ever.
   claim if old @round >= tide.dry_round and is_armed(old @board, old @turn) {
     @board.total(old @turn) < (old @board).total(old @turn)
@@ -94,6 +142,8 @@ fn Game.end_turn(edit self) {
   @turn = @turn.rival()
   @moves_left = moves_per_turn
 }
+
+spec fn is_contested(board: Board) -> Bool { is_armed(board, :coral) and is_armed(board, :indigo) }
 
 spec fn is_armed(board: Board, side: Side) -> Bool {
   any id in side.crab_ids() {

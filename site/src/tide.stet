@@ -1,7 +1,9 @@
 // The tide goes out as the rounds go by. That herds the crabs together, and ends every bout.
-import ./claws { Claws }
+import ./claws { Anemone, Claws }
 import ./crab { Crab }
 import ./hex { Cell, shore_radius }
+
+pub type Round = Int where it >= 1
 
 pub const rounds_per_ebb = 3
 
@@ -16,7 +18,30 @@ pub fn is_wet(cell: Cell, round: Int) -> Bool { cell.ring() <= waterline(round) 
 pub fn is_growing_round(round: Int) -> Bool { round % 2 == 0 }
 
 // What a crab will hold if its side ends a turn with it standing there.
-pub fn weathered(member: Crab, round: Int) -> Claws {
+pub fn weathered(member: Crab, round: Round) -> Claws {
+  claim is_weathered(member, round, result)
+
   if not is_wet(member.cell, round) { return member.claws.withered() }
   if is_growing_round(round) { member.claws.regrown() } else { member.claws }
+}
+
+pub spec fn is_weathered(member: Crab, round: Round, after: Claws) -> Bool {
+  change = growth_at(member.cell, round)
+  has_grown(member.claws.left, change, after.left)
+    and has_grown(member.claws.right, change, after.right)
+}
+
+// The tide again, so that the claims don't lean on is_wet. The middle is under water until round 12
+// ends, and each ring around it for three rounds fewer.
+spec fn growth_at(cell: Cell, round: Round) -> Int {
+  ring = max(max(cell.q.abs(), cell.r.abs()), (cell.q + cell.r).abs())
+  if round > 12 - 3 * ring { return -1 }
+  if round % 2 == 0 { 1 } else { 0 }
+}
+
+// An anemone stops at its full size, and is gone at 0. Nothing grows in an empty claw.
+spec fn has_grown(before: Anemone?, change: Int, after: Anemone?) -> Bool {
+  was = before else return after is none
+  now = after else return was.size + change == 0
+  now.size == min(was.size + change, was.full_size) and now.full_size == was.full_size
 }
