@@ -1,7 +1,7 @@
 // A game, with who is playing it and all that has happened so far.
 import json { Json }
 import ./board { Board, CrabId, Side }
-import ./game { Game, Play }
+import ./game { Game, Play, is_sequel }
 import ./lessons { Lesson }
 import ./opponent { Level }
 import ./planner { Raid }
@@ -54,6 +54,8 @@ pub type Bout {
   pub readonly game: Game,
   pub readonly history: List<Entry>,
 }
+  // However it's played, undone or loaded, no bout outlasts round 17.
+  claim @game.ends_in_time() and every entry in @history { entry.before.ends_in_time() }
 
 pub fn Bout.new(setup: Setup) -> Bout { Bout { setup, game: setup.opening(), history: [] } }
 
@@ -72,6 +74,10 @@ pub fn Bout.thefts_by(self, side: Side) -> Int {
 
 // Returns false, and changes nothing, if the play isn't allowed.
 pub fn Bout.play(edit self, play: Play, feared: Raid? = none) -> Bool {
+  claim result == (old @game).allows(play)
+  claim result or identical(self, old self)
+  claim if result { is_sequel(old @game, play, @game) }
+
   after = @game.after(play) else return false
   @history.push(Entry { before: @game, play, after, feared })
   @game = after

@@ -1,6 +1,7 @@
 // Turns, rounds and winning.
 import json { Json }
 import ./board { Board, CrabId, Move, Side, is_weathered, side_of }
+import ./claws { Claw }
 import ./tide { Round }
 
 pub const moves_per_turn = 2
@@ -48,9 +49,12 @@ pub fn Game.play(edit self, play: Play) -> Bool {
   // No play empties both sides at once, so there are no draws.
   claim if result { is_armed(@board, :coral) or is_armed(@board, :indigo) }
 
+  claim if (old self).ends_in_time() { @ends_in_time() }
+
   if @is_over() { return false }
   if play is :move(move) {
     if side_of(move.crab) != @turn or not @board.apply(move) { return false }
+    prove if (old self).ends_in_time() { @ends_in_time() } by { cases move.step }
     if @is_over() { return true }
     if @moves_left > 1 {
       @moves_left -= 1
@@ -131,6 +135,7 @@ pub fn Game.moves(self) -> List<Move> {
 
 fn Game.end_turn(edit self) {
   claim is_next_turn(old self, old @board, self)
+  claim if (old self).ends_in_time() { @ends_in_time() }
 
   // Once the pool is dry, every turn costs its side something, so nobody can stall for ever.
   claim if old @round >= tide.dry_round and is_armed(old @board, old @turn) {
@@ -141,6 +146,15 @@ fn Game.end_turn(edit self) {
   if @turn == :indigo and not @is_over() { @round += 1 }
   @turn = @turn.rival()
   @moves_left = moves_per_turn
+}
+
+// No anemone is big enough to outlast round 17, at 1 for each turn that its side has still to end.
+pub spec fn Game.ends_in_time(self) -> Bool {
+  @round <= 17 and every id: CrabId {
+    has_played = side_of(id) == :coral and @turn == :indigo
+    turns_left = 18 - @round - (if has_played { 1 } else { 0 })
+    every claw: Claw { @board.crabs[id].claws.size_in(claw) <= turns_left }
+  }
 }
 
 spec fn is_contested(board: Board) -> Bool { is_armed(board, :coral) and is_armed(board, :indigo) }
