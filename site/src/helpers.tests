@@ -1,10 +1,11 @@
 import random
-import ./board { Board, CrabId, side_of }
+import ./board { Board, CrabId, Side, crab_ids, side_of }
 import ./claws { Anemone, AnemoneSize, Claws, whole }
 import ./crab { Crab, Facing }
 import ./game { Game }
 import ./hex { Cell }
 import ./pools { Pool }
+import ./tide { Round }
 
 // A size of 0 leaves that claw empty.
 pub fn crab_at(q: Int, r: Int, facing: Facing = 0, left: Int = 0, right: Int = 0) -> Crab {
@@ -35,6 +36,44 @@ pub fn scuffle(seed: u32) -> Game {
   }
 
   game
+}
+
+pub const last_round = 17
+
+// A position that's dealt, since random play seldom lasts until the pool is small. The crabs crowd
+// around one spot, with anemones of any size, and either side may be at either move of its turn.
+pub fn melee(seed: u32, round: Round) -> Game {
+  var dice = random.new(Int(seed) * 100 + round)
+  var spots = copy hex.cells
+  dice.shuffle(edit spots)
+  middle = spots[..4].min_by(cell => cell.ring()) else panic("the shore has cells")
+  near = spots.filter(cell => cell.distance_to(middle) <= 2)
+
+  var crabs = [crab_at(0, 0); 6]
+  for id in crab_ids {
+    claws = Claws { left: dealt_anemone(edit dice), right: dealt_anemone(edit dice) }
+    crabs[id] = Crab { cell: near[id], facing: dice.below(6), claws }
+  }
+
+  board = Board.of(crabs, [near[6], near[7]]) else panic("two things share a cell")
+  game = Game(board, round: round, turn: Side.all[dice.below(2)])
+  if game.is_over() { return melee(seed +% 1_000_003, round) }
+  if dice.below(3) > 0 { return game }
+
+  moves = game.moves()
+  next = game.after(:move(moves[dice.below(moves.size)])) else panic("refused")
+  if next.is_over() { game } else { next }
+}
+
+fn dealt_anemone(edit dice: random.Rng) -> Anemone? {
+  if dice.below(5) < 2 { return none }
+  full_size = 3 + dice.below(3)
+  Anemone { size: 1 + dice.below(full_size), full_size }
+}
+
+// One position from random play, and one that's dealt for each round that a bout can reach.
+pub fn positions(seed: u32) -> List<Game> {
+  [scuffle(seed)] + List.filled_by(last_round, i => melee(seed, i + 1))
 }
 
 // This tries every move of every crab, and knows nothing of the planner.

@@ -1,5 +1,5 @@
 import ./board { Side }
-import ./helpers { board_with, can_be_robbed, crab_at, scuffle }
+import ./helpers { board_with, can_be_robbed, crab_at, positions, scuffle }
 import ./pools { Pool }
 
 // Coral's 5 holds off the 5 next to it, but half of it wouldn't.
@@ -32,9 +32,8 @@ test "it goes round a guard to win" {
   expect game.after_all(decide(game, each(Level.all), 1).plays)?.winner() == :coral
 }
 
-test "it plays a whole turn, and never splits a safe crab open" (seed: u32, level: Level) {
-  set_time_limit(2m)
-  game = scuffle(seed)
+// Plays the computer's turn, and checks each of its splits against a search.
+fn take_turn(game: Game, level: Level, seed: u32) -> Game {
   plays = decide(game, level, seed).plays
   next = game.after_all(plays) else panic("a play was refused")
   expect next.turn != game.turn or next.is_over()
@@ -44,6 +43,18 @@ test "it plays a whole turn, and never splits a safe crab open" (seed: u32, leve
     unsplit = game.after_all(plays.filter(play => play != split_by(id))) else panic("refused")
     expect can_be_robbed(unsplit.left_by(game.turn), id)
   }
+
+  next
+}
+
+test "it plays a whole turn, and never splits a safe crab open" (seed: u32, level: Level) {
+  set_time_limit(2m)
+  _ = take_turn(scuffle(seed), level, seed)
+}
+
+test "it never splits a safe crab open, in any round" (seed: u32) {
+  set_time_limit(2m)
+  for game in positions(seed) { _ = take_turn(game, :hatchling, seed) }
 }
 
 test "it never pivots one crab twice in a turn" (seed: u32) {
@@ -56,7 +67,7 @@ fn duel(pool: Pool, coral: Level, indigo: Level) -> Side? {
   var game = pool.opening()
   while not game.is_over() {
     level = if game.turn == :coral { coral } else { indigo }
-    game = game.after_all(decide(game, level, u32(game.round)).plays) else panic("refused")
+    game = take_turn(game, level, u32(game.round))
   }
 
   game.winner()

@@ -1,4 +1,4 @@
-import ./helpers { board_with, can_be_robbed, crab_at, scuffle }
+import ./helpers { board_with, can_be_robbed, crab_at, last_round, melee, positions, scuffle }
 
 test "a weaker crab goes round to the empty claw" {
   board = board_with([crab_at(-1, -1, right: 2)], [crab_at(0, 0, left: 5)])
@@ -20,11 +20,27 @@ test "a warning allows for the guard withering first" {
   expect threats(Game(board, round: 4), :coral).map(raid => raid.theft.prize.size) == [2]
 }
 
+test "in every round, the dealt positions have crabs of both sides in danger, and out of it" {
+  round = each(1..last_round + 1)
+  games = List.filled_by(30, seed => melee(u32(seed), round))
+  for side in Side.all {
+    ends = games.filter(game => game.turn == side).map(game => game.left_by(side))
+    fates = ends.flat_map(
+      end => side.crab_ids()
+        .filter(id => not end.board.crabs[id].is_out())
+        .map(id => can_be_robbed(end, id))
+    )
+    expect fates.has(true) and fates.has(false)
+  }
+}
+
 test "a crab is warned exactly when some turn could rob it" (seed: u32) {
-  game = scuffle(seed)
-  warnings = threats(game, game.turn)
-  for id in game.turn.crab_ids() {
-    expect warnings.any(raid => raid.victim == id) == can_be_robbed(game.left_by(game.turn), id)
+  set_time_limit(2m)
+  for game in positions(seed) {
+    warnings = threats(game, game.turn)
+    for id in game.turn.crab_ids() {
+      expect warnings.any(raid => raid.victim == id) == can_be_robbed(game.left_by(game.turn), id)
+    }
   }
 }
 
