@@ -1,5 +1,5 @@
 import random
-import ./board { Board, CrabId, Side, crab_ids, side_of }
+import ./board { Board, CrabId, Move, Side, crab_ids, side_of }
 import ./claws { Anemone, AnemoneSize, Claws, whole }
 import ./crab { Crab, Facing }
 import ./game { Game }
@@ -82,4 +82,12 @@ pub fn can_be_robbed(game: Game, victim: CrabId) -> Bool {
     move.step == :steal(victim)
       or game.after(:move(move)) is some(next) and can_be_robbed(next, victim)
   })
+}
+
+// Whether a move should be marked in red, by that same search.
+pub fn is_risky(game: Game, move: Move) -> Bool {
+  var next = copy game
+  expect next.play(:move(move))
+  if next.turn == game.turn and not next.is_over() { expect next.play(:rest) }
+  can_be_robbed(next, move.crab)
 }

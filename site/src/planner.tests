@@ -1,4 +1,6 @@
-import ./helpers { board_with, can_be_robbed, crab_at, last_round, melee, positions, scuffle }
+import ./helpers {
+  board_with, can_be_robbed, crab_at, is_risky, last_round, melee, positions, scuffle,
+}
 
 test "a weaker crab goes round to the empty claw" {
   board = board_with([crab_at(-1, -1, right: 2)], [crab_at(0, 0, left: 5)])
@@ -40,6 +42,33 @@ test "a crab is warned exactly when some turn could rob it" (seed: u32) {
     warnings = threats(game, game.turn)
     for id in game.turn.crab_ids() {
       expect warnings.any(raid => raid.victim == id) == can_be_robbed(game.left_by(game.turn), id)
+    }
+  }
+}
+
+// Plays a raid out as the rival's next turn, and checks that it takes what it said it would.
+fn expect_comes_true(game: Game, raid: Raid) {
+  start = game.left_by(side_of(raid.victim))
+  end = start.after_all(raid.moves().map(move => :move(move))) else panic("a raid was refused")
+  expect start.board.crabs[raid.victim].claws.get(raid.theft.from) == raid.theft.prize
+  expect end.board.crabs[raid.victim].claws.get(raid.theft.from) is none
+}
+
+test "every warning can come true" (seed: u32) {
+  for game in positions(seed) {
+    for raid in threats(game, game.turn) { expect_comes_true(game, raid) }
+  }
+}
+
+test "a move is marked exactly when some turn could then rob its crab" (seed: u32) {
+  set_time_limit(2m)
+  for game in positions(seed) {
+    for move in game.moves() {
+      danger = danger_after(game, move)
+      expect (danger is not none) == is_risky(game, move)
+      raid = danger else continue
+      expect raid.victim == move.crab
+      expect_comes_true(game.after(:move(move)) else panic("refused"), raid)
     }
   }
 }

@@ -1,0 +1,60 @@
+import json
+import test_tabs { BrowserTab, css, open_tab }
+import ./board { crab_ids }
+import ./game { Game }
+import ./helpers { can_be_robbed, is_risky }
+import ./words
+
+with test_tabs
+
+fn load(tab: BrowserTab, kept: Bout) {
+  tab.store(:local, "bout", json.encode(Saved.of(kept)))
+  tab.reload()
+}
+
+// The mark or the button that makes a move, if it also matches `filter`.
+fn control(position: Game, move: Move, filter: Str = "") -> Text {
+  held = position.board.crabs[move.crab].claws
+  match move.step {
+    :split => css(".orders button{filter}", showing: "Split")
+    :drop(claw) => css(".orders button{filter}", showing: "Drop {claw.name} {held.size_in(claw)}")
+    else => css(".target{filter}[aria-label=\"{words.order(position.board, move)}\"]")
+  }
+}
+
+test "through a whole bout, the red marks and alarms on the page are those that a search finds" {
+  set_time_limit(2m)
+  tab = open_tab("/")
+  var played = Bout(:friend(:narrows)), red = List<Move>()
+  load(tab, played)
+  while not played.game.is_over() {
+    position = copy played.game
+    for id in crab_ids {
+      is_ready = side_of(id) == position.turn and not position.board.crabs[id].is_out()
+      is_open = is_ready and can_be_robbed(position.left_by(position.turn), id)
+      expect (tab.count(css("#alarm-{id}")) == 1) == is_open
+      if is_ready { tab.press_in(css("#spot-{id}"), "enter") }
+
+      for move in position.moves().filter(move => move.crab == id) {
+        is_red = tab.count(control(position, move, filter: ".risky")) == 1
+        expect is_red == is_risky(position, move)
+        if is_red { red.push(move) }
+      }
+    }
+
+    next = opponent.decide(position, :scrapper, 1).plays[0]
+    expect played.play(next)
+    if next is :move(move) {
+      tab.press_in(css("#spot-{move.crab}"), "enter")
+      tab.press_in(control(position, move), "enter")
+    } else {
+      tab.press_in("End turn", "enter")
+    }
+  }
+
+  // The bout has to be long and close enough to show something.
+  expect played.game.round >= 13
+  expect red.any(move => side_of(move.crab) == :coral)
+    and red.any(move => side_of(move.crab) == :indigo)
+  expect red.any(move => move.step == :split) and red.any(move => move.step is :drop(_))
+}
