@@ -4,6 +4,9 @@ import ./crab { Crab }
 import ./game { Game }
 import ./theft { Theft }
 
+// The most moves in a plan that the page lists.
+pub const longest_plan = 5
+
 // `poses` has the thief as it starts, and then as it is after each step of its approach.
 pub data Raid {
   thief: CrabId,

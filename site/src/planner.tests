@@ -1,3 +1,4 @@
+import ./board { crab_ids }
 import ./helpers {
   board_with, can_be_robbed, crab_at, is_risky, last_round, melee, positions, scuffle,
 }
@@ -73,26 +74,61 @@ test "a move is marked exactly when some turn could then rob its crab" (seed: u3
   }
 }
 
-fn can_rob_within(board: Board, thief: CrabId, victim: CrabId, moves: Int) -> Bool {
-  moves > 0 and board.steps(thief).any(step => {
-    if step is :steal(other) { return other == victim }
-    board.after(Move(thief, step)) is some(next) and can_rob_within(next, thief, victim, moves - 1)
-  })
+data Way { victim: CrabId, moves: Int, haul: Int }
+
+// The quickest and then the richest way to rob each rival. This tries every step of the thief's on
+// every board that it can reach, with none of the planner's shortcuts.
+fn best_ways(start: Board, thief: CrabId, max_moves: Int) -> List<Way> {
+  var ways = List<Way>(), boards = Set.of([start])
+  for moves in 1..=max_moves {
+    var reached = Set<Board>()
+    for board in boards {
+      for step in board.steps(thief) {
+        next = board.after(Move(thief, step)) else panic("refused")
+        if step is :steal(victim) {
+          ways.push(Way { victim, moves, haul: next.crabs[thief].claws.total() })
+        } else {
+          _ = reached.add(next)
+        }
+      }
+    }
+
+    boards = reached
+  }
+
+  crab_ids.filter_map(
+    id => ways.filter(way => way.victim == id).min_by(way => (way.moves, -way.haul))
+  )
 }
 
-test "every plan can be played, and no quicker one is missed" (seed: u32, thief: CrabId) {
-  start = scuffle(seed).board
-  plans = raids(start, thief, 4)
-  for victim in side_of(thief).rival().crab_ids() {
-    length = plans.first_where(raid => raid.victim == victim)?.length() else 5
-    expect not can_rob_within(start, thief, victim, length - 1)
+test "every plan can be played, and no quicker or richer one is missed" (seed: u32, thief: CrabId) {
+  set_time_limit(2m)
+  for game in positions(seed) {
+    best = best_ways(game.board, thief, longest_plan)
+    for max_moves in 1..=longest_plan {
+      plans = raids(game.board, thief, max_moves)
+      expect plans.map(raid => Way { victim: raid.victim, moves: raid.length(), haul: raid.haul() })
+        == best.filter(way => way.moves <= max_moves)
+      for raid in plans { expect_as_drawn(game.board, raid) }
+    }
+  }
+}
+
+fn expect_as_drawn(start: Board, raid: Raid) {
+  var board = copy start
+  for at, move in raid.moves() {
+    expect board.crabs[raid.thief] == raid.poses[at]
+    expect board.apply(move)
   }
 
-  for raid in plans {
-    var board = copy start
-    for move in raid.moves() { expect board.apply(move) }
-    expect board.crabs[thief].claws.get(raid.theft.into) == raid.theft.prize
-  }
+  expect board.crabs[raid.thief].claws.get(raid.theft.into) == raid.theft.prize
+}
+
+test "the positions call for plans of every length, and for some that are too long to list" {
+  ways = (positions(1) + positions(2)).flat_map(
+    game => crab_ids.flat_map(thief => best_ways(game.board, thief, longest_plan + 1))
+  )
+  expect Set.of(ways.map(way => way.moves)) == Set.of([1, 2, 3, 4, 5, 6])
 }
 
 test "a split is a danger when it thins the guard that's facing a rival" {

@@ -10,8 +10,6 @@ import ./saved { Saved }
 // The computer waits this long before each move, so that a person can follow it.
 const pause = 900ms
 
-const longest_plan = 5
-
 // The bout doesn't follow changes to this, so two tabs never move each other's crabs.
 live last_bout = storage.slot("bout", Saved {})
 
@@ -41,7 +39,7 @@ pub live moves = @game.moves().filter(move => move.crab == @selected)
 pub live previewed = @moves.first_where(move => move == @pointed_at)
 
 pub live plans: List<Raid> = if @selected is some(id) {
-  planner.raids(@game.board, id, longest_plan)
+  planner.raids(@game.board, id, planner.longest_plan)
 } else {
   []
 }
