@@ -45,16 +45,19 @@ pub fn Move.new(crab: CrabId, step: Step) -> Move { Move { crab, step } }
 pub type Board { pub readonly crabs: [Crab; 6], pub readonly rocks: [Cell; 2] }
   claim is_orderly(@crabs, @rocks)
 
-// Every crab in play has a cell of the shore to itself.
+// Every crab is on the shore, and each one in play has a cell of sand to itself.
 fn is_orderly(crabs: [Crab; 6], rocks: [Cell; 2]) -> Bool {
   claim result == every i in 0..6 {
-    crabs[i].is_out()
-      or (is_sand(crabs[i].cell, rocks)
-        and every j in 0..6 { i == j or not crabs[j].is_at(crabs[i].cell) })
+    if crabs[i].is_out() {
+      crabs[i].cell.is_on_shore()
+    } else {
+      is_sand(crabs[i].cell, rocks)
+        and every j in 0..6 { i == j or not crabs[j].is_at(crabs[i].cell) }
+    }
   }
 
   for i in 0..6 {
-    if crabs[i].is_out() { continue }
+    if crabs[i].is_out() and crabs[i].cell.is_on_shore() { continue }
     if not is_sand(crabs[i].cell, rocks) { return false }
     for j in 0..6 {
       if i != j and crabs[j].is_at(crabs[i].cell) { return false }
@@ -68,7 +71,7 @@ fn is_sand(cell: Cell, rocks: [Cell; 2]) -> Bool {
   cell.is_on_shore() and cell != rocks[0] and cell != rocks[1]
 }
 
-// Returns none unless every crab in play has a cell of the shore to itself.
+// Returns none unless every crab is on the shore, and each one in play has a cell to itself.
 pub fn Board.of(crabs: [Crab; 6], rocks: [Cell; 2]) -> Board? {
   if is_orderly(crabs, rocks) { Board { crabs, rocks } } else { none }
 }
@@ -214,6 +217,7 @@ pub spec fn is_weathered(before: Board, side: Side, round: Round, after: Board) 
 
 // The board as it would be after a move, or none if that isn't allowed.
 pub fn Board.after(self, move: Move) -> Board? {
+  claim never panics
   claim (result is not none) == @allows(move)
   claim if result is some(next) { is_outcome(self, move, next) }
 

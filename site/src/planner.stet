@@ -1,7 +1,10 @@
 // Finds the ways round a rival's guard. Plans, warnings and the opponent all come from here.
+part frontier
+
 import ./board { Board, CrabId, Move, Side, Step, side_of }
 import ./crab { Crab }
 import ./game { Game }
+import ./reach { approached, can_reach, can_rob, stepped, theft_after }
 import ./theft { Theft }
 
 // The most moves in a plan that the page lists.
@@ -36,25 +39,69 @@ type Route { board: Board, steps: List<Step>, poses: List<Crab> }
 // For each rival that a crab could rob if nothing else changed, the raid with the fewest moves, and
 // of those the one with the best haul.
 pub fn raids(board: Board, thief: CrabId, max_moves: Int) -> List<Raid> {
+  claim every raid in result { is_quickest(board, thief, max_moves, raid) }
+
+  claim every victim: CrabId {
+    if side_of(victim) != side_of(thief) and can_rob(board, thief, victim, max_moves) {
+      any raid in result { raid.victim == victim }
+    }
+  }
+
   var found = List<Raid>()
-  var victims =
-    side_of(thief).rival().crab_ids().filter(id => is_in_range(board, thief, id, max_moves))
+  var victims = rivals_in_range(board, thief, max_moves)
   if victims.is_empty() { return found }
 
   var routes: List<Route> = [Route { board, steps: [], poses: [board.crabs[thief]] }]
   var seen: List<Crab> = [board.crabs[thief]]
+  proof frontier_begins(board, thief, routes, seen)
   for length in 1..=max_moves {
-    for victim in victims {
-      strikes = routes.filter_map(route => route.strike(thief, victim))
-      if strikes.max_by(raid => raid.haul()) is some(best) { found.push(best) }
+    invariant is_frontier(board, thief, length - 1, routes, seen)
+    invariant every raid in found { is_quickest(board, thief, max_moves, raid) }
+
+    invariant every victim in victims {
+      side_of(victim) != side_of(thief) and not can_rob(board, thief, victim, length - 1)
+    }
+
+    invariant every victim: CrabId {
+      if side_of(victim) != side_of(thief) and can_rob(board, thief, victim, max_moves) {
+        victims.has(victim) or any raid in found { raid.victim == victim }
+      }
+    }
+
+    spec earlier = found
+    for at, victim in victims {
+      invariant every raid in found { is_quickest(board, thief, max_moves, raid) }
+
+      invariant every raid in earlier { found.has(raid) }
+      invariant every tried in victims[..at] {
+        if can_rob(board, thief, tried, length) {
+          any raid in found { raid.victim == tried }
+        }
+      }
+
+      proof frontier_misses_nothing(board, thief, victim, length - 1, routes, seen)
+      if best_strike(routes, thief, victim) is some(best) { found.push(best) }
     }
 
     victims.retain(victim => not found.any(raid => raid.victim == victim))
+    prove every victim in victims { not can_rob(board, thief, victim, length) }
     if victims.is_empty() or length == max_moves { break }
-    routes = routes.flat_map(route => route.extended(thief, edit seen))
+
+    spec (shorter, seen_before) = (routes, seen)
+    routes = extend_all(routes, thief, edit seen)
+    proof frontier_advances(board, thief, length - 1, shorter, seen_before, routes, seen)
   }
 
   found.sorted_by(raid => raid.victim)
+}
+
+// The raid robs a rival in time, and takes what it says. No shorter one would rob that rival.
+spec fn is_quickest(board: Board, thief: CrabId, max_moves: Int, raid: Raid) -> Bool {
+  raid.thief == thief
+    and side_of(raid.victim) != side_of(thief)
+    and raid.approach.size < max_moves
+    and theft_after(board, thief, raid.approach, raid.victim) == raid.theft
+    and not can_rob(board, thief, raid.victim, raid.approach.size)
 }
 
 // The raids that a side would be open to in its rival's coming turn, if it did no more.
@@ -73,9 +120,37 @@ pub fn danger_after(game: Game, move: Move) -> Raid? {
 }
 
 // This spares the search when a victim is plainly too far away.
+fn rivals_in_range(board: Board, thief: CrabId, max_moves: Int) -> List<CrabId> {
+  claim every victim in result { side_of(victim) != side_of(thief) }
+  claim every victim: CrabId {
+    if side_of(victim) != side_of(thief) and can_rob(board, thief, victim, max_moves) {
+      result.has(victim) and max_moves >= 1
+    }
+  } by {
+    reach.robbing_needs_range(board, thief, victim, max_moves)
+  }
+
+  side_of(thief).rival().crab_ids().filter(id => is_in_range(board, thief, id, max_moves))
+}
+
 fn is_in_range(board: Board, thief: CrabId, victim: CrabId, max_moves: Int) -> Bool {
   if board.crabs[thief].is_out() or board.crabs[victim].is_out() { return false }
   board.crabs[thief].cell.distance_to(board.crabs[victim].cell) <= 2 * (max_moves - 1) + 1
+}
+
+fn best_strike(routes: [Route], thief: CrabId, victim: CrabId) -> Raid? {
+  claim if result is some(raid) {
+    raid.thief == thief and raid.victim == victim and any route in routes {
+      raid.approach == route.steps
+        and theft.attempt(route.board.crabs[thief], route.board.crabs[victim]) == raid.theft
+    }
+  } else {
+    every route in routes {
+      theft.attempt(route.board.crabs[thief], route.board.crabs[victim]) is none
+    }
+  }
+
+  routes.filter_map(route => route.strike(thief, victim)).max_by(raid => raid.haul())
 }
 
 fn Route.strike(self, thief: CrabId, victim: CrabId) -> Raid? {
@@ -83,14 +158,39 @@ fn Route.strike(self, thief: CrabId, victim: CrabId) -> Raid? {
   Raid { thief, victim, approach: @steps, poses: @poses, theft: outcome }
 }
 
+fn extend_all(routes: [Route], thief: CrabId, edit seen: List<Crab>) -> List<Route> {
+  claim is_extension(thief, routes, old seen, result, seen)
+
+  var longer = List<Route>()
+  for at, route in routes {
+    invariant is_extension(thief, routes[..at], old seen, longer, seen)
+
+    longer.append(route.extended(thief, edit seen))
+  }
+
+  longer
+}
+
 // The routes that are one step longer, and lead somewhere new.
 fn Route.extended(self, thief: CrabId, edit seen: List<Crab>) -> List<Route> {
+  claim every route in result { follows(thief, self, route) }
+  claim is_explored(thief, @board, seen)
+  claim seen == old seen + result.map(route => route.board.crabs[thief])
+
   var longer = List<Route>()
-  for step in @board.steps(thief) {
+  offered = @board.steps(thief)
+  for at, step in offered {
+    invariant every route in longer { follows(thief, self, route) }
+    invariant seen == old seen + longer.map(route => route.board.crabs[thief])
+    invariant every tried in offered[..at] {
+      if stepped(@board, thief, tried) is some(end) { seen.has(end.crabs[thief]) }
+    }
+
     // Either of these would fill the claw that has to stay free.
     if step is :split | :steal(_) { continue }
 
     next = @board.after(Move(thief, step)) else panic("a step on offer was refused")
+    prove stepped(@board, thief, step) == next
     pose = next.crabs[thief]
     if seen.has(pose) { continue }
     seen.push(pose)

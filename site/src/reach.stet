@@ -1,0 +1,88 @@
+// What it means for one crab to be able to rob another, with no search in it. The planner's claims
+// are in these words. None of this is built into the page.
+import ./board { Board, CrabId, Move, Step, side_of }
+import ./hex { Cell }
+import ./theft { Theft }
+import ./crab
+
+// The board after a scuttle, a pivot or a drop, or none if the step isn't a legal one of those.
+pub spec fn stepped(start: Board, thief: CrabId, step: Step) -> Board? {
+  opaque
+  if step is :split | :steal(_) { none } else { start.after(Move(thief, step)) }
+}
+
+pub spec fn approached(start: Board, thief: CrabId, approach: [Step]) -> Board? {
+  last = approach.last() else return start
+  stepped(try approached(start, thief, approach[..approach.size - 1]), thief, last)
+}
+
+// What the thief could take at the end of an approach.
+pub spec fn theft_after(start: Board, thief: CrabId, approach: [Step], victim: CrabId) -> Theft? {
+  end = try approached(start, thief, approach)
+  theft.attempt(end.crabs[thief], end.crabs[victim])
+}
+
+// The theft itself is one of the moves.
+pub spec fn can_rob(start: Board, thief: CrabId, victim: CrabId, moves: Int) -> Bool {
+  opaque
+  any approach: List<Step> {
+    approach.size < moves and theft_after(start, thief, approach, victim) is not none
+  }
+}
+
+pub spec fn differ_only_in(thief: CrabId, a: Board, b: Board) -> Bool {
+  a.rocks == b.rocks and every id: CrabId { id == thief or a.crabs[id] == b.crabs[id] }
+}
+
+// How many cells apart two are.
+pub spec fn gap(a: Cell, b: Cell) -> Int {
+  max(max((b.q - a.q).abs(), (b.r - a.r).abs()), (b.q - a.q + b.r - a.r).abs())
+}
+
+proof fn step_is_short(start: Board, thief: CrabId, step: Step, end: Board) {
+  require stepped(start, thief, step) == end
+  claim differ_only_in(thief, start, end) and not start.crabs[thief].is_out()
+  claim gap(start.crabs[thief].cell, end.crabs[thief].cell) <= 2
+}
+
+// An approach moves nothing but the thief, and that by two cells a step at most.
+pub proof fn approach_is_short(start: Board, thief: CrabId, approach: [Step], end: Board) {
+  require approached(start, thief, approach) == end
+  claim differ_only_in(thief, start, end)
+  claim gap(start.crabs[thief].cell, end.crabs[thief].cell) <= 2 * approach.size
+  claim if start.crabs[thief].is_out() { end.crabs[thief].is_out() }
+
+  if approach.last() is some(last)
+      and approached(start, thief, approach[..approach.size - 1]) is some(before) {
+    approach_is_short(start, thief, approach[..approach.size - 1], before)
+    step_is_short(before, thief, last, end)
+  }
+}
+
+pub proof fn robbing_needs_range(start: Board, thief: CrabId, victim: CrabId, moves: Int) {
+  require thief != victim, can_rob(start, thief, victim, moves)
+  claim not start.crabs[thief].is_out() and not start.crabs[victim].is_out()
+  claim gap(start.crabs[thief].cell, start.crabs[victim].cell) < 2 * moves
+
+  prove every approach: List<Step> {
+    if theft_after(start, thief, approach, victim) is not none {
+      not start.crabs[thief].is_out()
+        and not start.crabs[victim].is_out()
+        and gap(start.crabs[thief].cell, start.crabs[victim].cell) <= 2 * approach.size + 1
+    }
+  } by {
+    if approached(start, thief, approach) is some(end) {
+      approach_is_short(start, thief, approach, end)
+    }
+  }
+}
+
+// Whether some approach of up to this many steps leaves the thief standing like this.
+pub spec fn can_reach(start: Board, thief: CrabId, steps: Int, pose: crab.Crab) -> Bool {
+  opaque
+  any approach: List<Step> {
+    approach.size <= steps
+      and approached(start, thief, approach) is some(end)
+      and end.crabs[thief] == pose
+  }
+}
