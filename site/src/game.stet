@@ -115,6 +115,12 @@ pub fn Game.after_all(self, plays: [Play]) -> Game? {
 
 // The game as the other side would find it, if this side did no more.
 pub fn Game.left_by(self, side: Side) -> Game {
+  claim if @turn == side and @allows(:rest) {
+    is_sequel(self, :rest, result)
+  } else {
+    result == self
+  }
+
   if @turn == side { @after(:rest) else self } else { self }
 }
 

@@ -77,10 +77,10 @@ pub fn positions(seed: u32) -> List<Game> {
 }
 
 // This tries every move of every crab, and knows nothing of the planner.
-pub fn can_be_robbed(game: Game, victim: CrabId) -> Bool {
+pub fn finds_theft(game: Game, victim: CrabId) -> Bool {
   game.turn != side_of(victim) and game.moves().any(move => {
     move.step == :steal(victim)
-      or game.after(:move(move)) is some(next) and can_be_robbed(next, victim)
+      or game.after(:move(move)) is some(next) and finds_theft(next, victim)
   })
 }
 
@@ -89,5 +89,5 @@ pub fn is_risky(game: Game, move: Move) -> Bool {
   var next = copy game
   expect next.play(:move(move))
   if next.turn == game.turn and not next.is_over() { expect next.play(:rest) }
-  can_be_robbed(next, move.crab)
+  finds_theft(next, move.crab)
 }

@@ -1,5 +1,5 @@
 import ./board { Side }
-import ./helpers { board_with, can_be_robbed, crab_at, positions, scuffle }
+import ./helpers { board_with, finds_theft, crab_at, positions, scuffle }
 import ./pools { Pool }
 
 // Coral's 5 holds off the 5 next to it, but half of it wouldn't.
@@ -39,9 +39,9 @@ fn take_turn(game: Game, level: Level, seed: u32) -> Game {
   expect next.turn != game.turn or next.is_over()
 
   for id in game.turn.crab_ids() {
-    if not plays.has(split_by(id)) or not can_be_robbed(next, id) { continue }
+    if not plays.has(split_by(id)) or not finds_theft(next, id) { continue }
     unsplit = game.after_all(plays.filter(play => play != split_by(id))) else panic("refused")
-    expect can_be_robbed(unsplit.left_by(game.turn), id)
+    expect finds_theft(unsplit.left_by(game.turn), id)
   }
 
   next

@@ -4,7 +4,7 @@ part frontier
 import ./board { Board, CrabId, Move, Side, Step, side_of }
 import ./crab { Crab }
 import ./game { Game }
-import ./reach { approached, can_reach, can_rob, stepped, theft_after }
+import ./reach { approached, can_be_robbed, can_reach, can_rob, stepped, theft_after }
 import ./theft { Theft }
 
 // The most moves in a plan that the page lists.
@@ -106,13 +106,54 @@ spec fn is_quickest(board: Board, thief: CrabId, max_moves: Int, raid: Raid) -> 
 
 // The raids that a side would be open to in its rival's coming turn, if it did no more.
 pub fn threats(game: Game, side: Side) -> List<Raid> {
+  claim every raid in result {
+    side_of(raid.victim) == side and can_be_robbed(game.left_by(side), raid.victim)
+  }
+
+  claim every victim: CrabId {
+    if can_be_robbed(game.left_by(side), victim) {
+      any raid in result { raid.victim == victim }
+    }
+  }
+
   next = game.left_by(side)
   if next.is_over() { return [] }
-  side.rival().crab_ids().flat_map(thief => raids(next.board, thief, next.moves_left))
+  found = side.rival().crab_ids().flat_map(thief => raids(next.board, thief, next.moves_left))
+  prove next.turn != side
+  prove every raid in found {
+    side_of(raid.thief) != side and is_quickest(next.board, raid.thief, next.moves_left, raid)
+  }
+
+  prove every raid in found {
+    can_rob(next.board, raid.thief, raid.victim, next.moves_left)
+  }
+
+  prove every raid in found { can_be_robbed(next, raid.victim) } by {
+    reach.one_thief_is_enough(next, raid.victim)
+  }
+
+  prove every thief in side.rival().crab_ids() {
+    every raid in raids(next.board, thief, next.moves_left) { found.has(raid) }
+  }
+
+  prove every victim: CrabId {
+    if can_be_robbed(next, victim) {
+      any raid in found { raid.victim == victim }
+    }
+  } by {
+    reach.one_thief_is_enough(next, victim)
+  }
+
+  found
 }
 
 // The worst raid that a crab would be open to, if its side made this move and no other.
 pub fn danger_after(game: Game, move: Move) -> Raid? {
+  claim (result is not none)
+    == (game.after(:move(move)) is some(moved)
+      and can_be_robbed(moved.left_by(game.turn), move.crab))
+  claim if result is some(raid) { raid.victim == move.crab }
+
   next = try game.after(:move(move))
   threats(next, game.turn)
     .filter(raid => raid.victim == move.crab)

@@ -1,6 +1,6 @@
 import ./board { crab_ids }
 import ./helpers {
-  board_with, can_be_robbed, crab_at, is_risky, last_round, melee, positions, scuffle,
+  board_with, finds_theft, crab_at, is_risky, last_round, melee, positions, scuffle,
 }
 
 test "a weaker crab goes round to the empty claw" {
@@ -31,7 +31,7 @@ test "in every round, the dealt positions have crabs of both sides in danger, an
     fates = ends.flat_map(
       end => side.crab_ids()
         .filter(id => not end.board.crabs[id].is_out())
-        .map(id => can_be_robbed(end, id))
+        .map(id => finds_theft(end, id))
     )
     expect fates.has(true) and fates.has(false)
   }
@@ -42,7 +42,7 @@ test "a crab is warned exactly when some turn could rob it" (seed: u32) {
   for game in positions(seed) {
     warnings = threats(game, game.turn)
     for id in game.turn.crab_ids() {
-      expect warnings.any(raid => raid.victim == id) == can_be_robbed(game.left_by(game.turn), id)
+      expect warnings.any(raid => raid.victim == id) == finds_theft(game.left_by(game.turn), id)
     }
   }
 }

@@ -1,6 +1,7 @@
 // What it means for one crab to be able to rob another, with no search in it. The planner's claims
 // are in these words. None of this is built into the page.
 import ./board { Board, CrabId, Move, Step, side_of }
+import ./game { Game, Play }
 import ./hex { Cell }
 import ./theft { Theft }
 import ./crab
@@ -84,5 +85,107 @@ pub spec fn can_reach(start: Board, thief: CrabId, steps: Int, pose: crab.Crab) 
     approach.size <= steps
       and approached(start, thief, approach) is some(end)
       and end.crabs[thief] == pose
+  }
+}
+
+// Whether the side to move could rob this crab before its turn ends, by any moves of any crabs.
+pub spec fn can_be_robbed(game: Game, victim: CrabId) -> Bool {
+  opaque
+  is_exposed(game, victim)
+    or (game.moves_left == 2 and any first: Move {
+      game.after(:move(first)) is some(next) and is_exposed(next, victim)
+    })
+}
+
+spec fn is_exposed(game: Game, victim: CrabId) -> Bool {
+  any thief: CrabId { game.allows(:move(Move(thief, :steal(victim)))) }
+}
+
+// A thief never needs a teammate's help, so it's enough to search one crab at a time.
+pub proof fn one_thief_is_enough(game: Game, victim: CrabId) {
+  claim can_be_robbed(game, victim)
+    == (game.allows(:rest) and side_of(victim) != game.turn and any thief: CrabId {
+      side_of(thief) == game.turn and can_rob(game.board, thief, victim, game.moves_left)
+    })
+
+  prove every thief: CrabId {
+    if game.allows(:move(Move(thief, :steal(victim)))) {
+      theft_after(game.board, thief, [], victim) is not none
+        and can_rob(game.board, thief, victim, game.moves_left)
+    }
+  }
+
+  prove every first: Move {
+    every thief: CrabId {
+      if game.moves_left == 2
+          and game.after(:move(first)) is some(next)
+          and next.allows(:move(Move(thief, :steal(victim)))) {
+        game.allows(:rest)
+          and side_of(victim) != game.turn
+          and side_of(thief) == game.turn
+          and side_of(first.crab) == game.turn
+          and (can_rob(game.board, thief, victim, 2) or can_rob(game.board, first.crab, victim, 2))
+      }
+    }
+  } by {
+    if game.board.after(first) is some(moved) {
+      two_moves_are_a_raid(game.board, first, moved, thief, victim)
+    }
+  }
+
+  prove every thief: CrabId {
+    every approach: List<Step> {
+      if game.allows(:rest)
+          and side_of(victim) != game.turn
+          and side_of(thief) == game.turn
+          and approach.size < game.moves_left
+          and theft_after(game.board, thief, approach, victim) is not none {
+        can_be_robbed(game, victim)
+      }
+    }
+  } by {
+    a_raid_is_a_turn(game, thief, approach, victim)
+  }
+}
+
+proof fn two_moves_are_a_raid(
+  start: Board,
+  first: Move,
+  moved: Board,
+  thief: CrabId,
+  victim: CrabId,
+) {
+  require start.after(first) == moved,
+    moved.allows(Move(thief, :steal(victim))),
+    side_of(first.crab) == side_of(thief)
+  claim can_rob(start, thief, victim, 2) or can_rob(start, first.crab, victim, 2)
+
+  if first.step == :steal(victim) {
+    prove theft_after(start, first.crab, [], victim) is not none
+  } else {
+    if first.crab == thief {
+      // A split or another theft would have filled the claw that it needs.
+      prove first.step is not :split | :steal(_)
+      prove theft_after(start, thief, [first.step], victim) is not none
+    } else {
+      prove theft_after(start, thief, [], victim) is not none
+    }
+  }
+}
+
+proof fn a_raid_is_a_turn(game: Game, thief: CrabId, approach: [Step], victim: CrabId) {
+  require game.allows(:rest), side_of(thief) == game.turn, side_of(victim) != game.turn
+  require approach.size < game.moves_left,
+    theft_after(game.board, thief, approach, victim) is not none
+  claim can_be_robbed(game, victim)
+
+  strike = Play.move(Move(thief, :steal(victim)))
+  if approach.last() is some(step) {
+    prove approached(game.board, thief, approach) == stepped(game.board, thief, step)
+    prove game.board.after(Move(thief, step)) is some(moved)
+      and moved.allows(Move(thief, :steal(victim)))
+    prove game.after(:move(Move(thief, step))) is some(next) and next.allows(strike)
+  } else {
+    prove game.allows(strike)
   }
 }

@@ -2,7 +2,7 @@ import json
 import test_tabs { BrowserTab, css, open_tab }
 import ./board { crab_ids }
 import ./game { Game }
-import ./helpers { can_be_robbed, is_risky }
+import ./helpers { finds_theft, is_risky }
 import ./words
 
 with test_tabs
@@ -31,7 +31,7 @@ test "through a whole bout, the red marks and alarms on the page are those that 
     position = copy played.game
     for id in crab_ids {
       is_ready = side_of(id) == position.turn and not position.board.crabs[id].is_out()
-      is_open = is_ready and can_be_robbed(position.left_by(position.turn), id)
+      is_open = is_ready and finds_theft(position.left_by(position.turn), id)
       expect (tab.count(css("#alarm-{id}")) == 1) == is_open
       if is_ready { tab.press_in(css("#spot-{id}"), "enter") }
 
