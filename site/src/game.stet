@@ -105,12 +105,23 @@ pub fn Game.after(self, play: Play) -> Game? {
 }
 
 pub fn Game.after_all(self, plays: [Play]) -> Game? {
+  claim result == @played(plays)
+
   var next = self
-  for play in plays {
-    if not next.play(play) { return none }
+  for at, play in plays {
+    invariant next.played(plays[at..]) == @played(plays)
+
+    next = try next.after(play)
   }
 
   next
+}
+
+pub spec fn Game.played(self, plays: [Play]) -> Game? {
+  decreases plays.size
+
+  first = plays.first() else return self
+  (try @after(first)).played(plays[1..])
 }
 
 // The game as the other side would find it, if this side did no more.

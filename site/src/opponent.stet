@@ -5,6 +5,7 @@ import ./board { CrabId, Move }
 import ./game { Game, Play }
 import ./outlook { risk, standing }
 import ./planner { Raid }
+import ./reach { can_be_robbed }
 
 // `whim` is the most that chance adds to a turn's score.
 pub table Level | title: Str  | manner: Str                                | whim: Int {
@@ -25,6 +26,8 @@ const shortlist_size = 40
 
 pub fn decide(game: Game, level: Level, seed: u32) -> Decision {
   claim split_weakness(game, result.plays) is none
+  claim every id in game.turn.crab_ids() { not splits_open(game, result.plays, id) }
+  claim is_whole_turn(game, result.plays)
 
   turns = rank_at_a_glance(game, level.whim, seed)
   sound = turns.filter(turn => split_weakness(game, turn.plays) is none)
@@ -40,9 +43,41 @@ pub fn decide(game: Game, level: Level, seed: u32) -> Decision {
   Decision { plays, feared: if splits_anyway { none } else { feared } }
 }
 
+// The crab splits, and could then be robbed, though the same turn without the split would have left
+// it safe.
+spec fn splits_open(game: Game, plays: [Play], id: CrabId) -> Bool {
+  split = Play.move(Move { crab: id, step: :split })
+  plays.has(split)
+    and leaves_open(game, plays, id)
+    and not leaves_open(game, plays.filter(play => play != split), id)
+}
+
+spec fn leaves_open(game: Game, plays: [Play], id: CrabId) -> Bool {
+  game.played(plays) is some(end) and can_be_robbed(end.left_by(game.turn), id)
+}
+
+// Each play is legal, and it's the last of them that ends the turn or the bout.
+pub spec fn is_whole_turn(game: Game, plays: [Play]) -> Bool {
+  decreases plays.size
+
+  first = plays.first() else return false
+  next = game.after(first) else return false
+  if next.turn != game.turn or next.is_over() {
+    plays.size == 1
+  } else {
+    is_whole_turn(next, plays[1..])
+  }
+}
+
 // A raid that these plays invite by splitting. Its victim is a crab that splits, and that nobody
 // could have robbed if it had left the split out.
 pub fn split_weakness(game: Game, plays: [Play]) -> Raid? {
+  claim if result is some(raid) {
+    splits_open(game, plays, raid.victim)
+  } else {
+    every id in game.turn.crab_ids() { not splits_open(game, plays, id) }
+  }
+
   for id in game.turn.crab_ids() {
     if not plays.has(split_by(id)) { continue }
     raid = raid_after(game, plays, id) else continue
@@ -55,11 +90,16 @@ pub fn split_weakness(game: Game, plays: [Play]) -> Raid? {
 fn split_by(id: CrabId) -> Play { :move(Move(id, :split)) }
 
 fn raid_after(game: Game, plays: [Play], victim: CrabId) -> Raid? {
+  claim (result is not none) == leaves_open(game, plays, victim)
+  claim if result is some(raid) { raid.victim == victim }
+
   planner.threats(try game.after_all(plays), game.turn).first_where(raid => raid.victim == victim)
 }
 
 // One turn for each position that the side to move can leave, with the best standing first.
 fn rank_at_a_glance(game: Game, whim: Int, seed: u32) -> List<Turn> {
+  claim every turn in result { is_whole_turn(game, turn.plays) }
+
   var dice = random.new(seed), turns = List<Turn>(), seen = Set<Game>()
   collect_turns(game, [], edit turns)
 
@@ -75,6 +115,11 @@ fn rank_at_a_glance(game: Game, whim: Int, seed: u32) -> List<Turn> {
 }
 
 fn collect_turns(game: Game, so_far: [Play], edit turns: List<Turn>) {
+  claim every turn in turns {
+    (old turns).has(turn)
+      or any rest: List<Play> { turn.plays == so_far + rest and is_whole_turn(game, rest) }
+  }
+
   for play in [Play.rest] + game.moves().map(move => Play.move(move)) {
     next = game.after(play) else panic("a play on offer was refused")
     if next.turn == game.turn and not next.is_over() {
