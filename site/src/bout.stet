@@ -49,10 +49,12 @@ pub fn Entry.growth(self, id: CrabId) -> Int {
   @after.board.crabs[id].claws.total() - @unweathered().crabs[id].claws.total()
 }
 
+// `intended` is the play that the computer has chosen to finish its turn with.
 pub type Bout {
   pub readonly setup: Setup,
   pub readonly game: Game,
   pub readonly history: List<Entry>,
+  pub intended: Play? = none,
 }
   // However it's played, undone or loaded, no bout outlasts round 17.
   claim @game.ends_in_time() and every entry in @history { entry.before.ends_in_time() }
@@ -81,11 +83,24 @@ pub fn Bout.play(edit self, play: Play, feared: Raid? = none) -> Bool {
   after = @game.after(play) else return false
   @history.push(Entry { before: @game, play, after, feared })
   @game = after
+  @intended = none
   true
+}
+
+// Makes one play, if it's the computer's turn. It chooses a whole turn at once and keeps to that,
+// since a split may only be safe because of the move that follows it.
+pub fn Bout.play_for_computer(edit self, seed: u32) {
+  level = @awaited_level() else return
+  if @intended is some(second) and @play(second) { return }
+
+  decision = opponent.decide(@game, level, seed)
+  if not @play(decision.plays[0], feared: decision.feared) { panic("a decision was refused") }
+  @intended = decision.plays.get(1)
 }
 
 // Takes back a person's last play, and whatever the computer has done since.
 pub fn Bout.undo(edit self) {
+  @intended = none
   while @history.pop() is some(entry) {
     @game = entry.before
     if @awaits_person() { return }

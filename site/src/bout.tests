@@ -23,3 +23,12 @@ test "between friends, undo takes back one play" {
   bout.undo()
   expect (bout.history.size, bout.game.turn) == (3, :indigo)
 }
+
+test "undo in the computer's turn drops the rest of that turn too" {
+  var bout = Bout(:computer(:flats, :scrapper))
+  expect bout.play(:rest)
+  bout.play_for_computer(1)
+  expect bout.intended is not none
+  bout.undo()
+  expect bout == Bout(:computer(:flats, :scrapper))
+}

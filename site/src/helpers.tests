@@ -2,7 +2,7 @@ import random
 import ./board { Board, CrabId, Move, Side, crab_ids, side_of }
 import ./claws { Anemone, AnemoneSize, Claws, whole }
 import ./crab { Crab, Facing }
-import ./game { Game }
+import ./game { Game, Play }
 import ./hex { Cell }
 import ./pools { Pool }
 import ./tide { Round }
@@ -90,4 +90,15 @@ pub fn is_risky(game: Game, move: Move) -> Bool {
   expect next.play(:move(move))
   if next.turn == game.turn and not next.is_over() { expect next.play(:rest) }
   finds_theft(next, move.crab)
+}
+
+// Any crab that splits in this turn and can then be robbed could have been robbed anyway.
+pub fn expect_no_weak_split(game: Game, plays: [Play]) {
+  next = game.after_all(plays) else panic("a play was refused")
+  for id in game.turn.crab_ids() {
+    split = Play.move(Move(id, :split))
+    if not plays.has(split) or not finds_theft(next, id) { continue }
+    unsplit = game.after_all(plays.filter(play => play != split)) else panic("refused")
+    expect finds_theft(unsplit.left_by(game.turn), id)
+  }
 }

@@ -1,5 +1,5 @@
 import ./board { Side }
-import ./helpers { board_with, finds_theft, crab_at, positions, scuffle }
+import ./helpers { board_with, crab_at, expect_no_weak_split, positions, scuffle }
 import ./pools { Pool }
 
 // Coral's 5 holds off the 5 next to it, but half of it wouldn't.
@@ -37,13 +37,7 @@ fn take_turn(game: Game, level: Level, seed: u32) -> Game {
   plays = decide(game, level, seed).plays
   next = game.after_all(plays) else panic("a play was refused")
   expect next.turn != game.turn or next.is_over()
-
-  for id in game.turn.crab_ids() {
-    if not plays.has(split_by(id)) or not finds_theft(next, id) { continue }
-    unsplit = game.after_all(plays.filter(play => play != split_by(id))) else panic("refused")
-    expect finds_theft(unsplit.left_by(game.turn), id)
-  }
-
+  expect_no_weak_split(game, plays)
   next
 }
 

@@ -1,6 +1,6 @@
 import ./board { crab_ids }
 import ./helpers {
-  board_with, finds_theft, crab_at, is_risky, last_round, melee, positions, scuffle,
+  board_with, crab_at, finds_theft, is_risky, last_round, melee, positions, scuffle,
 }
 
 test "a weaker crab goes round to the empty claw" {

@@ -1,7 +1,52 @@
 import ./board { Move }
+import ./helpers { expect_no_weak_split }
+import ./opponent
+import ./pools { Pool }
 
 test "a saved bout is replayed only as far as it's legal" {
   split = Play.move(Move(0, :split))
   saved = Saved { setup: :friend(:flats), plays: [split, split, :rest] }
   expect Saved.of(saved.replayed()) == Saved { ..saved, plays: [split] }
+}
+
+fn reloaded(bout: Bout) -> Bout { json.decode<Saved>(json.encode(Saved.of(bout))).replayed() }
+
+test "the computer keeps to its turn, though it's reloaded after every play" (
+  pool: Pool,
+  seed: u32,
+) {
+  set_time_limit(2m)
+  var bout = Bout(:computer(pool, :hatchling))
+  while not bout.game.is_over() {
+    (start, played) = (copy bout.game, bout.history.size)
+    plays = opponent.decide(start, :hatchling, seed).plays
+    for at, play in plays {
+      if bout.awaits_person() {
+        expect bout.play(play)
+      } else {
+        bout.play_for_computer(seed +% u32(at))
+      }
+
+      bout = reloaded(bout)
+    }
+
+    made = bout.history[played..].map(entry => entry.play)
+    expect_no_weak_split(start, made)
+    expect made == plays
+  }
+}
+
+test "the computer thinks again if a save has no legal play to finish its turn with" {
+  intended = each("", `,"intended":{"move":{"crab":0,"step":"split"}}`)
+  text = `{"plays":["rest",{"move":{"crab":3,"step":"split"}}]` + intended + "}"
+  var bout = json.decode<Saved>(text).replayed()
+  expect bout.history.size == 2
+  bout.play_for_computer(1)
+  expect bout.history.size == 3 and bout.awaits_person()
+}
+
+test "a save that's cut short drops what the computer intended" {
+  split = Play.move(Move(3, :split))
+  expect Saved { plays: [:rest, :move(Move(0, :split))], intended: split }.replayed().intended
+    is none
 }

@@ -59,13 +59,10 @@ task save {
 task play_for_computer {
   run while @bout.awaited_level() is not none
 
-  await sleep(pause)
-  level = @bout.awaited_level() else return
-  decision = opponent.decide(@game, level, u32(Random.below(1_000_000)))
-  play(decision.plays[0], feared: decision.feared)
-  for next in decision.plays[1..] {
+  loop {
     await sleep(pause)
-    play(next)
+    @bout.play_for_computer(u32(Random.below(1_000_000)))
+    clear_marks()
   }
 }
 

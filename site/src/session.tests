@@ -1,5 +1,5 @@
 import json
-import test_tabs { BrowserTab, css, open_tab }
+import test_tabs { BrowserTab, css, open_tab, wait }
 import ./board { crab_ids }
 import ./game { Game }
 import ./helpers { finds_theft, is_risky }
@@ -57,4 +57,19 @@ test "through a whole bout, the red marks and alarms on the page are those that 
   expect red.any(move => side_of(move.crab) == :coral)
     and red.any(move => side_of(move.crab) == :indigo)
   expect red.any(move => move.step == :split) and red.any(move => move.step is :drop(_))
+}
+
+test "the computer finishes the turn that it chose, after a reload and a look at the lessons" {
+  var halfway = Bout(:computer(:flats, :scrapper))
+  expect halfway.play(:rest) and halfway.play(:move(Move(3, :split)))
+
+  // It would never think of this afresh.
+  halfway.intended = :move(Move(3, :drop(:right)))
+  tab = open_tab("/")
+  load(tab, halfway)
+  tab.reload()
+  tab.click("Lessons")
+  tab.click("Back to the bout")
+  wait(1s)
+  expect tab.texts(css(".commentary li"))[0] == "Jab drops the right 3."
 }
