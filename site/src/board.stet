@@ -261,6 +261,14 @@ pub fn Board.steps(self, id: CrabId) -> List<Step> {
 
   prove every facing: Facing { facing == mover.facing or steps.has(:pivot(facing)) }
 
+  prove @allows(Move(id, :split)) == (mover.claws.split() is not none)
+  prove every claw: Claw { @allows(Move(id, :drop(claw))) == mover.claws.are_full() }
+  prove every step: Step {
+    if step is not :split | :drop(_) and @allows(Move(id, step)) { steps.has(step) }
+  } by {
+    cases step
+  }
+
   if mover.claws.split() is not none { steps.push(:split) }
   if mover.claws.are_full() { steps.extend([:drop(:left), :drop(:right)]) }
   steps

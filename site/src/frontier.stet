@@ -57,9 +57,6 @@ proof fn frontier_begins(board: Board, thief: CrabId, routes: [Route], seen: [Cr
     routes[0].steps.size == 0,
     seen == [board.crabs[thief]]
   claim is_frontier(board, thief, 0, routes, seen)
-
-  prove approached(board, thief, routes[0].steps) == board
-  prove can_reach(board, thief, 0, board.crabs[thief])
 }
 
 // A theft that first becomes possible at this depth is possible at the end of one of the routes.
@@ -113,7 +110,6 @@ proof fn is_on_frontier_or_behind(
   }
 
   reach.approach_is_short(board, thief, approach, end)
-  prove can_reach(board, thief, depth, end.crabs[thief])
   prove every other: List<Step> {
     if approached(board, thief, other) is some(twin) and twin.crabs[thief] == end.crabs[thief] {
       twin == end
@@ -137,15 +133,6 @@ proof fn frontier_advances(
   require is_frontier(board, thief, depth, routes, seen),
     is_extension(thief, routes, seen, longer, now_seen)
   claim is_frontier(board, thief, depth + 1, longer, now_seen)
-
-  prove every route in longer {
-    route.steps.size == depth + 1 and approached(board, thief, route.steps) == route.board
-  }
-
-  prove every route in longer { can_reach(board, thief, depth + 1, route.board.crabs[thief]) }
-  prove every pose in seen {
-    can_reach(board, thief, depth, pose) and can_reach(board, thief, depth + 1, pose)
-  }
 
   prove every approach: List<Step> {
     if approach.size <= depth + 1 and approached(board, thief, approach) is some(end) {

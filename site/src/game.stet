@@ -54,7 +54,7 @@ pub fn Game.play(edit self, play: Play) -> Bool {
   if @is_over() { return false }
   if play is :move(move) {
     if side_of(move.crab) != @turn or not @board.apply(move) { return false }
-    prove if (old self).ends_in_time() { @ends_in_time() } by { cases move.step }
+    prove if (old self).ends_in_time() { @ends_in_time() }
     if @is_over() { return true }
     if @moves_left > 1 {
       @moves_left -= 1

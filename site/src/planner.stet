@@ -55,6 +55,7 @@ pub fn raids(board: Board, thief: CrabId, max_moves: Int) -> List<Raid> {
   var seen: List<Crab> = [board.crabs[thief]]
   proof frontier_begins(board, thief, routes, seen)
   for length in 1..=max_moves {
+    // The routes end at every pose that takes just this many steps to reach.
     invariant is_frontier(board, thief, length - 1, routes, seen)
     invariant every raid in found { is_quickest(board, thief, max_moves, raid) }
 
@@ -70,8 +71,6 @@ pub fn raids(board: Board, thief: CrabId, max_moves: Int) -> List<Raid> {
 
     spec earlier = found
     for at, victim in victims {
-      invariant every raid in found { is_quickest(board, thief, max_moves, raid) }
-
       invariant every raid in earlier { found.has(raid) }
       invariant every tried in victims[..at] {
         if can_rob(board, thief, tried, length) {
@@ -128,6 +127,7 @@ pub fn threats(game: Game, side: Side) -> List<Raid> {
     can_rob(next.board, raid.thief, raid.victim, next.moves_left)
   }
 
+  // This ties one crab's raids on the board to a whole side's turn in the game.
   prove every raid in found { can_be_robbed(next, raid.victim) } by {
     reach.one_thief_is_enough(next, raid.victim)
   }
@@ -147,12 +147,16 @@ pub fn threats(game: Game, side: Side) -> List<Raid> {
   found
 }
 
-// The worst raid that a crab would be open to, if its side made this move and no other.
+// Of the threats to a crab if its side made this move and no other, the one with the biggest prize.
 pub fn danger_after(game: Game, move: Move) -> Raid? {
   claim (result is not none)
     == (game.after(:move(move)) is some(moved)
       and can_be_robbed(moved.left_by(game.turn), move.crab))
-  claim if result is some(raid) { raid.victim == move.crab }
+  claim if result is some(raid) and game.after(:move(move)) is some(moved) {
+    raid.victim == move.crab and every other in threats(moved, game.turn) {
+      other.victim != move.crab or other.theft.prize.size <= raid.theft.prize.size
+    }
+  }
 
   next = try game.after(:move(move))
   threats(next, game.turn)
@@ -203,11 +207,7 @@ fn extend_all(routes: [Route], thief: CrabId, edit seen: List<Crab>) -> List<Rou
   claim is_extension(thief, routes, old seen, result, seen)
 
   var longer = List<Route>()
-  for at, route in routes {
-    invariant is_extension(thief, routes[..at], old seen, longer, seen)
-
-    longer.append(route.extended(thief, edit seen))
-  }
+  for route in routes { longer.append(route.extended(thief, edit seen)) }
 
   longer
 }
@@ -221,8 +221,6 @@ fn Route.extended(self, thief: CrabId, edit seen: List<Crab>) -> List<Route> {
   var longer = List<Route>()
   offered = @board.steps(thief)
   for at, step in offered {
-    invariant every route in longer { follows(thief, self, route) }
-    invariant seen == old seen + longer.map(route => route.board.crabs[thief])
     invariant every tried in offered[..at] {
       if stepped(@board, thief, tried) is some(end) { seen.has(end.crabs[thief]) }
     }

@@ -40,12 +40,6 @@ pub spec fn gap(a: Cell, b: Cell) -> Int {
   max(max((b.q - a.q).abs(), (b.r - a.r).abs()), (b.q - a.q + b.r - a.r).abs())
 }
 
-proof fn step_is_short(start: Board, thief: CrabId, step: Step, end: Board) {
-  require stepped(start, thief, step) == end
-  claim differ_only_in(thief, start, end) and not start.crabs[thief].is_out()
-  claim gap(start.crabs[thief].cell, end.crabs[thief].cell) <= 2
-}
-
 // An approach moves nothing but the thief, and that by two cells a step at most.
 pub proof fn approach_is_short(start: Board, thief: CrabId, approach: [Step], end: Board) {
   require approached(start, thief, approach) == end
@@ -56,7 +50,6 @@ pub proof fn approach_is_short(start: Board, thief: CrabId, approach: [Step], en
   if approach.last() is some(last)
       and approached(start, thief, approach[..approach.size - 1]) is some(before) {
     approach_is_short(start, thief, approach[..approach.size - 1], before)
-    step_is_short(before, thief, last, end)
   }
 }
 
