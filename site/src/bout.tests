@@ -1,4 +1,5 @@
 import ./board { Move }
+import ./helpers { board_with, crab_at }
 
 fn played(setup: Setup) -> Bout {
   var bout = Bout(setup)
@@ -31,4 +32,16 @@ test "undo in the computer's turn drops the rest of that turn too" {
   expect bout.intended is not none
   bout.undo()
   expect bout == Bout(:computer(:flats, :scrapper))
+}
+
+test "the history has the raid that talked the computer out of a split" {
+  // Indigo's 5 holds off the 5 next to it, but half of it wouldn't.
+  standoff = Game(board_with([crab_at(-2, 3, right: 5)], [crab_at(-1, 3, left: 5)]), turn: :indigo)
+  fears = List.filled_by(20, seed => {
+    var bout = Bout { setup: :computer(:flats, :hatchling), game: standoff, history: [] }
+    bout.play_for_computer(u32(seed))
+    bout.history[0].feared?.parties()
+  })
+
+  expect fears.has((0, 3))
 }

@@ -1,5 +1,5 @@
-import ./board { Side }
-import ./helpers { board_with, crab_at, expect_no_weak_split, positions, scuffle }
+import ./board { Side, side_of }
+import ./helpers { board_with, crab_at, expect_no_weak_split, finds_theft, positions, scuffle }
 import ./pools { Pool }
 
 // Coral's 5 holds off the 5 next to it, but half of it wouldn't.
@@ -49,6 +49,38 @@ test "it plays a whole turn, and never splits a safe crab open" (seed: u32, leve
 test "it never splits a safe crab open, in any round" (seed: u32) {
   set_time_limit(2m)
   for game in positions(seed) { _ = take_turn(game, :hatchling, seed) }
+}
+
+// Late in a bout it seldom wants to split, so this tries its check on turns that it wouldn't
+// choose.
+test "a split is called weak exactly when a search finds it so, in any round" (seed: u32) {
+  set_time_limit(2m)
+  var dice = random.new(seed)
+  for game in positions(seed) {
+    for id in game.turn.crab_ids() {
+      halved = game.after(split_by(id)) else continue
+      seconds = halved.moves().filter(move => move.step != :split and game.moves().has(move))
+      rest: List<Play> = if seconds.is_empty() {
+        []
+      } else {
+        [:move(seconds[dice.below(seconds.size)])]
+      }
+
+      is_weak = is_open_after(halved, rest, id) and not is_open_after(game, rest, id)
+      expect (split_weakness(game, [split_by(id)] + rest) is not none) == is_weak
+    }
+  }
+}
+
+fn is_open_after(game: Game, plays: [Play], id: CrabId) -> Bool {
+  end = game.after_all(plays) else panic("a play was refused")
+  finds_theft(end.left_by(side_of(id)), id)
+}
+
+test "it never says that it gave up a split which it makes after all" {
+  decisions = List.filled_by(200, seed => decide(standoff, :hatchling, u32(seed)))
+  splitting = decisions.filter(decision => decision.plays.has(split_by(0)))
+  expect not splitting.is_empty() and splitting.all(decision => decision.feared is none)
 }
 
 test "it never pivots one crab twice in a turn" (seed: u32) {
