@@ -27,7 +27,8 @@ over a reload. If several tabs are open, each plays its own, and the latest is t
 - A claw holds one anemone at most, and covers two of the six neighboring cells. Nothing covers the
   two behind.
 - A thief needs a free claw, and an anemone that faces its victim and is bigger than the one facing
-  back. It takes that one. If none faces back, it takes the victim's biggest, whatever its size.
+  back. It takes that one. If none faces back, it takes the victim's biggest, whatever its size, or
+  the left one of two that are equal.
 - A split halves a lone anemone, and keeps the total size exactly. In the water, each half regrows
   by 1 in every even round, up to the size that the anemone began the bout with.
 - A crab with no anemone is out, and a side with none loses.
@@ -39,44 +40,70 @@ Two rules go beyond SPEC.md, since without them claws only fill up and nobody ca
   ends.
 
 The computer, at every level, won't split a crab if that lets it be robbed next turn when it would
-otherwise have been safe. The commentary says so when such a split had looked like its best turn.
+otherwise have been safe. The commentary says so when such a split had looked like its best turn. It
+chooses a whole turn at once, and keeps to it over a reload. A hint is worked out afresh for each
+move, so this rule doesn't cover a pair of hints.
 
 ## What's proved
 
-These hold for every call of the rules that returns.
+These hold for every call of the rules that returns. That they do return, without a panic, is mostly
+only tested.
 
 - **One to a claw.** The type has no room for a second anemone, and a prize only goes into an empty
   claw.
-- **Splitting** is possible exactly for a lone anemone of 2 or more. The halves add up to it, and
-  differ by 1 at most.
+- **Splitting** is possible exactly for a lone anemone of 2 or more. The halves add up to it, differ
+  by 1 at most, and keep its full size. The larger stays in the claw that held it.
 - **Theft.** Given a free claw and a neighbor with something to lose, a theft succeeds exactly when
-  the thief's facing claw holds more than the victim's. No other claw or crab matters. A guard
-  that's beaten is the size that's taken.
-- **Moves.** None but a drop changes the total size on the shore, and none but a theft touches
-  another crab. A crab only ever moves one or two cells sideways, and never stands on another crab,
-  on a rock or off the shore. A move that's refused changes nothing.
-- **Regrowing and withering** each change an anemone by 1, and it never grows past its full size.
+  the thief's facing claw holds more than the victim's. No other claw or crab matters. It empties the
+  claw that was beaten, or from an unguarded side, the one that holds more.
+- **Moves** are accepted, and offered, exactly when they're legal. A scuttle only takes its crab one
+  or two cells to the side that it names, and never onto or through a crab or a rock, or off the
+  shore. A pivot only turns it. None but a theft touches another crab, and none but a drop changes
+  the total size, which loses just the anemone that's named. A move that's refused changes nothing.
+- **Turns.** A turn ends with its second move, or when its side gives up the rest, and a round ends
+  with indigo's turn. No crab moves out of turn or after the end.
+- **The tide** acts only as a turn ends, on each crab of that side and no other. It starts with the
+  whole shore under water, and loses a ring every three rounds. An anemone shrinks by 1 on dry sand,
+  and in the water it grows by 1 in even rounds, up to its full size. A winning theft comes first.
 - **Winning.** A bout is over exactly when a side holds nothing, and that side loses. No play empties
-  both sides, and no crab moves out of turn or after the end. Once the pool is dry, ending a turn
-  always costs a side some size.
-- **The computer** never chooses a turn in which its check finds a weak split. That the check finds
-  them all is only tested.
+  both sides, and no bout outlasts round 17, however it's played, undone or loaded.
+- **Plans.** Each can be played if nothing else changes, and takes the anemone that it names. No
+  shorter run of scuttles, pivots and drops would rob that rival, and no rival that such a run reaches
+  within the limit is left out. Runs with a split are only tested, and runs that rob someone else
+  first aren't planned.
+- **Warnings and red marks.** The planner warns of a crab, or of a move, exactly when some turn of
+  the rival's could rob that crab if its side did no more. That allows for the tide, and for two
+  rivals working together.
+- **The computer** chooses a whole, legal turn. If a crab splits in it and could then be robbed, it
+  could also have been robbed after that turn without the split. This says nothing of the other
+  crabs, or of whether it ever splits.
+
+The page's state and views aren't proved. So the proofs stop at what the planner and the computer
+answer, before that's drawn or played.
 
 ## What's only tested
 
-- That plans are the quickest there are, that warnings miss no crab in danger, and that the computer
-  never splits a safe crab open. Each is compared with a search of every move, in generated positions.
-- That the moves on offer are the legal ones, that nothing is walked through, and that an unguarded
-  side gives up the bigger anemone.
-- The count of moves in a turn, where and when the tide regrows or withers, and that a bout ends by
-  round 17.
-- The lessons, undo, saving, and everything that the page says and draws.
+- That the page draws the planner's red marks and alarms. Each is compared with a search of every
+  move, for both sides, through a bout that lasts until the pool is dry.
+- That a split never makes a plan quicker, that a plan is the richest of the quickest, that its route
+  is where the crab goes, and that a warning's own raid can be played. These are checked in generated
+  positions of all 17 rounds, with plans of up to five moves. The proved rules about warnings, red
+  marks and the computer's splits are compared with a search there too.
+- That the computer plays the turn that it chose, even over a reload, that it does split when that's
+  safe, and how well it plays.
+- The lessons, undo, saving, and everything else that the page says and draws.
+
+## What's checked as it runs
+
+- A starting position with two things in one cell is refused.
+- A save is replayed through the rules, and only as far as it's legal.
 
 ## The code
 
 It's all in site/src. The rules have no vars or views, and build up from hex, claws and crab, through
-theft, tide and board, to game. The planner, outlook and opponent search those rules. session.stet
-has the page's state, and views/ draws it.
+theft, tide and board, to game. The planner, outlook and opponent search those rules. reach.stet says
+what it means that a crab can be robbed, and frontier.stet proves that the planner's search misses
+nothing. session.stet has the page's state, and views/ draws it.
 
 The page uses Stet's look, icons, dialog and shortcuts. It leaves out these parts:
 
