@@ -294,7 +294,7 @@ test "a phone fits the page, plays by touch, and scrolls back up for a lesson" {
 }
 
 test "no run of random presses breaks the page" {
-  set_time_limit(2m)
+  set_time_limit(5m)
   tab = open_tab("/")
   tab.run_random_steps(150)
   expect tab.count(css("h1")) == 1

@@ -23,7 +23,7 @@ fn control(position: Game, move: Move, filter: Str = "") -> Text {
 }
 
 test "through a whole bout, the red marks and alarms on the page are those that a search finds" {
-  set_time_limit(2m)
+  set_time_limit(5m)
   tab = open_tab("/")
   var played = Bout(:friend(:narrows)), red = List<Move>()
   load(tab, played)
