@@ -32,6 +32,17 @@ test "it goes round a guard to win" {
   expect game.after_all(decide(game, each(Level.all), 1).plays)?.winner() == :coral
 }
 
+test "it takes a win at once, though the sun would finish its rival anyway" {
+  game = Game(board_with([crab_at(0, 0, right: 5)], [crab_at(1, 0, left: 1)]), round: 13)
+  expect game.after_all(decide(game, each(Level.all), 1).plays)?.winner() == :coral
+}
+
+test "it stays in the last of the water, though its rival could rob it there" {
+  rivals = [crab_at(1, 0, left: 5, right: 5), crab_at(-1, 0, left: 5, right: 5)]
+  game = Game(board_with([crab_at(0, 0, right: 1)], rivals), round: 10)
+  expect game.after_all(decide(game, each(Level.all), 1).plays)?.is_over() == false
+}
+
 // Plays the computer's turn, and checks each of its splits against a search.
 fn take_turn(game: Game, level: Level, seed: u32) -> Game {
   plays = decide(game, level, seed).plays
