@@ -71,6 +71,19 @@ fn dealt_anemone(edit dice: random.Rng) -> Anemone? {
   Anemone { size: 1 + dice.below(full_size), full_size }
 }
 
+// A dealt position with one crab left on each side, so that a turn often decides the bout.
+pub fn endgame(seed: u32, round: Round) -> Game {
+  game = melee(seed, round)
+  var crabs = copy game.board.crabs
+  for side in Side.all {
+    armed = side.crab_ids().filter(id => not game.board.crabs[id].is_out())
+    for id in armed[1..] { crabs[id].claws = Claws {} }
+  }
+
+  board = Board.of(crabs, game.board.rocks) else panic("two things share a cell")
+  Game(board, round: round, turn: game.turn)
+}
+
 // One position from random play, and one that's dealt for each round that a bout can reach.
 pub fn positions(seed: u32) -> List<Game> {
   [scuffle(seed)] + List.filled_by(last_round, i => melee(seed, i + 1))

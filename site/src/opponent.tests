@@ -1,5 +1,7 @@
 import ./board { Side, side_of }
-import ./helpers { board_with, crab_at, expect_no_weak_split, finds_theft, positions, scuffle }
+import ./helpers {
+  board_with, crab_at, endgame, expect_no_weak_split, finds_theft, last_round, positions, scuffle,
+}
 import ./pools { Pool }
 
 // Coral's 5 holds off the 5 next to it, but half of it wouldn't.
@@ -41,6 +43,30 @@ test "it stays in the last of the water, though its rival could rob it there" {
   rivals = [crab_at(1, 0, left: 5, right: 5), crab_at(-1, 0, left: 5, right: 5)]
   game = Game(board_with([crab_at(0, 0, right: 1)], rivals), round: 10)
   expect game.after_all(decide(game, each(Level.all), 1).plays)?.is_over() == false
+}
+
+// Who has won, if anyone, after each turn that this side could play.
+fn possible_winners(game: Game, side: Side) -> List<Side?> {
+  if game.turn != side or game.is_over() { return [game.winner()] }
+  plays = [Play.rest] + game.moves().map(move => Play.move(move))
+  plays.flat_map(play => possible_winners(game.after(play) else panic("refused"), side))
+}
+
+test "it wins whenever a turn can, and loses in its own turn only if every turn does" (seed: u32) {
+  set_time_limit(2m)
+  for round in 1..=last_round {
+    game = endgame(seed, round)
+    winners = possible_winners(game, game.turn)
+    best: Side? = if winners.has(game.turn) {
+      game.turn
+    } else if winners.has(none) {
+      none
+    } else {
+      game.turn.rival()
+    }
+
+    for level in Level.all { expect take_turn(game, level, seed).winner() == best }
+  }
 }
 
 // Plays the computer's turn, and checks each of its splits against a search.
