@@ -1,7 +1,7 @@
 // Chooses a whole turn, for the computer or as a hint.
 import json { Json }
 import random
-import ./board { CrabId, Move }
+import ./board { CrabId, Move, Side }
 import ./game { Game, Play }
 import ./outlook { risk, standing }
 import ./planner { Raid }
@@ -150,11 +150,14 @@ fn safest(game: Game, ranked: [Turn], count: Int) -> List<Rating> {
 
 fn best_after_reply(game: Game, ranked: [Turn]) -> Int {
   shortlist = safest(game, ranked, shortlist_size)
-  best = shortlist.max_by(rating => rating.score - 2 * reply_score(ranked[rating.index].outcome))
+  best = shortlist.max_by(
+    rating => rating.score - 2 * reply_score(ranked[rating.index].outcome, game.turn.rival())
+  )
   best?.index else panic("resting is always sound")
 }
 
-fn reply_score(game: Game) -> Int {
-  if game.is_over() { return 0 }
+// How far ahead the rival is after its best reply. A bout that's over stays as it ended.
+fn reply_score(game: Game, rival: Side) -> Int {
+  if game.is_over() { return standing(game, rival) }
   safest(game, rank_at_a_glance(game, 0, 0), 1)[0].score
 }
