@@ -73,3 +73,20 @@ test "the computer finishes the turn that it chose, after a reload and a look at
   wait(1s)
   expect tab.texts(css(".commentary li"))[0] == "Jab drops the right 3."
 }
+
+test "a turn's second hint doesn't take back its first" {
+  var late = Bout(:computer(:flats, :hatchling))
+  while late.game.round < 9 {
+    for next in opponent.decide(late.game, :hatchling, 0).plays { expect late.play(next) }
+    expect late.play(:rest)
+  }
+
+  tab = open_tab("/")
+  load(tab, late)
+  tab.click("Hint")
+  expect tab.texts(css(".caption")) == ["Hint for Pip: Pivot to face southwest."]
+  tab.click(css(".hinted"))
+  if each(false, true) { tab.reload() }
+  tab.click("Hint")
+  expect tab.texts(css(".caption")) == ["Hint: End your turn."]
+}
