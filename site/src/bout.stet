@@ -98,6 +98,10 @@ pub fn Bout.play_for_computer(edit self, seed: u32) {
   @intended = decision.plays.get(1)
 }
 
+pub fn Bout.hint(self) -> Play { advised_turn(@game)[0] }
+
+fn advised_turn(game: Game) -> List<Play> { opponent.decide(game, :champion, 0).plays }
+
 // Takes back a person's last play, and whatever the computer has done since.
 pub fn Bout.undo(edit self) {
   @intended = none

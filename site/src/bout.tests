@@ -1,5 +1,5 @@
 import ./board { Move }
-import ./helpers { board_with, crab_at }
+import ./helpers { board_with, crab_at, expect_no_weak_split, melee }
 
 fn played(setup: Setup) -> Bout {
   var bout = Bout(setup)
@@ -44,4 +44,29 @@ test "the history has the raid that talked the computer out of a split" {
   })
 
   expect fears.has((0, 3))
+}
+
+// After round 12, a deal may have bigger anemones than a bout could.
+fn dealt(seed: u32) -> Bout {
+  Bout { setup: :friend(:flats), game: melee(seed, 1 + Int(seed) % 12), history: [] }
+}
+
+test "following the hints plays one turn of the champion's, with no weak split" (seed: u32) {
+  set_time_limit(2m)
+  var bout = dealt(seed)
+  start = copy bout.game
+  while bout.game.turn == start.turn and not bout.game.is_over() { expect bout.play(bout.hint()) }
+
+  made = bout.history.map(entry => entry.play)
+  expect made == opponent.decide(start, :champion, 0).plays
+  expect_no_weak_split(start, made)
+}
+
+test "after a first move that wasn't the hint, the next hint is for the new position" (seed: u32) {
+  set_time_limit(2m)
+  var bout = dealt(seed)
+  hint = bout.hint()
+  others = bout.game.moves().filter(move => hint != :move(move))
+  expect bout.play(:move(others[Int(seed) % others.size]))
+  expect bout.game.is_over() or bout.hint() == opponent.decide(bout.game, :champion, 0).plays[0]
 }

@@ -3,7 +3,6 @@ import storage
 import ./board { CrabId, Move, Step, side_of }
 import ./bout { Bout, Setup }
 import ./game { Play, moves_per_turn }
-import ./opponent
 import ./planner { Raid }
 import ./saved { Saved }
 
@@ -93,7 +92,7 @@ pub fn select_next() {
 
 pub fn ask_for_hint() {
   if not @can_play { return }
-  advice = opponent.decide(@game, :champion, 0).plays[0]
+  advice = @bout.hint()
   if advice is :move(move) { @chosen = move.crab }
   @hint = advice
 }

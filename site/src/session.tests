@@ -3,6 +3,7 @@ import test_tabs { BrowserTab, css, open_tab, wait }
 import ./board { crab_ids }
 import ./game { Game }
 import ./helpers { finds_theft, is_risky }
+import ./opponent
 import ./words
 
 with test_tabs
