@@ -41,8 +41,8 @@ Two rules go beyond SPEC.md, since without them claws only fill up and nobody ca
 
 The computer, at every level, won't split a crab if that lets it be robbed next turn when it would
 otherwise have been safe. The commentary says so when such a split had looked like its best turn. It
-chooses a whole turn at once, and keeps to it over a reload. A hint is worked out afresh for each
-move, so this rule doesn't cover a pair of hints.
+chooses a whole turn at once, and keeps to it over a reload. Hints give the Champion's turn a
+move at a time, so someone who follows them keeps this rule too.
 
 ## What's proved
 

@@ -98,7 +98,17 @@ pub fn Bout.play_for_computer(edit self, seed: u32) {
   @intended = decision.plays.get(1)
 }
 
-pub fn Bout.hint(self) -> Play { advised_turn(@game)[0] }
+// The play to suggest next. If a turn began as advised, this is the rest of that same turn.
+pub fn Bout.hint(self) -> Play {
+  if @game.moves_left == 1
+      and @history.last() is some(entry)
+      and advised_turn(entry.before) is [first, second]
+      and first == entry.play {
+    return second
+  }
+
+  advised_turn(@game)[0]
+}
 
 fn advised_turn(game: Game) -> List<Play> { opponent.decide(game, :champion, 0).plays }
 
