@@ -337,3 +337,12 @@ test "a plan lights up only while this turn has the moves for it" {
   tab.click("Scuttle 1 east")
   expect tab.texts(css(".follow")) == ["2 moves"] and tab.count(css(".follow.now")) == 0
 }
+
+test "a look at the lessons in an idle tab doesn't erase the bout that another has saved" {
+  (idle, busy) = (open_tab("/"), open_tab("/"))
+  busy.click("Split")
+  idle.click("Lessons")
+  idle.click("Back to the bout")
+  busy.reload()
+  expect busy.texts(css(".commentary li")) == ["Pip splits 5 into 2 + 3."]
+}
