@@ -1,4 +1,5 @@
 import json
+import random
 import test_tabs { BrowserTab, css, open_tab, wait }
 import ./board { crab_ids }
 import ./game { Game }
@@ -90,4 +91,55 @@ test "a turn's second hint doesn't take back its first" {
   if each(false, true) { tab.reload() }
   tab.click("Hint")
   expect tab.texts(css(".caption")) == ["Hint: End your turn."]
+}
+
+type Errand = play | undo | new_bout | lesson | reload
+
+test "whatever two tabs do, what's saved is the bout that was last changed" {
+  set_time_limit(2m)
+  tabs = [open_tab("/"), open_tab("/")]
+  var dice = random.new(1), kept = Bout(:friend(:flats))
+  var bouts = [copy kept, copy kept]
+  for tab in tabs { load(tab, kept) }
+
+  // Plays are the likeliest, so that the two bouts differ most of the time.
+  errands: List<Errand> = [:play, :play, :play, :undo, :new_bout, :lesson, :lesson, :reload]
+  for _ in 0..40 {
+    at = dice.below(2)
+    (tab, before) = (tabs[at], copy bouts[at])
+    match errands[dice.below(errands.size)] {
+      :play => {
+        tab.press("e")
+        expect bouts[at].play(:rest)
+      }
+      :undo => {
+        tab.press("u")
+        bouts[at].undo()
+      }
+      :new_bout => {
+        for label in ["New bout", "Start"] { tab.click(label) }
+        bouts[at] = Bout(:friend(:flats))
+        kept = bouts[at]
+      }
+      :lesson => for label in ["Lessons", "End turn", "Undo", "Back to the bout"] {
+        tab.click(label)
+      }
+      :reload => {
+        tab.reload()
+        bouts[at] = kept
+      }
+    }
+
+    if bouts[at] != before { kept = bouts[at] }
+    expect tab.count(css(".commentary li")) == bouts[at].history.size
+    expect tab.stored(:local, "bout") == json.encode(Saved.of(kept))
+  }
+}
+
+test "opening the page leaves a save alone, even one that it can't wholly use" {
+  text = each(`{"plays":[{"move":{"crab":3,"step":"split"}}]}`, `{"from_a_later_release":1}`, "?")
+  tab = open_tab("/")
+  tab.store(:local, "bout", text)
+  tab.reload()
+  expect tab.is_visible("Coral has 2 moves left") and tab.stored(:local, "bout") == text
 }
