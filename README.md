@@ -18,7 +18,7 @@ A red, dashed mark leaves that crab open to a theft. Beside the pool are the cra
 of up to five moves: point at one to see its route, or press its button to take the next step.
 
 There are seven short lessons, three computer rivals, four pools, hints and undo. A bout is kept
-over a reload. If several tabs are open, each plays its own, and the latest is the one that's kept.
+over a reload. If several tabs are open, each plays its own, and the last to change is kept.
 
 ## Rules
 

@@ -48,9 +48,9 @@ pub live threats: List<Raid> = if @can_play { planner.threats(@game, @game.turn)
 pub live traced =
   (@plans + @threats).first_where(raid => raid.parties() == (@hovered_raid else @pinned_raid))
 
-task save {
-  restart on @bout
-
+// This is only for a change to the bout, since a tab that's idle may hold an older one than is
+// saved.
+fn save() {
   // A lesson isn't saved, so that the bout is still there to come back to.
   if @bout.setup is not :lesson(_) { @last_bout.set(Saved.of(@bout)) }
 }
@@ -61,6 +61,7 @@ task play_for_computer {
   loop {
     await sleep(pause)
     @bout.play_for_computer(u32(Random.below(1_000_000)))
+    save()
     clear_marks()
   }
 }
@@ -68,6 +69,7 @@ task play_for_computer {
 pub fn start(setup: Setup) {
   if @bout.setup is not :lesson(_) { @set_aside = Saved.of(@bout) }
   show(Bout(setup))
+  save()
 }
 
 pub fn leave_lessons() { show(@set_aside.replayed()) }
@@ -129,12 +131,16 @@ pub fn end_turn() {
 }
 
 pub fn undo() {
+  if @bout.history.is_empty() { return }
   @bout.undo()
+  save()
   clear_marks()
 }
 
-fn play(next: Play, feared: Raid? = none) {
-  if @bout.play(next, feared: feared) { clear_marks() }
+fn play(next: Play) {
+  if not @bout.play(next) { return }
+  save()
+  clear_marks()
 }
 
 // These were about the old position, and a control that's removed never hears the pointer leave.
