@@ -38,6 +38,16 @@ pub fn scuffle(seed: u32) -> Game {
   game
 }
 
+// In the Doorstep, these bring Pip near enough to rob Jab if he splits, which he'd like to.
+pub const approach_on_jab: List<Play> = [
+  :move(Move(0, :scuttle(:right, 1))),
+  :move(Move(0, :pivot(5))),
+  :move(Move(3, :scuttle(:right, 1))),
+  :move(Move(5, :scuttle(:left, 1))),
+  :move(Move(2, :scuttle(:left, 1))),
+  :move(Move(0, :scuttle(:right, 2))),
+]
+
 pub const last_round = 17
 
 // A position that's dealt, since random play seldom lasts until the pool is small. The crabs crowd

@@ -3,7 +3,7 @@ import random
 import test_tabs { BrowserTab, css, open_tab, wait }
 import ./board { crab_ids }
 import ./game { Game }
-import ./helpers { finds_theft, is_risky }
+import ./helpers { approach_on_jab, finds_theft, is_risky }
 import ./opponent
 import ./words
 
@@ -142,4 +142,29 @@ test "opening the page leaves a save alone, even one that it can't wholly use" {
   tab.store(:local, "bout", text)
   tab.reload()
   expect tab.is_visible("Coral has 2 moves left") and tab.stored(:local, "bout") == text
+}
+
+test "the commentary says that the computer gave up a split, and still does later" {
+  tab = open_tab("/")
+  load(tab, Saved { setup: :computer(:doorstep, :hatchling), plays: approach_on_jab }.replayed())
+  line = "Jab thinks better of a split, since Pip could take a half."
+
+  // Whether the split looks best is partly chance.
+  wait(2s)
+  for _ in 0..20 {
+    if tab.has_text(css(".commentary"), line) { break }
+    tab.click("Undo")
+    tab.click("Scuttle 2 northeast")
+    wait(2s)
+  }
+
+  expect tab.has_text(css(".commentary"), line)
+  told = tab.texts(css(".commentary li"))
+  if each(true, false) {
+    tab.reload()
+  } else {
+    for label in ["Lessons", "Back to the bout"] { tab.click(label) }
+  }
+
+  expect tab.texts(css(".commentary li")) == told
 }
