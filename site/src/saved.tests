@@ -1,5 +1,5 @@
 import ./board { Move }
-import ./helpers { expect_no_weak_split }
+import ./helpers { approach_on_jab, expect_no_weak_split }
 import ./opponent
 import ./pools { Pool }
 
@@ -10,6 +10,20 @@ test "a saved bout is replayed only as far as it's legal" {
 }
 
 fn reloaded(bout: Bout) -> Bout { json.decode<Saved>(json.encode(Saved.of(bout))).replayed() }
+
+test "at every play of a bout, a reload gives back all of it" (seed: u32) {
+  set_time_limit(2m)
+  var bout = Saved { setup: :computer(:doorstep, :hatchling), plays: approach_on_jab }.replayed()
+  while not bout.game.is_over() {
+    if bout.awaits_person() {
+      expect bout.play(opponent.decide(bout.game, :hatchling, seed).plays[0])
+    } else {
+      bout.play_for_computer(seed)
+    }
+
+    expect reloaded(bout) == bout
+  }
+}
 
 test "the computer keeps to its turn, though it's reloaded after every play" (
   pool: Pool,
