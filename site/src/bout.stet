@@ -35,8 +35,12 @@ fn Setup.awaits_person(self, game: Game) -> Bool {
   not game.is_over() and (game.turn == :coral or self is :friend(_))
 }
 
-// `feared` is a raid that kept the computer from splitting.
-pub data Entry { before: Game, play: Play, after: Game, feared: Raid? = none }
+// The thief that kept one of the computer's crabs from splitting.
+pub data Fear is Json { thief: CrabId, victim: CrabId }
+
+pub fn Fear.of(raid: Raid) -> Fear { Fear { thief: raid.thief, victim: raid.victim } }
+
+pub data Entry { before: Game, play: Play, after: Game, feared: Fear? = none }
 
 // The board once the move was made, before anything regrew or withered.
 pub fn Entry.unweathered(self) -> Board {
@@ -75,7 +79,7 @@ pub fn Bout.thefts_by(self, side: Side) -> Int {
 }
 
 // Returns false, and changes nothing, if the play isn't allowed.
-pub fn Bout.play(edit self, play: Play, feared: Raid? = none) -> Bool {
+pub fn Bout.play(edit self, play: Play, feared: Fear? = none) -> Bool {
   claim result == (old @game).allows(play)
   claim result or identical(self, old self)
   claim if result { is_sequel(old @game, play, @game) }
@@ -94,7 +98,10 @@ pub fn Bout.play_for_computer(edit self, seed: u32) {
   if @intended is some(second) and @play(second) { return }
 
   decision = opponent.decide(@game, level, seed)
-  if not @play(decision.plays[0], feared: decision.feared) { panic("a decision was refused") }
+  if not @play(decision.plays[0], feared: decision.feared.map(Fear.of)) {
+    panic("a decision was refused")
+  }
+
   @intended = decision.plays.get(1)
 }
 

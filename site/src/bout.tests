@@ -40,10 +40,10 @@ test "the history has the raid that talked the computer out of a split" {
   fears = List.filled_by(20, seed => {
     var bout = Bout { setup: :computer(:flats, :hatchling), game: standoff, history: [] }
     bout.play_for_computer(u32(seed))
-    bout.history[0].feared?.parties()
+    bout.history[0].feared
   })
 
-  expect fears.has((0, 3))
+  expect fears.has(Fear { thief: 0, victim: 3 })
 }
 
 // After round 12, a deal may have bigger anemones than a bout could.

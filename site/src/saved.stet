@@ -1,23 +1,31 @@
 // A bout is saved as its plays, so that nothing can be loaded that the rules wouldn't have allowed.
 import json { Json }
-import ./bout { Bout, Setup }
+import ./bout { Bout, Fear, Setup }
 import ./game { Play }
 
+// Each of the `fears` is keyed by the position of its play.
 pub data Saved is Json {
   setup: Setup = :computer(:narrows, :hatchling),
   plays: List<Play> = [],
   intended: Play? = none,
+  fears: Map<Int, Fear> = Map(),
 }
 
 pub fn Saved.of(bout: Bout) -> Saved {
-  Saved { setup: bout.setup, plays: bout.history.map(entry => entry.play), intended: bout.intended }
+  var saved = Saved { setup: bout.setup, intended: bout.intended }
+  for at, entry in bout.history {
+    saved.plays.push(entry.play)
+    if entry.feared is some(fear) { saved.fears[at] = fear }
+  }
+
+  saved
 }
 
 // This stops at the first play that isn't allowed.
 pub fn Saved.replayed(self) -> Bout {
   var bout = Bout(@setup)
-  for play in @plays {
-    if not bout.play(play) { return bout }
+  for at, play in @plays {
+    if not bout.play(play, feared: @fears.get(at)) { return bout }
   }
 
   bout.intended = @intended
