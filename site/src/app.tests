@@ -346,3 +346,12 @@ test "a look at the lessons in an idle tab doesn't erase the bout that another h
   busy.reload()
   expect busy.texts(css(".commentary li")) == ["Pip splits 5 into 2 + 3."]
 }
+
+test "the keyboard can see what a split would do without making it" {
+  tab = open_tab("/")
+  tab.focus("Split")
+  expect tab.texts(css(".preview .pompom")) == ["2", "3"]
+  expect tab.texts(css(".caption")) == ["Split 5 into 2 + 3."]
+  tab.press("tab")
+  expect tab.count(css(".preview")) == 0
+}
