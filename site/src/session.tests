@@ -168,3 +168,34 @@ test "the commentary says that the computer gave up a split, and still does late
 
   expect tab.texts(css(".commentary li")) == told
 }
+
+// Pip stands next to Jab and Baron, and coral has every kind of move.
+const skirmish: List<Play> =
+  approach_on_jab + [Play.rest, :move(Move(0, :scuttle(:right, 1))), :rest, :rest]
+
+fn open_after(plays: [Play]) -> (BrowserTab, Game) {
+  kept = Saved { setup: :friend(:doorstep), plays }.replayed()
+  tab = open_tab("/")
+  load(tab, kept)
+  (tab, kept.game)
+}
+
+test "every move and its danger are shown to the keyboard, as they are to the pointer" {
+  set_time_limit(2m)
+  (tab, position) = open_after(each(approach_on_jab, skirmish))
+  for move in position.moves() {
+    danger = planner.danger_after(position, move).map(raid => " Then {words.warning(raid)}.")
+    caption = "{words.order(position.board, move)}.{danger else ""}"
+    tab.press_in(css("#spot-{move.crab}"), "enter")
+
+    tab.hover(control(position, move))
+    expect tab.texts(css(".caption")) == [caption] and tab.count(css(".preview")) == 1
+    tab.hover("Rules")
+    expect tab.count(css(".preview")) == 0
+
+    tab.focus(control(position, move))
+    expect tab.texts(css(".caption")) == [caption] and tab.count(css(".preview")) == 1
+    tab.focus("Rules")
+    expect tab.count(css(".preview")) == 0
+  }
+}
