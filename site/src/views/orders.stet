@@ -53,14 +53,22 @@ view DropButton(claw: Claw) {
 
 view StepButton(step: Step, children: view()) {
   live move: Move? = session.moves.first_where(offered => offered.step == step)
+  live danger = if @move is some(offered) {
+    planner.danger_after(session.game, offered)
+  } else {
+    none
+  }
 
   <button
     disabled={@move is none}
     class.hinted={@move is some(offered) and session.hint == :move(offered)}
-    class.risky={@move is some(offered) and planner.danger_after(session.game, offered) is not none}
+    class.risky={@danger is not none}
+    aria-description={@danger.map(words.warning)}
     on.click={if not session.is_stray(event) { session.take_step(step) }}
     on.pointerenter={session.preview(@move)}
     on.pointerleave={session.preview(none)}
+    on.focus={session.preview(@move)}
+    on.blur={session.preview(none)}
   >
     children()
   </button>
