@@ -355,3 +355,17 @@ test "the keyboard can see what a split would do without making it" {
   tab.press("tab")
   expect tab.count(css(".preview")) == 0
 }
+
+test "a hint can be read while a mark has the focus" {
+  tab = open_tab("/")
+  tab.click("Lessons")
+  tab.press_in("Scuttle 1 east", "h")
+  expect tab.texts(css(".caption")) == ["Hint for Pip: Scuttle 2 east."]
+}
+
+test "a crab that's selected again isn't drawn where its old preview was" {
+  tab = open_tab("/")
+  tab.focus("Scuttle 1 east")
+  for _ in 0..3 { tab.press("c") }
+  expect tab.count(css(".preview")) == 0 and tab.count(css(".faded")) == 0
+}
