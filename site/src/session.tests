@@ -199,3 +199,23 @@ test "every move and its danger are shown to the keyboard, as they are to the po
     expect tab.count(css(".preview")) == 0
   }
 }
+
+test "whatever was pointed at, a hint takes its place, and a change of crab forgets it" {
+  set_time_limit(2m)
+  (tab, position) = open_after(skirmish)
+  controls = position.moves().filter(move => move.crab == 0).map(move => control(position, move))
+  shortcut = each("c", "h")
+  for target in controls
+      + ["Next move against Jab", "Next move against Baron", "Next move against Squall"] {
+    tab.hover(target)
+    expect tab.count(css(".preview, .route")) == 1
+    tab.press(shortcut)
+    expect tab.has_text(css(".caption"), "Hint") == (shortcut == "h")
+
+    // The pointer leaves while Pip's controls aren't there to hear it.
+    for id in [1, 2] { tab.press_in(css("#spot-{id}"), "enter") }
+    tab.hover("Rules")
+    tab.press_in(css("#spot-0"), "enter")
+    expect tab.count(css(".preview, .route")) == 0
+  }
+}
