@@ -84,12 +84,14 @@ fn show(take next: Bout) {
 }
 
 pub fn select(id: CrabId) {
-  if @ready_crabs.has(id) { @chosen = id }
+  if not @ready_crabs.has(id) { return }
+  @chosen = id
+  stop_pointing()
 }
 
 pub fn select_next() {
   id = @selected else return
-  @chosen = @ready_crabs.first_where(other => other > id) else @ready_crabs[0]
+  select(@ready_crabs.first_where(other => other > id) else @ready_crabs[0])
 }
 
 pub fn ask_for_hint() {
@@ -97,6 +99,7 @@ pub fn ask_for_hint() {
   advice = @bout.hint()
   if advice is :move(move) { @chosen = move.crab }
   @hint = advice
+  stop_pointing()
 }
 
 pub fn preview(move: Move?) { @pointed_at = move }
@@ -143,9 +146,14 @@ fn play(next: Play) {
   clear_marks()
 }
 
-// These were about the old position, and a control that's removed never hears the pointer leave.
+// These were about the old position.
 fn clear_marks() {
+  @hint = none
+  stop_pointing()
+}
+
+// A control that's removed never hears the pointer or the focus leave, and a preview covers a hint.
+fn stop_pointing() {
   @pointed_at = none
   @hovered_raid = none
-  @hint = none
 }
