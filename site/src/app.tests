@@ -369,3 +369,13 @@ test "a crab that's selected again isn't drawn where its old preview was" {
   for _ in 0..3 { tab.press("c") }
   expect tab.count(css(".preview")) == 0 and tab.count(css(".faded")) == 0
 }
+
+test "holding Enter on a mark makes one move" {
+  tab = open_tab("/")
+  tab.click("Lessons")
+  tab.focus("Scuttle 1 east")
+  tab.key_down("enter")
+  tab.key_repeat("enter")
+  tab.key_up("enter")
+  expect tab.texts(css(".commentary li")) == ["Pip scuttles 1 east."]
+}
