@@ -219,3 +219,20 @@ test "whatever was pointed at, a hint takes its place, and a change of crab forg
     expect tab.count(css(".preview, .route")) == 0
   }
 }
+
+test "a key that's held on any control makes one play" {
+  set_time_limit(2m)
+  (tab, position) = open_after(skirmish)
+  held = each("enter", "space")
+  controls = position.moves().map(move => (move.crab, control(position, move)))
+    + [(0, "End turn"), (0, "Next move against Squall")]
+  for (id, target) in controls {
+    tab.press_in(css("#spot-{id}"), "enter")
+    tab.focus(target)
+    tab.key_down(held)
+    for _ in 0..3 { tab.key_repeat(held) }
+    tab.key_up(held)
+    expect tab.count(css(".commentary li")) == skirmish.size + 1
+    tab.press("u")
+  }
+}
