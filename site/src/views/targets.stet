@@ -57,8 +57,8 @@ view Target(move: Move, children: view(), ...g) {
     tabindex="0"
     aria-label={words.order(session.game.board, move)}
     on.click={if not session.is_stray(event) { session.take_step(move.step) }}
-    on.keydown.enter={session.take_step(move.step)}
-    on.keydown.space.prevent={session.take_step(move.step)}
+    on.keydown.enter={if not event.repeat { session.take_step(move.step) }}
+    on.keydown.space.prevent={if not event.repeat { session.take_step(move.step) }}
     on.pointerenter={session.preview(move)}
     on.pointerleave={session.preview(none)}
     on.focus={session.preview(move)}
