@@ -379,3 +379,11 @@ test "holding Enter on a mark makes one move" {
   tab.key_up("enter")
   expect tab.texts(css(".commentary li")) == ["Pip scuttles 1 east."]
 }
+
+test "Rematch can't be pressed while the bout's last play is still being shown" {
+  tab = open_for_two()
+  while not tab.is_visible("Indigo wins") { tab.press("e") }
+  expect tab.count("Rematch") == 0
+  wait(1s)
+  expect tab.count("Rematch") == 1
+}
