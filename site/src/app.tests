@@ -387,3 +387,18 @@ test "Rematch can't be pressed while the bout's last play is still being shown" 
   wait(1s)
   expect tab.count("Rematch") == 1
 }
+
+test "however a lesson ends, nothing covers the pool until its last play has been shown" {
+  tab = open_tab("/")
+  tab.click("Lessons")
+  for solution in solutions {
+    for is_solved in [false, true] {
+      if is_solved { tab.click(solution.0) }
+      tab.click(if is_solved { solution.1 } else { "End turn" })
+      wait(600ms)
+      expect tab.count(css("#stage button")) == 0
+      wait(400ms)
+      tab.click(if is_solved { "Next lesson" } else { "Try again" })
+    }
+  }
+}
