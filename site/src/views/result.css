@@ -11,7 +11,7 @@
   background: var(--deep);
   color: #fff;
   box-shadow: 0 12px 40px #12343b66;
-  animation: rise 0.5s 0.7s backwards;
+  animation: rise 0.5s;
 }
 
 h2 { margin: 0; color: var(--gold); font-size: clamp(1.3rem, 4vw, 2rem) }

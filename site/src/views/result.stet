@@ -48,6 +48,16 @@ pub view Result(on.new_bout) {
 }
 
 view Card(side: Side, title: Str, children: view()) {
+  var is_due = false
+
+  // This lets the last play be seen. A delay in CSS would leave unseen buttons over the pool.
+  task wait_for_last_play {
+    await sleep(700ms)
+    @is_due = true
+  }
+
+  if not @is_due { return }
+
   <section class="result">
     <svg viewBox="-62 -62 124 116" aria-hidden="true"><Boxer crab={cheerleader} side={side}/></svg>
     <div>
