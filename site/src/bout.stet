@@ -83,6 +83,9 @@ pub fn Bout.play(edit self, play: Play, feared: Fear? = none) -> Bool {
   claim result == (old @game).allows(play)
   claim result or identical(self, old self)
   claim if result { is_sequel(old @game, play, @game) }
+  claim if result {
+    @history == old @history + [Entry { before: old @game, play, after: @game, feared }]
+  }
 
   after = @game.after(play) else return false
   @history.push(Entry { before: @game, play, after, feared })
@@ -121,6 +124,20 @@ fn advised_turn(game: Game) -> List<Play> { opponent.decide(game, :champion, 0).
 
 // Takes back a person's last play, and whatever the computer has done since.
 pub fn Bout.undo(edit self) {
+  claim if (old @history).is_empty() {
+    @game == old @game
+  } else {
+    @history.size < old @history.size and @game == (old @history)[@history.size].before
+  }
+
+  claim @history == (old @history)[..@history.size]
+
+  // It stops at the last play that a person made, and no sooner.
+  claim @history.is_empty() or @awaits_person()
+  claim every at in @history.size + 1..old @history.size {
+    not @setup.awaits_person((old @history)[at].before)
+  }
+
   @intended = none
   while @history.pop() is some(entry) {
     @game = entry.before
