@@ -14,7 +14,10 @@ pub fn origin_of_gain(entry: Entry, id: CrabId) -> Point? {
   crabs = entry.before.board.crabs
   match move.step {
     :split => claw_tip(crabs[id], crabs[id].claws.stronger())
-    :steal(victim) => claw_tip(crabs[victim], try theft.attempt(crabs[id], crabs[victim])?.from)
+    :steal(victim) => {
+      haul = theft.attempt(crabs[id], crabs[victim]) else panic("an entry's theft would fail")
+      claw_tip(crabs[victim], haul.from)
+    }
     else => none
   }
 }

@@ -10,7 +10,7 @@ pub view Targets() {
 
   // Thefts are listed first. They go on top, so that a press on a victim never pivots the thief.
   for move in session.moves.reversed() key "{move.crab} {words.order(board, move)}" {
-    next = board.after(move) else continue
+    next = board.after(move) else panic("a move on offer was refused")
     mover = next.crabs[move.crab]
     match move.step {
       :scuttle(leading, _) => {
