@@ -11,6 +11,28 @@ anemones in a tide pool that's draining away. The side that's left empty-clawed 
 It's HTML and SVG, written in Stet, and needs Node 22.15 or later to build. Stet's pages are
 experimental, and this one has only been tried in Chromium.
 
+## Questions for the owner
+
+SPEC.md doesn't settle these, and the claims permit them. The first three can cost a player
+something, so please answer them before a release.
+
+1. **Should plans allow for the tide?** They ignore it, though any of three moves or more outlasts a
+   turn. Of 1,633 plans from played bouts, 206 failed even if the rival never moved, and in 64 of
+   those the thief withered away. The planner could play the tide out, or the page could mark such
+   plans.
+2. **Should a red mark warn of more?** It only means that the crab that moves could be robbed. Of
+   91,796 unmarked moves, 526 would have lost that crab to the sun if the turn ended there, and 45
+   opened a safe teammate to a theft.
+3. **Is one saved bout enough?** If two tabs are both played, a reload of either gives the bout that
+   changed last. A new bout also replaces an unfinished one without asking. Each tab could keep its
+   own, and the page could ask.
+4. **Should the computer say more often why it didn't split?** It does so only when a weak split had
+   looked like its best turn, which was 12 times in 55,000 turns. It could mention any that it
+   rules out.
+5. **Does a split's weakness mean more than a theft from that crab?** In 26,780 splits by the
+   computer, none exposed a teammate. In two, both halves withered at once, and that crab could have
+   been robbed anyway. Nothing rules out either.
+
 ## Playing
 
 Press one of your crabs, and then a circle to scuttle, an arrow to pivot or a ringed rival to steal.
@@ -67,10 +89,11 @@ only tested.
   and in the water it grows by 1 in even rounds, up to its full size. A winning theft comes first.
 - **Winning.** A bout is over exactly when a side holds nothing, and that side loses. No play empties
   both sides, and no bout outlasts round 17, however it's played, undone or loaded.
-- **Plans.** Each can be played if nothing else changes, and takes the anemone that it names. No
-  shorter run of scuttles, pivots and drops would rob that rival, and no rival that such a run reaches
-  within the limit is left out. Runs with a split are only tested, and runs that rob someone else
-  first aren't planned.
+- **Undo.** Each play is recorded, and undo goes back to just before the last that a person made.
+- **Plans.** Each can be played if nothing else changes, not even the tide, and takes the anemone that
+  it names. No shorter run of scuttles, pivots and drops would rob that rival, and no rival that such a
+  run reaches within the limit is left out. Runs with a split are only tested, and runs that rob
+  someone else first aren't planned.
 - **Warnings and red marks.** The planner warns of a crab, or of a move, exactly when some turn of
   the rival's could rob that crab if its side did no more. That allows for the tide, and for two
   rivals working together.
@@ -91,7 +114,12 @@ answer, before that's drawn or played.
   marks and the computer's splits are compared with a search there too.
 - That the computer plays the turn that it chose, even over a reload, that it does split when that's
   safe, and how well it plays.
-- The lessons, undo, saving, and everything else that the page says and draws.
+- That every level takes a win when it has one, and never loses in its own turn if it can help it.
+  That's compared with a search, in endgames of all 17 rounds.
+- That following the hints plays one turn of the Champion's.
+- That a reload gives back the whole bout, and that only a change to a bout replaces the save.
+- That the keyboard previews each move as the pointer does, and that a held key makes one play.
+- The lessons, and everything else that the page says and draws.
 
 ## What's checked as it runs
 
