@@ -402,3 +402,11 @@ test "however a lesson ends, nothing covers the pool until its last play has bee
     }
   }
 }
+
+test "the move that ends the computer's turn is saved" {
+  tab = open_tab("/")
+  tab.click("End turn")
+  wait(2s)
+  tab.reload()
+  expect tab.is_visible("Round 2") and tab.is_visible("Coral has 2 moves left")
+}
