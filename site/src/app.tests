@@ -410,3 +410,32 @@ test "the move that ends the computer's turn is saved" {
   tab.reload()
   expect tab.is_visible("Round 2") and tab.is_visible("Coral has 2 moves left")
 }
+
+// Opens a bout between friends, in which nobody has moved for this many turns.
+fn open_after_resting(turns: Int) -> BrowserTab {
+  tab = open_for_two()
+  for _ in 0..turns { tab.click("End turn") }
+  tab
+}
+
+// The prize and the length of each of the selected crab's plans.
+fn listed_plans(tab: BrowserTab) -> List<Text> {
+  (titles, lengths) = (tab.texts(css(".plans b")), tab.texts(css(".follow")))
+  List.filled_by(
+    titles.size,
+    at => "{titles[at].split(' ').list()[..2].join(" ")} in {lengths[at]}",
+  )
+}
+
+test "a plan that's followed as the tide goes out keeps its thief, and takes what it named" {
+  tab = open_after_resting(12)
+  tab.click(css("#spot-2"))
+  expect listed_plans(tab) == ["Baron’s 1 in 5 moves"]
+  for _ in 0..5 {
+    if tab.is_visible("Indigo has 2 moves left") { tab.click("End turn") }
+    tab.click("Next move against Baron")
+  }
+
+  expect tab.texts(css(".commentary li"))[0].starts_with("Mango steals Baron’s 1")
+  expect tab.is_visible("Round 9")
+}
