@@ -76,24 +76,32 @@ test "a move is marked exactly when some turn could then rob its crab" (seed: u3
 
 data Way { victim: CrabId, moves: Int, haul: Int }
 
-// The quickest and then the richest way to rob each rival. This tries every step of the thief's on
-// every board that it can reach, with none of the planner's shortcuts.
-fn best_ways(start: Board, thief: CrabId, max_moves: Int) -> List<Way> {
-  var ways = List<Way>(), boards = Set.of([start])
+// Makes a move. If that ends the turn, the rival then ends its own without moving.
+fn play_alone(edit game: Game, move: Move) {
+  expect game.play(:move(move))
+  if game.turn != side_of(move.crab) and not game.is_over() { expect game.play(:rest) }
+}
+
+// The quickest and then the richest way to rob each rival. This plays every scuttle, pivot and drop
+// of the thief's in every game that it can reach, with none of the planner's shortcuts.
+fn best_ways(start: Game, thief: CrabId, max_moves: Int) -> List<Way> {
+  var ways = List<Way>(), games = Set.of([start])
   for moves in 1..=max_moves {
-    var reached = Set<Board>()
-    for board in boards {
-      for step in board.steps(thief) {
-        next = board.after(Move(thief, step)) else panic("refused")
-        if step is :steal(victim) {
-          ways.push(Way { victim, moves, haul: next.crabs[thief].claws.total() })
+    var reached = Set<Game>()
+    for game in games {
+      for move in game.moves().filter(move => move.crab == thief and move.step != :split) {
+        if move.step is :steal(victim) {
+          robbed = game.board.after(move) else panic("refused")
+          ways.push(Way { victim, moves, haul: robbed.crabs[thief].claws.total() })
         } else {
+          var next = copy game
+          play_alone(edit next, move)
           _ = reached.add(next)
         }
       }
     }
 
-    boards = reached
+    games = reached
   }
 
   crab_ids.filter_map(
@@ -101,33 +109,42 @@ fn best_ways(start: Board, thief: CrabId, max_moves: Int) -> List<Way> {
   )
 }
 
+// The same positions, once it's the thief's turn.
+fn positions_for(thief: CrabId, seed: u32) -> List<Game> {
+  positions(seed).map(game => game.left_by(side_of(thief).rival()))
+}
+
 test "every plan can be played, and no quicker or richer one is missed" (seed: u32, thief: CrabId) {
   set_time_limit(2m)
-  for game in positions(seed) {
-    best = best_ways(game.board, thief, longest_plan)
+  for game in positions_for(thief, seed) {
+    best = best_ways(game, thief, longest_plan)
     for max_moves in 1..=longest_plan {
       plans = raids(game.board, thief, max_moves)
       expect plans.map(raid => Way { victim: raid.victim, moves: raid.length(), haul: raid.haul() })
         == best.filter(way => way.moves <= max_moves)
-      for raid in plans { expect_as_drawn(game.board, raid) }
+      for raid in plans { expect_as_drawn(game, raid) }
     }
   }
 }
 
-fn expect_as_drawn(start: Board, raid: Raid) {
-  var board = copy start
-  for at, move in raid.moves() {
-    expect board.crabs[raid.thief] == raid.poses[at]
-    expect board.apply(move)
+fn expect_as_drawn(start: Game, raid: Raid) {
+  var game = copy start
+  for at, step in raid.approach {
+    expect game.board.crabs[raid.thief] == raid.poses[at]
+    play_alone(edit game, Move(raid.thief, step))
   }
 
-  expect board.crabs[raid.thief].claws.get(raid.theft.into) == raid.theft.prize
+  strike = Move(raid.thief, :steal(raid.victim))
+  expect game.board.crabs[raid.thief] == raid.stance() and game.moves().has(strike)
+  expect game.board.after(strike)?.crabs[raid.thief].claws.get(raid.theft.into) == raid.theft.prize
 }
 
 test "the positions call for plans of every length, and for some that are too long to list" {
-  ways = (positions(1) + positions(2)).flat_map(
-    game => crab_ids.flat_map(thief => best_ways(game.board, thief, longest_plan + 1))
-  )
+  ways = crab_ids.flat_map(thief => {
+    games = positions_for(thief, 1) + positions_for(thief, 2)
+    games.flat_map(game => best_ways(game, thief, longest_plan + 1))
+  })
+
   expect Set.of(ways.map(way => way.moves)) == Set.of([1, 2, 3, 4, 5, 6])
 }
 
