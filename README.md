@@ -39,6 +39,11 @@ Press one of your crabs, and then a circle to scuttle, an arrow to pivot or a ri
 A red, dashed mark leaves that crab open to a theft. Beside the pool are the crab's quickest flanks
 of up to five moves: point at one to see its route, or press its button to take the next step.
 
+A plan is worked out as it would be played. The thief makes every move of its side, starting with
+those left in this turn, the rival ends its turns without moving, and the tide acts on both. Its
+sizes are those of each moment. It's the quickest way, and then the richest, with only scuttles,
+pivots and drops before the theft. It ends at the theft, so the thief may be robbed or wither after.
+
 There are seven short lessons, three computer rivals, four pools, hints and undo. A bout is kept
 over a reload. If several tabs are open, each plays its own, and the last to change is kept.
 
@@ -90,10 +95,10 @@ only tested.
 - **Winning.** A bout is over exactly when a side holds nothing, and that side loses. No play empties
   both sides, and no bout outlasts round 17, however it's played, undone or loaded.
 - **Undo.** Each play is recorded, and undo goes back to just before the last that a person made.
-- **Plans.** Each can be played if nothing else changes, not even the tide, and takes the anemone that
-  it names. No shorter run of scuttles, pivots and drops would rob that rival, and no rival that such a
-  run reaches within the limit is left out. Runs with a split are only tested, and runs that rob
-  someone else first aren't planned.
+- **Plans.** Each can be played, through the tide, if the rival stands still, and takes the anemone
+  that it names. No shorter run of scuttles, pivots and drops would rob that rival, and no rival that
+  such a run reaches within the limit is left out. Runs that split, end a turn early or rob someone
+  else first aren't planned, though one of those can be quicker.
 - **Warnings and red marks.** The planner warns of a crab, or of a move, exactly when some turn of
   the rival's could rob that crab if its side did no more. That allows for the tide, and for two
   rivals working together.
@@ -108,10 +113,10 @@ answer, before that's drawn or played.
 
 - That the page draws the planner's red marks and alarms. Each is compared with a search of every
   move, for both sides, through a bout that lasts until the pool is dry.
-- That a split never makes a plan quicker, that a plan is the richest of the quickest, that its route
-  is where the crab goes, and that a warning's own raid can be played. These are checked in generated
-  positions of all 17 rounds, with plans of up to five moves. The proved rules about warnings, red
-  marks and the computer's splits are compared with a search there too.
+- That a plan is the richest of the quickest, that its route is where the crab goes, that it stays the
+  same plan as it's followed, and that a warning's own raid can be played. These are checked in
+  generated positions of all 17 rounds, with plans of up to five moves. The proved rules about plans,
+  warnings, red marks and the computer's splits are compared with a search there too.
 - That the computer plays the turn that it chose, even over a reload, that it does split when that's
   safe, and how well it plays.
 - That every level takes a win when it has one, and never loses in its own turn if it can help it.

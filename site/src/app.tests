@@ -439,3 +439,18 @@ test "a plan that's followed as the tide goes out keeps its thief, and takes wha
   expect tab.texts(css(".commentary li"))[0].starts_with("Mango steals Baron’s 1")
   expect tab.is_visible("Round 9")
 }
+
+test "the plans that are listed allow for the tide" {
+  (turns, id, plans): (Int, Int, List<Text>) = each(
+    (0, 0, ["Baron’s 3 in 4 moves", "Squall’s 4 in 5 moves"]),
+    (0, 1, []),
+    (6, 0, ["Baron’s 3 in 4 moves", "Squall’s 2 in 5 moves"]),
+    (6, 1, ["Squall’s 2 in 5 moves"]),
+    (10, 1, ["Jab’s 1 in 5 moves"]),
+    (12, 1, []),
+  )
+  tab = open_after_resting(turns)
+  tab.click(css("#spot-{id}"))
+  expect listed_plans(tab) == plans
+  expect tab.texts(css(".plans h2 span")) == ["if the rival stands still"]
+}

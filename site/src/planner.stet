@@ -4,13 +4,13 @@ part frontier
 import ./board { Board, CrabId, Move, Side, Step, side_of }
 import ./crab { Crab }
 import ./game { Game }
-import ./reach { approached, can_be_robbed, can_reach, can_rob, stepped, theft_after }
+import ./reach { approached, can_be_robbed, can_rob, stepped, theft_after, theft_now }
 import ./theft { Theft }
 
 // The most moves in a plan that the page lists.
 pub const longest_plan = 5
 
-// `poses` has the thief as it starts, and then as it is after each step of its approach.
+// `poses` has the thief as it is before each move, once any tide has come and gone.
 pub data Raid {
   thief: CrabId,
   victim: CrabId,
@@ -34,37 +34,37 @@ pub fn Raid.stance(self) -> Crab { @poses[@approach.size] }
 // All that the thief ends up holding, which counts anything that it drops against it.
 fn Raid.haul(self) -> Int { @stance().claws.total() + @theft.prize.size }
 
-type Route { board: Board, steps: List<Step>, poses: List<Crab> }
+type Route { game: Game, steps: List<Step>, poses: List<Crab> }
 
-// For each rival that a crab could rob if nothing else changed, the raid with the fewest moves, and
-// of those the one with the best haul.
-pub fn raids(board: Board, thief: CrabId, max_moves: Int) -> List<Raid> {
-  claim every raid in result { is_quickest(board, thief, max_moves, raid) }
+// For each rival that a crab could rob by making all of its side's moves while the other side stood
+// still, the raid with the fewest moves, and of those the one with the best haul.
+pub fn raids(game: Game, thief: CrabId, max_moves: Int) -> List<Raid> {
+  require side_of(thief) == game.turn
+  claim every raid in result { is_quickest(game, thief, max_moves, raid) }
 
   claim every victim: CrabId {
-    if side_of(victim) != side_of(thief) and can_rob(board, thief, victim, max_moves) {
+    if can_rob(game, thief, victim, max_moves) {
       any raid in result { raid.victim == victim }
     }
   }
 
   var found = List<Raid>()
-  var victims = rivals_in_range(board, thief, max_moves)
+  var victims = rivals_in_range(game, thief, max_moves)
   if victims.is_empty() { return found }
 
-  var routes: List<Route> = [Route { board, steps: [], poses: [board.crabs[thief]] }]
-  var seen: List<Crab> = [board.crabs[thief]]
-  proof frontier_begins(board, thief, routes, seen)
+  var routes: List<Route> = [Route { game, steps: [], poses: [game.board.crabs[thief]] }]
+  proof frontier_begins(game, thief, routes)
   for length in 1..=max_moves {
-    // The routes end at every pose that takes just this many steps to reach.
-    invariant is_frontier(board, thief, length - 1, routes, seen)
-    invariant every raid in found { is_quickest(board, thief, max_moves, raid) }
+    // The routes end at every game that just this many steps can lead to.
+    invariant is_frontier(game, thief, length - 1, routes)
+    invariant every raid in found { is_quickest(game, thief, max_moves, raid) }
 
     invariant every victim in victims {
-      side_of(victim) != side_of(thief) and not can_rob(board, thief, victim, length - 1)
+      side_of(victim) != side_of(thief) and not can_rob(game, thief, victim, length - 1)
     }
 
     invariant every victim: CrabId {
-      if side_of(victim) != side_of(thief) and can_rob(board, thief, victim, max_moves) {
+      if can_rob(game, thief, victim, max_moves) {
         victims.has(victim) or any raid in found { raid.victim == victim }
       }
     }
@@ -73,34 +73,42 @@ pub fn raids(board: Board, thief: CrabId, max_moves: Int) -> List<Raid> {
     for at, victim in victims {
       invariant every raid in earlier { found.has(raid) }
       invariant every tried in victims[..at] {
-        if can_rob(board, thief, tried, length) {
+        if can_rob(game, thief, tried, length) {
           any raid in found { raid.victim == tried }
         }
       }
 
-      proof frontier_misses_nothing(board, thief, victim, length - 1, routes, seen)
+      proof frontier_misses_nothing(game, thief, victim, length - 1, routes)
       if best_strike(routes, thief, victim) is some(best) { found.push(best) }
     }
 
     victims.retain(victim => not found.any(raid => raid.victim == victim))
-    prove every victim in victims { not can_rob(board, thief, victim, length) }
+    prove every victim in victims { not can_rob(game, thief, victim, length) }
     if victims.is_empty() or length == max_moves { break }
 
-    spec (shorter, seen_before) = (routes, seen)
-    routes = extend_all(routes, thief, edit seen)
-    proof frontier_advances(board, thief, length - 1, shorter, seen_before, routes, seen)
+    spec shorter = routes
+    routes = extend_all(routes, thief)
+    proof frontier_advances(game, thief, length - 1, shorter, routes)
   }
 
   found.sorted_by(raid => raid.victim)
 }
 
 // The raid robs a rival in time, and takes what it says. No shorter one would rob that rival.
-spec fn is_quickest(board: Board, thief: CrabId, max_moves: Int, raid: Raid) -> Bool {
+spec fn is_quickest(game: Game, thief: CrabId, max_moves: Int, raid: Raid) -> Bool {
   raid.thief == thief
     and side_of(raid.victim) != side_of(thief)
     and raid.approach.size < max_moves
-    and theft_after(board, thief, raid.approach, raid.victim) == raid.theft
-    and not can_rob(board, thief, raid.victim, raid.approach.size)
+    and theft_after(game, thief, raid.approach, raid.victim) == raid.theft
+    and not can_rob(game, thief, raid.victim, raid.approach.size)
+}
+
+// The game that a thief finds after one step of a plan, if the rival stands still.
+pub fn after_step(game: Game, thief: CrabId, step: Step) -> Game {
+  claim step is :split | :steal(_) or result == stepped(game, thief, step)
+
+  moved = game.after(:move(Move(thief, step))) else panic("a plan's step was refused")
+  if moved.turn == game.turn { moved } else { moved.left_by(moved.turn) }
 }
 
 // The raids that a side would be open to in its rival's coming turn, if it did no more.
@@ -117,23 +125,21 @@ pub fn threats(game: Game, side: Side) -> List<Raid> {
 
   next = game.left_by(side)
   if next.is_over() { return [] }
-  found = side.rival().crab_ids().flat_map(thief => raids(next.board, thief, next.moves_left))
+  found = side.rival().crab_ids().flat_map(thief => raids(next, thief, next.moves_left))
   prove next.turn != side
   prove every raid in found {
-    side_of(raid.thief) != side and is_quickest(next.board, raid.thief, next.moves_left, raid)
+    side_of(raid.thief) != side and is_quickest(next, raid.thief, next.moves_left, raid)
   }
 
-  prove every raid in found {
-    can_rob(next.board, raid.thief, raid.victim, next.moves_left)
-  }
+  prove every raid in found { can_rob(next, raid.thief, raid.victim, next.moves_left) }
 
-  // This ties one crab's raids on the board to a whole side's turn in the game.
+  // This ties one crab's raids to a whole side's turn.
   prove every raid in found { can_be_robbed(next, raid.victim) } by {
     reach.one_thief_is_enough(next, raid.victim)
   }
 
   prove every thief in side.rival().crab_ids() {
-    every raid in raids(next.board, thief, next.moves_left) { found.has(raid) }
+    every raid in raids(next, thief, next.moves_left) { found.has(raid) }
   }
 
   prove every victim: CrabId {
@@ -165,17 +171,15 @@ pub fn danger_after(game: Game, move: Move) -> Raid? {
 }
 
 // This spares the search when a victim is plainly too far away.
-fn rivals_in_range(board: Board, thief: CrabId, max_moves: Int) -> List<CrabId> {
+fn rivals_in_range(game: Game, thief: CrabId, max_moves: Int) -> List<CrabId> {
   claim every victim in result { side_of(victim) != side_of(thief) }
   claim every victim: CrabId {
-    if side_of(victim) != side_of(thief) and can_rob(board, thief, victim, max_moves) {
-      result.has(victim) and max_moves >= 1
-    }
+    if can_rob(game, thief, victim, max_moves) { result.has(victim) and max_moves >= 1 }
   } by {
-    reach.robbing_needs_range(board, thief, victim, max_moves)
+    reach.robbing_needs_range(game, thief, victim, max_moves)
   }
 
-  side_of(thief).rival().crab_ids().filter(id => is_in_range(board, thief, id, max_moves))
+  side_of(thief).rival().crab_ids().filter(id => is_in_range(game.board, thief, id, max_moves))
 }
 
 fn is_in_range(board: Board, thief: CrabId, victim: CrabId, max_moves: Int) -> Bool {
@@ -186,54 +190,58 @@ fn is_in_range(board: Board, thief: CrabId, victim: CrabId, max_moves: Int) -> B
 fn best_strike(routes: [Route], thief: CrabId, victim: CrabId) -> Raid? {
   claim if result is some(raid) {
     raid.thief == thief and raid.victim == victim and any route in routes {
-      raid.approach == route.steps
-        and theft.attempt(route.board.crabs[thief], route.board.crabs[victim]) == raid.theft
+      raid.approach == route.steps and route.theft(thief, victim) == raid.theft
     }
   } else {
-    every route in routes {
-      theft.attempt(route.board.crabs[thief], route.board.crabs[victim]) is none
-    }
+    every route in routes { route.theft(thief, victim) is none }
   }
 
   routes.filter_map(route => route.strike(thief, victim)).max_by(raid => raid.haul())
 }
 
 fn Route.strike(self, thief: CrabId, victim: CrabId) -> Raid? {
-  outcome = try theft.attempt(@board.crabs[thief], @board.crabs[victim])
-  Raid { thief, victim, approach: @steps, poses: @poses, theft: outcome }
+  Raid { thief, victim, approach: @steps, poses: @poses, theft: try @theft(thief, victim) }
 }
 
-fn extend_all(routes: [Route], thief: CrabId, edit seen: List<Crab>) -> List<Route> {
-  claim is_extension(thief, routes, old seen, result, seen)
+fn Route.theft(self, thief: CrabId, victim: CrabId) -> Theft? {
+  theft.attempt(@game.board.crabs[thief], @game.board.crabs[victim])
+}
 
-  var longer = List<Route>()
-  for route in routes { longer.append(route.extended(thief, edit seen)) }
+// Only the first route to each game is followed. A pose that a shorter route has reached is still
+// worth coming back to, since the tide moves on.
+fn extend_all(routes: [Route], thief: CrabId) -> List<Route> {
+  claim is_extension(thief, routes, result)
+
+  var longer = List<Route>(), seen = Set<Game>()
+  for route in routes {
+    if seen.add(route.game) { longer.append(route.extended(thief)) }
+  }
 
   longer
 }
 
-// The routes that are one step longer, and lead somewhere new.
-fn Route.extended(self, thief: CrabId, edit seen: List<Crab>) -> List<Route> {
+// The routes that are one step longer.
+fn Route.extended(self, thief: CrabId) -> List<Route> {
   claim every route in result { follows(thief, self, route) }
-  claim is_explored(thief, @board, seen)
-  claim seen == old seen + result.map(route => route.board.crabs[thief])
+  claim is_explored(thief, @game, result)
 
   var longer = List<Route>()
-  offered = @board.steps(thief)
+  if @game.is_over() { return longer }
+
+  offered = @game.board.steps(thief)
   for at, step in offered {
     invariant every tried in offered[..at] {
-      if stepped(@board, thief, tried) is some(end) { seen.has(end.crabs[thief]) }
+      if stepped(@game, thief, tried) is some(end) {
+        any route in longer { route.game == end }
+      }
     }
 
     // Either of these would fill the claw that has to stay free.
     if step is :split | :steal(_) { continue }
 
-    next = @board.after(Move(thief, step)) else panic("a step on offer was refused")
-    prove stepped(@board, thief, step) == next
-    pose = next.crabs[thief]
-    if seen.has(pose) { continue }
-    seen.push(pose)
-    longer.push(Route { board: next, steps: @steps + [step], poses: @poses + [pose] })
+    next = after_step(@game, thief, step)
+    pose = next.board.crabs[thief]
+    longer.push(Route { game: next, steps: @steps + [step], poses: @poses + [pose] })
   }
 
   longer

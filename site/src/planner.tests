@@ -5,15 +5,15 @@ import ./helpers {
 
 test "a weaker crab goes round to the empty claw" {
   board = board_with([crab_at(-1, -1, right: 2)], [crab_at(0, 0, left: 5)])
-  [raid] = raids(board, 0, 4) else panic("there's one rival")
+  [raid] = raids(Game(board), 0, 4) else panic("there's one rival")
   expect raid.approach == [:scuttle(:right, 2), :pivot(2)]
   expect (raid.theft.encounter.victim_arc, raid.theft.prize.size) == (:right, 5)
-  expect raids(board, 0, 2).is_empty()
+  expect raids(Game(board), 0, 2).is_empty()
 }
 
 test "a crab with full claws drops the anemone that isn't facing its victim" {
   board = board_with([crab_at(-1, 0, left: 4, right: 3)], [crab_at(0, 0, left: 2)])
-  expect raids(board, 0, 4).map(raid => raid.moves())
+  expect raids(Game(board), 0, 4).map(raid => raid.moves())
     == [[Move(0, :drop(:left)), Move(0, :steal(3))]]
 }
 
@@ -119,7 +119,7 @@ test "every plan can be played, and no quicker or richer one is missed" (seed: u
   for game in positions_for(thief, seed) {
     best = best_ways(game, thief, longest_plan)
     for max_moves in 1..=longest_plan {
-      plans = raids(game.board, thief, max_moves)
+      plans = raids(game, thief, max_moves)
       expect plans.map(raid => Way { victim: raid.victim, moves: raid.length(), haul: raid.haul() })
         == best.filter(way => way.moves <= max_moves)
       for raid in plans { expect_as_drawn(game, raid) }
@@ -137,6 +137,45 @@ fn expect_as_drawn(start: Game, raid: Raid) {
   strike = Move(raid.thief, :steal(raid.victim))
   expect game.board.crabs[raid.thief] == raid.stance() and game.moves().has(strike)
   expect game.board.after(strike)?.crabs[raid.thief].claws.get(raid.theft.into) == raid.theft.prize
+}
+
+// The page plans afresh after each move, and a tie mustn't swap the prize that it first named.
+test "after a plan's first move, the plan that's listed is the rest of it" (
+  seed: u32,
+  thief: CrabId,
+) {
+  set_time_limit(2m)
+  for start in positions_for(thief, seed) {
+    for plan in raids(start, thief, longest_plan).filter(plan => plan.length() > 1) {
+      var game = copy start
+      play_alone(edit game, plan.moves()[0])
+      expect raids(game, thief, longest_plan)
+        .has(Raid { ..plan, approach: plan.approach[1..], poses: plan.poses[1..] })
+    }
+  }
+}
+
+test "a thief marks time until the sun has shrunk a guard" {
+  // Jab has his back to the shore, and a 3 on each side.
+  board = board_with([crab_at(0, 2, facing: 4, left: 3)], [crab_at(0, 3, left: 3, right: 3)])
+  expect raids(Game(board), 0, longest_plan).is_empty()
+  [raid] = raids(Game(board, round: 4), 0, longest_plan) else panic("there's one rival")
+  expect (raid.length(), raid.theft.encounter.guard, raid.theft.prize.size) == (3, 2, 2)
+}
+
+test "no plan outlasts its thief, its victim or the bout" {
+  // The theft is the third move, so the sun has had a turn at each side by then.
+  (attack, prize, is_possible) = each((2, 2, true), (1, 2, false), (2, 1, false))
+  (thief, victim) = (crab_at(-3, 1, right: attack), crab_at(2, 1, right: prize))
+  game = Game(
+    if each(true, false) {
+      board_with([thief], [victim])
+    } else {
+      board_with([thief, crab_at(-3, 3, left: 5)], [victim, crab_at(3, -3, left: 5)])
+    },
+    round: 13,
+  )
+  expect raids(game, 0, longest_plan).any(raid => raid.victim == 3) == is_possible
 }
 
 test "the positions call for plans of every length, and for some that are too long to list" {
@@ -157,5 +196,5 @@ test "a split is a danger when it thins the guard that's facing a rival" {
 test "of two raids that are as quick, the richer one is planned" {
   // A pivot would beat the 2, but a step round the back reaches the 5.
   board = board_with([crab_at(-1, 0, facing: 1, left: 3)], [crab_at(0, 0, left: 2, right: 5)])
-  expect raids(board, 0, 4).map(raid => (raid.length(), raid.theft.prize.size)) == [(2, 5)]
+  expect raids(Game(board), 0, 4).map(raid => (raid.length(), raid.theft.prize.size)) == [(2, 5)]
 }

@@ -4,35 +4,38 @@ import ./board { Board, CrabId, Move, Step, side_of }
 import ./game { Game, Play }
 import ./hex { Cell }
 import ./theft { Theft }
-import ./crab
 
-// The board after a scuttle, a pivot or a drop, or none if the step isn't a legal one of those.
-pub spec fn stepped(start: Board, thief: CrabId, step: Step) -> Board? {
+// The game that the thief finds after a scuttle, a pivot or a drop, or none if the step isn't a
+// legal one of those. If the step ends the turn, the rival ends its own without moving.
+pub spec fn stepped(start: Game, thief: CrabId, step: Step) -> Game? {
   opaque
-  if step is :split | :steal(_) { none } else { start.after(Move(thief, step)) }
+  if step is :split | :steal(_) { return none }
+  moved = try start.after(:move(Move(thief, step)))
+  if moved.turn == start.turn or moved.is_over() { moved } else { moved.after(:rest) }
 }
 
-pub spec fn approached(start: Board, thief: CrabId, approach: [Step]) -> Board? {
+pub spec fn approached(start: Game, thief: CrabId, approach: [Step]) -> Game? {
   last = approach.last() else return start
   stepped(try approached(start, thief, approach[..approach.size - 1]), thief, last)
 }
 
+// What the thief would take, or none if the theft isn't a legal play.
+pub spec fn theft_now(game: Game, thief: CrabId, victim: CrabId) -> Theft? {
+  if not game.allows(:move(Move(thief, :steal(victim)))) { return none }
+  theft.attempt(game.board.crabs[thief], game.board.crabs[victim])
+}
+
 // What the thief could take at the end of an approach.
-pub spec fn theft_after(start: Board, thief: CrabId, approach: [Step], victim: CrabId) -> Theft? {
-  end = try approached(start, thief, approach)
-  theft.attempt(end.crabs[thief], end.crabs[victim])
+pub spec fn theft_after(start: Game, thief: CrabId, approach: [Step], victim: CrabId) -> Theft? {
+  theft_now(try approached(start, thief, approach), thief, victim)
 }
 
 // The theft itself is one of the moves.
-pub spec fn can_rob(start: Board, thief: CrabId, victim: CrabId, moves: Int) -> Bool {
+pub spec fn can_rob(start: Game, thief: CrabId, victim: CrabId, moves: Int) -> Bool {
   opaque
   any approach: List<Step> {
     approach.size < moves and theft_after(start, thief, approach, victim) is not none
   }
-}
-
-pub spec fn differ_only_in(thief: CrabId, a: Board, b: Board) -> Bool {
-  a.rocks == b.rocks and every id: CrabId { id == thief or a.crabs[id] == b.crabs[id] }
 }
 
 // How many cells apart two are.
@@ -40,29 +43,43 @@ pub spec fn gap(a: Cell, b: Cell) -> Int {
   max(max((b.q - a.q).abs(), (b.r - a.r).abs()), (b.q - a.q + b.r - a.r).abs())
 }
 
-// An approach moves nothing but the thief, and that by two cells a step at most.
-pub proof fn approach_is_short(start: Board, thief: CrabId, approach: [Step], end: Board) {
+// The rival's turns pass within a step, so it's always the thief's move until the bout is over.
+pub proof fn approach_keeps_the_turn(start: Game, thief: CrabId, approach: [Step], end: Game) {
+  require approached(start, thief, approach) == end, side_of(thief) == start.turn
+  claim end.turn == start.turn or end.is_over()
+}
+
+// Nothing but the thief has moved, and no crab that was out has come back.
+spec fn is_within(thief: CrabId, distance: Int, start: Board, end: Board) -> Bool {
+  gap(start.crabs[thief].cell, end.crabs[thief].cell) <= distance and every id: CrabId {
+    (id == thief or end.crabs[id].cell == start.crabs[id].cell)
+      and (end.crabs[id].is_out() or not start.crabs[id].is_out())
+  }
+}
+
+proof fn step_is_short(start: Game, thief: CrabId, step: Step, end: Game) {
+  require stepped(start, thief, step) == end
+  claim is_within(thief, 2, start.board, end.board)
+}
+
+proof fn approach_is_short(start: Game, thief: CrabId, approach: [Step], end: Game) {
   require approached(start, thief, approach) == end
-  claim differ_only_in(thief, start, end)
-  claim gap(start.crabs[thief].cell, end.crabs[thief].cell) <= 2 * approach.size
-  claim if start.crabs[thief].is_out() { end.crabs[thief].is_out() }
+  claim is_within(thief, 2 * approach.size, start.board, end.board)
 
   if approach.last() is some(last)
       and approached(start, thief, approach[..approach.size - 1]) is some(before) {
     approach_is_short(start, thief, approach[..approach.size - 1], before)
+    step_is_short(before, thief, last, end)
   }
 }
 
-pub proof fn robbing_needs_range(start: Board, thief: CrabId, victim: CrabId, moves: Int) {
-  require thief != victim, can_rob(start, thief, victim, moves)
-  claim not start.crabs[thief].is_out() and not start.crabs[victim].is_out()
-  claim gap(start.crabs[thief].cell, start.crabs[victim].cell) < 2 * moves
+pub proof fn robbing_needs_range(start: Game, thief: CrabId, victim: CrabId, moves: Int) {
+  require can_rob(start, thief, victim, moves)
+  claim is_near(start.board, thief, victim, 2 * moves - 1)
 
   prove every approach: List<Step> {
     if theft_after(start, thief, approach, victim) is not none {
-      not start.crabs[thief].is_out()
-        and not start.crabs[victim].is_out()
-        and gap(start.crabs[thief].cell, start.crabs[victim].cell) <= 2 * approach.size + 1
+      is_near(start.board, thief, victim, 2 * approach.size + 1)
     }
   } by {
     if approached(start, thief, approach) is some(end) {
@@ -71,14 +88,12 @@ pub proof fn robbing_needs_range(start: Board, thief: CrabId, victim: CrabId, mo
   }
 }
 
-// Whether some approach of up to this many steps leaves the thief standing like this.
-pub spec fn can_reach(start: Board, thief: CrabId, steps: Int, pose: crab.Crab) -> Bool {
-  opaque
-  any approach: List<Step> {
-    approach.size <= steps
-      and approached(start, thief, approach) is some(end)
-      and end.crabs[thief] == pose
-  }
+// They're rivals, both in play, and no farther apart than this.
+pub spec fn is_near(board: Board, thief: CrabId, victim: CrabId, distance: Int) -> Bool {
+  side_of(thief) != side_of(victim)
+    and not board.crabs[thief].is_out()
+    and not board.crabs[victim].is_out()
+    and gap(board.crabs[thief].cell, board.crabs[victim].cell) <= distance
 }
 
 // Whether the side to move could rob this crab before its turn ends, by any moves of any crabs.
@@ -97,14 +112,12 @@ spec fn is_exposed(game: Game, victim: CrabId) -> Bool {
 // A thief never needs a teammate's help, so it's enough to search one crab at a time.
 pub proof fn one_thief_is_enough(game: Game, victim: CrabId) {
   claim can_be_robbed(game, victim)
-    == (game.allows(:rest) and side_of(victim) != game.turn and any thief: CrabId {
-      side_of(thief) == game.turn and can_rob(game.board, thief, victim, game.moves_left)
-    })
+    == any thief in game.turn.crab_ids() { can_rob(game, thief, victim, game.moves_left) }
 
   prove every thief: CrabId {
     if game.allows(:move(Move(thief, :steal(victim)))) {
-      theft_after(game.board, thief, [], victim) is not none
-        and can_rob(game.board, thief, victim, game.moves_left)
+      theft_after(game, thief, [], victim) is not none
+        and can_rob(game, thief, victim, game.moves_left)
     }
   }
 
@@ -113,26 +126,21 @@ pub proof fn one_thief_is_enough(game: Game, victim: CrabId) {
       if game.moves_left == 2
           and game.after(:move(first)) is some(next)
           and next.allows(:move(Move(thief, :steal(victim)))) {
-        game.allows(:rest)
-          and side_of(victim) != game.turn
-          and side_of(thief) == game.turn
+        side_of(thief) == game.turn
           and side_of(first.crab) == game.turn
-          and (can_rob(game.board, thief, victim, 2) or can_rob(game.board, first.crab, victim, 2))
+          and (can_rob(game, thief, victim, 2) or can_rob(game, first.crab, victim, 2))
       }
     }
   } by {
-    if game.board.after(first) is some(moved) {
-      two_moves_are_a_raid(game.board, first, moved, thief, victim)
+    if game.after(:move(first)) is some(moved) {
+      two_moves_are_a_raid(game, first, moved, thief, victim)
     }
   }
 
   prove every thief: CrabId {
     every approach: List<Step> {
-      if game.allows(:rest)
-          and side_of(victim) != game.turn
-          and side_of(thief) == game.turn
-          and approach.size < game.moves_left
-          and theft_after(game.board, thief, approach, victim) is not none {
+      if approach.size < game.moves_left
+          and theft_after(game, thief, approach, victim) is not none {
         can_be_robbed(game, victim)
       }
     }
@@ -142,15 +150,15 @@ pub proof fn one_thief_is_enough(game: Game, victim: CrabId) {
 }
 
 proof fn two_moves_are_a_raid(
-  start: Board,
+  start: Game,
   first: Move,
-  moved: Board,
+  moved: Game,
   thief: CrabId,
   victim: CrabId,
 ) {
-  require start.after(first) == moved,
-    moved.allows(Move(thief, :steal(victim))),
-    side_of(first.crab) == side_of(thief)
+  require start.moves_left == 2,
+    start.after(:move(first)) == moved,
+    moved.allows(:move(Move(thief, :steal(victim))))
   claim can_rob(start, thief, victim, 2) or can_rob(start, first.crab, victim, 2)
 
   if first.step == :steal(victim) {
@@ -167,16 +175,12 @@ proof fn two_moves_are_a_raid(
 }
 
 proof fn a_raid_is_a_turn(game: Game, thief: CrabId, approach: [Step], victim: CrabId) {
-  require game.allows(:rest), side_of(thief) == game.turn, side_of(victim) != game.turn
-  require approach.size < game.moves_left,
-    theft_after(game.board, thief, approach, victim) is not none
+  require approach.size < game.moves_left, theft_after(game, thief, approach, victim) is not none
   claim can_be_robbed(game, victim)
 
   strike = Play.move(Move(thief, :steal(victim)))
   if approach.last() is some(step) {
-    prove approached(game.board, thief, approach) == stepped(game.board, thief, step)
-    prove game.board.after(Move(thief, step)) is some(moved)
-      and moved.allows(Move(thief, :steal(victim)))
+    prove approached(game, thief, approach) == stepped(game, thief, step)
     prove game.after(:move(Move(thief, step))) is some(next) and next.allows(strike)
   } else {
     prove game.allows(strike)

@@ -38,7 +38,7 @@ pub live moves = @game.moves().filter(move => move.crab == @selected)
 pub live previewed = @moves.first_where(move => move == @pointed_at)
 
 pub live plans: List<Raid> = if @selected is some(id) {
-  planner.raids(@game.board, id, planner.longest_plan)
+  planner.raids(@game, id, planner.longest_plan)
 } else {
   []
 }

@@ -69,11 +69,12 @@ pub fn warning(raid: Raid) -> Text {
   "{name(raid.thief)} could steal {loot(raid.victim, raid.theft)}"
 }
 
-pub fn itinerary(start: Board, raid: Raid) -> Text {
-  var board = copy start, steps = List<Text>()
+// Each step names the sizes that the thief will hold by then.
+pub fn itinerary(start: Game, raid: Raid) -> Text {
+  var game = copy start, steps = List<Text>()
   for step in raid.approach {
-    steps.push(order(board, Move(raid.thief, step)))
-    if not board.apply(Move(raid.thief, step)) { panic("a raid was refused") }
+    steps.push(order(game.board, Move(raid.thief, step)))
+    game = planner.after_step(game, raid.thief, step)
   }
 
   steps.push("Steal with the {raid.theft.encounter.thief_arc.name} claw")

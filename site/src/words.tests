@@ -61,3 +61,12 @@ test "the summary gives a theft to its thief, even when that ended the turn" {
   expect summary(bout, :indigo)
     == "Coral was left empty-clawed in round 14. Coral made 1 theft, and Indigo made 0 thefts."
 }
+
+test "each step of a plan names the sizes of that moment" {
+  // The sun takes 1 from each anemone after the first move, which is the last of its turn.
+  board = board_with([crab_at(-3, 2, left: 5, right: 4)], [crab_at(0, 2, right: 3)])
+  start = Game(board, round: 7).after(:move(Move(0, :pivot(3)))) else panic("refused")
+  [plan] = planner.raids(start, 0, planner.longest_plan) else panic("there's one rival")
+  expect itinerary(start, plan) == "Scuttle 2 east → Drop the right 3 → Steal with the left claw"
+  expect loot(plan.victim, plan.theft) == "Jab’s 2 past an empty left claw"
+}

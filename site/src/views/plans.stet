@@ -8,13 +8,13 @@ pub view Plans() {
   id = session.selected else return
 
   <section class="plans" tabindex="-1">
-    <h2>"{words.name(id)}’s flanks " <span>"if nothing else changes"</span></h2>
+    <h2>"{words.name(id)}’s flanks " <span>"if the rival stands still"</span></h2>
     if session.plans.is_empty() { <p>"{words.name(id)} has no quick way past any guard."</p> }
     <ul>
       for plan in session.plans key plan.victim {
         <li on.pointerenter={session.hover(plan)} on.pointerleave={session.hover(none)}>
           <RaidButton raid={plan} title={words.loot(plan.victim, plan.theft)}>
-            <small>{words.itinerary(session.game.board, plan)}</small>
+            <small>{words.itinerary(session.game, plan)}</small>
           </RaidButton>
           <button
             class="plain follow"
