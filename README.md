@@ -11,41 +11,31 @@ anemones in a tide pool that's draining away. The side that's left empty-clawed 
 It's HTML and SVG, written in Stet, and needs Node 22.15 or later to build. Stet's pages are
 experimental, and this one has only been tried in Chromium.
 
-## Questions for the owner
-
-SPEC.md doesn't settle these, and the claims permit them. The first three can cost a player
-something, so please answer them before a release.
-
-1. **Should plans allow for the tide?** They ignore it, though any of three moves or more outlasts a
-   turn. Of 1,633 plans from played bouts, 206 failed even if the rival never moved, and in 64 of
-   those the thief withered away. The planner could play the tide out, or the page could mark such
-   plans.
-2. **Should a red mark warn of more?** It only means that the crab that moves could be robbed. Of
-   91,796 unmarked moves, 526 would have lost that crab to the sun if the turn ended there, and 45
-   opened a safe teammate to a theft.
-3. **Is one saved bout enough?** If two tabs are both played, a reload of either gives the bout that
-   changed last. A new bout also replaces an unfinished one without asking. Each tab could keep its
-   own, and the page could ask.
-4. **Should the computer say more often why it didn't split?** It does so only when a weak split had
-   looked like its best turn, which was 12 times in 55,000 turns. It could mention any that it
-   rules out.
-5. **Does a split's weakness mean more than a theft from that crab?** In 26,780 splits by the
-   computer, none exposed a teammate. In two, both halves withered at once, and that crab could have
-   been robbed anyway. Nothing rules out either.
-
 ## Playing
 
 Press one of your crabs, and then a circle to scuttle, an arrow to pivot or a ringed rival to steal.
-A red, dashed mark leaves that crab open to a theft. Beside the pool are the crab's quickest flanks
-of up to five moves: point at one to see its route, or press its button to take the next step.
+Beside the pool are the crab's quickest flanks of up to five moves: point at one to see its route,
+or press its button to take the next step.
 
 A plan is worked out as it would be played. The thief makes every move of its side, starting with
 those left in this turn, the rival ends its turns without moving, and the tide acts on both. Its
 sizes are those of each moment. It's the quickest way, and then the richest, with only scuttles,
 pivots and drops before the theft. It ends at the theft, so the thief may be robbed or wither after.
 
+"In danger" lists the thefts that your side would be open to if its turn ended now, and each crab
+whose last anemone the sun would take. If the tide would change a prize's size, its warning says so.
+
+A move is red and dashed when it has one of three dangers, were the turn to end after it. Its
+preview gives the first that applies, and of those thefts, the one with the biggest prize.
+
+1. The sun would take that crab's last anemone. A move that wins the bout comes before the sun.
+2. The rival could rob that crab.
+3. The rival could rob a teammate who is safe if the turn ends now.
+
 There are seven short lessons, three computer rivals, four pools, hints and undo. A bout is kept
-over a reload. If several tabs are open, each plays its own, and the last to change is kept.
+over a reload. Only one is saved: if several tabs are open, each plays its own, and the last to
+change is kept. The New bout dialog says when it would replace a bout that has begun and isn't over,
+even one that's waiting behind the lessons.
 
 ## Rules
 
