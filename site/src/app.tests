@@ -454,3 +454,26 @@ test "the plans that are listed allow for the tide" {
   expect listed_plans(tab) == plans
   expect tab.texts(css(".plans h2 span")) == ["if the rival stands still"]
 }
+
+test "a crab that's about to wither away is in danger, and each move that leaves it so is red" {
+  tab = open_after_resting(12)
+  warning = "The sun would take Mango’s last anemone"
+  expect tab.texts(css(".threats li")) == [warning]
+  tab.click(css("#spot-1"))
+  expect tab.count(css(".target")) > 0 and tab.count(css(".risky")) == 0
+  tab.click(css("#spot-2"))
+  expect (tab.count(css(".target")), tab.count(css(".target.risky"))) == (6, 6)
+
+  tab.click("Pivot to face northeast")
+  tab.hover("Scuttle 1 northwest")
+  expect is_red(tab, "Scuttle 1 northwest")
+  expect tab.texts(css(".caption")) == ["Scuttle 1 northwest. {warning}."]
+  expect tab.attribute("Scuttle 1 northwest", "aria-description") == warning
+  tab.hover("Scuttle 2 northwest")
+  expect not is_red(tab, "Scuttle 2 northwest")
+  expect tab.texts(css(".caption")) == ["Scuttle 2 northwest."]
+}
+
+fn is_red(tab: BrowserTab, mark: Str) -> Bool {
+  tab.count(css(".risky[aria-label=\"{mark}\"]")) == 1
+}

@@ -4,6 +4,7 @@ import ./claws { Anemone, AnemoneSize, Claws, whole }
 import ./crab { Crab, Facing }
 import ./game { Game, Play }
 import ./hex { Cell }
+import ./planner { Raid }
 import ./pools { Pool }
 import ./tide { Round }
 
@@ -107,12 +108,26 @@ pub fn finds_theft(game: Game, victim: CrabId) -> Bool {
   })
 }
 
-// Whether a move should be marked in red, by that same search.
-pub fn is_risky(game: Game, move: Move) -> Bool {
+// The game once this move has been the last of its turn.
+pub fn ended_with(game: Game, move: Move) -> Game {
   var next = copy game
   expect next.play(:move(move))
   if next.turn == game.turn and not next.is_over() { expect next.play(:rest) }
-  finds_theft(next, move.crab)
+  next
+}
+
+// Whether a move should be marked in red, by that same search.
+pub fn is_risky(game: Game, move: Move) -> Bool {
+  end = ended_with(game, move)
+  end.board.crabs[move.crab].is_out() or finds_theft(end, move.crab)
+}
+
+// Plays a raid out as the rival's next turn, and checks that it takes what it said it would.
+pub fn expect_comes_true(game: Game, raid: Raid) {
+  start = game.left_by(side_of(raid.victim))
+  end = start.after_all(raid.moves().map(move => :move(move))) else panic("a raid was refused")
+  expect start.board.crabs[raid.victim].claws.get(raid.theft.from) == raid.theft.prize
+  expect end.board.crabs[raid.victim].claws.get(raid.theft.from) is none
 }
 
 // Any crab that splits in this turn and can then be robbed could have been robbed anyway.

@@ -153,23 +153,6 @@ pub fn threats(game: Game, side: Side) -> List<Raid> {
   found
 }
 
-// Of the threats to a crab if its side made this move and no other, the one with the biggest prize.
-pub fn danger_after(game: Game, move: Move) -> Raid? {
-  claim (result is not none)
-    == (game.after(:move(move)) is some(moved)
-      and can_be_robbed(moved.left_by(game.turn), move.crab))
-  claim if result is some(raid) and game.after(:move(move)) is some(moved) {
-    raid.victim == move.crab and every other in threats(moved, game.turn) {
-      other.victim != move.crab or other.theft.prize.size <= raid.theft.prize.size
-    }
-  }
-
-  next = try game.after(:move(move))
-  threats(next, game.turn)
-    .filter(raid => raid.victim == move.crab)
-    .max_by(raid => raid.theft.prize.size)
-}
-
 // This spares the search when a victim is plainly too far away.
 fn rivals_in_range(game: Game, thief: CrabId, max_moves: Int) -> List<CrabId> {
   claim every victim in result { side_of(victim) != side_of(thief) }

@@ -1,6 +1,6 @@
 import ./board { crab_ids }
 import ./helpers {
-  board_with, crab_at, finds_theft, is_risky, last_round, melee, positions, scuffle,
+  board_with, crab_at, expect_comes_true, finds_theft, last_round, melee, positions, scuffle,
 }
 
 test "a weaker crab goes round to the empty claw" {
@@ -47,30 +47,9 @@ test "a crab is warned exactly when some turn could rob it" (seed: u32) {
   }
 }
 
-// Plays a raid out as the rival's next turn, and checks that it takes what it said it would.
-fn expect_comes_true(game: Game, raid: Raid) {
-  start = game.left_by(side_of(raid.victim))
-  end = start.after_all(raid.moves().map(move => :move(move))) else panic("a raid was refused")
-  expect start.board.crabs[raid.victim].claws.get(raid.theft.from) == raid.theft.prize
-  expect end.board.crabs[raid.victim].claws.get(raid.theft.from) is none
-}
-
 test "every warning can come true" (seed: u32) {
   for game in positions(seed) {
     for raid in threats(game, game.turn) { expect_comes_true(game, raid) }
-  }
-}
-
-test "a move is marked exactly when some turn could then rob its crab" (seed: u32) {
-  set_time_limit(2m)
-  for game in positions(seed) {
-    for move in game.moves() {
-      danger = danger_after(game, move)
-      expect (danger is not none) == is_risky(game, move)
-      raid = danger else continue
-      expect raid.victim == move.crab
-      expect_comes_true(game.after(:move(move)) else panic("refused"), raid)
-    }
   }
 }
 
@@ -185,12 +164,6 @@ test "the positions call for plans of every length, and for some that are too lo
   })
 
   expect Set.of(ways.map(way => way.moves)) == Set.of([1, 2, 3, 4, 5, 6])
-}
-
-test "a split is a danger when it thins the guard that's facing a rival" {
-  game = Game(board_with([crab_at(0, 3, left: 4)], [crab_at(-2, 3, right: 3)]))
-  expect danger_after(game, Move(0, :split))?.theft.prize.size == 2
-  expect danger_after(game, Move(0, :scuttle(:left, 1))) is none
 }
 
 test "of two raids that are as quick, the richer one is planned" {

@@ -2,6 +2,7 @@
 import storage
 import ./board { CrabId, Move, Step, side_of }
 import ./bout { Bout, Setup }
+import ./danger
 import ./game { Play, moves_per_turn }
 import ./planner { Raid }
 import ./saved { Saved }
@@ -44,6 +45,7 @@ pub live plans: List<Raid> = if @selected is some(id) {
 }
 
 pub live threats: List<Raid> = if @can_play { planner.threats(@game, @game.turn) } else { [] }
+pub live withering: List<CrabId> = if @can_play { danger.withering(@game) } else { [] }
 
 pub live traced =
   (@plans + @threats).first_where(raid => raid.parties() == (@hovered_raid else @pinned_raid))

@@ -31,6 +31,11 @@ test "through a whole bout, the red marks and alarms on the page are those that 
   load(tab, played)
   while not played.game.is_over() {
     position = copy played.game
+    dying = crab_ids.filter(
+      id => position.left_by(position.turn).board.crabs[id].is_out()
+        and not position.board.crabs[id].is_out()
+    )
+    expect tab.texts(css(".threats .sun")) == dying.map(words.sun_warning)
     for id in crab_ids {
       is_ready = side_of(id) == position.turn and not position.board.crabs[id].is_out()
       is_open = is_ready and finds_theft(position.left_by(position.turn), id)
@@ -184,8 +189,12 @@ test "every move and its danger are shown to the keyboard, as they are to the po
   set_time_limit(2m)
   (tab, position) = open_after(each(approach_on_jab, skirmish))
   for move in position.moves() {
-    danger = planner.danger_after(position, move).map(raid => " Then {words.warning(raid)}.")
-    caption = "{words.order(position.board, move)}.{danger else ""}"
+    caption = "{words.order(position.board, move)}." + match danger.danger_after(position, move) {
+      some(:sun(id)) => " {words.sun_warning(id)}."
+      some(:theft(raid)) => " Then {words.warning(raid)}."
+      none => ""
+    }
+
     tab.press_in(css("#spot-{move.crab}"), "enter")
 
     tab.hover(control(position, move))

@@ -31,6 +31,12 @@ pub spec fn is_weathered(member: Crab, round: Round, after: Claws) -> Bool {
     and has_grown(member.claws.right, change, after.right)
 }
 
+// The crab is on dry sand, and has nothing bigger than a 1.
+pub spec fn is_withering_away(member: Crab, round: Round) -> Bool {
+  growth_at(member.cell, round) < 0
+    and max(member.claws.left?.size else 0, member.claws.right?.size else 0) == 1
+}
+
 // The tide again, so that the claims don't lean on is_wet. The middle is under water until round 12
 // ends, and each ring around it for three rounds fewer.
 spec fn growth_at(cell: Cell, round: Round) -> Int {

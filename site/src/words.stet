@@ -2,6 +2,7 @@
 import ./board { Board, CrabId, Move, Side, crab_ids }
 import ./bout { Bout, Entry, Setup }
 import ./claws { Claw }
+import ./danger { Danger }
 import ./game { Game }
 import ./lessons { Lesson }
 import ./planner { Raid }
@@ -67,6 +68,16 @@ pub fn loot(victim: CrabId, haul: Theft) -> Text {
 
 pub fn warning(raid: Raid) -> Text {
   "{name(raid.thief)} could steal {loot(raid.victim, raid.theft)}"
+}
+
+pub fn sun_warning(id: CrabId) -> Text { "The sun would take {name(id)}’s last anemone" }
+
+// Why a move is red.
+pub fn caution(danger: Danger) -> Text {
+  match danger {
+    :sun(id) => sun_warning(id)
+    :theft(raid) => warning(raid)
+  }
 }
 
 // Each step names the sizes that the thief will hold by then.

@@ -1,6 +1,7 @@
 import ./bout { Fear }
 import ./game { Game, Play }
 import ./helpers { board_with, crab_at }
+import ./opponent
 
 fn told(before: Game, play: Play) -> List<Text> {
   report(Entry { before, play, after: before.after(play) else panic("refused") })
@@ -47,7 +48,7 @@ test "guidance warns of the tide before it costs anything" {
 
 test "a second thought names the crab that stayed whole, and the thief that it feared" {
   before = Game(board_with([crab_at(0, 3, left: 4)], [crab_at(-2, 3, right: 3)]))
-  feared = planner.danger_after(before, Move(0, :split)).map(Fear.of)
+  feared = opponent.split_weakness(before, [:move(Move(0, :split))]).map(Fear.of)
   lines = report(Entry { before, play: :rest, after: before.left_by(:coral), feared })
   expect lines[0] == "Pip thinks better of a split, since Jab could take a half."
 }

@@ -2,7 +2,7 @@
 import icons { Icon }
 import ../board { Move, Step }
 import ../claws { Claw }
-import ../planner
+import ../danger { danger_after }
 import ../session
 import ../words
 
@@ -53,17 +53,13 @@ view DropButton(claw: Claw) {
 
 view StepButton(step: Step, children: view()) {
   live move: Move? = session.moves.first_where(offered => offered.step == step)
-  live danger = if @move is some(offered) {
-    planner.danger_after(session.game, offered)
-  } else {
-    none
-  }
+  live danger = if @move is some(offered) { danger_after(session.game, offered) } else { none }
 
   <button
     disabled={@move is none}
     class.hinted={@move is some(offered) and session.hint == :move(offered)}
     class.risky={@danger is not none}
-    aria-description={@danger.map(words.warning)}
+    aria-description={@danger.map(words.caution)}
     on.click={if not session.is_stray(event) { session.take_step(step) }}
     on.pointerenter={session.preview(@move)}
     on.pointerleave={session.preview(none)}
@@ -80,8 +76,10 @@ pub view Caption() {
     if session.previewed is some(move) {
       <span>
         "{words.order(session.game.board, move)}."
-        if planner.danger_after(session.game, move) is some(raid) {
-          <strong>" Then {words.warning(raid)}."</strong>
+        if danger_after(session.game, move) is some(found) {
+          <strong>
+            if found is :theft(_) { " Then" } " {words.caution(found)}."
+          </strong>
         }
       </span>
     } else if session.hint is some(:move(move)) {

@@ -10,6 +10,7 @@ li:has([aria-pressed="true"]) { box-shadow: inset 0 0 0 1.5px var(--gold) }
 .raid { display: block; flex: 1; padding: 0.45rem 0.7rem; border-radius: inherit; text-align: start; white-space: normal }
 .raid b { font-weight: 600 }
 .raid small { display: block; color: var(--mist); line-height: 1.35 }
+.sun { padding: 0.45rem 0.7rem; font-weight: 600 }
 
 .follow {
   display: grid;

@@ -29,13 +29,14 @@ pub view Plans() {
       }
     </ul>
   </section>
-  if not session.threats.is_empty() { <Threats/> }
+  if not session.withering.is_empty() or not session.threats.is_empty() { <Threats/> }
 }
 
 view Threats() {
   <section class="threats">
     <h2>"In danger " <span>"if the turn ends now"</span></h2>
     <ul>
+      for id in session.withering { <li><b class="sun">{words.sun_warning(id)}</b></li> }
       for raid in session.threats key "{raid.thief} {raid.victim}" {
         <li on.pointerenter={session.hover(raid)} on.pointerleave={session.hover(none)}>
           <RaidButton raid={raid} title={words.warning(raid)}/>

@@ -1,6 +1,6 @@
 // The marks around the selected crab, each of which makes a move.
 import ../board { Move }
-import ../planner
+import ../danger { danger_after }
 import ../session
 import ../words
 import ./geometry { center }
@@ -46,13 +46,13 @@ pub view Targets() {
 }
 
 view Target(move: Move, children: view(), ...g) {
-  live danger = planner.danger_after(session.game, move)
+  live danger = danger_after(session.game, move)
 
   <g
     class="target"
     class.hinted={session.hint == :move(move)}
     class.risky={@danger is not none}
-    aria-description={@danger.map(words.warning)}
+    aria-description={@danger.map(words.caution)}
     role="button"
     tabindex="0"
     aria-label={words.order(session.game.board, move)}

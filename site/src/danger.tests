@@ -1,0 +1,54 @@
+import ./helpers { board_with, crab_at, ended_with, expect_comes_true, is_risky, positions }
+
+fn theft_after(game: Game, move: Move) -> Raid? {
+  if danger_after(game, move) is some(:theft(raid)) { raid } else { none }
+}
+
+test "a split is a danger when it thins the guard that's facing a rival" {
+  game = Game(board_with([crab_at(0, 3, left: 4)], [crab_at(-2, 3, right: 3)]))
+  expect theft_after(game, Move(0, :split))?.theft.prize.size == 2
+  expect danger_after(game, Move(0, :scuttle(:left, 1))) is none
+}
+
+test "the sun is a danger only to a crab that it would leave with nothing" {
+  coral = [crab_at(0, 3, left: 1, right: 1), crab_at(-3, 3, left: 2), crab_at(1, 1, left: 1)]
+  board = board_with(coral, [crab_at(0, -3, left: 1)])
+  expect withering(Game(board, round: 3)).is_empty()
+  expect withering(Game(board, round: 4)) == [0]
+  expect withering(Game(board, round: 4, turn: :indigo)) == [3]
+  expect withering(Game(board, round: 7)) == [0, 2]
+}
+
+test "a split, a drop or a step out of the water can leave a crab to the sun" {
+  coral = [crab_at(0, 3, left: 2, right: 1), crab_at(-3, 3, left: 2), crab_at(1, 1, left: 1)]
+  game = Game(board_with(coral, [crab_at(0, -3, left: 5)]), round: 4)
+  expect danger_after(game, Move(0, :drop(:left))) == :sun(0)
+  expect danger_after(game, Move(0, :drop(:right))) is none
+  expect danger_after(game, Move(1, :split)) == :sun(1)
+  expect danger_after(game, Move(2, :scuttle(:right, 1))) == :sun(2)
+  expect danger_after(game, Move(2, :scuttle(:left, 1))) is none
+}
+
+test "a theft doesn't save a thief from the sun with a 1, unless it wins the bout" {
+  (thief, victim, strike) = (crab_at(1, 0, left: 1), crab_at(0, 0, left: 1), Move(0, :steal(3)))
+  last = Game(board_with([thief], [victim]), round: 13)
+  not_last = Game(board_with([thief], [victim, crab_at(0, -3, left: 5)]), round: 13)
+  expect danger_after(last, strike) is none
+  expect danger_after(not_last, strike) == :sun(0)
+}
+
+test "a move is marked exactly when playing on shows a danger" (seed: u32) {
+  set_time_limit(2m)
+  for game in positions(seed) {
+    for move in game.moves() {
+      found = danger_after(game, move)
+      end = ended_with(game, move)
+      expect (found is not none) == is_risky(game, move)
+      expect (found == :sun(move.crab)) == end.board.crabs[move.crab].is_out()
+      if found is some(:theft(raid)) {
+        expect raid.victim == move.crab
+        expect_comes_true(end, raid)
+      }
+    }
+  }
+}
