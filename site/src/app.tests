@@ -477,3 +477,25 @@ test "a crab that's about to wither away is in danger, and each move that leaves
 fn is_red(tab: BrowserTab, mark: Str) -> Bool {
   tab.count(css(".risky[aria-label=\"{mark}\"]")) == 1
 }
+
+test "a move that uncovers a teammate is red, and a theft from the crab that moves is told first" {
+  tab = open_for_two()
+  for (id, order) in [
+    (2, "Scuttle 1 west"),
+    (0, "Pivot to face northwest"),
+    (5, "Pivot to face southwest"),
+    (5, "Scuttle 1 southeast"),
+    (0, "Scuttle 2 northeast"),
+  ] {
+    tab.press_in(css("#spot-{id}"), "enter")
+    tab.click(order)
+  }
+
+  expect tab.count(css(".threats")) == 0
+  tab.hover("Scuttle 1 southwest")
+  expect is_red(tab, "Scuttle 1 southwest")
+  expect tab.has_text(css(".caption"), "Then Squall could steal Duchess’s 3")
+  tab.hover("Scuttle 1 northeast")
+  expect is_red(tab, "Scuttle 1 northeast") and tab.has_text(css(".caption"), "could steal Pip’s 5")
+  expect tab.count("Pivot to face southwest") == 1 and not is_red(tab, "Pivot to face southwest")
+}

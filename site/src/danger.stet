@@ -21,30 +21,42 @@ pub fn withering(game: Game) -> List<CrabId> {
     .filter(id => end.board.crabs[id].is_out() and not game.board.crabs[id].is_out())
 }
 
-// The worst that could come of a move, if its side made no other.
+// The worst that could come of a move if its side made no other: the sun, or else a theft from the
+// crab that moves, or else a theft from a teammate who would have been safe.
 pub fn danger_after(game: Game, move: Move) -> Danger? {
   claim match result {
     some(:sun(id)) => id == move.crab and withers(game, move)
-    some(:theft(raid)) =>
-      raid.victim == move.crab and exposes(game, move, move.crab) and not withers(game, move)
-    none => not withers(game, move) and not exposes(game, move, move.crab)
+    some(:theft(raid)) => not withers(game, move) and is_chief_victim(game, move, raid.victim)
+    none => not withers(game, move) and every id: CrabId { not endangers(game, move, id) }
   }
 
   claim if result is some(:theft(raid)) and game.after(:move(move)) is some(moved) {
     every other in threats(moved, game.turn) {
-      other.victim != move.crab or other.theft.prize.size <= raid.theft.prize.size
+      if is_chief_victim(game, move, other.victim) {
+        other.theft.prize.size <= raid.theft.prize.size
+      }
+    }
+  }
+
+  // A move that isn't red never costs a crab, or an anemone to a thief, that resting would have
+  // kept.
+  claim if result is none and game.after(:move(move)) is some(moved) {
+    every id in game.turn.crab_ids() {
+      if is_safe(game.left_by(game.turn), id) { is_safe(moved.left_by(game.turn), id) }
     }
   }
 
   end = (try game.after(:move(move))).left_by(game.turn)
   if end.board.crabs[move.crab].is_out() { return :sun(move.crab) }
 
-  :theft(
-    try threats(end, game.turn)
-      .filter(raid => raid.victim == move.crab)
-      .max_by(raid => raid.theft.prize.size)
-  )
+  raids = threats(end, game.turn)
+  if biggest(raids.filter(raid => raid.victim == move.crab)) is some(raid) { return :theft(raid) }
+
+  already = threats(game, game.turn).map(raid => raid.victim)
+  :theft(try biggest(raids.filter(raid => not already.has(raid.victim))))
 }
+
+fn biggest(raids: [Raid]) -> Raid? { raids.max_by(raid => raid.theft.prize.size) }
 
 // The move leaves its crab to wither away, and doesn't win the bout first.
 spec fn withers(game: Game, move: Move) -> Bool {
@@ -54,7 +66,19 @@ spec fn withers(game: Game, move: Move) -> Bool {
     and moved.total(game.turn.rival()) > 0
 }
 
-// Some turn of the rival's could rob this crab, if the move were the last of its own turn.
-spec fn exposes(game: Game, move: Move, victim: CrabId) -> Bool {
-  game.after(:move(move)) is some(moved) and can_be_robbed(moved.left_by(game.turn), victim)
+// Some turn of the rival's could rob this crab after the move. A teammate only counts if it would
+// have been safe without it.
+spec fn endangers(game: Game, move: Move, victim: CrabId) -> Bool {
+  game.after(:move(move)) is some(moved)
+    and can_be_robbed(moved.left_by(game.turn), victim)
+    and (victim == move.crab or not can_be_robbed(game.left_by(game.turn), victim))
+}
+
+// The crab that moves comes before its teammates.
+spec fn is_chief_victim(game: Game, move: Move, victim: CrabId) -> Bool {
+  endangers(game, move, victim) and (victim == move.crab or not endangers(game, move, move.crab))
+}
+
+spec fn is_safe(end: Game, id: CrabId) -> Bool {
+  not end.board.crabs[id].is_out() and not can_be_robbed(end, id)
 }

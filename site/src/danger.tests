@@ -1,4 +1,4 @@
-import ./helpers { board_with, crab_at, ended_with, expect_comes_true, is_risky, positions }
+import ./helpers { board_with, crab_at, endangered_by, ended_with, expect_comes_true, positions }
 
 fn theft_after(game: Game, move: Move) -> Raid? {
   if danger_after(game, move) is some(:theft(raid)) { raid } else { none }
@@ -37,18 +37,31 @@ test "a theft doesn't save a thief from the sun with a 1, unless it wins the bou
   expect danger_after(not_last, strike) == :sun(0)
 }
 
+test "stepping out of a thief's way is a danger, unless the teammate behind was open anyway" {
+  // Pip stands between Jab and Duchess's empty claw, and Baron can reach her from the other side.
+  coral = [crab_at(-1, 3, facing: 1, left: 5), crab_at(0, 3, right: 2)]
+  (jab, baron) = (crab_at(-2, 3, right: 3), crab_at(2, 1, facing: 2, right: 3))
+  away = Move(0, :scuttle(:left, 2))
+  expect theft_after(Game(board_with(coral, [jab])), away)?.parties() == (3, 1)
+  expect danger_after(Game(board_with(coral, [jab, baron])), away) is none
+}
+
 test "a move is marked exactly when playing on shows a danger" (seed: u32) {
   set_time_limit(2m)
   for game in positions(seed) {
     for move in game.moves() {
       found = danger_after(game, move)
       end = ended_with(game, move)
-      expect (found is not none) == is_risky(game, move)
       expect (found == :sun(move.crab)) == end.board.crabs[move.crab].is_out()
-      if found is some(:theft(raid)) {
-        expect raid.victim == move.crab
-        expect_comes_true(end, raid)
-      }
+      if found == :sun(move.crab) { continue }
+
+      victims = endangered_by(game, move)
+      expect (found is none) == victims.is_empty()
+      if victims.is_empty() { continue }
+
+      some(:theft(raid)) = found else panic("the sun is after the wrong crab")
+      expect victims.has(raid.victim) and (raid.victim == move.crab) == victims.has(move.crab)
+      expect_comes_true(end, raid)
     }
   }
 }

@@ -116,10 +116,18 @@ pub fn ended_with(game: Game, move: Move) -> Game {
   next
 }
 
-// Whether a move should be marked in red, by that same search.
+// The crabs that a move leaves open to a theft, by that same search, apart from any teammate who
+// would have been open anyway.
+pub fn endangered_by(game: Game, move: Move) -> List<CrabId> {
+  (end, rested) = (ended_with(game, move), game.left_by(game.turn))
+  game.turn.crab_ids()
+    .filter(id => not end.board.crabs[id].is_out())
+    .filter(id => finds_theft(end, id) and (id == move.crab or not finds_theft(rested, id)))
+}
+
+// Whether a move should be marked in red.
 pub fn is_risky(game: Game, move: Move) -> Bool {
-  end = ended_with(game, move)
-  end.board.crabs[move.crab].is_out() or finds_theft(end, move.crab)
+  ended_with(game, move).board.crabs[move.crab].is_out() or not endangered_by(game, move).is_empty()
 }
 
 // Plays a raid out as the rival's next turn, and checks that it takes what it said it would.
