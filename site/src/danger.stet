@@ -1,8 +1,8 @@
 // What a side stands to lose, to the sun or to a thief, if it ends its turn now or after one move.
-import ./board { CrabId, Move, side_of }
+import ./board { CrabId, Move, Step, crab_ids, side_of }
 import ./game { Game }
-import ./planner { Raid, threats }
-import ./reach { can_be_robbed }
+import ./planner { Raid, fits_in_turn, raids_in_turn, threats }
+import ./reach { can_be_robbed, theft_after }
 import ./tide { is_withering_away }
 
 pub type Danger = sun(CrabId) | theft(Raid)
@@ -30,10 +30,11 @@ pub fn danger_after(game: Game, move: Move) -> Danger? {
     none => not withers(game, move) and every id: CrabId { not endangers(game, move, id) }
   }
 
+  // The raid can be played, and no thief could take more from such a victim.
   claim if result is some(:theft(raid)) and game.after(:move(move)) is some(moved) {
-    every other in threats(moved, game.turn) {
-      if is_chief_victim(game, move, other.victim) {
-        other.theft.prize.size <= raid.theft.prize.size
+    fits_in_turn(moved.left_by(game.turn), raid) and every victim: CrabId {
+      if is_chief_victim(game, move, victim) {
+        loses_at_most(moved.left_by(game.turn), victim, raid.theft.prize.size)
       }
     }
   }
@@ -47,19 +48,35 @@ pub fn danger_after(game: Game, move: Move) -> Danger? {
   }
 
   end = (try game.after(:move(move))).left_by(game.turn)
+  rested = game.left_by(game.turn)
+  proof only_the_mover_withers(game, move, end, rested)
   if end.board.crabs[move.crab].is_out() { return :sun(move.crab) }
+  if end.is_over() { return none }
 
-  raids = threats(end, game.turn)
-  if biggest(raids.filter(raid => raid.victim == move.crab)) is some(raid) { return :theft(raid) }
+  raids = raids_in_turn(end)
+  if biggest(raids, [move.crab]) is some(raid) { return :theft(raid) }
 
-  already = threats(game, game.turn).map(raid => raid.victim)
-  :theft(try biggest(raids.filter(raid => not already.has(raid.victim))))
+  already = threats(game, game.turn)
+  safe = crab_ids.filter(id => not already.any(raid => raid.victim == id))
+  prove every id: CrabId { safe.has(id) == not can_be_robbed(rested, id) }
+  :theft(try biggest(raids, safe))
 }
 
-fn biggest(raids: [Raid]) -> Raid? { raids.max_by(raid => raid.theft.prize.size) }
+fn biggest(raids: [Raid], victims: [CrabId]) -> Raid? {
+  claim if result is some(raid) {
+    raids.has(raid) and victims.has(raid.victim) and every other in raids {
+      not victims.has(other.victim) or other.theft.prize.size <= raid.theft.prize.size
+    }
+  } else {
+    every other in raids { not victims.has(other.victim) }
+  }
+
+  raids.filter(raid => victims.has(raid.victim)).max_by(raid => raid.theft.prize.size)
+}
 
 // The move leaves its crab to wither away, and doesn't win the bout first.
 spec fn withers(game: Game, move: Move) -> Bool {
+  opaque
   game.allows(:move(move))
     and game.board.after(move) is some(moved)
     and is_withering_away(moved.crabs[move.crab], game.round)
@@ -79,6 +96,28 @@ spec fn is_chief_victim(game: Game, move: Move, victim: CrabId) -> Bool {
   endangers(game, move, victim) and (victim == move.crab or not endangers(game, move, move.crab))
 }
 
+spec fn loses_at_most(end: Game, victim: CrabId, size: Int) -> Bool {
+  every thief in end.turn.crab_ids() {
+    every approach: List<Step> {
+      if approach.size < 2 and theft_after(end, thief, approach, victim) is some(haul) {
+        haul.prize.size <= size
+      }
+    }
+  }
+}
+
 spec fn is_safe(end: Game, id: CrabId) -> Bool {
   not end.board.crabs[id].is_out() and not can_be_robbed(end, id)
+}
+
+// A move changes nothing about what the sun does to a teammate, unless it wins the bout first.
+proof fn only_the_mover_withers(game: Game, move: Move, end: Game, rested: Game) {
+  require game.left_by(game.turn) == rested
+  require game.after(:move(move)) is some(moved) and moved.left_by(game.turn) == end
+  claim end.board.crabs[move.crab].is_out() == withers(game, move)
+  claim every id in game.turn.crab_ids() {
+    if id != move.crab and end.board.crabs[id].is_out() { rested.board.crabs[id].is_out() }
+  }
+
+  claim end.is_over() or (end.moves_left == 2 and end.turn != game.turn)
 }

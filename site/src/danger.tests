@@ -1,12 +1,12 @@
 import ./helpers { board_with, crab_at, endangered_by, ended_with, expect_comes_true, positions }
 
-fn theft_after(game: Game, move: Move) -> Raid? {
+fn raid_after(game: Game, move: Move) -> Raid? {
   if danger_after(game, move) is some(:theft(raid)) { raid } else { none }
 }
 
 test "a split is a danger when it thins the guard that's facing a rival" {
   game = Game(board_with([crab_at(0, 3, left: 4)], [crab_at(-2, 3, right: 3)]))
-  expect theft_after(game, Move(0, :split))?.theft.prize.size == 2
+  expect raid_after(game, Move(0, :split))?.theft.prize.size == 2
   expect danger_after(game, Move(0, :scuttle(:left, 1))) is none
 }
 
@@ -42,8 +42,29 @@ test "stepping out of a thief's way is a danger, unless the teammate behind was 
   coral = [crab_at(-1, 3, facing: 1, left: 5), crab_at(0, 3, right: 2)]
   (jab, baron) = (crab_at(-2, 3, right: 3), crab_at(2, 1, facing: 2, right: 3))
   away = Move(0, :scuttle(:left, 2))
-  expect theft_after(Game(board_with(coral, [jab])), away)?.parties() == (3, 1)
+  expect raid_after(Game(board_with(coral, [jab])), away)?.parties() == (3, 1)
   expect danger_after(Game(board_with(coral, [jab, baron])), away) is none
+}
+
+test "of two thefts, the one with the bigger prize is told, though it takes a move longer" {
+  // Jab could beat the 2 where he stands, or step round the back for the 5.
+  board = board_with([crab_at(0, 0, left: 2, right: 5)], [crab_at(-1, 0, facing: 1, left: 3)])
+  game = Game(board).after(:move(Move(0, :pivot(5)))) else panic("refused")
+  expect raid_after(game, Move(0, :pivot(0)))?.theft.prize.size == 5
+}
+
+// The size of each anemone that the first theft of this turn could take from these crabs.
+fn prizes(game: Game, victims: [CrabId]) -> List<Int> {
+  game.moves().flat_map(move => {
+    :steal(victim) = move.step else {
+      next = game.after(:move(move)) else panic("refused")
+      return if next.turn == game.turn { prizes(next, victims) } else { [] }
+    }
+
+    robbed = game.board.after(move) else panic("refused")
+    lost = game.board.crabs[victim].claws.total() - robbed.crabs[victim].claws.total()
+    if victims.has(victim) { [lost] } else { [] }
+  })
 }
 
 test "a move is marked exactly when playing on shows a danger" (seed: u32) {
@@ -60,7 +81,8 @@ test "a move is marked exactly when playing on shows a danger" (seed: u32) {
       if victims.is_empty() { continue }
 
       some(:theft(raid)) = found else panic("the sun is after the wrong crab")
-      expect victims.has(raid.victim) and (raid.victim == move.crab) == victims.has(move.crab)
+      chief: List<CrabId> = if victims.has(move.crab) { [move.crab] } else { victims }
+      expect chief.has(raid.victim) and raid.theft.prize.size == prizes(end, chief).max()
       expect_comes_true(end, raid)
     }
   }

@@ -78,3 +78,30 @@ proof fn frontier_advances(
   require is_frontier(game, thief, depth, routes), is_extension(thief, routes, longer)
   claim is_frontier(game, thief, depth + 1, longer)
 }
+
+// The start and the routes of one step are all the approaches that leave a move for the theft.
+proof fn routes_fill_a_turn(game: Game, thief: CrabId, start: Route, longer: [Route]) {
+  require side_of(thief) == game.turn, start.game == game, start.steps.size == 0
+  require (every route in longer { follows(thief, start, route) }), is_explored(thief, game, longer)
+  claim every route in [start] + longer {
+    route.steps.size < 2 and every victim in game.turn.rival().crab_ids() {
+      route.theft(thief, victim) == theft_after(game, thief, route.steps, victim)
+    }
+  } by {
+    prove approached(game, thief, route.steps) == route.game
+    reach.approach_keeps_the_turn(game, thief, route.steps, route.game)
+  }
+
+  claim every victim: CrabId {
+    every approach: List<Step> {
+      if approach.size < 2 and theft_after(game, thief, approach, victim) is some(haul) {
+        side_of(victim) != game.turn
+          and any route in [start] + longer { route.theft(thief, victim) == haul }
+      }
+    }
+  } by {
+    if approach.last() is some(step) {
+      prove approached(game, thief, approach) == stepped(game, thief, step)
+    }
+  }
+}

@@ -36,6 +36,10 @@ fn Raid.haul(self) -> Int { @stance().claws.total() + @theft.prize.size }
 
 type Route { game: Game, steps: List<Step>, poses: List<Crab> }
 
+fn Route.new(game: Game, thief: CrabId) -> Route {
+  Route { game, steps: [], poses: [game.board.crabs[thief]] }
+}
+
 // For each rival that a crab could rob by making all of its side's moves while the other side stood
 // still, the raid with the fewest moves, and of those the one with the best haul.
 pub fn raids(game: Game, thief: CrabId, max_moves: Int) -> List<Raid> {
@@ -52,7 +56,7 @@ pub fn raids(game: Game, thief: CrabId, max_moves: Int) -> List<Raid> {
   var victims = rivals_in_range(game, thief, max_moves)
   if victims.is_empty() { return found }
 
-  var routes: List<Route> = [Route { game, steps: [], poses: [game.board.crabs[thief]] }]
+  var routes: List<Route> = [Route(game, thief)]
   proof frontier_begins(game, thief, routes)
   for length in 1..=max_moves {
     // The routes end at every game that just this many steps can lead to.
@@ -153,6 +157,87 @@ pub fn threats(game: Game, side: Side) -> List<Raid> {
   found
 }
 
+// Every raid that the side to move could make in a turn that has just begun. `threats` has only
+// each thief's quickest on a victim, though a step round the guard may reach a bigger prize.
+pub fn raids_in_turn(game: Game) -> List<Raid> {
+  require game.moves_left == 2
+  claim every raid in result {
+    fits_in_turn(game, raid) and can_be_robbed(game, raid.victim)
+  }
+
+  claim every victim: CrabId {
+    if can_be_robbed(game, victim) {
+      any raid in result { raid.victim == victim }
+    }
+  }
+
+  claim every thief in game.turn.crab_ids() { has_each_theft(game, thief, result) }
+
+  found = game.turn.crab_ids().flat_map(thief => raids_by(game, thief))
+  prove every thief in game.turn.crab_ids() {
+    every raid in raids_by(game, thief) { found.has(raid) }
+  }
+
+  prove every raid in found { fits_in_turn(game, raid) }
+  prove every raid in found { can_be_robbed(game, raid.victim) } by {
+    reach.a_raid_is_a_turn(game, raid.thief, raid.approach, raid.victim)
+  }
+
+  prove every thief in game.turn.crab_ids() { has_each_theft(game, thief, found) }
+  prove every victim: CrabId {
+    if can_be_robbed(game, victim) {
+      any raid in found { raid.victim == victim }
+    }
+  } by {
+    reach.one_thief_is_enough(game, victim)
+  }
+
+  found
+}
+
+fn raids_by(game: Game, thief: CrabId) -> List<Raid> {
+  require game.moves_left == 2, side_of(thief) == game.turn
+  claim every raid in result { fits_in_turn(game, raid) }
+  claim has_each_theft(game, thief, result)
+
+  start = Route(game, thief)
+  longer = start.extended(thief)
+  proof routes_fill_a_turn(game, thief, start, longer)
+  routes = [start] + longer
+  victims = game.turn.rival().crab_ids()
+  var found = List<Raid>()
+  for at, victim in victims {
+    invariant every raid in found { fits_in_turn(game, raid) }
+    invariant every tried in victims[..at] {
+      every route in routes {
+        if route.theft(thief, tried) is some(haul) {
+          any raid in found { raid.victim == tried and raid.theft == haul }
+        }
+      }
+    }
+
+    found.append(strikes(routes, thief, victim))
+  }
+
+  found
+}
+
+// The raid can be played in one turn, and takes what it says.
+pub spec fn fits_in_turn(game: Game, raid: Raid) -> Bool {
+  raid.approach.size < 2 and theft_after(game, raid.thief, raid.approach, raid.victim) == raid.theft
+}
+
+// Whatever this thief could take in one turn, one of the raids takes.
+pub spec fn has_each_theft(game: Game, thief: CrabId, found: [Raid]) -> Bool {
+  every victim: CrabId {
+    every approach: List<Step> {
+      if approach.size < 2 and theft_after(game, thief, approach, victim) is some(haul) {
+        any raid in found { raid.victim == victim and raid.theft == haul }
+      }
+    }
+  }
+}
+
 // This spares the search when a victim is plainly too far away.
 fn rivals_in_range(game: Game, thief: CrabId, max_moves: Int) -> List<CrabId> {
   claim every victim in result { side_of(victim) != side_of(thief) }
@@ -179,7 +264,23 @@ fn best_strike(routes: [Route], thief: CrabId, victim: CrabId) -> Raid? {
     every route in routes { route.theft(thief, victim) is none }
   }
 
-  routes.filter_map(route => route.strike(thief, victim)).max_by(raid => raid.haul())
+  strikes(routes, thief, victim).max_by(raid => raid.haul())
+}
+
+fn strikes(routes: [Route], thief: CrabId, victim: CrabId) -> List<Raid> {
+  claim every raid in result {
+    raid.thief == thief and raid.victim == victim and any route in routes {
+      raid.approach == route.steps and route.theft(thief, victim) == raid.theft
+    }
+  }
+
+  claim every route in routes {
+    if route.theft(thief, victim) is some(haul) {
+      any raid in result { raid.theft == haul }
+    }
+  }
+
+  routes.filter_map(route => route.strike(thief, victim))
 }
 
 fn Route.strike(self, thief: CrabId, victim: CrabId) -> Raid? {

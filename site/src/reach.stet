@@ -174,7 +174,7 @@ proof fn two_moves_are_a_raid(
   }
 }
 
-proof fn a_raid_is_a_turn(game: Game, thief: CrabId, approach: [Step], victim: CrabId) {
+pub proof fn a_raid_is_a_turn(game: Game, thief: CrabId, approach: [Step], victim: CrabId) {
   require approach.size < game.moves_left, theft_after(game, thief, approach, victim) is not none
   claim can_be_robbed(game, victim)
 
