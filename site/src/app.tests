@@ -499,3 +499,37 @@ test "a move that uncovers a teammate is red, and a theft from the crab that mov
   expect is_red(tab, "Scuttle 1 northeast") and tab.has_text(css(".caption"), "could steal Pip’s 5")
   expect tab.count("Pivot to face southwest") == 1 and not is_red(tab, "Pivot to face southwest")
 }
+
+test "a theft's warning explains a prize that the sun will shrink, in the list and in a preview" {
+  tab = open_after_resting(7)
+  tab.click(css("#spot-4"))
+  for label in [
+    "Pivot to face southwest",
+    "Scuttle 2 southeast",
+    "End turn",
+    "Scuttle 1 southeast",
+    "End turn",
+  ] {
+    tab.click(label)
+  }
+
+  why = "once the sun shrinks Mango’s 2"
+  expect tab.texts(css("#crab-2 .pompom")) == ["2"]
+  expect tab.texts(css(".threats li")) == ["Baron could steal Mango’s 1 with a bigger 3, {why}"]
+  tab.press_in(css("#spot-2"), "enter")
+  tab.hover("Pivot to face south")
+  expect tab.texts(css(".caption"))
+    == ["Pivot to face south. Then Baron could steal Mango’s 1 from behind, {why}."]
+}
+
+test "the line under the pool and the rules both give all three reasons for a red mark" {
+  tab = open_tab("/")
+  expect tab.has_text(
+    css(".caption"),
+    "A red mark risks losing Pip to the sun, or a theft from Pip or a teammate.",
+  )
+  tab.click("Rules")
+  for reason in ["take that crab’s last anemone", "rob that crab", "rob a teammate"] {
+    expect tab.has_text(css(".rules"), reason)
+  }
+}

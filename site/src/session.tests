@@ -191,7 +191,8 @@ test "every move and its danger are shown to the keyboard, as they are to the po
   for move in position.moves() {
     caption = "{words.order(position.board, move)}." + match danger.danger_after(position, move) {
       some(:sun(id)) => " {words.sun_warning(id)}."
-      some(:theft(raid)) => " Then {words.warning(raid)}."
+      some(:theft(raid)) =>
+        " Then {words.warning(position.board.after(move) else panic("refused"), raid)}."
       none => ""
     }
 

@@ -66,17 +66,23 @@ pub fn loot(victim: CrabId, haul: Theft) -> Text {
   "{name(victim)}’s {haul.prize.size} {way_in(haul.encounter)}"
 }
 
-pub fn warning(raid: Raid) -> Text {
-  "{name(raid.thief)} could steal {loot(raid.victim, raid.theft)}"
+// `seen` is the board as the player sees it, which may be before the tide has reached the prize.
+pub fn warning(seen: Board, raid: Raid) -> Text {
+  threat = "{name(raid.thief)} could steal {loot(raid.victim, raid.theft)}"
+  size = seen.crabs[raid.victim].claws.size_in(raid.theft.from)
+  anemone = "{name(raid.victim)}’s {size}"
+  if raid.theft.prize.size < size { return "{threat}, once the sun shrinks {anemone}" }
+  if raid.theft.prize.size > size { return "{threat}, once {anemone} regrows" }
+  threat
 }
 
 pub fn sun_warning(id: CrabId) -> Text { "The sun would take {name(id)}’s last anemone" }
 
 // Why a move is red.
-pub fn caution(danger: Danger) -> Text {
+pub fn caution(board: Board, move: Move, danger: Danger) -> Text {
   match danger {
     :sun(id) => sun_warning(id)
-    :theft(raid) => warning(raid)
+    :theft(raid) => warning(board.after(move) else panic("a red move was refused"), raid)
   }
 }
 
@@ -141,7 +147,7 @@ pub fn summary(bout: Bout, winner: Side) -> Text {
 pub fn shortfall(lesson: Lesson, game: Game) -> Text {
   if game.is_over() { return "The sun took your last anemone." }
   if lesson.goal == :win { return "Indigo still has an anemone." }
-  "{warning(planner.threats(game, :coral)[0])}."
+  "{warning(game.board, planner.threats(game, :coral)[0])}."
 }
 
 // What the player most needs to know about the crab that's selected.
@@ -155,5 +161,5 @@ pub fn guidance(game: Game, id: CrabId) -> Text {
     return "{name(id)}’s cell dries out after this round."
   }
 
-  "Circles scuttle {name(id)} sideways, and arrows pivot. A red mark risks a theft."
+  "Circles scuttle {name(id)} sideways, and arrows pivot. A red mark risks losing {name(id)} to the sun, or a theft from {name(id)} or a teammate."
 }

@@ -71,3 +71,26 @@ test "each step of a plan names the sizes of that moment" {
   expect itinerary(start, plan) == "Scuttle 2 east → Drop the right 3 → Steal with the left claw"
   expect loot(plan.victim, plan.theft) == "Jab’s 2 past an empty left claw"
 }
+
+test "a warning says why its prize isn't the size that's on the crab" {
+  board = board_with([crab_at(0, 3, left: 3, right: 2)], [crab_at(-1, 3, right: 4)])
+  warned =
+    [3, 4].map(round => warning(board, planner.threats(Game(board, round: round), :coral)[0]))
+  expect warned == [
+    "Jab could steal Pip’s 3 with a bigger 4",
+    "Jab could steal Pip’s 2 with a bigger 4, once the sun shrinks Pip’s 3",
+  ]
+}
+
+test "a split's warning blames the tide only for what the tide does, on either move of a turn" {
+  board = board_with([crab_at(0, 3, left: 4), crab_at(0, -3, left: 5)], [crab_at(-2, 3, right: 4)])
+  (round, expected) = each(
+    (1, "Jab could steal Pip’s 2 with a bigger 4"),
+    (2, "Jab could steal Pip’s 3 with a bigger 4, once Pip’s 2 regrows"),
+    (4, "Jab could steal Pip’s 1 with a bigger 4, once the sun shrinks Pip’s 2"),
+  )
+  var game = Game(board, round: round)
+  if each(false, true) { expect game.play(:move(Move(1, :pivot(1)))) }
+  found = danger.danger_after(game, Move(0, :split)) else panic("it isn't red")
+  expect caution(game.board, Move(0, :split), found) == expected
+}

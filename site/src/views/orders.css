@@ -26,3 +26,7 @@
   line-height: 1.25;
   text-align: center;
 }
+
+/* The longest warning takes more lines on a narrow stage. */
+@media (max-width: 900px) { .caption { height: 3.4rem } }
+@media (max-width: 520px) { .caption { height: 4.4rem } }

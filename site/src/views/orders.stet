@@ -53,13 +53,17 @@ view DropButton(claw: Claw) {
 
 view StepButton(step: Step, children: view()) {
   live move: Move? = session.moves.first_where(offered => offered.step == step)
-  live danger = if @move is some(offered) { danger_after(session.game, offered) } else { none }
+  live caution = if @move is some(offered) and danger_after(session.game, offered) is some(found) {
+    words.caution(session.game.board, offered, found)
+  } else {
+    none
+  }
 
   <button
     disabled={@move is none}
     class.hinted={@move is some(offered) and session.hint == :move(offered)}
-    class.risky={@danger is not none}
-    aria-description={@danger.map(words.caution)}
+    class.risky={@caution is not none}
+    aria-description={@caution}
     on.click={if not session.is_stray(event) { session.take_step(step) }}
     on.pointerenter={session.preview(@move)}
     on.pointerleave={session.preview(none)}
@@ -78,7 +82,8 @@ pub view Caption() {
         "{words.order(session.game.board, move)}."
         if danger_after(session.game, move) is some(found) {
           <strong>
-            if found is :theft(_) { " Then" } " {words.caution(found)}."
+            if found is :theft(_) { " Then" }
+            " {words.caution(session.game.board, move, found)}."
           </strong>
         }
       </span>

@@ -39,7 +39,7 @@ view Threats() {
       for id in session.withering { <li><b class="sun">{words.sun_warning(id)}</b></li> }
       for raid in session.threats key "{raid.thief} {raid.victim}" {
         <li on.pointerenter={session.hover(raid)} on.pointerleave={session.hover(none)}>
-          <RaidButton raid={raid} title={words.warning(raid)}/>
+          <RaidButton raid={raid} title={words.warning(session.game.board, raid)}/>
         </li>
       }
     </ul>

@@ -52,7 +52,7 @@ view Target(move: Move, children: view(), ...g) {
     class="target"
     class.hinted={session.hint == :move(move)}
     class.risky={@danger is not none}
-    aria-description={@danger.map(words.caution)}
+    aria-description={@danger.map(found => words.caution(session.game.board, move, found))}
     role="button"
     tabindex="0"
     aria-label={words.order(session.game.board, move)}
