@@ -164,7 +164,7 @@ test "a new bout has the rival and pool that were chosen, and none of the old co
   tab.click("New bout")
   tab.click(css("label", showing: "Champion"))
   tab.click(css("label", showing: "Elbow"))
-  tab.click("Start")
+  tab.click("Abandon and start")
   wait(5s)
   expect tab.texts(css(".score span")) == ["You", "Champion"]
   expect tab.count(css(`.rock[transform="translate(150.0 -86.6)"]`)) == 1
@@ -532,4 +532,44 @@ test "the line under the pool and the rules both give all three reasons for a re
   for reason in ["take that crab’s last anemone", "rob that crab", "rob a teammate"] {
     expect tab.has_text(css(".rules"), reason)
   }
+}
+
+// What the New bout dialog warns of, and then what its button reads. This cancels it again.
+fn new_bout_words(tab: BrowserTab) -> List<Text> {
+  tab.click("New bout")
+  words = tab.texts(css("dialog .replaces, dialog .primary"))
+  tab.click("Cancel")
+  words
+}
+
+test "a new bout says that it replaces an unfinished one, even from behind the lessons" {
+  tab = open_for_two()
+  expect new_bout_words(tab) == ["Start"]
+  for _ in 0..2 { tab.click("End turn") }
+  warned: List<Text> = ["This replaces your unfinished bout, in round 2", "Abandon and start"]
+  expect new_bout_words(tab) == warned
+  expect tab.is_visible("Round 2") and tab.count(css(".commentary li")) == 2
+
+  tab.click("Lessons")
+  expect new_bout_words(tab) == warned
+  tab.click("Scuttle 2 east")
+  tab.click("Steal Jab’s 3 with a bigger 4")
+  expect new_bout_words(tab) == warned
+
+  for label in ["New bout", "Abandon and start"] { tab.click(label) }
+  tab.reload()
+  expect tab.is_visible("Round 1") and new_bout_words(tab) == ["Start"]
+}
+
+test "a new bout has no warning if the old one was undone or is over, whatever a lesson has had" {
+  tab = open_for_two()
+  if each(true, false) {
+    for label in ["Split", "Undo"] { tab.click(label) }
+  } else {
+    while not tab.is_visible("Indigo wins") { tab.press("e") }
+  }
+
+  expect new_bout_words(tab) == ["Start"]
+  for label in ["Lessons", "Scuttle 1 east"] { tab.click(label) }
+  expect new_bout_words(tab) == ["Start"]
 }

@@ -67,6 +67,8 @@ pub fn Bout.new(setup: Setup) -> Bout { Bout { setup, game: setup.opening(), his
 
 pub fn Bout.awaits_person(self) -> Bool { @setup.awaits_person(@game) }
 
+pub fn Bout.is_unfinished(self) -> Bool { not @history.is_empty() and not @game.is_over() }
+
 // The computer's level, if it's the computer's turn.
 pub fn Bout.awaited_level(self) -> Level? {
   if @game.is_over() or @awaits_person() { none } else { @setup.level() }

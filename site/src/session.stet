@@ -28,6 +28,9 @@ pub var hint: Play? = none
 var hovered_raid: (CrabId, CrabId)? = none
 var pinned_raid: (CrabId, CrabId)? = none
 
+// The bout that a new one would replace. A lesson is never that bout.
+pub live current_bout = if @bout.setup is :lesson(_) { @set_aside.replayed() } else { @bout }
+
 pub live game = @bout.game
 pub live can_play = @bout.awaits_person()
 

@@ -122,7 +122,8 @@ test "whatever two tabs do, what's saved is the bout that was last changed" {
         bouts[at].undo()
       }
       :new_bout => {
-        for label in ["New bout", "Start"] { tab.click(label) }
+        tab.click("New bout")
+        tab.click(if before.history.is_empty() { "Start" } else { "Abandon and start" })
         bouts[at] = Bout(:friend(:flats))
         kept = bouts[at]
       }

@@ -9,3 +9,5 @@ small { display: block; color: var(--mist) }
 
 .pools label { display: block; padding: 0.4rem; text-align: center }
 svg { width: 100% }
+
+.replaces { margin: 0; padding: 0.45rem 0.7rem; border-radius: var(--radius); background: #c81e3c47; font-weight: 600 }

@@ -59,9 +59,16 @@ pub view NewBout(on.close) {
           </label>
         }
       </fieldset>
+      if session.current_bout.is_unfinished() {
+        <p class="replaces">
+          "This replaces your unfinished bout, in round {session.current_bout.game.round}"
+        </p>
+      }
       <footer>
         <button type="button" on.click={on.close()}>"Cancel"</button>
-        <button class="primary">"Start"</button>
+        <button class="primary">
+          if session.current_bout.is_unfinished() { "Abandon and start" } else { "Start" }
+        </button>
       </footer>
     </form>
   </dialog.Dialog>
