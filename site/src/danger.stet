@@ -30,7 +30,7 @@ pub fn danger_after(game: Game, move: Move) -> Danger? {
     none => not withers(game, move) and every id: CrabId { not endangers(game, move, id) }
   }
 
-  // The raid can be played, and no thief could take more from such a victim.
+  // The raid can be played, and no one thief could reach a bigger prize on such a victim.
   claim if result is some(:theft(raid)) and game.after(:move(move)) is some(moved) {
     fits_in_turn(moved.left_by(game.turn), raid) and every victim: CrabId {
       if is_chief_victim(game, move, victim) {
@@ -39,8 +39,7 @@ pub fn danger_after(game: Game, move: Move) -> Danger? {
     }
   }
 
-  // A move that isn't red never costs a crab, or an anemone to a thief, that resting would have
-  // kept.
+  // A crab that's safe if the turn ends now is still safe after any move that isn't red.
   claim if result is none and game.after(:move(move)) is some(moved) {
     every id in game.turn.crab_ids() {
       if is_safe(game.left_by(game.turn), id) { is_safe(moved.left_by(game.turn), id) }
@@ -56,7 +55,7 @@ pub fn danger_after(game: Game, move: Move) -> Danger? {
   raids = raids_in_turn(end)
   if biggest(raids, [move.crab]) is some(raid) { return :theft(raid) }
 
-  already = threats(game, game.turn)
+  already = threats(rested, game.turn)
   safe = crab_ids.filter(id => not already.any(raid => raid.victim == id))
   prove every id: CrabId { safe.has(id) == not can_be_robbed(rested, id) }
   :theft(try biggest(raids, safe))

@@ -38,11 +38,6 @@ spec fn is_frontier(game: Game, thief: CrabId, depth: Int, routes: [Route]) -> B
     }
 }
 
-proof fn frontier_begins(game: Game, thief: CrabId, routes: [Route]) {
-  require routes.size == 1, routes[0].game == game, routes[0].steps.size == 0
-  claim is_frontier(game, thief, 0, routes)
-}
-
 // A theft that first becomes possible at this depth is possible at the end of one of the routes.
 proof fn frontier_misses_nothing(
   game: Game,

@@ -57,7 +57,6 @@ pub fn raids(game: Game, thief: CrabId, max_moves: Int) -> List<Raid> {
   if victims.is_empty() { return found }
 
   var routes: List<Route> = [Route(game, thief)]
-  proof frontier_begins(game, thief, routes)
   for length in 1..=max_moves {
     // The routes end at every game that just this many steps can lead to.
     invariant is_frontier(game, thief, length - 1, routes)
@@ -135,10 +134,8 @@ pub fn threats(game: Game, side: Side) -> List<Raid> {
     side_of(raid.thief) != side and is_quickest(next, raid.thief, next.moves_left, raid)
   }
 
-  prove every raid in found { can_rob(next, raid.thief, raid.victim, next.moves_left) }
-
-  // This ties one crab's raids to a whole side's turn.
   prove every raid in found { can_be_robbed(next, raid.victim) } by {
+    // This ties one crab's raids to a whole side's turn.
     reach.one_thief_is_enough(next, raid.victim)
   }
 
