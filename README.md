@@ -89,30 +89,36 @@ only tested.
   that it names. No shorter run of scuttles, pivots and drops would rob that rival, and no rival that
   such a run reaches within the limit is left out. Runs that split, end a turn early or rob someone
   else first aren't planned, though one of those can be quicker.
-- **Warnings and red marks.** The planner warns of a crab, or of a move, exactly when some turn of
-  the rival's could rob that crab if its side did no more. That allows for the tide, and for two
-  rivals working together.
+- **Warnings.** A crab is warned of a theft exactly when some turn of the rival's could rob it if its
+  side did no more. That allows for the tide, and for two rivals working together. It's warned of the
+  sun exactly when it's on dry sand in its side's turn, with nothing bigger than a 1.
+- **Red marks.** A move is red exactly when it has one of the three dangers, and the first that
+  applies is the one given. A theft that's given can be played, and no one thief could reach a bigger
+  prize of that kind in its turn. A prize that only another theft would uncover isn't counted. A crab
+  that's safe if the turn ends now is still safe after any move that isn't red.
 - **The computer** chooses a whole, legal turn. If a crab splits in it and could then be robbed, it
   could also have been robbed after that turn without the split. This says nothing of the other
   crabs, or of whether it ever splits.
 
-The page's state and views aren't proved. So the proofs stop at what the planner and the computer
-answer, before that's drawn or played.
+The page's state and views aren't proved. So the proofs stop at the plans, the dangers and the
+computer's choice, before those are drawn or played.
 
 ## What's only tested
 
-- That the page draws the planner's red marks and alarms. Each is compared with a search of every
-  move, for both sides, through a bout that lasts until the pool is dry.
+- That the page draws the red marks, the alarms and the sun's warnings. Each is compared with playing
+  on, for both sides, through a bout that lasts until the pool is dry.
 - That a plan is the richest of the quickest, that its route is where the crab goes, that it stays the
-  same plan as it's followed, and that a warning's own raid can be played. These are checked in
+  same plan as it's followed, and that a raid under "In danger" can be played. These are checked in
   generated positions of all 17 rounds, with plans of up to five moves. The proved rules about plans,
   warnings, red marks and the computer's splits are compared with a search there too.
+- The sizes that a plan's steps name, and a warning's reason for a prize that the tide changes.
 - That the computer plays the turn that it chose, even over a reload, that it does split when that's
   safe, and how well it plays.
 - That every level takes a win when it has one, and never loses in its own turn if it can help it.
   That's compared with a search, in endgames of all 17 rounds.
 - That following the hints plays one turn of the Champion's.
-- That a reload gives back the whole bout, and that only a change to a bout replaces the save.
+- That a reload gives back the whole bout, that only a change to a bout replaces the save, and that
+  the New bout dialog warns of an unfinished one.
 - That the keyboard previews each move as the pointer does, and that a held key makes one play.
 - The lessons, and everything else that the page says and draws.
 
@@ -124,9 +130,9 @@ answer, before that's drawn or played.
 ## The code
 
 It's all in site/src. The rules have no vars or views, and build up from hex, claws and crab, through
-theft, tide and board, to game. The planner, outlook and opponent search those rules. reach.stet says
-what it means that a crab can be robbed, and frontier.stet proves that the planner's search misses
-nothing. session.stet has the page's state, and views/ draws it.
+theft, tide and board, to game. The planner, outlook and opponent search those rules, and danger.stet
+decides what's red. reach.stet says what it means that a crab can be robbed, and frontier.stet proves
+that the planner's search misses nothing. session.stet has the page's state, and views/ draws it.
 
 The page uses Stet's look, icons, dialog and shortcuts. It leaves out these parts:
 
