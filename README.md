@@ -1,7 +1,8 @@
 # Pompoms at Low Tide
 
 A tactics game for one or two players. Each side has three boxer crabs, which steal and split
-anemones in a tide pool that's draining away. The side that's left empty-clawed loses.
+anemones in a tide pool that's draining away. The side that's left empty-clawed loses. A bout is
+fought to the finish, or to a bell after round 12, when the side that holds more wins.
 
     stet run --watch    # serves the page, and prints its address
     stet prove          # proves the claims
@@ -23,7 +24,8 @@ sizes are those of each moment. It's the quickest way, and then the richest, wit
 pivots and drops before the theft. It ends at the theft, so the thief may be robbed or wither after.
 
 "In danger" lists the thefts that your side would be open to if its turn ended now, and each crab
-whose last anemone the sun would take. If the tide would change a prize's size, its warning says so.
+whose last anemone the sun would take. Each of those crabs has a "!". If the tide would change a
+prize's size, its warning says so.
 
 A move is red and dashed when it has one of three dangers, were the turn to end after it. Its
 preview gives the first that applies, and of those thefts, the one with the biggest prize.
@@ -31,6 +33,15 @@ preview gives the first that applies, and of those thefts, the one with the bigg
 1. The sun would take that crab's last anemone. A move that wins the bout comes before the sun.
 2. The rival could rob that crab.
 3. The rival could rob a teammate who is safe if the turn ends now.
+
+A finger's first tap on a red mark or button shows its preview and "Tap again to do it", and a second
+tap on the same one makes the move. A tap anywhere else cancels that, and does what it usually does.
+Scrolling doesn't cancel it.
+
+In a bout to the bell, no plan needs a move after the bell, and no theft is warned of in the last
+turn. The sun's warnings stay, even for the side that would win the count. In round 12, each preview
+ends with the totals that the bell would find if nobody moved after that move, unless a side would be
+empty-clawed first.
 
 There are seven short lessons, three computer rivals, four pools, hints and undo. A bout is kept
 over a reload. Only one is saved: if several tabs are open, each plays its own, and the last to
@@ -53,13 +64,27 @@ even one that's waiting behind the lessons.
 Two rules go beyond SPEC.md, since without them claws only fill up and nobody can be emptied.
 
 - A crab with two anemones may drop one, to free a claw.
-- The pool loses a ring every three rounds. An anemone on dry sand shrinks by 1 as its side's turn
+- The pool loses rings as the tide goes out. An anemone on dry sand shrinks by 1 as its side's turn
   ends.
+
+There are two kinds of bout, each with any rival and pool.
+
+- **To the finish.** The pool loses a ring every three rounds, until it's dry, and the bout goes on
+  until a side is empty-clawed. A first visit, the lessons and older saves are of this kind.
+- **To the bell.** The pool loses a ring after round 2 and another after round 4, and the middle seven
+  cells never dry. The bell rings once indigo's turn in round 12 has ended and the tide has acted on
+  it. The side with the greater total size wins. If they're level, the side with more crabs left wins,
+  and then coral, since indigo had the last move. A side that's left empty-clawed still loses at
+  once, even in that last turn, and then no bell rings.
+
+Rematch and a reload keep the kind, and undo takes the bell back. The New bout dialog starts on the
+current bout's kind, which in a lesson is that of the bout that's waiting.
 
 The computer, at every level, won't split a crab if that lets it be robbed next turn when it would
 otherwise have been safe. The commentary says so when such a split had looked like its best turn. It
 chooses a whole turn at once, and keeps to it over a reload. Hints give the Champion's turn a
-move at a time, so someone who follows them keeps this rule too.
+move at a time, so someone who follows them keeps this rule too. In a bout to the bell they all
+play for the count, and in the last turn every level wins if any turn would.
 
 ## What's proved
 
