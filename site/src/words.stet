@@ -138,9 +138,12 @@ pub fn verdict(setup: Setup, winner: Side) -> Text {
 }
 
 pub fn summary(bout: Bout, winner: Side) -> Text {
-  thefts =
-    Side.all.map(side => "{team(side)} made {bout.thefts_by(side).with_noun("theft", "thefts")}")
+  thefts = Side.all.map(side => "{team(side)} made {theft_count(bout.thefts_by(side))}")
   "{team(winner.rival())} was left empty-clawed in round {bout.game.round}. {thefts.join(", and ")}."
+}
+
+fn theft_count(count: Int) -> Text {
+  if count == 0 { "no thefts" } else { count.with_noun("theft", "thefts") }
 }
 
 // Why a lesson wasn't passed.

@@ -60,7 +60,7 @@ test "the summary gives a theft to its thief, even when that ended the turn" {
 
   // Duchess's 5 is a ring out, and so withers in rounds 10 to 14.
   expect summary(bout, :indigo)
-    == "Coral was left empty-clawed in round 14. Coral made 1 theft, and Indigo made 0 thefts."
+    == "Coral was left empty-clawed in round 14. Coral made 1 theft, and Indigo made no thefts."
 }
 
 test "each step of a plan names the sizes of that moment" {
