@@ -459,6 +459,7 @@ test "a crab that's about to wither away is in danger, and each move that leaves
   tab = open_after_resting(12)
   warning = "The sun would take Mango’s last anemone"
   expect tab.texts(css(".threats li")) == [warning]
+  expect tab.texts(css("#alarm-2")) == ["!"] and tab.count(css(".alarm")) == 1
   tab.click(css("#spot-1"))
   expect tab.count(css(".target")) > 0 and tab.count(css(".risky")) == 0
   tab.click(css("#spot-2"))

@@ -39,7 +39,7 @@ test "through a whole bout, the red marks and alarms on the page are those that 
     for id in crab_ids {
       is_ready = side_of(id) == position.turn and not position.board.crabs[id].is_out()
       is_open = is_ready and finds_theft(position.left_by(position.turn), id)
-      expect (tab.count(css("#alarm-{id}")) == 1) == is_open
+      expect (tab.count(css("#alarm-{id}")) == 1) == (is_open or dying.has(id))
       if is_ready { tab.press_in(css("#spot-{id}"), "enter") }
 
       for move in position.moves().filter(move => move.crab == id) {

@@ -54,7 +54,7 @@ view Figures(board: Board) {
       </g>
     }
     for id in crab_ids {
-      if session.threats.any(raid => raid.victim == id) {
+      if session.withering.has(id) or session.threats.any(raid => raid.victim == id) {
         <Alarm id={id} cell={board.crabs[id].cell}/>
       }
     }

@@ -18,7 +18,7 @@ pub view Route(raid: Raid, goal: Cell) {
   </g>
 }
 
-// Marks a crab that could be robbed next turn.
+// Marks a crab that could be robbed next turn, or that the sun would take.
 pub view Alarm(id: CrabId, cell: Cell) {
   <g id="alarm-{id}" class="alarm" transform="translate({center(cell).text()})">
     <circle r="11"/>
