@@ -574,3 +574,17 @@ test "a new bout has no warning if the old one was undone or is over, whatever a
   for label in ["Lessons", "Scuttle 1 east"] { tab.click(label) }
   expect new_bout_words(tab) == ["Start"]
 }
+
+fn open_on_phone() -> BrowserTab {
+  tab = open_blank_tab()
+  tab.add_touch_screen()
+  tab.resize(390, 844)
+  tab.visit("/")
+  tab
+}
+
+test "on a phone, each crab's name is at least 10 pixels high" {
+  // A line of text is about a sixth taller than its letters.
+  names = open_on_phone().bounding_boxes(css(".arena .name"))
+  expect names.size == 6 and names.all(name => name.height >= 11.7)
+}

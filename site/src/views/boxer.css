@@ -25,6 +25,11 @@ path { stroke-linecap: round; stroke-linejoin: round }
   text-anchor: middle;
 }
 
+/* A phone draws the pool at about half size. */
+@media (max-width: 520px) {
+  .name { stroke-width: 5; font-size: 20px }
+}
+
 .arriving { animation: arrive 0.6s ease-in-out }
 
 @keyframes arrive {
