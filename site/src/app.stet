@@ -19,7 +19,7 @@ view Page() {
     <div id="stage" class="stage">
       <header>
         <h1>"Pompoms " <span>"at Low Tide"</span></h1>
-        <TideGauge round={session.game.round}/>
+        <TideGauge kind={session.game.kind} round={session.game.round}/>
       </header>
       <div class="arena"><Arena/></div>
       <Caption/>

@@ -3,6 +3,7 @@ import json { Json }
 import ./claws { Anemone, Claw, Claws }
 import ./crab { Crab, Facing, facings }
 import ./hex { Cell }
+import ./kind { Kind }
 import ./theft
 import ./tide { Round }
 
@@ -197,18 +198,18 @@ spec fn is_sidestep(before: Crab, after: Crab) -> Bool {
 }
 
 // Regrows or withers one side's anemones, as its turn ends.
-pub fn Board.weather(edit self, side: Side, round: Round) {
-  claim is_weathered(old self, side, round, self)
+pub fn Board.weather(edit self, side: Side, kind: Kind, round: Round) {
+  claim is_weathered(old self, side, kind, round, self)
 
-  for id in side.crab_ids() { @crabs[id].claws = tide.weathered(@crabs[id], round) }
+  for id in side.crab_ids() { @crabs[id].claws = tide.weathered(@crabs[id], kind, round) }
 }
 
 // The tide has reached every crab of one side and none of the other, and has moved nothing.
-pub spec fn is_weathered(before: Board, side: Side, round: Round, after: Board) -> Bool {
+pub spec fn is_weathered(before: Board, side: Side, kind: Kind, round: Round, after: Board) -> Bool {
   after.rocks == before.rocks and every id: CrabId {
     if side_of(id) == side {
       after.crabs[id] == Crab { ..before.crabs[id], claws: after.crabs[id].claws }
-        and tide.is_weathered(before.crabs[id], round, after.crabs[id].claws)
+        and tide.is_weathered(before.crabs[id], kind, round, after.crabs[id].claws)
     } else {
       after.crabs[id] == before.crabs[id]
     }

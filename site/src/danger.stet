@@ -13,7 +13,7 @@ pub fn withering(game: Game) -> List<CrabId> {
     result.has(id)
       == (game.allows(:rest)
         and side_of(id) == game.turn
-        and is_withering_away(game.board.crabs[id], game.round))
+        and is_withering_away(game.board.crabs[id], game.kind, game.round))
   }
 
   end = game.left_by(game.turn)
@@ -78,7 +78,7 @@ spec fn withers(game: Game, move: Move) -> Bool {
   opaque
   game.allows(:move(move))
     and game.board.after(move) is some(moved)
-    and is_withering_away(moved.crabs[move.crab], game.round)
+    and is_withering_away(moved.crabs[move.crab], game.kind, game.round)
     and moved.total(game.turn.rival()) > 0
 }
 

@@ -2,6 +2,7 @@
 import json { Json }
 import ./board { Board, CrabId, Move, Side, is_weathered, side_of }
 import ./claws { Claw }
+import ./kind { Kind }
 import ./tide { Round }
 
 pub const moves_per_turn = 2
@@ -14,16 +15,17 @@ pub type Play = move(Move) | rest
 pub Play is Json
 
 pub type Game {
+  pub readonly kind: Kind,
   pub readonly board: Board,
   pub readonly round: Round,
   pub readonly turn: Side,
   pub readonly moves_left: MovesLeft = moves_per_turn,
 }
 
-pub fn Game.new(board: Board, round: Round = 1, turn: Side = :coral) -> Game {
+pub fn Game.new(board: Board, round: Round = 1, turn: Side = :coral, kind: Kind = :finish) -> Game {
   claim result.moves_left == 2
 
-  Game { board, round, turn }
+  Game { kind, board, round, turn }
 }
 
 // A side that's left empty-clawed loses.
@@ -80,6 +82,7 @@ pub spec fn is_sequel(before: Game, play: Play, after: Game) -> Bool {
   if before.moves_left == 1 and is_contested(moved) { return is_next_turn(before, moved, after) }
 
   after.board == moved
+    and after.kind == before.kind
     and after.round == before.round
     and after.turn == before.turn
     and (after.moves_left == 1 or not is_contested(moved))
@@ -89,7 +92,8 @@ pub spec fn is_sequel(before: Game, play: Play, after: Game) -> Bool {
 // indigo's turn.
 spec fn is_next_turn(before: Game, moved: Board, after: Game) -> Bool {
   is_new_round = before.turn == :indigo and is_contested(after.board)
-  is_weathered(moved, before.turn, before.round, after.board)
+  is_weathered(moved, before.turn, before.kind, before.round, after.board)
+    and after.kind == before.kind
     and after.round == before.round + (if is_new_round { 1 } else { 0 })
     and after.turn != before.turn
     and after.moves_left == 2
@@ -159,7 +163,7 @@ fn Game.end_turn(edit self) {
     @board.total(old @turn) < (old @board).total(old @turn)
   }
 
-  @board.weather(@turn, @round)
+  @board.weather(@turn, @kind, @round)
   if @turn == :indigo and not @is_over() { @round += 1 }
   @turn = @turn.rival()
   @moves_left = moves_per_turn

@@ -7,9 +7,23 @@ fn rest(edit game: Game, turns: Int) {
 
 test "the pool loses a ring every three rounds" {
   wet = [1, 3, 4, 6, 7, 9, 10, 12, 13].map(
-    round => hex.cells.count(cell => tide.is_wet(cell, round))
+    round => hex.cells.count(cell => tide.is_wet(cell, :finish, round))
   )
   expect wet == [37, 37, 19, 19, 7, 7, 1, 1, 0]
+}
+
+test "in a bout to the bell, the pool loses a ring after rounds 2 and 4, and no more" {
+  wet = List.filled_by(12, i => hex.cells.count(cell => tide.is_wet(cell, :bell, i + 1)))
+  expect wet == [37, 37, 19, 19, 7, 7, 7, 7, 7, 7, 7, 7]
+}
+
+test "shrinking and regrowing follow the tide of the bout's own kind" {
+  (kind, round, total): (Kind, Round, Int) =
+    each((:finish, 3, 9), (:bell, 3, 8), (:finish, 10, 6), (:bell, 10, 10))
+  board = board_with([crab_at(0, 1, left: 5), crab_at(0, 3, left: 4)], [crab_at(0, -1, left: 3)])
+  var game = Game(board, round: round, kind: kind)
+  expect game.play(:move(Move(0, :split))) and game.play(:rest)
+  expect game.board.total(:coral) == total
 }
 
 test "a turn is two moves, and only by the side whose turn it is" {

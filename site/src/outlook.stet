@@ -3,6 +3,7 @@ import ./board { Side }
 import ./claws { Anemone }
 import ./crab { Crab }
 import ./game { Game }
+import ./kind { Kind }
 import ./planner
 import ./tide
 
@@ -36,13 +37,13 @@ pub fn risk(game: Game, side: Side) -> Int {
 }
 
 fn strength(game: Game, side: Side) -> Int {
-  side.crab_ids().sum(id => worth(game.board.crabs[id], game.round))
+  side.crab_ids().sum(id => worth(game.board.crabs[id], game.kind, game.round))
 }
 
-fn worth(member: Crab, round: Int) -> Int {
+fn worth(member: Crab, kind: Kind, round: Int) -> Int {
   if member.is_out() { return 0 }
 
-  is_wet = tide.is_wet(member.cell, round)
+  is_wet = tide.is_wet(member.cell, kind, round)
   held = anemone_worth(member.claws.left, round, is_wet)
     + anemone_worth(member.claws.right, round, is_wet)
   readiness = if member.claws.are_full() { 0 } else { per_free_claw }

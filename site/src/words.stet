@@ -4,6 +4,7 @@ import ./bout { Bout, Entry, Setup }
 import ./claws { Claw }
 import ./danger { Danger }
 import ./game { Game }
+import ./kind { Kind, bell_round }
 import ./lessons { Lesson }
 import ./planner { Raid }
 import ./theft { Encounter, Theft }
@@ -122,9 +123,13 @@ fn phrase(board: Board, move: Move) -> (Text, Text) {
   }
 }
 
-pub fn forecast(round: Int) -> Text {
+pub fn forecast(kind: Kind, round: Int) -> Text {
+  if kind == :bell and tide.waterline(kind, round) == tide.waterline(kind, bell_round) {
+    return "The bell rings after round {bell_round}"
+  }
+
   if round >= tide.dry_round { return "The pool has dried up" }
-  last_round = round.ceil_div(tide.rounds_per_ebb) * tide.rounds_per_ebb
+  last_round = round.ceil_div(tide.rounds_per_ebb(kind)) * tide.rounds_per_ebb(kind)
   if round == last_round {
     "The tide ebbs after this round"
   } else {
@@ -156,11 +161,11 @@ pub fn shortfall(lesson: Lesson, game: Game) -> Text {
 // What the player most needs to know about the crab that's selected.
 pub fn guidance(game: Game, id: CrabId) -> Text {
   cell = game.board.crabs[id].cell
-  if not tide.is_wet(cell, game.round) {
+  if not tide.is_wet(cell, game.kind, game.round) {
     return "{name(id)} is on dry sand, where each anemone shrinks by 1 as the turn ends."
   }
 
-  if not tide.is_wet(cell, game.round + 1) {
+  if not tide.is_wet(cell, game.kind, game.round + 1) {
     return "{name(id)}’s cell dries out after this round."
   }
 

@@ -29,7 +29,7 @@ test "a portrait counts rows from the top, and cells from the left" {
 }
 
 test "the forecast names the last round before each ebb" {
-  expect [1, 3, 4, 11, 12, 13].map(forecast) == [
+  expect [1, 3, 4, 11, 12, 13].map(round => forecast(:finish, round)) == [
     "The tide ebbs after round 3",
     "The tide ebbs after this round",
     "The tide ebbs after round 6",
@@ -37,6 +37,24 @@ test "the forecast names the last round before each ebb" {
     "The tide ebbs after this round",
     "The pool has dried up",
   ]
+}
+
+test "in a bout to the bell, the forecast names the two ebbs and then the bell" {
+  expect [1, 2, 3, 4, 5, 12].map(round => forecast(:bell, round)) == [
+    "The tide ebbs after round 2",
+    "The tide ebbs after this round",
+    "The tide ebbs after round 4",
+    "The tide ebbs after this round",
+    "The bell rings after round 12",
+    "The bell rings after round 12",
+  ]
+}
+
+test "in a bout to the bell, guidance follows that tide, and never says that the middle dries" {
+  board = board_with([crab_at(0, 3, left: 3), crab_at(0, 1, left: 3)], [])
+  expect guidance(Game(board, round: 2, kind: :bell), 0) == "Pip’s cell dries out after this round."
+  expect guidance(Game(board, round: 3, kind: :bell), 0).starts_with("Pip is on dry sand")
+  expect guidance(Game(board, round: each(1..13), kind: :bell), 1).starts_with("Circles scuttle")
 }
 
 test "guidance warns of the tide before it costs anything" {

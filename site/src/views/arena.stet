@@ -15,7 +15,7 @@ pub view Arena() {
 
   <svg viewBox="-385 -355 770 710" role="group" aria-label="The tide pool" tabindex="-1">
     <Beach/>
-    <Shore round={session.game.round} rocks={board.rocks}/>
+    <Shore kind={session.game.kind} round={session.game.round} rocks={board.rocks}/>
     for id in crab_ids {
       if not board.crabs[id].is_out() { <Spot id={id}/> }
     }

@@ -1,17 +1,18 @@
 // The parts of the page that say how the bout stands.
 import ../board { Side }
 import ../bout { Bout, Entry }
+import ../kind { Kind }
 import ../tide
 import ../words
 
 // Each bar is a round, and is as tall as the pool is wide.
-pub view TideGauge(round: Int) {
+pub view TideGauge(kind: Kind, round: Int) {
   <div class="tide">
     <div class="chart">
       <strong>"Round {round}"</strong>
       <svg viewBox="0 0 120 28" aria-hidden="true">
         for bar in 1..tide.dry_round {
-          height = 7 * (tide.waterline(bar) + 1)
+          height = 7 * (tide.waterline(kind, bar) + 1)
           <rect
             class.past={bar < round}
             class.now={bar == round}
@@ -24,7 +25,7 @@ pub view TideGauge(round: Int) {
         }
       </svg>
     </div>
-    <small>{words.forecast(round)}</small>
+    <small>{words.forecast(kind, round)}</small>
   </div>
 }
 

@@ -53,7 +53,7 @@ pub view NewBout(on.close) {
               on.change={@pool = choice}
             />
             <svg viewBox="-390 -360 780 720" aria-hidden="true">
-              <Shore round={1} rocks={choice.opening().board.rocks}/>
+              <Shore kind={:finish} round={1} rocks={choice.opening().board.rocks}/>
             </svg>
             <small>{choice.title}</small>
           </label>

@@ -1,23 +1,24 @@
 // The ground that the crabs stand on: the pool, its cells and its rocks.
 import ../hex { Cell }
+import ../kind { Kind }
 import ../tide
 import ./geometry { center, hexagon, puddle, row_height }
 
 const full_radius = 322.0
 
-pub view Shore(round: Int, rocks: [Cell]) {
+pub view Shore(kind: Kind, round: Int, rocks: [Cell]) {
   <g aria-hidden="true">
     <path class="damp" d={puddle(full_radius + 24.0, 140.0)}/>
     <path class="bed" d={puddle(full_radius, 0.0)}/>
     for ring in 0..hex.shore_radius {
       <path class="tidemark" d={puddle(pool_radius(ring), 0.0)}/>
     }
-    <Water scale={pool_radius(tide.waterline(round)) / full_radius}/>
+    <Water scale={pool_radius(tide.waterline(kind, round)) / full_radius}/>
     for i, cell in hex.cells key i {
       <path
         class="cell"
-        class.wet={tide.is_wet(cell, round)}
-        class.ebbing={tide.is_wet(cell, round) and not tide.is_wet(cell, round + 1)}
+        class.wet={tide.is_wet(cell, kind, round)}
+        class.ebbing={tide.is_wet(cell, kind, round) and not tide.is_wet(cell, kind, round + 1)}
         d={hexagon(53.0)}
         transform="translate({center(cell).text()})"
       />
