@@ -83,6 +83,10 @@ pub fn Board.total(self, side: Side) -> Int {
   @crabs[a].claws.total() + @crabs[b].claws.total() + @crabs[c].claws.total()
 }
 
+pub fn Board.crabs_left(self, side: Side) -> Int {
+  side.crab_ids().count(id => not @crabs[id].is_out())
+}
+
 // Returns false, and changes nothing, if the move isn't allowed.
 pub fn Board.apply(edit self, move: Move) -> Bool {
   claim result == (old self).allows(move)

@@ -2,7 +2,7 @@
 import json { Json }
 import ./board { Board, CrabId, Move, Side, is_weathered, side_of }
 import ./claws { Claw }
-import ./kind { Kind }
+import ./kind { Kind, bell_round }
 import ./tide { Round }
 
 pub const moves_per_turn = 2
@@ -20,25 +20,43 @@ pub type Game {
   pub readonly round: Round,
   pub readonly turn: Side,
   pub readonly moves_left: MovesLeft = moves_per_turn,
+  pub readonly has_bell_rung: Bool = false,
 }
+  // A bout to the bell never goes past round 12.
+  claim @kind == :finish or @round <= 12
+  // The bell rings in no other bout or round, and not once a side is empty-clawed.
+  claim if @has_bell_rung { @kind == :bell and @round == 12 and is_contested(@board) }
 
 pub fn Game.new(board: Board, round: Round = 1, turn: Side = :coral, kind: Kind = :finish) -> Game {
+  require kind == :finish or round <= bell_round
   claim result.moves_left == 2
 
   Game { kind, board, round, turn }
 }
 
-// A side that's left empty-clawed loses.
+// A side that's left empty-clawed loses. If the bell rings first, the count decides.
 pub fn Game.winner(self) -> Side? {
-  claim (result is none) == (is_armed(@board, :coral) and is_armed(@board, :indigo))
-  claim if result is some(side) { not is_armed(@board, side.rival()) }
+  claim (result is none) == (is_contested(@board) and not @has_bell_rung)
+  claim if result is some(side) {
+    if @has_bell_rung { wins_the_count(@board, side) } else { not is_armed(@board, side.rival()) }
+  }
 
+  if @has_bell_rung { return count_winner(@board) }
   if @board.total(:coral) == 0 { return :indigo }
   if @board.total(:indigo) == 0 { return :coral }
   none
 }
 
+// Coral wins if all is level, since indigo has had the last move.
+fn count_winner(board: Board) -> Side {
+  coral = (board.total(:coral), board.crabs_left(:coral))
+  indigo = (board.total(:indigo), board.crabs_left(:indigo))
+  if indigo > coral { :indigo } else { :coral }
+}
+
 pub fn Game.is_over(self) -> Bool { @winner() is not none }
+
+pub fn Game.is_bell_round(self) -> Bool { @kind == :bell and @round == bell_round }
 
 // Returns false, and changes nothing, if the play isn't allowed.
 pub fn Game.play(edit self, play: Play) -> Bool {
@@ -69,7 +87,7 @@ pub fn Game.play(edit self, play: Play) -> Bool {
 }
 
 pub spec fn Game.allows(self, play: Play) -> Bool {
-  is_contested(@board) and match play {
+  is_contested(@board) and not @has_bell_rung and match play {
     :move(move) => side_of(move.crab) == @turn and @board.allows(move)
     :rest => true
   }
@@ -85,16 +103,19 @@ pub spec fn is_sequel(before: Game, play: Play, after: Game) -> Bool {
     and after.kind == before.kind
     and after.round == before.round
     and after.turn == before.turn
+    and not after.has_bell_rung
     and (after.moves_left == 1 or not is_contested(moved))
 }
 
 // The tide acts on the side that has just played, where its moves have left it. A round ends with
-// indigo's turn.
+// indigo's turn, and if it's round 12 of a bout to the bell, the bell rings in place of a new one.
 spec fn is_next_turn(before: Game, moved: Board, after: Game) -> Bool {
-  is_new_round = before.turn == :indigo and is_contested(after.board)
+  ends_round = before.turn == :indigo and is_contested(after.board)
+  rings = ends_round and before.kind == :bell and before.round == 12
   is_weathered(moved, before.turn, before.kind, before.round, after.board)
     and after.kind == before.kind
-    and after.round == before.round + (if is_new_round { 1 } else { 0 })
+    and after.round == before.round + (if ends_round and not rings { 1 } else { 0 })
+    and after.has_bell_rung == rings
     and after.turn != before.turn
     and after.moves_left == 2
 }
@@ -155,6 +176,7 @@ pub fn Game.moves(self) -> List<Move> {
 }
 
 fn Game.end_turn(edit self) {
+  proved require not @has_bell_rung
   claim is_next_turn(old self, old @board, self)
   claim if (old self).ends_in_time() { @ends_in_time() }
 
@@ -164,7 +186,10 @@ fn Game.end_turn(edit self) {
   }
 
   @board.weather(@turn, @kind, @round)
-  if @turn == :indigo and not @is_over() { @round += 1 }
+  if @turn == :indigo and not @is_over() {
+    if @is_bell_round() { @has_bell_rung = true } else { @round += 1 }
+  }
+
   @turn = @turn.rival()
   @moves_left = moves_per_turn
 }
@@ -176,6 +201,20 @@ pub spec fn Game.ends_in_time(self) -> Bool {
     turns_left = 18 - @round - (if has_played { 1 } else { 0 })
     every claw: Claw { @board.crabs[id].claws.size_in(claw) <= turns_left }
   }
+}
+
+// The count again, so that the claims don't lean on Board.total or Board.crabs_left.
+spec fn wins_the_count(board: Board, side: Side) -> Bool {
+  (own, other) = (sizes_held(board, side), sizes_held(board, side.rival()))
+  if own.sum() != other.sum() { return own.sum() > other.sum() }
+  (own_crabs, other_crabs) = (own.count(size => size > 0), other.count(size => size > 0))
+  if own_crabs != other_crabs { own_crabs > other_crabs } else { side == :coral }
+}
+
+spec fn sizes_held(board: Board, side: Side) -> [Int] {
+  side.crab_ids().map(
+    id => (board.crabs[id].claws.left?.size else 0) + (board.crabs[id].claws.right?.size else 0)
+  )
 }
 
 spec fn is_contested(board: Board) -> Bool { is_armed(board, :coral) and is_armed(board, :indigo) }

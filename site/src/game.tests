@@ -1,4 +1,4 @@
-import ./helpers { board_with, crab_at }
+import ./helpers { board_with, crab_at, last_turn }
 import ./hex
 
 fn rest(edit game: Game, turns: Int) {
@@ -65,4 +65,58 @@ test "taking the last anemone wins before the sun can wither it" {
   expect game.play(:move(Move(0, :scuttle(:left, 1))))
   expect game.play(:move(Move(0, :steal(3))))
   expect game.winner() == :coral
+}
+
+test "the bell rings as indigo's turn in round 12 ends, and then nobody can play" {
+  board = board_with([crab_at(0, 1, left: 3)], [crab_at(0, -1, left: 4)])
+  var game = Game(board, round: 11, kind: :bell)
+  rest(edit game, 3)
+  expect game.play(:move(Move(3, :pivot(1)))) and game.winner() is none
+  expect game.play(each(Play.rest, :move(Move(3, :pivot(2)))))
+  expect (game.has_bell_rung, game.round, game.winner()) == (true, 12, :indigo)
+  expect not game.play(:rest) and game.moves().is_empty()
+}
+
+test "a bout to the finish goes on after round 12" {
+  board = board_with([crab_at(0, 1, left: 3)], [crab_at(0, -1, left: 4)])
+  var game = Game(board, round: 12)
+  rest(edit game, 2)
+  expect (game.has_bell_rung, game.round, game.winner()) == (false, 13, none)
+}
+
+test "the count goes by total size, then by crabs left, and then to coral" {
+  (coral, indigo, winner): ((Int, Int), (Int, Int), Side) = each(
+    ((5, 0), (2, 2), :coral),
+    ((2, 2), (5, 0), :indigo),
+    ((2, 2), (4, 0), :coral),
+    ((4, 0), (2, 2), :indigo),
+    ((1, 3), (2, 2), :coral),
+  )
+  var game = last_turn(
+    [crab_at(0, 1, left: coral.0), crab_at(-1, 1, left: coral.1)],
+    [crab_at(0, -1, left: indigo.0), crab_at(1, -1, left: indigo.1)],
+  )
+  rest(edit game, 1)
+  expect game.winner() == winner
+}
+
+test "the tide acts on the last turn before the count" {
+  var regrowing = last_turn([crab_at(0, 1, left: 5)], [crab_at(0, -1, left: 4)])
+  expect regrowing.play(:move(Move(3, :split))) and regrowing.play(:rest)
+  expect regrowing.winner() == :indigo
+
+  var shrinking = last_turn([crab_at(0, 1, left: 4)], [crab_at(0, -2, left: 5)])
+  rest(edit shrinking, 1)
+  expect shrinking.winner() == :coral
+}
+
+test "a side that's emptied in the last turn loses with no bell" {
+  var withering = last_turn([crab_at(0, 1, left: 1)], [crab_at(0, -2, left: 1, right: 1)])
+  rest(edit withering, 1)
+  expect (withering.has_bell_rung, withering.round, withering.winner()) == (false, 12, :coral)
+
+  var robbing = last_turn([crab_at(0, 0, left: 5)], [crab_at(2, 0, left: 1)])
+  expect robbing.play(:move(Move(3, :scuttle(:left, 1))))
+    and robbing.play(:move(Move(3, :steal(0))))
+  expect (robbing.has_bell_rung, robbing.winner()) == (false, :indigo)
 }

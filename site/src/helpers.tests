@@ -23,6 +23,11 @@ pub fn board_with(coral: [Crab], indigo: [Crab]) -> Board {
   Board.of(crabs, [Cell(-3, 0), Cell(3, 0)]) else panic("two things share a cell")
 }
 
+// Indigo is about to play the last turn before the bell.
+pub fn last_turn(coral: [Crab], indigo: [Crab]) -> Game {
+  Game(board_with(coral, indigo), round: 12, turn: :indigo, kind: :bell)
+}
+
 // A game that's been played at random for a while, with the crabs drawn toward each other.
 pub fn scuffle(seed: u32) -> Game {
   var dice = random.new(seed)

@@ -59,6 +59,7 @@ pub fn report(entry: Entry) -> List<Text> {
     }
   }
 
+  if entry.after.has_bell_rung { lines.push("The bell rings.") }
   lines
 }
 
@@ -144,7 +145,19 @@ pub fn verdict(setup: Setup, winner: Side) -> Text {
 
 pub fn summary(bout: Bout, winner: Side) -> Text {
   thefts = Side.all.map(side => "{team(side)} made {theft_count(bout.thefts_by(side))}")
-  "{team(winner.rival())} was left empty-clawed in round {bout.game.round}. {thefts.join(", and ")}."
+  "{ending(bout.game, winner)}. {thefts.join(", and ")}."
+}
+
+fn ending(game: Game, winner: Side) -> Text {
+  (board, loser) = (game.board, winner.rival())
+  if not game.has_bell_rung {
+    return "{team(loser)} was left empty-clawed in round {game.round}"
+  }
+
+  count = "{team(winner)} wins at the bell, {board.total(winner)} to {board.total(loser)}"
+  if board.total(winner) > board.total(loser) { return count }
+  if board.crabs_left(winner) > board.crabs_left(loser) { return "{count}, with more crabs" }
+  "{count}, since {team(loser)} had the last move"
 }
 
 fn theft_count(count: Int) -> Text {

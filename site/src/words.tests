@@ -1,6 +1,7 @@
 import ./bout { Fear }
+import ./crab { Crab }
 import ./game { Game, Play }
-import ./helpers { board_with, crab_at }
+import ./helpers { board_with, crab_at, last_turn }
 import ./opponent
 
 fn told(before: Game, play: Play) -> List<Text> {
@@ -111,4 +112,27 @@ test "a split's warning blames the tide only for what the tide does, on either m
   if each(false, true) { expect game.play(:move(Move(1, :pivot(1)))) }
   found = danger.danger_after(game, Move(0, :split)) else panic("it isn't red")
   expect caution(game.board, Move(0, :split), found) == expected
+}
+
+test "the bell is told after the tide, and not if a side was emptied first" {
+  coral = [crab_at(0, 1, left: 3)]
+  expect told(last_turn(coral, [crab_at(0, -2, left: 2)]), :rest)
+    == ["Indigo ends its turn.", "Jab loses 1 to the sun.", "The bell rings."]
+  expect told(last_turn(coral, [crab_at(0, -2, left: 1)]), :rest).last()
+    == "Jab is empty-clawed, and burrows away."
+}
+
+test "an ending gives the winner's total first, and says what settled a level count" {
+  (indigo, expected): (List<Crab>, Str) = each(
+    ([crab_at(0, -1, left: 5)], "Indigo wins at the bell, 5 to 4"),
+    ([crab_at(0, -1, left: 3)], "Coral wins at the bell, 4 to 3"),
+    ([crab_at(0, -1, left: 4)], "Coral wins at the bell, 4 to 4, since Indigo had the last move"),
+    (
+      [crab_at(0, -1, left: 2), crab_at(1, -1, left: 2)],
+      "Indigo wins at the bell, 4 to 4, with more crabs",
+    ),
+    ([crab_at(0, -2, left: 1)], "Indigo was left empty-clawed in round 12"),
+  )
+  end = last_turn([crab_at(0, 1, left: 4)], indigo).left_by(:indigo)
+  expect ending(end, end.winner() else panic("it isn't over")) == expected
 }
