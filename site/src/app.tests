@@ -588,3 +588,135 @@ test "on a phone, each crab's name is at least 10 pixels high" {
   names = open_on_phone().bounding_boxes(css(".arena .name"))
   expect names.size == 6 and names.all(name => name.height >= 11.7)
 }
+
+fn open_to_the_bell() -> BrowserTab {
+  tab = open_tab("/")
+  tab.click("New bout")
+  for choice in ["A friend", "To the bell"] { tab.click(css("label", showing: choice)) }
+  tab.click("Start")
+  tab
+}
+
+fn end_turns(tab: BrowserTab, turns: Int) {
+  for _ in 0..turns { tab.click("End turn") }
+}
+
+// Selects a crab, and presses each of these marks or buttons.
+fn command(tab: BrowserTab, id: Int, orders: [Str]) {
+  tab.press_in(css("#spot-{id}"), "enter")
+  for order in orders { tab.click(order) }
+}
+
+// Brings Pip, Jab, Duchess and Baron into the middle seven cells, and then ends this many turns.
+fn open_after_approach(turns: Int) -> BrowserTab {
+  tab = open_to_the_bell()
+  command(tab, 0, ["Pivot to face northwest", "Scuttle 2 northeast"])
+  command(tab, 3, ["Pivot to face southeast", "Scuttle 2 southwest"])
+  command(tab, 1, ["Pivot to face northeast", "Scuttle 1 northwest"])
+  command(tab, 4, ["Pivot to face southwest", "Scuttle 1 southeast"])
+  end_turns(tab, turns)
+  tab
+}
+
+fn result_card(tab: BrowserTab) -> Text {
+  wait(1s)
+  tab.texts(css(".result p")).join("")
+}
+
+test "in a bout to the bell, crabs that never move are dried out by its quicker tide" {
+  tab = open_to_the_bell()
+  bars = List.filled_by(12, i => tab.attribute(css(".tide rect:nth-of-type({i + 1})"), "height"))
+  expect bars == ["28", "28", "21", "21", "14", "14", "14", "14", "14", "14", "14", "14"]
+
+  var seen = List<Text>()
+  for _ in 1..=6 {
+    cells = "{tab.count(css(".cell.wet"))} wet, {tab.count(css(".cell.ebbing"))} ebbing"
+    seen.push(
+      "{cells}, {tab.texts(css(".score b")).join(" to ")}. {tab.texts(css(".tide small"))[0]}"
+    )
+    end_turns(tab, 2)
+  }
+
+  expect seen == [
+    "37 wet, 0 ebbing, 15 to 15. The tide ebbs after round 2",
+    "37 wet, 18 ebbing, 15 to 15. The tide ebbs after this round",
+    "19 wet, 0 ebbing, 15 to 15. The tide ebbs after round 4",
+    "19 wet, 12 ebbing, 13 to 13. The tide ebbs after this round",
+    "7 wet, 0 ebbing, 11 to 11. The bell rings after round 12",
+    "7 wet, 0 ebbing, 7 to 7. The bell rings after round 12",
+  ]
+  expect tab.is_visible("Round 7") and tab.texts(css("#alarm-0, #alarm-1")) == ["!", "!"]
+  end_turns(tab, 1)
+  expect tab.is_visible("Indigo wins") and not tab.has_text(css(".commentary"), "bell")
+  expect result_card(tab).starts_with("Coral was left empty-clawed in round 7.")
+}
+
+test "the bell ends a level bout, over a reload too, and undo and Rematch carry on to the bell" {
+  tab = open_after_approach(20)
+  for _ in 0..2 {
+    expect result_card(tab)
+      == "Coral wins at the bell, 11 to 11, since Indigo had the last move. Coral made no thefts, and Indigo made no thefts."
+    expect tab.is_visible("Round 12") and tab.is_visible("Coral wins")
+    expect tab.texts(css(".commentary li"))[0] == "Indigo ends its turn. The bell rings."
+    expect tab.count(css(".target")) == 0
+      and tab.is_disabled("End turn")
+      and tab.is_disabled("Split")
+    tab.reload()
+  }
+
+  tab.click("Undo")
+  expect tab.is_visible("Round 12") and tab.is_visible("Indigo has 2 moves left")
+  expect result_card(tab) == "" and not tab.has_text(css(".commentary"), "bell")
+
+  end_turns(tab, 1)
+  wait(1s)
+  tab.click("Rematch")
+  expect tab.is_visible("Round 1") and tab.is_visible("The tide ebbs after round 2")
+}
+
+test "a level count goes to the side with more crabs" {
+  tab = open_to_the_bell()
+  command(tab, 0, ["Pivot to face northwest", "Scuttle 2 northeast"])
+  command(tab, 4, ["Pivot to face southwest", "Scuttle 1 southeast"])
+  command(tab, 0, ["Scuttle 1 northeast", "Split"])
+  command(tab, 5, ["Pivot to face southwest", "Scuttle 2 southeast"])
+  end_turns(tab, 20)
+  expect result_card(tab).starts_with("Indigo wins at the bell, 10 to 10, with more crabs.")
+}
+
+// The kind that the New bout dialog starts on. This cancels it again.
+fn offered_kind(tab: BrowserTab) -> List<Text> {
+  tab.click("New bout")
+  checked = tab.texts(css(".kinds label:has(:checked) b"))
+  tab.click("Cancel")
+  checked
+}
+
+test "the dialog starts on the current bout's kind, and the lessons are to the finish" {
+  expect offered_kind(open_tab("/")) == ["To the finish"]
+  tab = open_to_the_bell()
+  tab.reload()
+  expect offered_kind(tab) == ["To the bell"]
+
+  tab.click("Lessons")
+  expect tab.is_visible("The tide ebbs after round 3") and offered_kind(tab) == ["To the bell"]
+  tab.click("Back to the bout")
+  expect tab.is_visible("The tide ebbs after round 2")
+
+  tab.click("New bout")
+  tab.click(css("label", showing: "To the finish"))
+  tab.click("Start")
+  expect tab.is_visible("The tide ebbs after round 3") and offered_kind(tab) == ["To the finish"]
+}
+
+test "the rules explain both kinds of bout" {
+  tab = open_tab("/")
+  tab.click("Rules")
+  for rule in [
+    "To the finish. The pool loses a ring every three rounds",
+    "To the bell. The pool loses a ring after round 2 and another after round 4",
+    "The greater total size wins",
+  ] {
+    expect tab.has_text(css(".rules"), rule)
+  }
+}

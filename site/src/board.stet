@@ -209,7 +209,13 @@ pub fn Board.weather(edit self, side: Side, kind: Kind, round: Round) {
 }
 
 // The tide has reached every crab of one side and none of the other, and has moved nothing.
-pub spec fn is_weathered(before: Board, side: Side, kind: Kind, round: Round, after: Board) -> Bool {
+pub spec fn is_weathered(
+  before: Board,
+  side: Side,
+  kind: Kind,
+  round: Round,
+  after: Board,
+) -> Bool {
   after.rocks == before.rocks and every id: CrabId {
     if side_of(id) == side {
       after.crabs[id] == Crab { ..before.crabs[id], claws: after.crabs[id].claws }

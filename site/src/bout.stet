@@ -2,6 +2,7 @@
 import json { Json }
 import ./board { Board, CrabId, Side }
 import ./game { Game, Play, is_sequel }
+import ./kind { Kind }
 import ./lessons { Lesson }
 import ./opponent { Level }
 import ./planner { Raid }
@@ -24,9 +25,10 @@ pub fn Setup.level(self) -> Level? {
   if self is :computer(_, level) { level } else { none }
 }
 
-fn Setup.opening(self) -> Game {
+// A lesson is always to the finish.
+fn Setup.opening(self, kind: Kind) -> Game {
   match self {
-    :computer(pool, _) | :friend(pool) => pool.opening()
+    :computer(pool, _) | :friend(pool) => pool.opening(kind: kind)
     :lesson(lesson) => lesson.opening()
   }
 }
@@ -63,7 +65,9 @@ pub type Bout {
   // However it's played, undone or loaded, no bout outlasts round 17.
   claim @game.ends_in_time() and every entry in @history { entry.before.ends_in_time() }
 
-pub fn Bout.new(setup: Setup) -> Bout { Bout { setup, game: setup.opening(), history: [] } }
+pub fn Bout.new(setup: Setup, kind: Kind = :finish) -> Bout {
+  Bout { setup, game: setup.opening(kind), history: [] }
+}
 
 pub fn Bout.awaits_person(self) -> Bool { @setup.awaits_person(@game) }
 

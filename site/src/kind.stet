@@ -3,7 +3,7 @@ import json { Json }
 
 pub table Kind | title: Str      | manner: Str {
   finish       | "To the finish" | "Until a side is empty-clawed"
-  bell         | "To the bell"   | "Who holds more after round 12"
+  bell         | "To the bell"   | "Hold more when round 12 ends"
 }
 
 pub Kind is Json

@@ -5,6 +5,7 @@ import ./claws { Claws, whole }
 import ./crab { Crab }
 import ./game { Game }
 import ./hex { Cell }
+import ./kind { Kind }
 
 pub table Pool | title: Str | rock: Cell {
   flats        | "Flats"    | Cell(3, 0)
@@ -21,10 +22,11 @@ const team = [
   Crab { cell: Cell(1, 2), facing: 0, claws: Claws { left: whole(4) } },
 ]
 
-pub fn Pool.opening(self) -> Game {
+pub fn Pool.opening(self, kind: Kind = :finish) -> Game {
   [a, b, c] = team
   crabs = [a, b, c, across_from(a), across_from(b), across_from(c)]
-  Game(Board.of(crabs, [@rock, @rock.mirrored()]) else panic("a crab starts on a rock"))
+  board = Board.of(crabs, [@rock, @rock.mirrored()]) else panic("a crab starts on a rock")
+  Game(board, kind: kind)
 }
 
 fn across_from(member: Crab) -> Crab {

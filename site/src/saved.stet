@@ -2,17 +2,19 @@
 import json { Json }
 import ./bout { Bout, Fear, Setup }
 import ./game { Play }
+import ./kind { Kind }
 
 // Each of the `fears` is keyed by the position of its play.
 pub data Saved is Json {
   setup: Setup = :computer(:narrows, :hatchling),
+  kind: Kind = :finish,
   plays: List<Play> = [],
   intended: Play? = none,
   fears: Map<Int, Fear> = Map(),
 }
 
 pub fn Saved.of(bout: Bout) -> Saved {
-  var saved = Saved { setup: bout.setup, intended: bout.intended }
+  var saved = Saved { setup: bout.setup, kind: bout.game.kind, intended: bout.intended }
   for at, entry in bout.history {
     saved.plays.push(entry.play)
     if entry.feared is some(fear) { saved.fears[at] = fear }
@@ -23,7 +25,7 @@ pub fn Saved.of(bout: Bout) -> Saved {
 
 // This stops at the first play that isn't allowed.
 pub fn Saved.replayed(self) -> Bout {
-  var bout = Bout(@setup)
+  var bout = Bout(@setup, kind: @kind)
   for at, play in @plays {
     if not bout.play(play, feared: @fears.get(at)) { return bout }
   }

@@ -13,7 +13,8 @@ fn reloaded(bout: Bout) -> Bout { json.decode<Saved>(json.encode(Saved.of(bout))
 
 test "at every play of a bout, a reload gives back all of it" (seed: u32) {
   set_time_limit(2m)
-  var bout = Saved { setup: :computer(:doorstep, :hatchling), plays: approach_on_jab }.replayed()
+  setup = Setup.computer(:doorstep, :hatchling)
+  var bout = Saved { setup, kind: each(Kind.all), plays: approach_on_jab }.replayed()
   while not bout.game.is_over() {
     if bout.awaits_person() {
       expect bout.play(opponent.decide(bout.game, :hatchling, seed).plays[0])
@@ -63,4 +64,10 @@ test "a save that's cut short drops what the computer intended" {
   split = Play.move(Move(3, :split))
   expect Saved { plays: [:rest, :move(Move(0, :split))], intended: split }.replayed().intended
     is none
+}
+
+test "a save from before there were kinds is of a bout to the finish" {
+  text = `{"setup":{"friend":"narrows"},"plays":["rest","rest","rest","rest","rest"],"fears":[]}`
+  game = json.decode<Saved>(text).replayed().game
+  expect (game.kind, game.round, game.board.total(:coral)) == (:finish, 3, 15)
 }

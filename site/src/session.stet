@@ -4,6 +4,7 @@ import ./board { CrabId, Move, Step, side_of }
 import ./bout { Bout, Setup }
 import ./danger
 import ./game { Play, moves_per_turn }
+import ./kind { Kind }
 import ./planner { Raid }
 import ./saved { Saved }
 
@@ -71,9 +72,9 @@ task play_for_computer {
   }
 }
 
-pub fn start(setup: Setup) {
+pub fn start(setup: Setup, kind: Kind = :finish) {
   if @bout.setup is not :lesson(_) { @set_aside = Saved.of(@bout) }
-  show(Bout(setup))
+  show(Bout(setup, kind: kind))
   save()
 }
 

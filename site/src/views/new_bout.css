@@ -1,5 +1,5 @@
 fieldset { display: grid; gap: 0.5rem; margin: 0; padding: 0; border: 0 }
-.rivals { grid-template-columns: 1fr 1fr }
+.rivals, .kinds { grid-template-columns: 1fr 1fr }
 .pools { grid-template-columns: repeat(4, 1fr) }
 
 label { width: auto; padding: 0.6rem; border-radius: var(--radius); background: #ffffff0d; cursor: pointer }

@@ -1,5 +1,6 @@
-// Choosing a rival and a pool.
+// Choosing a rival, a pool and a kind of bout.
 import widgets/dialog
+import ../kind { Kind }
 import ../opponent { Level }
 import ../pools { Pool }
 import ../session
@@ -14,9 +15,13 @@ pub view NewBout(on.close) {
   }
 
   var pool: Pool = session.bout.setup.pool() else Pool.narrows
+  var kind: Kind = session.current_bout.game.kind
 
   fn begin() {
-    session.start(if @level is some(level) { :computer(@pool, level) } else { :friend(@pool) })
+    session.start(
+      if @level is some(level) { :computer(@pool, level) } else { :friend(@pool) },
+      kind: @kind,
+    )
     on.close()
   }
 
@@ -53,9 +58,18 @@ pub view NewBout(on.close) {
               on.change={@pool = choice}
             />
             <svg viewBox="-390 -360 780 720" aria-hidden="true">
-              <Shore kind={:finish} round={1} rocks={choice.opening().board.rocks}/>
+              <Shore kind={@kind} round={1} rocks={choice.opening().board.rocks}/>
             </svg>
             <small>{choice.title}</small>
+          </label>
+        }
+      </fieldset>
+      <fieldset class="kinds">
+        <legend>"Fought"</legend>
+        for choice in Kind.all {
+          <label>
+            <input type="radio" name="kind" checked={@kind == choice} on.change={@kind = choice}/>
+            <span><b>{choice.title}</b><small>{choice.manner}</small></span>
           </label>
         }
       </fieldset>

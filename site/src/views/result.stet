@@ -41,7 +41,9 @@ pub view Result(on.new_bout) {
   <Card side={winner} title={words.verdict(session.bout.setup, winner)}>
     <p>{words.summary(session.bout, winner)}</p>
     <div class="row">
-      <button class="primary" on.click={session.start(session.bout.setup)}>"Rematch"</button>
+      <button class="primary" on.click={session.start(session.bout.setup, kind: session.game.kind)}>
+        "Rematch"
+      </button>
       <button on.click={on.new_bout()}>"Change rival or pool"</button>
     </div>
   </Card>

@@ -46,7 +46,16 @@ pub view Rules(on.close) {
     </dl>
     <h3>"The tide is going out"</h3>
     <p>
-      "The pool loses a ring every three rounds. As your turn ends, each of your anemones on dry sand shrinks by 1. In even rounds, each one in the water regrows by 1, up to 3 if it’s white, 4 if it’s pink and 5 if it’s gold."
+      "As your turn ends, each of your anemones on dry sand shrinks by 1. In even rounds, each one in the water regrows by 1, up to 3 if it’s white, 4 if it’s pink and 5 if it’s gold."
+    </p>
+    <h3>"Two kinds of bout"</h3>
+    <p>
+      <b>"To the finish."</b>
+      " The pool loses a ring every three rounds until it’s dry, and the bout goes on until a side is empty-clawed."
+    </p>
+    <p>
+      <b>"To the bell."</b>
+      " The pool loses a ring after round 2 and another after round 4, and the middle seven cells never dry. The bell rings once Indigo’s turn in round 12 has ended and the tide has acted on it. The greater total size wins. If that’s level, the side with more crabs left wins, and then Coral, since Indigo had the last move. A side that’s left empty-clawed still loses at once."
     </p>
     <h3>"Marks and keys"</h3>
     <p>
