@@ -720,3 +720,37 @@ test "the rules explain both kinds of bout" {
     expect tab.has_text(css(".rules"), rule)
   }
 }
+
+test "plans and red marks stop at the bell" {
+  tab = open_after_approach(16)
+  command(tab, 0, [])
+  expect listed_plans(tab) == ["Jab’s 5 in 3 moves", "Baron’s 3 in 3 moves"]
+  command(tab, 1, [])
+  expect listed_plans(tab) == ["Jab’s 5 in 4 moves"]
+
+  end_turns(tab, 1)
+  command(tab, 3, [])
+  expect is_red(tab, "Scuttle 1 southwest")
+
+  end_turns(tab, 1)
+  for id in [0, 1] {
+    command(tab, id, [])
+    expect tab.is_visible("Round 12") and listed_plans(tab).is_empty()
+  }
+
+  end_turns(tab, 1)
+  command(tab, 3, [])
+  expect tab.count("Scuttle 1 southwest") == 1 and not is_red(tab, "Scuttle 1 southwest")
+}
+
+test "a red move in round 12 can lose the bout to a theft with the very last move" {
+  tab = open_after_approach(18)
+  command(tab, 0, [])
+  expect is_red(tab, "Scuttle 1 northeast")
+  command(tab, 0, ["Scuttle 1 northeast", "End turn"])
+  command(tab, 4, [])
+  expect listed_plans(tab) == ["Pip’s 5 in 2 moves"]
+  command(tab, 4, ["Drop left 3", "Next move against Pip"])
+  expect result_card(tab)
+    == "Indigo wins at the bell, 13 to 6. Coral made no thefts, and Indigo made 1 theft."
+}

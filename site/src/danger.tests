@@ -1,4 +1,6 @@
-import ./helpers { board_with, crab_at, endangered_by, ended_with, expect_comes_true, positions }
+import ./helpers {
+  board_with, crab_at, endangered_by, ended_with, expect_comes_true, last_turn, positions,
+}
 
 fn raid_after(game: Game, move: Move) -> Raid? {
   if danger_after(game, move) is some(:theft(raid)) { raid } else { none }
@@ -35,6 +37,14 @@ test "a theft doesn't save a thief from the sun with a 1, unless it wins the bou
   not_last = Game(board_with([thief], [victim, crab_at(0, -3, left: 5)]), round: 13)
   expect danger_after(last, strike) is none
   expect danger_after(not_last, strike) == :sun(0)
+}
+
+test "in the last turn the sun is still a danger, even to a side that would win the count" {
+  indigo = [crab_at(0, -2, left: 1), crab_at(1, 0, left: 3, right: 3)]
+  game = last_turn([crab_at(0, 0, right: 5)], indigo)
+  expect game.left_by(:indigo).winner() == :indigo
+  expect withering(game) == [3] and danger_after(game, Move(3, :pivot(1))) == :sun(3)
+  expect danger_after(game, Move(4, :pivot(1))) is none
 }
 
 test "stepping out of a thief's way is a danger, unless the teammate behind was open anyway" {

@@ -4,6 +4,7 @@ import ./claws { Anemone, AnemoneSize, Claws, whole }
 import ./crab { Crab, Facing }
 import ./game { Game, Play }
 import ./hex { Cell }
+import ./kind { Kind, bell_round }
 import ./planner { Raid }
 import ./pools { Pool }
 import ./tide { Round }
@@ -29,9 +30,9 @@ pub fn last_turn(coral: [Crab], indigo: [Crab]) -> Game {
 }
 
 // A game that's been played at random for a while, with the crabs drawn toward each other.
-pub fn scuffle(seed: u32) -> Game {
+pub fn scuffle(seed: u32, kind: Kind = :finish) -> Game {
   var dice = random.new(seed)
-  var game = Pool.all[dice.below(Pool.all.size)].opening()
+  var game = Pool.all[dice.below(Pool.all.size)].opening(kind: kind)
   for _ in 0..4 + dice.below(30) {
     moves = game.moves()
     tries = List.filled_by(3, _ => moves[dice.below(moves.size)])
@@ -54,11 +55,13 @@ pub const approach_on_jab: List<Play> = [
   :move(Move(0, :scuttle(:right, 2))),
 ]
 
-pub const last_round = 17
+// Each round that a bout of each kind can reach.
+pub const stages: List<(Kind, Round)> = List.filled_by(17, i => (Kind.finish, i + 1))
+  + List.filled_by(bell_round, i => (Kind.bell, i + 1))
 
 // A position that's dealt, since random play seldom lasts until the pool is small. The crabs crowd
 // around one spot, with anemones of any size, and either side may be at either move of its turn.
-pub fn melee(seed: u32, round: Round) -> Game {
+pub fn melee(seed: u32, round: Round, kind: Kind = :finish) -> Game {
   var dice = random.new(Int(seed) * 100 + round)
   var spots = copy hex.cells
   dice.shuffle(edit spots)
@@ -72,8 +75,8 @@ pub fn melee(seed: u32, round: Round) -> Game {
   }
 
   board = Board.of(crabs, [near[6], near[7]]) else panic("two things share a cell")
-  game = Game(board, round: round, turn: Side.all[dice.below(2)])
-  if game.is_over() { return melee(seed +% 1_000_003, round) }
+  game = Game(board, round: round, turn: Side.all[dice.below(2)], kind: kind)
+  if game.is_over() { return melee(seed +% 1_000_003, round, kind: kind) }
   if dice.below(3) > 0 { return game }
 
   moves = game.moves()
@@ -88,8 +91,8 @@ fn dealt_anemone(edit dice: random.Rng) -> Anemone? {
 }
 
 // A dealt position with one crab left on each side, so that a turn often decides the bout.
-pub fn endgame(seed: u32, round: Round) -> Game {
-  game = melee(seed, round)
+pub fn endgame(seed: u32, round: Round, kind: Kind) -> Game {
+  game = melee(seed, round, kind: kind)
   var crabs = copy game.board.crabs
   for side in Side.all {
     armed = side.crab_ids().filter(id => not game.board.crabs[id].is_out())
@@ -97,12 +100,13 @@ pub fn endgame(seed: u32, round: Round) -> Game {
   }
 
   board = Board.of(crabs, game.board.rocks) else panic("two things share a cell")
-  Game(board, round: round, turn: game.turn)
+  Game(board, round: round, turn: game.turn, kind: kind)
 }
 
-// One position from random play, and one that's dealt for each round that a bout can reach.
+// For each kind of bout, one position from random play, and one that's dealt for each round.
 pub fn positions(seed: u32) -> List<Game> {
-  [scuffle(seed)] + List.filled_by(last_round, i => melee(seed, i + 1))
+  Kind.all.map(kind => scuffle(seed, kind: kind))
+    + stages.map(((kind, round)) => melee(seed, round, kind: kind))
 }
 
 // This tries every move of every crab, and knows nothing of the planner.

@@ -1,6 +1,6 @@
 import ./board { Side, side_of }
 import ./helpers {
-  board_with, crab_at, endgame, expect_no_weak_split, finds_theft, last_round, positions, scuffle,
+  board_with, crab_at, endgame, expect_no_weak_split, finds_theft, positions, scuffle, stages,
 }
 import ./pools { Pool }
 
@@ -54,8 +54,8 @@ fn possible_winners(game: Game, side: Side) -> List<Side?> {
 
 test "it wins whenever a turn can, and loses in its own turn only if every turn does" (seed: u32) {
   set_time_limit(2m)
-  for round in 1..=last_round {
-    game = endgame(seed, round)
+  for (kind, round) in stages {
+    game = endgame(seed, round, kind)
     winners = possible_winners(game, game.turn)
     best: Side? = if winners.has(game.turn) {
       game.turn

@@ -285,6 +285,7 @@ fn Route.strike(self, thief: CrabId, victim: CrabId) -> Raid? {
 }
 
 fn Route.theft(self, thief: CrabId, victim: CrabId) -> Theft? {
+  if @game.has_bell_rung { return none }
   theft.attempt(@game.board.crabs[thief], @game.board.crabs[victim])
 }
 

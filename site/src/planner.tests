@@ -1,6 +1,6 @@
 import ./board { crab_ids }
 import ./helpers {
-  board_with, crab_at, expect_comes_true, finds_theft, last_round, melee, positions, scuffle,
+  board_with, crab_at, expect_comes_true, finds_theft, last_turn, melee, positions, stages,
 }
 
 test "a weaker crab goes round to the empty claw" {
@@ -24,8 +24,8 @@ test "a warning allows for the guard withering first" {
 }
 
 test "in every round, the dealt positions have crabs of both sides in danger, and out of it" {
-  round = each(1..last_round + 1)
-  games = List.filled_by(30, seed => melee(u32(seed), round))
+  (kind, round) = each(stages)
+  games = List.filled_by(30, seed => melee(u32(seed), round, kind: kind))
   for side in Side.all {
     ends = games.filter(game => game.turn == side).map(game => game.left_by(side))
     fates = ends.flat_map(
@@ -33,7 +33,8 @@ test "in every round, the dealt positions have crabs of both sides in danger, an
         .filter(id => not end.board.crabs[id].is_out())
         .map(id => finds_theft(end, id))
     )
-    expect fates.has(true) and fates.has(false)
+    is_last_turn = (kind, round, side) == (:bell, 12, :indigo)
+    expect fates.has(true) == not is_last_turn and fates.has(false)
   }
 }
 
@@ -170,4 +171,28 @@ test "of two raids that are as quick, the richer one is planned" {
   // A pivot would beat the 2, but a step round the back reaches the 5.
   board = board_with([crab_at(-1, 0, facing: 1, left: 3)], [crab_at(0, 0, left: 2, right: 5)])
   expect raids(Game(board), 0, 4).map(raid => (raid.length(), raid.theft.prize.size)) == [(2, 5)]
+}
+
+test "a plan may use the last move before the bell, and none after it" {
+  // The 5 needs two scuttles and then the theft, and a pivot first if it's turned away.
+  (strong, weak) = (crab_at(-3, 1, right: 5), crab_at(2, 1, left: 4))
+  thief: CrabId = each(0, 3)
+  board = if thief == 0 { board_with([strong], [weak]) } else { board_with([weak], [strong]) }
+  far = board.after(Move(thief, :pivot(1))) else panic("refused")
+  lengths = [(board, 11), (far, 11), (board, 12)].map(((start, round)) => {
+    game = Game(start, round: round, turn: side_of(thief), kind: :bell)
+    raids(game, thief, longest_plan).map(raid => raid.length())
+  })
+
+  expect lengths == [[3], [4], []]
+}
+
+test "coral is warned of the last turn's thefts, and indigo of none after it" {
+  (thief, victim) = (crab_at(0, 0, right: 5), crab_at(1, 0, left: 3))
+  expect threats(Game(board_with([victim], [thief]), round: 12, kind: :bell), :coral).size == 1
+  expect threats(
+    Game(board_with([thief], [victim]), round: 11, turn: :indigo, kind: :bell),
+    :indigo,
+  ).size == 1
+  expect threats(last_turn([thief], [victim]), :indigo).is_empty()
 }
