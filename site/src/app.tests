@@ -754,3 +754,23 @@ test "a red move in round 12 can lose the bout to a theft with the very last mov
   expect result_card(tab)
     == "Indigo wins at the bell, 13 to 6. Coral made no thefts, and Indigo made 1 theft."
 }
+
+test "in round 12, each preview ends with the totals that the bell would find" {
+  tab = open_after_approach(17)
+  command(tab, 3, [])
+  tab.hover("Split")
+  expect tab.texts(css(".caption")) == ["Split 5 into 2 + 3."]
+
+  end_turns(tab, 1)
+  command(tab, 1, [])
+  tab.hover("Scuttle 1 southeast")
+  expect is_red(tab, "Scuttle 1 southeast")
+  expect tab.texts(css(".caption"))[0].ends_with(". At the bell: Coral 9, Indigo 11.")
+
+  command(tab, 0, [])
+  tab.hover("Split")
+  expect tab.texts(css(".caption")) == ["Split 5 into 2 + 3. At the bell: Coral 13, Indigo 11."]
+  tab.click("Split")
+  end_turns(tab, 2)
+  expect result_card(tab).starts_with("Coral wins at the bell, 13 to 11.")
+}

@@ -160,6 +160,14 @@ pub fn Game.left_by(self, side: Side) -> Game {
   if @turn == side { @after(:rest) else self } else { self }
 }
 
+// In round 12, the board that the bell would find if nobody moved after this move. It's none if a
+// side would be empty-clawed first.
+pub fn Game.board_at_bell(self, move: Move) -> Board? {
+  if not @is_bell_round() { return none }
+  end = (try @after(:move(move))).left_by(:coral).left_by(:indigo)
+  if end.has_bell_rung { end.board } else { none }
+}
+
 pub fn Game.moves(self) -> List<Move> {
   claim every move in result { @allows(:move(move)) }
   claim every move: Move {

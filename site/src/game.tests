@@ -1,4 +1,4 @@
-import ./helpers { board_with, crab_at, last_turn }
+import ./helpers { board_with, crab_at, last_turn, melee }
 import ./hex
 
 fn rest(edit game: Game, turns: Int) {
@@ -119,4 +119,26 @@ test "a side that's emptied in the last turn loses with no bell" {
   expect robbing.play(:move(Move(3, :scuttle(:left, 1))))
     and robbing.play(:move(Move(3, :steal(0))))
   expect (robbing.has_bell_rung, robbing.winner()) == (false, :indigo)
+}
+
+test "the board at the bell is the one that ending every turn leads to, in round 12 alone" (
+  seed: u32,
+) {
+  for (kind, round) in [(Kind.bell, 11), (:bell, 12), (:finish, 12)] {
+    start = melee(seed, round, kind: kind)
+    for move in start.moves() {
+      var game = copy start
+      expect game.play(:move(move))
+      while not game.is_over() { rest(edit game, 1) }
+      is_counted = (kind, round) == (:bell, 12) and Side.all.all(side => game.board.total(side) > 0)
+      expect start.board_at_bell(move) == if is_counted { some(game.board) } else { none }
+    }
+  }
+}
+
+test "there's no board at the bell if either side would be emptied first" {
+  (coral, indigo, is_counted) = each((2, 2, true), (1, 2, false), (2, 1, false))
+  board = board_with([crab_at(0, 2, left: coral)], [crab_at(0, -2, left: indigo)])
+  end = Game(board, round: 12, kind: :bell).board_at_bell(Move(0, :pivot(1)))
+  expect (end is not none) == is_counted
 }

@@ -88,6 +88,10 @@ pub fn caution(board: Board, move: Move, danger: Danger) -> Text {
   }
 }
 
+pub fn totals_at_bell(board: Board) -> Text {
+  "At the bell: {Side.all.map(side => "{team(side)} {board.total(side)}").join(", ")}"
+}
+
 // Each step names the sizes that the thief will hold by then.
 pub fn itinerary(start: Game, raid: Raid) -> Text {
   var game = copy start, steps = List<Text>()

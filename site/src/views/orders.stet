@@ -86,6 +86,7 @@ pub view Caption() {
             " {words.caution(session.game.board, move, found)}."
           </strong>
         }
+        if session.game.board_at_bell(move) is some(end) { " {words.totals_at_bell(end)}." }
       </span>
     } else if session.hint is some(:move(move)) {
       <b>"Hint for {words.name(move.crab)}: {words.order(session.game.board, move)}."</b>
