@@ -774,3 +774,36 @@ test "in round 12, each preview ends with the totals that the bell would find" {
   end_turns(tab, 2)
   expect result_card(tab).starts_with("Coral wins at the bell, 13 to 11.")
 }
+
+fn follow_hint(tab: BrowserTab) {
+  tab.click("Hint")
+  tab.press_in(if tab.count(css(".hinted")) == 1 { css(".hinted") } else { "End turn" }, "enter")
+}
+
+test "following the hints wins the last turn for indigo" {
+  tab = open_after_approach(19)
+  while not tab.is_disabled("Hint") {
+    follow_hint(tab)
+  }
+
+  expect result_card(tab).starts_with("Indigo wins at the bell")
+}
+
+test "the computer's last turn rings the bell, and undo takes back both" {
+  set_time_limit(2m)
+  tab = open_tab("/")
+  tab.click("New bout")
+  tab.click(css("label", showing: "To the bell"))
+  tab.click("Start")
+  while not tab.has_text(css(".turn"), "wins") {
+    follow_hint(tab)
+    wait(2s)
+  }
+
+  expect tab.texts(css(".commentary li"))[0].ends_with("The bell rings.")
+  expect result_card(tab).starts_with("Coral wins at the bell")
+  expect tab.texts(css(".result h2")) == ["You beat the Hatchling!"]
+  tab.click("Undo")
+  wait(5s)
+  expect tab.is_visible("Round 12") and tab.has_text(css(".turn"), "Coral has")
+}

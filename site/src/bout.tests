@@ -48,7 +48,11 @@ test "the history has the raid that talked the computer out of a split" {
 
 // After round 12, a deal may have bigger anemones than a bout could.
 fn dealt(seed: u32) -> Bout {
-  Bout { setup: :friend(:flats), game: melee(seed, 1 + Int(seed) % 12), history: [] }
+  Bout {
+    setup: :friend(:flats),
+    game: melee(seed, 1 + Int(seed) % 12, kind: each(Kind.all)),
+    history: [],
+  }
 }
 
 test "following the hints plays one turn of the champion's, with no weak split" (seed: u32) {

@@ -1,7 +1,9 @@
 import ./board { Side, side_of }
 import ./helpers {
-  board_with, crab_at, endgame, expect_no_weak_split, finds_theft, positions, scuffle, stages,
+  board_with, crab_at, endgame, expect_no_weak_split, finds_theft, last_turn, melee, positions,
+  scuffle, stages,
 }
+import ./kind { Kind }
 import ./pools { Pool }
 
 // Coral's 5 holds off the 5 next to it, but half of it wouldn't.
@@ -126,18 +128,54 @@ test "it never pivots one crab twice in a turn" (seed: u32) {
   }
 }
 
-fn duel(pool: Pool, coral: Level, indigo: Level) -> Side? {
-  var game = pool.opening()
+fn duel(start: Game, coral: Level, indigo: Level) -> Game {
+  var game = copy start
   while not game.is_over() {
     level = if game.turn == :coral { coral } else { indigo }
     game = take_turn(game, level, u32(game.round))
   }
 
-  game.winner()
+  game
 }
 
 test "the champion beats the hatchling from either side" {
   set_time_limit(2m)
-  expect duel(:elbow, :champion, :hatchling) == :coral
-  expect duel(:elbow, :hatchling, :champion) == :indigo
+  start = Pool.elbow.opening(kind: each(Kind.all))
+  expect duel(start, :champion, :hatchling).winner() == :coral
+  expect duel(start, :hatchling, :champion).winner() == :indigo
+}
+
+test "bouts to the finish end as they did before there was a bell" {
+  set_time_limit(2m)
+  (pool, total): (Pool, Int) = each((:flats, 2), (:narrows, 6), (:elbow, 5), (:doorstep, 6))
+  end = duel(pool.opening(), :champion, :scrapper)
+  expect (end.round, end.board.total(:coral), end.board.total(:indigo)) == (14, total, 0)
+}
+
+test "in the last turn, every level wins if any turn would" (seed: u32) {
+  set_time_limit(2m)
+  game = melee(seed, 12, kind: :bell).left_by(:coral)
+  if game.is_over() { return }
+
+  can_win = possible_winners(game, :indigo).has(:indigo)
+  for level in Level.all {
+    expect (take_turn(game, level, seed).winner() == :indigo) == can_win
+  }
+}
+
+test "it splits for the count in the last turn, beside a thief that it would otherwise fear" {
+  game = last_turn([crab_at(0, 0, right: 5)], [crab_at(1, 0, left: 5)])
+  expect split_weakness(Game(game.board, round: 10, turn: :indigo, kind: :bell), [
+    split_by(3), :rest,
+  ]) is not none
+  expect take_turn(game, each(Level.all), 1).winner() == :indigo
+}
+
+test "it adds to its total in the last turn, though the result is sure either way" {
+  coral = each(
+    [crab_at(0, -3, left: 1), crab_at(1, -3)],
+    [crab_at(0, -3, left: 5, right: 5), crab_at(1, -3, left: 5)],
+  )
+  game = last_turn(coral, [crab_at(0, 1, left: 5)])
+  expect take_turn(game, each(Level.scrapper, :champion), 1).board.total(:indigo) == 7
 }
