@@ -15,7 +15,7 @@ type Sheet = new_bout | rules
 var sheet: Sheet? = none
 
 view Page() {
-  <main class="dark" on.keydown={keys.press(event)}>
+  <main class="dark" on.keydown={keys.press(event)} on.pointerup={session.cancel_tap()}>
     <div id="stage" class="stage">
       <header>
         <h1>"Pompoms " <span>"at Low Tide"</span></h1>

@@ -782,9 +782,7 @@ fn follow_hint(tab: BrowserTab) {
 
 test "following the hints wins the last turn for indigo" {
   tab = open_after_approach(19)
-  while not tab.is_disabled("Hint") {
-    follow_hint(tab)
-  }
+  while not tab.is_disabled("Hint") { follow_hint(tab) }
 
   expect result_card(tab).starts_with("Indigo wins at the bell")
 }
@@ -806,4 +804,95 @@ test "the computer's last turn rings the bell, and undo takes back both" {
   tab.click("Undo")
   wait(5s)
   expect tab.is_visible("Round 12") and tab.has_text(css(".turn"), "Coral has")
+}
+
+// Mango is down to a 1 on dry sand, so each of her marks is red. Duchess's aren't.
+fn open_with_mango_withering() -> BrowserTab {
+  tab = open_on_phone()
+  for target in ["New bout", css("label", showing: "A friend"), "Start"] { tab.tap(target) }
+  for _ in 0..12 { tab.press("e") }
+  tab.tap(css("#spot-2"))
+  tab
+}
+
+fn asks_for_second_tap(tab: BrowserTab) -> Bool {
+  tab.has_text(css(".caption"), "Tap again to do it")
+}
+
+fn play_count(tab: BrowserTab) -> Int { tab.count(css(".commentary li")) }
+
+test "a finger's first tap on a red mark says why it's red, and the second makes the move" {
+  tab = open_with_mango_withering()
+  tab.tap("Scuttle 1 west")
+  expect play_count(tab) == 12 and tab.count(css(".preview")) == 1
+  expect tab.texts(css(".caption"))
+    == ["Scuttle 1 west. The sun would take Mango’s last anemone. Tap again to do it."]
+
+  for target in [css("#spot-1"), css("#spot-2"), "Scuttle 1 west"] { tab.tap(target) }
+  expect play_count(tab) == 12
+  tab.tap("Scuttle 1 west")
+  expect tab.texts(css(".commentary li"))[0] == "Mango scuttles 1 west."
+  expect not asks_for_second_tap(tab)
+}
+
+test "a tap anywhere else cancels the first, even on the sand or a button that's disabled" {
+  set_time_limit(2m)
+  tab = open_with_mango_withering()
+
+  // The corner of the orders is Drop left.
+  expect tab.is_disabled("Drop left")
+  for place in [css(".arena"), css("h1"), css(".orders"), css("#spot-2"), "Hint"] {
+    tab.tap(css("#spot-2"))
+    tab.tap("Scuttle 1 west")
+    expect asks_for_second_tap(tab) and play_count(tab) == 12
+    tab.finger_down(place, 25.0, 25.0)
+    tab.finger_up()
+    expect not asks_for_second_tap(tab) and tab.count(css(".preview")) == 0
+  }
+
+  expect tab.has_text(css(".caption"), "Hint")
+}
+
+test "a tap on another red mark asks afresh, and one on End turn ends the turn" {
+  tab = open_with_mango_withering()
+  for mark in ["Scuttle 1 west", "Pivot to face south", "Scuttle 1 west"] {
+    tab.tap(mark)
+    expect tab.texts(css(".caption"))[0].starts_with(mark) and asks_for_second_tap(tab)
+  }
+
+  tab.tap("End turn")
+  expect play_count(tab) == 13 and tab.is_visible("Indigo has 2 moves left")
+}
+
+test "a finger that scrolls between the two taps doesn't cancel the first" {
+  tab = open_with_mango_withering()
+  tab.tap("Scuttle 1 west")
+  tab.finger_down(css("h1"), 5.0, 5.0)
+  tab.cancel_touch()
+  tab.tap("Scuttle 1 west")
+  expect play_count(tab) == 13
+}
+
+test "the mouse and the keyboard make a red move at once, even on a touch screen" {
+  tab = open_with_mango_withering()
+  if each(true, false) {
+    tab.click("Scuttle 1 west")
+  } else {
+    tab.press_in("Scuttle 1 west", "enter")
+  }
+
+  expect play_count(tab) == 13
+}
+
+test "a red button takes two taps too, and stays where it is between them" {
+  tab = open_with_mango_withering()
+  for _ in 0..2 { tab.press("u") }
+  tab.tap(css("#spot-2"))
+  place = tab.bounding_box("Split")
+  tab.tap("Split")
+  expect tab.texts(css(".caption"))
+    == ["Split 2 into 1 + 1. The sun would take Mango’s last anemone. Tap again to do it."]
+  expect play_count(tab) == 10 and tab.bounding_box("Split") == place
+  tab.tap("Split")
+  expect play_count(tab) == 11
 }

@@ -23,6 +23,9 @@ var set_aside = Saved {}
 var chosen: CrabId = 0
 var pointed_at: Move? = none
 
+// A red move that a finger has tapped once. A finger can't hover, so this is how it gets a preview.
+pub var tapped: Move? = none
+
 pub var hint: Play? = none
 
 // A raid is remembered by its thief and its victim, so that its route keeps up as they move.
@@ -40,7 +43,7 @@ pub live ready_crabs =
 
 pub live selected: CrabId? = if @ready_crabs.has(@chosen) { @chosen } else { @ready_crabs.first() }
 pub live moves = @game.moves().filter(move => move.crab == @selected)
-pub live previewed = @moves.first_where(move => move == @pointed_at)
+pub live previewed = @moves.first_where(move => move == (@pointed_at else @tapped))
 
 pub live plans: List<Raid> = if @selected is some(id) {
   planner.raids(@game, id, planner.longest_plan)
@@ -130,6 +133,19 @@ pub fn is_stray(click: PointerEvent) -> Bool {
   click.click_count > 1 and @game.moves_left == moves_per_turn
 }
 
+// A click or a tap on the mark or the button for a move. A red one takes two taps.
+pub fn press(move: Move, is_red: Bool, click: PointerEvent) {
+  // The second tap may well come as soon as a double click would.
+  if @tapped == move { return take_step(move.step) }
+  if is_stray(click) { return }
+  if click.touch and is_red { @tapped = move } else { take_step(move.step) }
+}
+
+// This hears a finger lift, and not the click, since a disabled button has no click.
+pub fn cancel_tap() {
+  if @tapped is not none { stop_pointing() }
+}
+
 // Has the selected crab take a step, if it can.
 pub fn take_step(step: Step) {
   if @selected is some(id) { play(:move(Move(id, step))) }
@@ -161,5 +177,6 @@ fn clear_marks() {
 // A control that's removed never hears the pointer or the focus leave, and a preview covers a hint.
 fn stop_pointing() {
   @pointed_at = none
+  @tapped = none
   @hovered_raid = none
 }

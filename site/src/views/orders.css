@@ -16,17 +16,22 @@
 
 .caption strong { color: #a5122d }
 
+/* Its height is fixed, so that no control moves between two taps. A long preview spills upward. */
 .caption {
   position: relative;
-  display: grid;
-  place-content: center;
+  display: flex;
+  flex-direction: column;
+  justify-content: flex-end;
   height: 2.8rem;
   margin: 0;
   padding-inline: 1rem;
   line-height: 1.25;
   text-align: center;
+  pointer-events: none;
 }
+
+.caption > * { margin-block: auto }
 
 /* The longest warning takes more lines on a narrow stage. */
 @media (max-width: 900px) { .caption { height: 3.4rem } }
-@media (max-width: 520px) { .caption { height: 4.4rem } }
+@media (max-width: 520px) { .caption { height: 5rem } }

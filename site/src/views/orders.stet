@@ -64,7 +64,10 @@ view StepButton(step: Step, children: view()) {
     class.hinted={@move is some(offered) and session.hint == :move(offered)}
     class.risky={@caution is not none}
     aria-description={@caution}
-    on.click={if not session.is_stray(event) { session.take_step(step) }}
+    on.click={if @move is some(offered) { session.press(offered, @caution is not none, event) }}
+    on.pointerup={
+      if @move is some(offered) and session.tapped == offered { event.stop_propagation() }
+    }
     on.pointerenter={session.preview(@move)}
     on.pointerleave={session.preview(none)}
     on.focus={session.preview(@move)}
@@ -87,13 +90,14 @@ pub view Caption() {
           </strong>
         }
         if session.game.board_at_bell(move) is some(end) { " {words.totals_at_bell(end)}." }
+        if session.tapped == move { <b>" Tap again to do it."</b> }
       </span>
     } else if session.hint is some(:move(move)) {
       <b>"Hint for {words.name(move.crab)}: {words.order(session.game.board, move)}."</b>
     } else if session.hint is some(:rest) {
       <b>"Hint: End your turn."</b>
     } else if session.selected is some(id) {
-      {words.guidance(session.game, id)}
+      <span>{words.guidance(session.game, id)}</span>
     }
   </p>
 }

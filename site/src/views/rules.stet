@@ -59,7 +59,7 @@ pub view Rules(on.close) {
     </p>
     <h3>"Marks and keys"</h3>
     <p>
-      "A red, dashed mark is a move that’s dangerous if your turn ends after it: the sun would take that crab’s last anemone, or a rival could rob that crab, or a rival could rob a teammate who is safe now. Tab and Enter reach every mark."
+      "A red, dashed mark is a move that’s dangerous if your turn ends after it: the sun would take that crab’s last anemone, or a rival could rob that crab, or a rival could rob a teammate who is safe now. On a touch screen, the first tap on one says why, and a second makes the move. Tab and Enter reach every mark."
     </p>
     <shortcuts.Sheet commands={keys.commands}/>
   </dialog.Dialog>

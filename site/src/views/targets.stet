@@ -56,7 +56,8 @@ view Target(move: Move, children: view(), ...g) {
     role="button"
     tabindex="0"
     aria-label={words.order(session.game.board, move)}
-    on.click={if not session.is_stray(event) { session.take_step(move.step) }}
+    on.click={session.press(move, @danger is not none, event)}
+    on.pointerup={if session.tapped == move { event.stop_propagation() }}
     on.keydown.enter={if not event.repeat { session.take_step(move.step) }}
     on.keydown.space.prevent={if not event.repeat { session.take_step(move.step) }}
     on.pointerenter={session.preview(move)}
