@@ -46,6 +46,9 @@ pub fn danger_after(game: Game, move: Move) -> Danger? {
     }
   }
 
+  // No theft can follow the last turn.
+  claim if game.is_last_turn() { result is not some(:theft(_)) }
+
   end = (try game.after(:move(move))).left_by(game.turn)
   rested = game.left_by(game.turn)
   proof only_the_mover_withers(game, move, end, rested)

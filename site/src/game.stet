@@ -41,6 +41,9 @@ pub fn Game.winner(self) -> Side? {
     if @has_bell_rung { wins_the_count(@board, side) } else { not is_armed(@board, side.rival()) }
   }
 
+  // However a bout ends, nobody loses it to a side that holds less.
+  claim if result is some(side) { @board.total(side) >= @board.total(side.rival()) }
+
   if @has_bell_rung { return count_winner(@board) }
   if @board.total(:coral) == 0 { return :indigo }
   if @board.total(:indigo) == 0 { return :coral }
@@ -201,6 +204,9 @@ fn Game.end_turn(edit self) {
   @turn = @turn.rival()
   @moves_left = moves_per_turn
 }
+
+// It's indigo's turn in round 12 of a bout to the bell.
+pub spec fn Game.is_last_turn(self) -> Bool { @kind == :bell and @round == 12 and @turn == :indigo }
 
 // No anemone is big enough to outlast round 17, at 1 for each turn that its side has still to end.
 pub spec fn Game.ends_in_time(self) -> Bool {

@@ -52,6 +52,13 @@ pub fn raids(game: Game, thief: CrabId, max_moves: Int) -> List<Raid> {
     }
   }
 
+  // No plan needs a move after the bell.
+  claim every raid in result {
+    game.kind == :finish or raid.approach.size < reach.moves_before_bell(game)
+  } by {
+    reach.theft_beats_the_bell(game, thief, raid.approach, raid.victim)
+  }
+
   var found = List<Raid>()
   var victims = rivals_in_range(game, thief, max_moves)
   if victims.is_empty() { return found }
@@ -125,6 +132,9 @@ pub fn threats(game: Game, side: Side) -> List<Raid> {
       any raid in result { raid.victim == victim }
     }
   }
+
+  // No theft can follow the last turn.
+  claim if game.is_last_turn() and side == :indigo { result.is_empty() }
 
   next = game.left_by(side)
   if next.is_over() { return [] }

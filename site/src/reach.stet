@@ -49,6 +49,36 @@ pub proof fn approach_keeps_the_turn(start: Game, thief: CrabId, approach: [Step
   claim end.turn == start.turn or end.is_over()
 }
 
+// How many moves the side to move has left, if the bout is to the bell.
+pub spec fn moves_before_bell(game: Game) -> Int { game.moves_left + 2 * (12 - game.round) }
+
+proof fn step_spends_a_move(start: Game, thief: CrabId, step: Step, end: Game) {
+  require stepped(start, thief, step) == end, start.kind == :bell
+  claim end.kind == :bell and not start.is_over()
+  claim end.is_over() or moves_before_bell(end) == moves_before_bell(start) - 1
+}
+
+proof fn approach_spends_moves(start: Game, thief: CrabId, approach: [Step], end: Game) {
+  require approached(start, thief, approach) == end, start.kind == :bell
+  claim end.kind == :bell
+  claim end.is_over() or moves_before_bell(end) == moves_before_bell(start) - approach.size
+
+  if approach.last() is some(last)
+      and approached(start, thief, approach[..approach.size - 1]) is some(before) {
+    approach_spends_moves(start, thief, approach[..approach.size - 1], before)
+    step_spends_a_move(before, thief, last, end)
+  }
+}
+
+pub proof fn theft_beats_the_bell(start: Game, thief: CrabId, approach: [Step], victim: CrabId) {
+  require theft_after(start, thief, approach, victim) is not none
+  claim start.kind == :finish or approach.size < moves_before_bell(start)
+
+  if start.kind == :bell and approached(start, thief, approach) is some(end) {
+    approach_spends_moves(start, thief, approach, end)
+  }
+}
+
 // Nothing but the thief has moved, and no crab that was out has come back.
 spec fn is_within(thief: CrabId, distance: Int, start: Board, end: Board) -> Bool {
   gap(start.crabs[thief].cell, end.crabs[thief].cell) <= distance and every id: CrabId {
@@ -60,6 +90,12 @@ spec fn is_within(thief: CrabId, distance: Int, start: Board, end: Board) -> Boo
 proof fn step_is_short(start: Game, thief: CrabId, step: Step, end: Game) {
   require stepped(start, thief, step) == end
   claim is_within(thief, 2, start.board, end.board)
+
+  // Taking the move and the rival's turn one at a time keeps the proof quick.
+  if start.after(:move(Move(thief, step))) is some(moved) {
+    prove is_within(thief, 2, start.board, moved.board)
+    prove is_within(thief, 0, moved.board, end.board)
+  }
 }
 
 proof fn approach_is_short(start: Game, thief: CrabId, approach: [Step], end: Game) {

@@ -27,7 +27,8 @@ fn control(position: Game, move: Move, filter: Str = "") -> Text {
 test "through a whole bout, the red marks and alarms on the page are those that a search finds" {
   set_time_limit(5m)
   tab = open_tab("/")
-  var played = Bout(:friend(:narrows)), red = List<Move>()
+  kind = each(Kind.all)
+  var played = Bout(:friend(:narrows), kind: kind), red = List<Move>()
   load(tab, played)
   while not played.game.is_over() {
     position = copy played.game
@@ -60,7 +61,7 @@ test "through a whole bout, the red marks and alarms on the page are those that 
   }
 
   // The bout has to be long and close enough to show something.
-  expect played.game.round >= 13
+  expect if kind == :bell { played.game.has_bell_rung } else { played.game.round >= 13 }
   expect red.any(move => side_of(move.crab) == :coral)
     and red.any(move => side_of(move.crab) == :indigo)
   expect red.any(move => move.step == :split) and red.any(move => move.step is :drop(_))
