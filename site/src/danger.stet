@@ -122,4 +122,13 @@ proof fn only_the_mover_withers(game: Game, move: Move, end: Game, rested: Game)
   }
 
   claim end.is_over() or (end.moves_left == 2 and end.turn != game.turn)
+
+  // Saying what the tide did after the move keeps the proof quick.
+  if game.board.after(move) is some(moved) {
+    prove if moved.total(game.turn.rival()) > 0 {
+      board.is_weathered(moved, game.turn, game.kind, game.round, end.board)
+    } else {
+      end.board == moved
+    }
+  }
 }

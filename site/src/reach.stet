@@ -216,7 +216,6 @@ pub proof fn a_raid_is_a_turn(game: Game, thief: CrabId, approach: [Step], victi
 
   strike = Play.move(Move(thief, :steal(victim)))
   if approach.last() is some(step) {
-    prove approached(game, thief, approach) == stepped(game, thief, step)
     prove game.after(:move(Move(thief, step))) is some(next) and next.allows(strike)
   }
 }
