@@ -86,10 +86,32 @@ chooses a whole turn at once, and keeps to it over a reload. Hints give the Cham
 move at a time, so someone who follows them keeps this rule too. In a bout to the bell they all
 play for the count, and in the last turn every level wins if any turn would.
 
+## How the two kinds play
+
+Each row is 400 bouts, 100 in each pool. Thefts and quiet last rounds are averages, and a bout's quiet
+last rounds are those that follow the round of its last theft.
+
+| Kind | Coral | Indigo | Wins | Thefts | Quiet last rounds | Ended by withering |
+|-|-|-|-|-:|-:|-:|
+| To the finish | Champion | Scrapper | 329 to 71 | 4.6 | 2.2 | 394 |
+| To the finish | Scrapper | Champion | 121 to 279 | 4.2 | 2.7 | 390 |
+| To the finish | Champion | Champion | 239 to 161 | 3.7 | 3.8 | 375 |
+| To the finish | Scrapper | Scrapper | 219 to 181 | 5.2 | 1.9 | 395 |
+| To the bell | Champion | Scrapper | 326 to 74 | 5.6 | 0.8 | 0 |
+| To the bell | Scrapper | Champion | 162 to 238 | 6.1 | 0.8 | 0 |
+| To the bell | Champion | Champion | 256 to 144 | 5.7 | 0.8 | 0 |
+| To the bell | Scrapper | Scrapper | 259 to 141 | 6.7 | 0.5 | 0 |
+
+To the bell, the Champion beats the Scrapper in 82% of bouts as coral, and in 60% as indigo. These
+bouts have about 6 thefts against 4.4, and 0.7 quiet last rounds against 2.7, and every one of them
+went to the count. Between equals, coral wins about 64% of them, against 57% to the finish.
+
+`stet build slow/tournament.stet && tmp/tournament` measures all this again, in a few minutes.
+
 ## What's proved
 
-These hold for every call of the rules that returns. That they do return, without a panic, is mostly
-only tested.
+These hold in both kinds of bout, for every call of the rules that returns. That they do return,
+without a panic, is mostly only tested.
 
 - **One to a claw.** The type has no room for a second anemone, and a prize only goes into an empty
   claw.
@@ -105,18 +127,24 @@ only tested.
 - **Turns.** A turn ends with its second move, or when its side gives up the rest, and a round ends
   with indigo's turn. No crab moves out of turn or after the end.
 - **The tide** acts only as a turn ends, on each crab of that side and no other. It starts with the
-  whole shore under water, and loses a ring every three rounds. An anemone shrinks by 1 on dry sand,
-  and in the water it grows by 1 in even rounds, up to its full size. A winning theft comes first.
-- **Winning.** A bout is over exactly when a side holds nothing, and that side loses. No play empties
-  both sides, and no bout outlasts round 17, however it's played, undone or loaded.
+  whole shore under water, and loses its rings when the bout's kind says. An anemone shrinks by 1 on
+  dry sand, and in the water it grows by 1 in even rounds, up to its full size. A winning theft comes
+  first.
+- **The bell** rings exactly when indigo's turn in round 12 of a bout to the bell has ended, and the
+  tide has left both sides with something. No play changes a bout's kind.
+- **Winning.** A bout is over exactly when a side holds nothing, and that side loses, or when the bell
+  has rung, and the count decides as above. The winner never holds less than the loser. No play
+  empties both sides. No bout outlasts round 17, and none to the bell outlasts round 12, however it's
+  played, undone or loaded.
 - **Undo.** Each play is recorded, and undo goes back to just before the last that a person made.
 - **Plans.** Each can be played, through the tide, if the rival stands still, and takes the anemone
   that it names. No shorter run of scuttles, pivots and drops would rob that rival, and no rival that
   such a run reaches within the limit is left out. Runs that split, end a turn early or rob someone
-  else first aren't planned, though one of those can be quicker.
+  else first aren't planned, though one of those can be quicker. No plan needs a move after the bell.
 - **Warnings.** A crab is warned of a theft exactly when some turn of the rival's could rob it if its
   side did no more. That allows for the tide, and for two rivals working together. It's warned of the
-  sun exactly when it's on dry sand in its side's turn, with nothing bigger than a 1.
+  sun exactly when it's on dry sand in its side's turn, with nothing bigger than a 1. In the last
+  turn before the bell no theft is warned of, and none makes a move red.
 - **Red marks.** A move is red exactly when it has one of the three dangers, and the first that
   applies is the one given. A theft that's given can be played, and no one thief could reach a bigger
   prize of that kind in its turn. A prize that only another theft would uncover isn't counted. A crab
@@ -131,20 +159,25 @@ computer's choice, before those are drawn or played.
 ## What's only tested
 
 - That the page draws the red marks, the alarms and the sun's warnings. Each is compared with playing
-  on, for both sides, through a bout that lasts until the pool is dry.
+  on, for both sides, through a bout that lasts until the pool is dry, and one that reaches the bell.
 - That a plan is the richest of the quickest, that its route is where the crab goes, that it stays the
   same plan as it's followed, and that a raid under "In danger" can be played. These are checked in
-  generated positions of all 17 rounds, with plans of up to five moves. The proved rules about plans,
-  warnings, red marks and the computer's splits are compared with a search there too.
+  generated positions of every round of both kinds, with plans of up to five moves. The proved rules
+  about plans, warnings, red marks and the computer's splits are compared with a search there too.
+- The totals that a preview gives in round 12, which are compared with playing on to the bell.
 - The sizes that a plan's steps name, and a warning's reason for a prize that the tide changes.
 - That the computer plays the turn that it chose, even over a reload, that it does split when that's
   safe, and how well it plays.
 - That every level takes a win when it has one, and never loses in its own turn if it can help it.
-  That's compared with a search, in endgames of all 17 rounds.
+  That's compared with a search, in endgames of every round of both kinds, and in crowded last turns.
+- That the computer plays bouts to the finish as it did before there was a bell.
+- That a bout starts as the kind that was chosen, and keeps it over a rematch and a reload.
 - That following the hints plays one turn of the Champion's.
 - That a reload gives back the whole bout, that only a change to a bout replaces the save, and that
   the New bout dialog warns of an unfinished one.
 - That the keyboard previews each move as the pointer does, and that a held key makes one play.
+- That a red move takes two taps of a finger, and what cancels the first. The tests' taps never come
+  as a double click, so a second tap that's that quick isn't tested.
 - The lessons, and everything else that the page says and draws.
 
 ## What's checked as it runs
@@ -154,10 +187,11 @@ computer's choice, before those are drawn or played.
 
 ## The code
 
-It's all in site/src. The rules have no vars or views, and build up from hex, claws and crab, through
-theft, tide and board, to game. The planner, outlook and opponent search those rules, and danger.stet
-decides what's red. reach.stet says what it means that a crab can be robbed, and frontier.stet proves
-that the planner's search misses nothing. session.stet has the page's state, and views/ draws it.
+The page is in site/src. The rules have no vars or views, and build up from hex, claws, crab and kind,
+through theft, tide and board, to game. The planner, outlook and opponent search those rules, and
+danger.stet decides what's red. reach.stet says what it means that a crab can be robbed, and
+frontier.stet proves that the planner's search misses nothing. session.stet has the page's state, and
+views/ draws it.
 
 The page uses Stet's look, icons, dialog and shortcuts. It leaves out these parts:
 

@@ -9,7 +9,7 @@ import /site/src/kind { Kind }
 import /site/src/opponent { Level }
 import /site/src/pools { Pool }
 
-const bouts_per_pairing = 100
+const bouts_per_pairing = 400
 
 const pairings: List<(Level, Level)> = [
   (:champion, :scrapper),
