@@ -78,7 +78,20 @@ There are two kinds of bout, each with any rival and pool.
   once, even in that last turn, and then no bell rings.
 
 Rematch and a reload keep the kind, and undo takes the bell back. The New bout dialog starts on the
-current bout's kind, which in a lesson is that of the bout that's waiting.
+current bout's kind, which in a lesson is that of the bout that's waiting. A bout to the bell says so
+in its opening commentary, and in rounds 1 to 4 the gauge adds "Bell after round 12" to its forecast.
+
+Against the computer you may take either side, with any level, pool and kind. You move only your
+side's crabs, and it moves only its own.
+
+- Coral always moves first. When you're indigo, the computer opens the bout after its usual pause.
+  The pool isn't turned round, and the score keeps coral on the left.
+- Rematch and a reload keep your side. A first visit, older saves and the lessons give you coral.
+- The New bout dialog starts on your side in the current bout, or in the one that's waiting behind a
+  lesson, and on coral if that's between friends.
+- Undo takes back your last play, and whatever the computer has done since. So it never takes back
+  the computer's opening, and is disabled until you've played. That opening does begin the bout, so
+  New bout warns of replacing it.
 
 The computer, at every level, won't split a crab if that lets it be robbed next turn when it would
 otherwise have been safe. The commentary says so when such a split had looked like its best turn. It
