@@ -892,6 +892,10 @@ test "a red button takes two taps too, and stays where it is between them" {
   tab.tap("Split")
   expect tab.texts(css(".caption"))
     == ["Split 2 into 1 + 1. The sun would take Mango’s last anemone. Tap again to do it."]
+
+  // A pressed button is drawn a little smaller, and Chromium keeps it pressed for a moment of real
+  // time after a tap.
+  while tab.count(css("button:active")) > 0 { wait(10ms) }
   expect play_count(tab) == 10 and tab.bounding_box("Split") == place
   tab.tap("Split")
   expect play_count(tab) == 11
