@@ -43,7 +43,7 @@ view Page() {
         </button>
       }
       <Plans/>
-      <Commentary history={session.bout.history}/>
+      <Commentary kind={session.game.kind} history={session.bout.history}/>
       <footer>
         <button class="ghost" on.click={@sheet = :new_bout}>
           <Icon name={icons.swords}/>"New bout"

@@ -709,6 +709,55 @@ test "the dialog starts on the current bout's kind, and the lessons are to the f
   expect tab.is_visible("The tide ebbs after round 3") and offered_kind(tab) == ["To the finish"]
 }
 
+test "a bout to the bell says so from its start, and one to the finish never does" {
+  tab = open_to_the_bell()
+  expect tab.texts(css(".commentary p"))
+    == ["Claws up! Hold more than your rival when the bell rings."]
+  var gauges = List<Text>()
+  for _ in 1..=5 {
+    gauges.push(tab.texts(css(".tide small")).join(" | "))
+    end_turns(tab, 2)
+  }
+
+  expect gauges == [
+    "The tide ebbs after round 2 | Bell after round 12",
+    "The tide ebbs after this round | Bell after round 12",
+    "The tide ebbs after round 4 | Bell after round 12",
+    "The tide ebbs after this round | Bell after round 12",
+    "The bell rings after round 12",
+  ]
+
+  if each(true, false) {
+    tab.click("Lessons")
+  } else {
+    for target in ["New bout", css("label", showing: "To the finish"), "Abandon and start"] {
+      tab.click(target)
+    }
+  }
+
+  expect tab.texts(css(".commentary p")) == ["Claws up! The side that’s left empty-clawed loses."]
+  expect tab.texts(css(".tide small")) == ["The tide ebbs after round 3"]
+}
+
+test "on a phone, the gauge fits beside the title with the bell in it, and doesn't move the pool" {
+  tab = open_on_phone()
+  header = tab.bounding_box(css("#stage > header"))
+  tab.click("New bout")
+  for choice in ["A friend", "To the bell"] { tab.click(css("label", showing: choice)) }
+  tab.click("Start")
+  for _ in 1..=4 {
+    (title, lines) = (tab.bounding_box(css("h1")), tab.bounding_boxes(css(".tide small")))
+    expect lines.size == 2 and not tab.overflows_horizontally(css("html, #stage > header"))
+    expect tab.bounding_box(css("#stage > header")).height == header.height
+    for line in lines {
+      expect line.x >= title.x + title.width and line.x + line.width <= 390.0
+      expect line.height < 20.0
+    }
+
+    end_turns(tab, 2)
+  }
+}
+
 test "the rules explain both kinds of bout" {
   tab = open_tab("/")
   tab.click("Rules")

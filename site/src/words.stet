@@ -129,10 +129,7 @@ fn phrase(board: Board, move: Move) -> (Text, Text) {
 }
 
 pub fn forecast(kind: Kind, round: Int) -> Text {
-  if kind == :bell and tide.waterline(kind, round) == tide.waterline(kind, bell_round) {
-    return "The bell rings after round {bell_round}"
-  }
-
+  if is_bell_next(kind, round) { return "The bell rings after round {bell_round}" }
   if round >= tide.dry_round { return "The pool has dried up" }
   last_round = round.ceil_div(tide.rounds_per_ebb(kind)) * tide.rounds_per_ebb(kind)
   if round == last_round {
@@ -140,6 +137,25 @@ pub fn forecast(kind: Kind, round: Int) -> Text {
   } else {
     "The tide ebbs after round {last_round}"
   }
+}
+
+// What a bout to the bell adds to the forecast, for as long as that's about the tide.
+pub fn bell_reminder(kind: Kind, round: Int) -> Text? {
+  if kind == :bell and not is_bell_next(kind, round) {
+    "Bell after round {bell_round}"
+  } else {
+    none
+  }
+}
+
+// The tide has no more ebbs to come before the bell.
+fn is_bell_next(kind: Kind, round: Int) -> Bool {
+  kind == :bell and tide.waterline(kind, round) == tide.waterline(kind, bell_round)
+}
+
+pub table opening_call(kind: Kind) -> Str {
+  :finish => "Claws up! The side that’s left empty-clawed loses."
+  :bell   => "Claws up! Hold more than your rival when the bell rings."
 }
 
 pub fn verdict(setup: Setup, winner: Side) -> Text {

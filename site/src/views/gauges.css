@@ -7,6 +7,9 @@ rect { fill: #6cc6c3; transition: fill 0.6s }
 rect.past { fill: #d8bd8a }
 rect.now { fill: var(--ink) }
 
+/* Two lines are set close, so that the pool doesn't move when the second goes. */
+.tide small:not(:only-of-type) { display: block; position: relative; top: 0.2rem; line-height: 0.8rem }
+
 .tug { display: flex; gap: 3px; overflow: hidden; border-radius: 99px }
 .tug b { font-size: 1.1rem }
 .tug .side-indigo { flex-direction: row-reverse }

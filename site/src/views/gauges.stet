@@ -26,6 +26,7 @@ pub view TideGauge(kind: Kind, round: Int) {
       </svg>
     </div>
     <small>{words.forecast(kind, round)}</small>
+    if words.bell_reminder(kind, round) is some(reminder) { <small>{reminder}</small> }
   </div>
 }
 
@@ -50,10 +51,10 @@ fn player(bout: Bout, side: Side) -> Text {
 }
 
 // The newest play comes first.
-pub view Commentary(history: [Entry]) {
+pub view Commentary(kind: Kind, history: [Entry]) {
   <section class="commentary">
     <h2>"Blow by blow"</h2>
-    if history.is_empty() { <p>"Claws up! The side that’s left empty-clawed loses."</p> }
+    if history.is_empty() { <p>{words.opening_call(kind)}</p> }
     <ol aria-live="polite">
       for i, entry in reverse history key i {
         <li class="side-{entry.before.turn.name}">{words.report(entry).join(" ")}</li>
