@@ -9,6 +9,8 @@ import ./tide { Round }
 
 pub type Side = coral | indigo
 
+pub Side is Json
+
 pub fn Side.rival(self) -> Side {
   if self == :coral { :indigo } else { :coral }
 }

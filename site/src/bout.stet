@@ -8,7 +8,6 @@ import ./opponent { Level }
 import ./planner { Raid }
 import ./pools { Pool }
 
-// The computer always plays indigo.
 pub type Setup = computer(Pool, Level) | friend(Pool) | lesson(Lesson)
 
 pub Setup is Json
@@ -20,7 +19,7 @@ pub fn Setup.pool(self) -> Pool? {
   }
 }
 
-// Returns none unless the computer plays indigo.
+// Returns none unless the computer plays a side.
 pub fn Setup.level(self) -> Level? {
   if self is :computer(_, level) { level } else { none }
 }
@@ -33,8 +32,8 @@ fn Setup.opening(self, kind: Kind) -> Game {
   }
 }
 
-fn Setup.awaits_person(self, game: Game) -> Bool {
-  not game.is_over() and (game.turn == :coral or self is :friend(_))
+fn Setup.awaits_person(self, side: Side, game: Game) -> Bool {
+  not game.is_over() and (game.turn == side or self is :friend(_))
 }
 
 // The thief that kept one of the computer's crabs from splitting.
@@ -55,21 +54,35 @@ pub fn Entry.growth(self, id: CrabId) -> Int {
   @after.board.crabs[id].claws.total() - @unweathered().crabs[id].claws.total()
 }
 
-// `intended` is the play that the computer has chosen to finish its turn with.
+// `side` is the one that the person plays. `intended` is the play that the computer has chosen to
+// finish its turn with.
 pub type Bout {
   pub readonly setup: Setup,
+  pub readonly side: Side = :coral,
   pub readonly game: Game,
   pub readonly history: List<Entry>,
   pub intended: Play? = none,
 }
   // However it's played, undone or loaded, no bout outlasts round 17.
   claim @game.ends_in_time() and every entry in @history { entry.before.ends_in_time() }
+  // There's only a side to choose against the computer.
+  claim @side == :coral or @setup is :computer(_, _)
 
-pub fn Bout.new(setup: Setup, kind: Kind = :finish) -> Bout {
-  Bout { setup, game: setup.opening(kind), history: [] }
+pub fn Bout.new(setup: Setup, kind: Kind = :finish, side: Side = :coral) -> Bout {
+  Bout {
+    setup,
+    side: if setup is :computer(_, _) { side } else { :coral },
+    game: setup.opening(kind),
+    history: [],
+  }
 }
 
-pub fn Bout.awaits_person(self) -> Bool { @setup.awaits_person(@game) }
+pub fn Bout.awaits_person(self) -> Bool { @setup.awaits_person(@side, @game) }
+
+// The computer's opening isn't a person's to take back.
+pub fn Bout.can_undo(self) -> Bool {
+  @history.any(entry => @setup.awaits_person(@side, entry.before))
+}
 
 pub fn Bout.is_unfinished(self) -> Bool { not @history.is_empty() and not @game.is_over() }
 
@@ -130,20 +143,21 @@ fn advised_turn(game: Game) -> List<Play> { opponent.decide(game, :champion, 0).
 
 // Takes back a person's last play, and whatever the computer has done since.
 pub fn Bout.undo(edit self) {
-  claim if (old @history).is_empty() {
-    @game == old @game
-  } else {
+  claim if old @can_undo() {
     @history.size < old @history.size and @game == (old @history)[@history.size].before
+  } else {
+    identical(self, old self)
   }
 
   claim @history == (old @history)[..@history.size]
 
   // It stops at the last play that a person made, and no sooner.
-  claim @history.is_empty() or @awaits_person()
+  claim if old @can_undo() { @awaits_person() }
   claim every at in @history.size + 1..old @history.size {
-    not @setup.awaits_person((old @history)[at].before)
+    not @setup.awaits_person(@side, (old @history)[at].before)
   }
 
+  if not @can_undo() { return }
   @intended = none
   while @history.pop() is some(entry) {
     @game = entry.before

@@ -34,6 +34,23 @@ test "undo in the computer's turn drops the rest of that turn too" {
   expect bout == Bout(:computer(:flats, :scrapper))
 }
 
+test "as indigo, undo stops at the computer's opening, and leaves it alone" {
+  var bout = Bout(:computer(:flats, :scrapper), side: :indigo)
+  while not bout.awaits_person() {
+    bout.play_for_computer(1)
+    opened = copy bout
+    bout.undo()
+    expect bout == opened and not bout.can_undo()
+  }
+
+  opened = copy bout
+  expect (bout.game.round, bout.game.turn) == (1, :indigo) and bout.play(:rest)
+  for _ in 0..each(0, 1, 2) { bout.play_for_computer(1) }
+  expect bout.can_undo()
+  bout.undo()
+  expect bout == opened
+}
+
 test "the history has the raid that talked the computer out of a split" {
   // Indigo's 5 holds off the 5 next to it, but half of it wouldn't.
   standoff = Game(board_with([crab_at(-2, 3, right: 5)], [crab_at(-1, 3, left: 5)]), turn: :indigo)

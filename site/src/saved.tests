@@ -14,7 +14,8 @@ fn reloaded(bout: Bout) -> Bout { json.decode<Saved>(json.encode(Saved.of(bout))
 test "at every play of a bout, a reload gives back all of it" (seed: u32) {
   set_time_limit(2m)
   setup = Setup.computer(:doorstep, :hatchling)
-  var bout = Saved { setup, kind: each(Kind.all), plays: approach_on_jab }.replayed()
+  var bout =
+    Saved { setup, kind: each(Kind.all), side: each(Side.all), plays: approach_on_jab }.replayed()
   while not bout.game.is_over() {
     if bout.awaits_person() {
       expect bout.play(opponent.decide(bout.game, :hatchling, seed).plays[0])
@@ -31,7 +32,7 @@ test "the computer keeps to its turn, though it's reloaded after every play" (
   seed: u32,
 ) {
   set_time_limit(2m)
-  var bout = Bout(:computer(pool, :hatchling))
+  var bout = Bout(:computer(pool, :hatchling), side: each(Side.all))
   while not bout.game.is_over() {
     (start, played) = (copy bout.game, bout.history.size)
     plays = opponent.decide(start, :hatchling, seed).plays
@@ -70,4 +71,13 @@ test "a save from before there were kinds is of a bout to the finish" {
   text = `{"setup":{"friend":"narrows"},"plays":["rest","rest","rest","rest","rest"],"fears":[]}`
   game = json.decode<Saved>(text).replayed().game
   expect (game.kind, game.round, game.board.total(:coral)) == (:finish, 3, 15)
+}
+
+test "only a bout against the computer can be saved as indigo" {
+  (setup, side): (Setup, Side) = each(
+    (:computer(:flats, :champion), :indigo),
+    (:friend(:flats), :coral),
+    (:lesson(:bigger), :coral),
+  )
+  expect Saved { setup, side: :indigo }.replayed().side == side
 }

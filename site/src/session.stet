@@ -156,7 +156,7 @@ pub fn end_turn() {
 }
 
 pub fn undo() {
-  if @bout.history.is_empty() { return }
+  if not @bout.can_undo() { return }
   @bout.undo()
   save()
   clear_marks()

@@ -248,3 +248,18 @@ test "a key that's held on any control makes one play" {
     tab.press("u")
   }
 }
+
+test "a bout that was saved before there was a choice of sides opens as it was, as coral" {
+  tab = open_tab("/")
+  tab.store(
+    :local,
+    "bout",
+    `{"setup":{"computer":["elbow","scrapper"]},"kind":"bell","plays":["rest",{"move":{"crab":3,"step":"split"}},"rest"],"fears":[]}`,
+  )
+  tab.reload()
+  wait(5s)
+  expect tab.texts(css(".commentary li"))
+    == ["Indigo ends its turn.", "Jab splits 5 into 2 + 3.", "Coral ends its turn."]
+  expect tab.texts(css(".score span")) == ["You", "Scrapper"]
+  expect tab.is_visible("Coral has 2 moves left") and not tab.is_disabled("End turn")
+}

@@ -25,7 +25,7 @@ pub view Orders() {
     <DropButton claw={:left}/>
     <StepButton step={:split}><Icon name={icons.split}/>"Split"</StepButton>
     <DropButton claw={:right}/>
-    <button disabled={session.bout.history.is_empty()} on.click={session.undo()}>
+    <button disabled={not session.bout.can_undo()} on.click={session.undo()}>
       <Icon name={icons.undo_2}/>"Undo"
     </button>
     <button disabled={not session.can_play} on.click={session.ask_for_hint()}>
