@@ -949,3 +949,161 @@ test "a red button takes two taps too, and stays where it is between them" {
   tab.tap("Split")
   expect play_count(tab) == 11
 }
+
+const as_coral = "Coral, moving first"
+const as_indigo = "Indigo, moving second"
+
+// Opens the New bout dialog, makes these choices in order, and starts.
+fn start_bout(tab: BrowserTab, choices: [Str]) {
+  tab.click("New bout")
+  for choice in choices { tab.click(css("label", showing: choice)) }
+  tab.click(css("dialog .primary"))
+}
+
+// The side that the New bout dialog starts on. This cancels it again.
+fn offered_side(tab: BrowserTab) -> List<Text> {
+  tab.click("New bout")
+  tab.click(css("label", showing: "Champion"))
+  checked = tab.texts(css(".sides label:has(:checked)"))
+  tab.click("Cancel")
+  checked
+}
+
+test "a side is offered against the computer, and the choice means nothing between friends" {
+  tab = open_tab("/")
+  tab.click("New bout")
+  expect tab.is_visible("You play") and tab.texts(css(".sides label")) == [as_coral, as_indigo]
+  expect tab.is_checked(as_coral)
+  tab.click(css("label", showing: "A friend"))
+  expect not tab.is_visible("You play") and tab.count(css(".sides")) == 0
+
+  for choice in ["Scrapper", as_indigo, "A friend"] { tab.click(css("label", showing: choice)) }
+  tab.click("Start")
+  wait(5s)
+  expect tab.texts(css(".score span")) == ["Coral", "Indigo"]
+  expect play_count(tab) == 0 and not tab.is_disabled("End turn")
+  expect offered_side(tab) == [as_coral]
+}
+
+fn open_as_indigo() -> BrowserTab {
+  tab = open_tab("/")
+  start_bout(tab, ["Scrapper", as_indigo, "Narrows", "To the finish"])
+  tab
+}
+
+test "as indigo, the computer opens the bout, and then the marks and the advice are for indigo" {
+  tab = open_as_indigo()
+  expect tab.is_visible("Coral has 2 moves left")
+  expect tab.count(css(".target, .plans")) == 0
+  expect tab.is_disabled("End turn") and tab.is_disabled("Hint") and tab.is_disabled("Split")
+  for key in ["s", "e", "h"] { tab.press(key) }
+  expect play_count(tab) == 0
+
+  wait(2s)
+  expect tab.is_visible("Indigo has 2 moves left") and tab.is_visible("Round 1")
+  expect tab.attribute(css("#spot-3"), "aria-pressed") == "true" and tab.is_disabled(css("#spot-0"))
+  expect tab.has_text(css(".plans h2"), "Jab’s flanks") and tab.count(css(".target")) > 0
+  expect tab.texts(css(".score span")) == ["Scrapper", "You"]
+  expect tab.texts(css(".score .side-coral span")) == ["Scrapper"]
+  expect tab.attribute(css("#crab-3 .boxer"), "style") == "transform: translate(200px, -173.2px);"
+
+  tab.click("Hint")
+  hint = tab.texts(css(".caption"))[0]
+  expect hint == "Hint: End your turn."
+    or ["Jab", "Baron", "Squall"].any(name => hint.starts_with("Hint for {name}:"))
+}
+
+// The status, the commentary, and all about each crab.
+fn position(tab: BrowserTab) -> (List<Text>, List<Text?>) {
+  (
+    tab.texts(css(".turn, .score p, .commentary li")),
+    List.filled_by(6, id => tab.attribute(css("#spot-{id}"), "aria-label")),
+  )
+}
+
+test "a reload and a look at the lessons both keep a bout as indigo" {
+  tab = open_as_indigo()
+  wait(2s)
+  tab.click("Split")
+  before = position(tab)
+  tab.reload()
+  wait(5s)
+  expect position(tab) == before and tab.is_visible("Indigo has 1 move left")
+  expect offered_side(tab) == [as_indigo]
+
+  tab.click("Lessons")
+  wait(5s)
+  expect tab.is_visible("Coral has 2 moves left") and offered_side(tab) == [as_indigo]
+  tab.click("Scuttle 2 east")
+  expect tab.texts(css(".commentary li")) == ["Pip scuttles 2 east."]
+
+  tab.click("Back to the bout")
+  wait(5s)
+  expect position(tab) == before
+  tab.click("Drop left 2")
+  expect tab.texts(css(".commentary li"))[0] == "Jab drops the left 2."
+}
+
+test "as indigo, undo takes back the computer's reply, but never its opening" {
+  tab = open_as_indigo()
+  for _ in 0..2 {
+    wait(1s)
+    expect tab.is_disabled("Undo")
+    tab.press("u")
+  }
+
+  opened = position(tab)
+  expect tab.is_visible("Indigo has 2 moves left")
+  expect new_bout_words(tab)
+    == ["This replaces your unfinished bout, in round 1", "Abandon and start"]
+  tab.click("End turn")
+  wait(2s)
+  expect tab.is_visible("Round 2")
+  tab.click("Undo")
+  wait(5s)
+  expect position(tab) == opened and tab.is_disabled("Undo")
+}
+
+test "indigo loses to the Champion by standing still, and the computer opens the rematch" {
+  set_time_limit(2m)
+  tab = open_tab("/")
+  start_bout(tab, ["Champion", as_indigo, "To the bell"])
+  for _ in 1..=7 {
+    wait(2s)
+    tab.press("e")
+  }
+
+  expect result_card(tab).starts_with("Indigo was left empty-clawed")
+  expect tab.texts(css(".result h2")) == ["The Champion wins"] and tab.is_visible("Coral wins")
+
+  tab.click("Rematch")
+  expect tab.is_visible("Bell after round 12") and tab.is_disabled("End turn")
+  wait(2s)
+  expect tab.is_visible("Round 1") and tab.is_visible("Indigo has 2 moves left")
+  expect tab.texts(css(".score span")) == ["Champion", "You"]
+}
+
+test "after a bout as indigo, coral can be chosen again" {
+  tab = open_as_indigo()
+  start_bout(tab, [as_coral])
+  tab.reload()
+  wait(5s)
+  expect play_count(tab) == 0 and tab.texts(css(".score span")) == ["You", "Scrapper"]
+}
+
+test "the rules say that either side may be taken" {
+  tab = open_tab("/")
+  tab.click("Rules")
+  expect tab.has_text(css(".rules"), "you may take either side")
+}
+
+test "with a side to choose and a bout to replace, Start is in view without scrolling" {
+  tab = open_on_phone()
+  (width, height) = each((390, 844), (1280, 720))
+  tab.resize(width, height)
+  for label in ["Split", "New bout"] { tab.click(label) }
+  wait(1s)
+  (frame, button) = (tab.bounding_box(css("dialog")), tab.bounding_box("Abandon and start"))
+  expect button.y + button.height <= frame.y + frame.height
+  expect not tab.overflows_horizontally(css("dialog"))
+}

@@ -1,6 +1,6 @@
 // The bout that's on the page, and what the player is pointing at.
 import storage
-import ./board { CrabId, Move, Step, side_of }
+import ./board { CrabId, Move, Side, Step, side_of }
 import ./bout { Bout, Setup }
 import ./danger
 import ./game { Play, moves_per_turn }
@@ -75,9 +75,9 @@ task play_for_computer {
   }
 }
 
-pub fn start(setup: Setup, kind: Kind = :finish) {
+pub fn start(setup: Setup, kind: Kind = :finish, side: Side = :coral) {
   if @bout.setup is not :lesson(_) { @set_aside = Saved.of(@bout) }
-  show(Bout(setup, kind: kind))
+  show(Bout(setup, kind: kind, side: side))
   save()
 }
 

@@ -263,3 +263,48 @@ test "a bout that was saved before there was a choice of sides opens as it was, 
   expect tab.texts(css(".score span")) == ["You", "Scrapper"]
   expect tab.is_visible("Coral has 2 moves left") and not tab.is_disabled("End turn")
 }
+
+// In the Narrows, these bring Pip, Jab, Duchess and Baron into the middle seven cells.
+const approach: List<Play> = [
+  :move(Move(0, :pivot(5))),
+  :move(Move(0, :scuttle(:right, 2))),
+  :move(Move(3, :pivot(2))),
+  :move(Move(3, :scuttle(:right, 2))),
+  :move(Move(1, :pivot(1))),
+  :move(Move(1, :scuttle(:left, 1))),
+  :move(Move(4, :pivot(4))),
+  :move(Move(4, :scuttle(:left, 1))),
+]
+
+fn open_as_indigo(plays: [Play]) -> BrowserTab {
+  kept = Saved { setup: :computer(:narrows, :hatchling), kind: :bell, side: :indigo, plays }
+  tab = open_tab("/")
+  load(tab, kept.replayed())
+  expect tab.count(css(".commentary li")) == plays.size
+  tab
+}
+
+test "as indigo, the last move is yours, and the card says who won" {
+  (orders, title, ending): (List<Str>, Str, Str) = each(
+    (["Split", "End turn"], "You beat the Hatchling!", "Indigo wins at the bell, 13 to 11."),
+    (
+      ["End turn"],
+      "The Hatchling wins",
+      "Coral wins at the bell, 11 to 11, since Indigo had the last move.",
+    ),
+  )
+  tab = open_as_indigo(approach + List.filled(19, Play.rest))
+  for order in orders { tab.click(order) }
+  wait(1s)
+  expect tab.texts(css(".result h2")) == [title]
+  expect tab.texts(css(".result p"))[0].starts_with(ending)
+}
+
+test "as indigo, the warnings are for indigo's crabs, and only in its turn" {
+  // Mango and Squall are both down to a 1 on dry sand, and it's coral's turn in round 6.
+  tab = open_as_indigo(approach + List.filled(6, Play.rest))
+  expect tab.count(css(".alarm, .threats, .target")) == 0
+  wait(2s)
+  expect tab.has_text(css(".threats"), "The sun would take Squall’s last anemone")
+  expect tab.count(css("#alarm-5")) == 1 and tab.count(css("#alarm-0, #alarm-1, #alarm-2")) == 0
+}

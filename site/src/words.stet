@@ -1,6 +1,6 @@
 // How the page describes crabs, moves and what came of them.
 import ./board { Board, CrabId, Move, Side, crab_ids }
-import ./bout { Bout, Entry, Setup }
+import ./bout { Bout, Entry }
 import ./claws { Claw }
 import ./danger { Danger }
 import ./game { Game }
@@ -18,6 +18,11 @@ pub fn name(id: CrabId) -> Str { names[id] }
 
 pub fn team(side: Side) -> Str {
   if side == :coral { "Coral" } else { "Indigo" }
+}
+
+pub table side_choice(side: Side) -> Str {
+  :coral  => "Coral, moving first"
+  :indigo => "Indigo, moving second"
 }
 
 // All that the picture says about a crab, for someone who can't see it.
@@ -158,9 +163,9 @@ pub table opening_call(kind: Kind) -> Str {
   :bell   => "Claws up! Hold more than your rival when the bell rings."
 }
 
-pub fn verdict(setup: Setup, winner: Side) -> Text {
-  level = setup.level() else return "{team(winner)} wins!"
-  if winner == :coral { "You beat the {level.title}!" } else { "The {level.title} wins" }
+pub fn verdict(bout: Bout, winner: Side) -> Text {
+  level = bout.setup.level() else return "{team(winner)} wins!"
+  if winner == bout.side { "You beat the {level.title}!" } else { "The {level.title} wins" }
 }
 
 pub fn summary(bout: Bout, winner: Side) -> Text {

@@ -47,7 +47,7 @@ pub view Score(bout: Bout) {
 
 fn player(bout: Bout, side: Side) -> Text {
   :computer(_, level) = bout.setup else return words.team(side)
-  if side == :coral { "You" } else { level.title }
+  if side == bout.side { "You" } else { level.title }
 }
 
 // The newest play comes first.

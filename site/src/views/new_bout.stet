@@ -1,19 +1,22 @@
-// Choosing a rival, a pool and a kind of bout.
+// Choosing a rival, a side, a pool and a kind of bout.
 import widgets/dialog
+import ../board { Side }
 import ../kind { Kind }
 import ../opponent { Level }
 import ../pools { Pool }
 import ../session
+import ../words
 import ./shore { Shore }
 
 pub view NewBout(on.close) {
-  // With no level, a friend plays indigo.
+  // With no level, the rival is a friend.
   var level: Level? = if session.bout.setup is :friend(_) {
     none
   } else {
     session.bout.setup.level() else Level.hatchling
   }
 
+  var side: Side = session.current_bout.side
   var pool: Pool = session.bout.setup.pool() else Pool.narrows
   var kind: Kind = session.current_bout.game.kind
 
@@ -21,11 +24,12 @@ pub view NewBout(on.close) {
     session.start(
       if @level is some(level) { :computer(@pool, level) } else { :friend(@pool) },
       kind: @kind,
+      side: @side,
     )
     on.close()
   }
 
-  <dialog.Dialog aria-label="Start a new bout" on.close={on.close()}>
+  <dialog.Dialog class="new-bout" aria-label="Start a new bout" on.close={on.close()}>
     <form on.submit={begin()}>
       <h2>"A new bout"</h2>
       <fieldset class="rivals">
@@ -46,6 +50,17 @@ pub view NewBout(on.close) {
           <span><b>"A friend"</b><small>"Takes turns on this screen"</small></span>
         </label>
       </fieldset>
+      if @level is not none {
+        <fieldset class="sides">
+          <legend>"You play"</legend>
+          for choice in Side.all {
+            <label>
+              <input type="radio" name="side" checked={@side == choice} on.change={@side = choice}/>
+              <span><b>{words.side_choice(choice)}</b></span>
+            </label>
+          }
+        </fieldset>
+      }
       <fieldset class="pools">
         <legend>"In"</legend>
         for choice in Pool.all {

@@ -38,10 +38,10 @@ pub view LessonResult(lesson: Lesson) {
 pub view Result(on.new_bout) {
   winner = session.game.winner() else return
 
-  <Card side={winner} title={words.verdict(session.bout.setup, winner)}>
+  <Card side={winner} title={words.verdict(session.bout, winner)}>
     <p>{words.summary(session.bout, winner)}</p>
     <div class="row">
-      <button class="primary" on.click={session.start(session.bout.setup, kind: session.game.kind)}>
+      <button class="primary" on.click={session.start(session.bout.setup, kind: session.game.kind, side: session.bout.side)}>
         "Rematch"
       </button>
       <button on.click={on.new_bout()}>"Change rival or pool"</button>

@@ -57,6 +57,10 @@ pub view Rules(on.close) {
       <b>"To the bell."</b>
       " The pool loses a ring after round 2 and another after round 4, and the middle seven cells never dry. The bell rings once Indigo’s turn in round 12 has ended and the tide has acted on it. The greater total size wins. If that’s level, the side with more crabs left wins, and then Coral, since Indigo had the last move. A side that’s left empty-clawed still loses at once."
     </p>
+    <h3>"Either side"</h3>
+    <p>
+      "Against the computer, you may take either side in New bout. Coral moves first, and Indigo second."
+    </p>
     <h3>"Marks and keys"</h3>
     <p>
       "A red, dashed mark is a move that’s dangerous if your turn ends after it: the sun would take that crab’s last anemone, or a rival could rob that crab, or a rival could rob a teammate who is safe now. On a touch screen, the first tap on one says why, and a second makes the move. Tab and Enter reach every mark."
