@@ -1083,6 +1083,17 @@ test "indigo loses to the Champion by standing still, and the computer opens the
   expect tab.texts(css(".score span")) == ["Champion", "You"]
 }
 
+test "the computer opens after its whole pause, even if it was about to move in the old bout" {
+  tab = open_tab("/")
+  if each(true, false) { tab.click("End turn") } else { start_bout(tab, [as_indigo]) }
+  wait(600ms)
+  start_bout(tab, [as_indigo])
+  wait(800ms)
+  expect play_count(tab) == 0
+  wait(200ms)
+  expect play_count(tab) == 1
+}
+
 test "after a bout as indigo, coral can be chosen again" {
   tab = open_as_indigo()
   start_bout(tab, [as_coral])

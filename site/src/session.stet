@@ -19,6 +19,9 @@ pub var bout = @last_bout.value.replayed()
 // The bout to come back to after the lessons.
 var set_aside = Saved {}
 
+// The computer's pause starts afresh with each bout that's shown.
+var bouts_shown = 0
+
 // A choice outlasts its turn, so that the same crab is ready when the next one comes.
 var chosen: CrabId = 0
 var pointed_at: Move? = none
@@ -66,6 +69,7 @@ fn save() {
 
 task play_for_computer {
   run while @bout.awaited_level() is not none
+  restart on @bouts_shown
 
   loop {
     await sleep(pause)
@@ -87,6 +91,7 @@ fn show(take next: Bout) {
   // On a phone, the buttons that lead here are a long way below the pool.
   Window.scroll_to("stage")
   @bout = next
+  @bouts_shown += 1
   @chosen = 0
   @pinned_raid = none
   clear_marks()
