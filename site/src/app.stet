@@ -1,5 +1,7 @@
 import icons { Icon }
+import ./bout { Bout }
 import ./keys
+import ./saved { Saved }
 import ./session
 import ./views/arena { Arena }
 import ./views/briefing { Briefing }
@@ -9,6 +11,9 @@ import ./views/orders { Caption, Orders, Status }
 import ./views/plans { Plans }
 import ./views/result { LessonResult, Result }
 import ./views/rules { Rules }
+
+// Apart from replaying a save, the page only makes plays in the two ways that check whose turn it is.
+claim never uses Bout.play except [Bout.play_for_person, Bout.play_for_computer, Saved.replayed]
 
 type Sheet = new_bout | rules
 

@@ -1,6 +1,6 @@
 // A game, with who is playing it and all that has happened so far.
 import json { Json }
-import ./board { Board, CrabId, Side }
+import ./board { Board, CrabId, Side, side_of }
 import ./game { Game, Play, is_sequel }
 import ./kind { Kind }
 import ./lessons { Lesson }
@@ -69,6 +69,8 @@ pub type Bout {
   claim @side == :coral or @setup is :computer(_, _)
 
 pub fn Bout.new(setup: Setup, kind: Kind = :finish, side: Side = :coral) -> Bout {
+  claim if setup is :computer(_, _) { result.side == side }
+
   Bout {
     setup,
     side: if setup is :computer(_, _) { side } else { :coral },
@@ -81,6 +83,10 @@ pub fn Bout.awaits_person(self) -> Bool { @setup.awaits_person(@side, @game) }
 
 // The computer's opening isn't a person's to take back.
 pub fn Bout.can_undo(self) -> Bool {
+  claim result == any entry in @history {
+    not entry.before.is_over() and (@setup is :friend(_) or entry.before.turn == @side)
+  }
+
   @history.any(entry => @setup.awaits_person(@side, entry.before))
 }
 
@@ -106,6 +112,8 @@ pub fn Bout.play(edit self, play: Play, feared: Fear? = none) -> Bool {
     @history == old @history + [Entry { before: old @game, play, after: @game, feared }]
   }
 
+  claim @setup == old @setup and @side == old @side
+
   after = @game.after(play) else return false
   @history.push(Entry { before: @game, play, after, feared })
   @game = after
@@ -113,9 +121,33 @@ pub fn Bout.play(edit self, play: Play, feared: Fear? = none) -> Bool {
   true
 }
 
+// Returns false, and changes nothing, if the play isn't allowed or isn't a person's to make.
+pub fn Bout.play_for_person(edit self, play: Play) -> Bool {
+  claim result == ((old @game).allows(play) and (@setup is :friend(_) or old @game.turn == @side))
+  claim if result { is_one_play_on(old self, self, play) } else { identical(self, old self) }
+
+  // Nobody moves the computer's crabs for it.
+  claim if result and @setup is :computer(_, _) and play is :move(move) {
+    side_of(move.crab) == @side
+  }
+
+  @awaits_person() and @play(play)
+}
+
 // Makes one play, if it's the computer's turn. It chooses a whole turn at once and keeps to that,
 // since a split may only be safe because of the move that follows it.
 pub fn Bout.play_for_computer(edit self, seed: u32) {
+  claim if old (@setup is :computer(_, _) and @game.turn != @side and not @game.is_over()) {
+    @history.last() is some(entry) and is_one_play_on(old self, self, entry.play)
+  } else {
+    identical(self, old self)
+  }
+
+  // It never moves a person's crab, whatever a save says that it intended.
+  claim every at in old @history.size..@history.size {
+    if @history[at].play is :move(move) { side_of(move.crab) != @side }
+  }
+
   level = @awaited_level() else return
   if @intended is some(second) and @play(second) { return }
 
@@ -125,6 +157,13 @@ pub fn Bout.play_for_computer(edit self, seed: u32) {
   }
 
   @intended = decision.plays.get(1)
+}
+
+spec fn is_one_play_on(before: Bout, after: Bout, play: Play) -> Bool {
+  is_sequel(before.game, play, after.game)
+    and after.history.size == before.history.size + 1
+    and after.setup == before.setup
+    and after.side == before.side
 }
 
 // The play to suggest next. If a turn began as advised, this is the rest of that same turn.
@@ -150,6 +189,7 @@ pub fn Bout.undo(edit self) {
   }
 
   claim @history == (old @history)[..@history.size]
+  claim @setup == old @setup and @side == old @side
 
   // It stops at the last play that a person made, and no sooner.
   claim if old @can_undo() { @awaits_person() }

@@ -51,6 +51,23 @@ test "as indigo, undo stops at the computer's opening, and leaves it alone" {
   expect bout == opened
 }
 
+test "through a whole bout on either side, each player can move only in its own turn" {
+  side = each(Side.all)
+  var bout = Bout(:computer(each(Pool.all), :hatchling), kind: each(Kind.all), side: side)
+  while not bout.game.is_over() {
+    (before, next) = (copy bout, opponent.decide(bout.game, :hatchling, 1).plays[0])
+    if bout.game.turn == side {
+      bout.play_for_computer(1)
+      expect bout == before and bout.play_for_person(next) and bout.can_undo()
+    } else {
+      expect not bout.play_for_person(next) and not bout.play_for_person(:rest) and bout == before
+      bout.play_for_computer(1)
+    }
+
+    expect bout.history.size == before.history.size + 1
+  }
+}
+
 test "the history has the raid that talked the computer out of a split" {
   // Indigo's 5 holds off the 5 next to it, but half of it wouldn't.
   standoff = Game(board_with([crab_at(-2, 3, right: 5)], [crab_at(-1, 3, left: 5)]), turn: :indigo)

@@ -168,7 +168,7 @@ pub fn undo() {
 }
 
 fn play(next: Play) {
-  if not @bout.play(next) { return }
+  if not @bout.play_for_person(next) { return }
   save()
   clear_marks()
 }
