@@ -2,7 +2,8 @@
 
 A tactics game for one or two players. Each side has three boxer crabs, which steal and split
 anemones in a tide pool that's draining away. The side that's left empty-clawed loses. A bout is
-fought to the finish, or to a bell after round 12, when the side that holds more wins.
+fought to the finish, or to a bell after round 12, when the side that holds more wins. Against
+the computer, you may take either side.
 
     stet run --watch    # serves the page, and prints its address
     stet prove          # proves the claims
@@ -149,7 +150,12 @@ without a panic, is mostly only tested.
   has rung, and the count decides as above. The winner never holds less than the loser. No play
   empties both sides. No bout outlasts round 17, and none to the bell outlasts round 12, however it's
   played, undone or loaded.
-- **Undo.** Each play is recorded, and undo goes back to just before the last that a person made.
+- **Sides.** Against the computer, your play is accepted exactly when it's legal and it's your side's
+  turn, and the computer plays only in the other side's. So neither makes a move with the other's
+  crab. No play or undo changes your side, and a lesson is always yours as coral. Apart from
+  replaying a save, the page has no other way to make a play.
+- **Undo.** Each play is recorded, and undo goes back to just before the last that a person made. If
+  no person has played, it changes nothing.
 - **Plans.** Each can be played, through the tide, if the rival stands still, and takes the anemone
   that it names. No shorter run of scuttles, pivots and drops would rob that rival, and no rival that
   such a run reaches within the limit is left out. Runs that split, end a turn early or rob someone
@@ -184,7 +190,10 @@ computer's choice, before those are drawn or played.
 - That every level takes a win when it has one, and never loses in its own turn if it can help it.
   That's compared with a search, in endgames of every round of both kinds, and in crowded last turns.
 - That the computer plays bouts to the finish as it did before there was a bell.
-- That a bout starts as the kind that was chosen, and keeps it over a rematch and a reload.
+- That a bout starts with the kind and the side that were chosen, and keeps them over a rematch, a
+  reload and the lessons, and that older saves open as coral.
+- That the computer opens after its pause when you're indigo, and that the marks, the advice, the
+  score and the card are then for indigo.
 - That following the hints plays one turn of the Champion's.
 - That a reload gives back the whole bout, that only a change to a bout replaces the save, and that
   the New bout dialog warns of an unfinished one.
