@@ -12,7 +12,7 @@ import ./views/plans { Plans }
 import ./views/result { LessonResult, Result }
 import ./views/rules { Rules }
 
-// Apart from replaying a save, the page only makes plays in the two ways that check whose turn it is.
+// Apart from replaying a save, the page makes no play without checking whose turn it is.
 claim never uses Bout.play except [Bout.play_for_person, Bout.play_for_computer, Saved.replayed]
 
 type Sheet = new_bout | rules
