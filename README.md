@@ -124,8 +124,9 @@ went to the count. Between equals, coral wins about 64% of them, against 57% to 
 
 ## What's proved
 
-These hold in both kinds of bout, for every call of the rules that returns. That they do return,
-without a panic, is mostly only tested.
+These hold in both kinds of bout. They're about what the game works out, and not how the page shows
+it: drawing the moves, plans and warnings, and turning a press into the right move, are only tested.
+That the game never stops with an error is mostly only tested too.
 
 - **One to a claw.** The type has no room for a second anemone, and a prize only goes into an empty
   claw.
@@ -134,16 +135,17 @@ without a panic, is mostly only tested.
 - **Theft.** Given a free claw and a neighbor with something to lose, a theft succeeds exactly when
   the thief's facing claw holds more than the victim's. No other claw or crab matters. It empties the
   claw that was beaten, or from an unguarded side, the one that holds more.
-- **Moves** are accepted, and offered, exactly when they're legal. A scuttle only takes its crab one
-  or two cells to the side that it names, and never onto or through a crab or a rock, or off the
-  shore. A pivot only turns it. None but a theft touches another crab, and none but a drop changes
-  the total size, which loses just the anemone that's named. A move that's refused changes nothing.
+- **Moves** are accepted exactly when they're legal, and the page is given every legal move to offer,
+  and no other. A scuttle only takes its crab one or two cells to the side that it names, and never
+  onto or through a crab or a rock, or off the shore. A pivot only turns it. Only a theft touches
+  another crab. Only a drop changes what the two sides hold between them, and it loses just the
+  anemone that's named. A move that's refused changes nothing.
 - **Turns.** A turn ends with its second move, or when its side gives up the rest, and a round ends
   with indigo's turn. No crab moves out of turn or after the end.
 - **The tide** acts only as a turn ends, on each crab of that side and no other. It starts with the
   whole shore under water, and loses its rings when the bout's kind says. An anemone shrinks by 1 on
-  dry sand, and in the water it grows by 1 in even rounds, up to its full size. A winning theft comes
-  first.
+  dry sand, and in the water it grows by 1 in even rounds, up to its full size. A theft that wins
+  ends the bout before the tide acts.
 - **The bell** rings exactly when indigo's turn in round 12 of a bout to the bell has ended, and the
   tide has left both sides with something. No play changes a bout's kind.
 - **Winning.** A bout is over exactly when a side holds nothing, and that side loses, or when the bell
@@ -152,28 +154,29 @@ without a panic, is mostly only tested.
   played, undone or loaded.
 - **Sides.** Against the computer, your play is accepted exactly when it's legal and it's your side's
   turn, and the computer plays only in the other side's. So neither makes a move with the other's
-  crab. No play or undo changes your side, and a lesson is always yours as coral. Apart from
-  replaying a save, the page has no other way to make a play.
+  crab. No play or undo changes your side, and a lesson is always yours as coral. It isn't proved
+  that the page has no other way to change the position.
 - **Undo.** Each play is recorded, and undo goes back to just before the last that a person made. If
   no person has played, it changes nothing.
 - **Plans.** Each can be played, through the tide, if the rival stands still, and takes the anemone
-  that it names. No shorter run of scuttles, pivots and drops would rob that rival, and no rival that
-  such a run reaches within the limit is left out. Runs that split, end a turn early or rob someone
-  else first aren't planned, though one of those can be quicker. No plan needs a move after the bell.
+  that it names. No shorter run of that crab's scuttles, pivots and drops would rob that rival, and
+  every rival that such a run could rob in five moves has a plan. Runs that split, end a turn early or
+  rob someone else first aren't planned, though one of those can be quicker. No plan needs a move
+  after the bell.
 - **Warnings.** A crab is warned of a theft exactly when some turn of the rival's could rob it if its
-  side did no more. That allows for the tide, and for two rivals working together. It's warned of the
-  sun exactly when it's on dry sand in its side's turn, with nothing bigger than a 1. In the last
-  turn before the bell no theft is warned of, and none makes a move red.
-- **Red marks.** A move is red exactly when it has one of the three dangers, and the first that
-  applies is the one given. A theft that's given can be played, and no one thief could reach a bigger
-  prize of that kind in its turn. A prize that only another theft would uncover isn't counted. A crab
-  that's safe if the turn ends now is still safe after any move that isn't red.
+  side did no more. That allows for the tide, and for two rivals working together. The thief and the
+  prize that "In danger" names are only tested. It gives each thief's quickest theft, so the crab may
+  stand to lose more. A crab is warned of the sun exactly when it's on dry sand in its side's turn,
+  with nothing bigger than a 1. In the last turn before the bell no theft is warned of, and none makes
+  a move red.
+- **Red marks.** A move is red exactly when it has one of the three dangers under "Playing", and its
+  preview gives the first that applies. If that's a theft, it can be played, and it has the biggest
+  prize that one thief could take through that danger. A prize that only another theft would uncover
+  isn't counted. A crab that's safe if the turn ends now is still safe if it ends after a move that
+  isn't red.
 - **The computer** chooses a whole, legal turn. If a crab splits in it and could then be robbed, it
   could also have been robbed after that turn without the split. This says nothing of the other
-  crabs, or of whether it ever splits.
-
-The page's state and views aren't proved. So the proofs stop at the plans, the dangers and the
-computer's choice, before those are drawn or played.
+  crabs. That it ever splits, and that it goes on to play the turn that it chose, are only tested.
 
 ## What's only tested
 
