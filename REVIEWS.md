@@ -72,3 +72,58 @@ All of it was on the built page, in Chromium.
 - **The claims,** with two slips planted in a copy: a page that never offers one pivot, and an End
   turn that can end the computer's turn without going through `Bout.play`. Every claim still held, so
   README.md now says where those two proofs stop.
+
+## 2027-01-08, of 509b709
+
+A second look at the same code, where the review above didn't go. No new bug was found. The "Steal!"
+label still hides a pivot arrow.
+
+### For the owner to decide
+
+Each of these was seen, and each may be what you want. Undo takes back the stray moves in 1 and 2.
+
+1. **Should a plan's button stay put as the plan is followed?** On a first visit, at 1280x800 or
+   390x844, press the middle of "4 moves" beside Baron's 3. Pip pivots, "New here?" goes, and the list
+   moves up. Press the same spot a second later: it's now the button for Squall's 4, so Pip scuttles 2
+   northeast, where Baron's plan says 1, and the turn ends. Rows shift later in a bout too. Of 1,461
+   presses at 1280x800 that began a turn and didn't steal, 169 left the pointer on another plan's
+   button.
+2. **Should a press on a crab's anemone or name ever pivot?** Between friends in the Narrows, end
+   coral's turn, scuttle Baron 1 east and select Jab. Click or tap the number on Baron's eastern 3, to
+   select him. It's beside Jab's arrow, and not under it, but Jab pivots to face southwest and the
+   turn ends. On a first visit, a press on the name "Pip" pivots him to face south. A press on the
+   middle of a teammate does select it.
+3. **Should lesson 5, "One becomes two", need a split?** Its briefing never says "split", and its
+   hints are "Steal Baron’s 2 with a bigger 4" and "Pivot to face southwest", which get "That’s it!"
+   Eight of its eleven passing turns have no split. No other lesson teaches one, so someone who
+   follows the hints is told "That’s every trick in the pool" without having split.
+4. **Should a lesson's briefing come into view on a phone held sideways?** At 844x390, scroll the
+   panel down and tap Lessons. The pool changes, but the panel stays at its foot, with the lesson's
+   title, its instructions and "Back to the bout" out of sight above. Starting a new bout leaves the
+   score and the status out of sight in the same way.
+5. **Should New bout show the chosen pool in high contrast?** With forced colors on, the four pools
+   look alike, whichever is chosen. The rival, the side and the kind still show.
+
+Question 5 of the review above holds at the west tip too, from 360 to 412 wide.
+
+### What was tried
+
+This was on the built page, in Chromium, apart from the last item.
+
+- **The lessons:** every turn that can be played in all seven, about 850. Each gave a card. After any
+  first move that could still pass, the hint passed.
+- **The picture,** against the crabs' spoken labels, in about 5,000 positions from random bouts with
+  undos and visits to the lessons. Every crab's cell, facing, sizes and guards agreed.
+- **Presses:** the middle of 26,000 marks, about 900 taps with a narrow or a broad finger on a phone
+  and a tablet, and 700 double clicks on marks. The only misses were the hidden arrow and the arrows
+  at the shore's tips. Taps a third of a second apart on different marks or crabs can be ignored.
+- **Losing a bout by accident:** Enter held on New bout, a double press on it at twelve screen sizes,
+  leaving the page and coming back in either side's turn, the dialog left open as the computer moves,
+  and storage that's blocked, cleared in play or unreadable. None lost the bout that was on the page.
+- **Keys:** the tab order, shortcuts once the focused button has been disabled, and Caps Lock, Shift,
+  Ctrl, Alt and Meta.
+- **The computer and the hints,** in 2,400 bouts through a native caller, over every level, side, pool
+  and kind, against a mix of hints, plans and random moves. Nothing panicked, nor did the wording of
+  any red move, warning or plan that was asked for. None of the computer's 5,981 splits, and no hinted
+  split, gave a crab to the sun. In all 100 positions where a turn's second move could win, the hint
+  won.
