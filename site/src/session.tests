@@ -3,16 +3,11 @@ import random
 import test_tabs { BrowserTab, css, open_tab, wait }
 import ./board { crab_ids }
 import ./game { Game }
-import ./helpers { approach_on_jab, finds_theft, is_risky }
+import ./helpers { approach_on_jab, finds_theft, is_risky, load }
 import ./opponent
 import ./words
 
 with test_tabs
-
-fn load(tab: BrowserTab, kept: Bout) {
-  tab.store(:local, "bout", json.encode(Saved.of(kept)))
-  tab.reload()
-}
 
 // The mark or the button that makes a move, if it also matches `filter`.
 fn control(position: Game, move: Move, filter: Str = "") -> Text {
