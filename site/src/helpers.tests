@@ -174,6 +174,27 @@ pub fn standoff() -> Bout {
   Saved { setup: :friend(:narrows), plays }.replayed()
 }
 
+// Bouts between friends, stopped after each move of random play in which the crabs crowd together.
+pub fn brawls(count: Int) -> List<Bout> {
+  var dice = random.new(1), found = List<Bout>()
+  for at in 0..count {
+    var bout = Bout(:friend(Pool.all[at % Pool.all.size]))
+    while not bout.game.is_over() {
+      found.push(bout)
+      moves = bout.game.moves()
+      tries = List.filled_by(3, _ => moves[dice.below(moves.size)])
+      move = tries.min_by(tried => spread(bout.game.board, tried))
+      expect bout.play(:move(move else panic("there are three tries")))
+    }
+  }
+
+  found
+}
+
+fn spread(board: Board, move: Move) -> Int {
+  (board.after(move) else panic("refused")).crabs.sum(member => member.cell.ring())
+}
+
 // A laptop is worked with a mouse, and a phone with a finger.
 pub table Device | width: Int | height: Int {
   laptop         | 1280       | 800
