@@ -19,6 +19,9 @@ Press one of your crabs, and then a circle to scuttle, an arrow to pivot or a ri
 Beside the pool are the crab's quickest flanks of up to five moves: point at one to see its route,
 or press its button to take the next step.
 
+Every arrow shows whole, and a press on any part of a mark makes that mark's move. "Steal!" lies on
+the victim's back, clear of its sizes and of the arrows.
+
 A plan is worked out as it would be played. The thief makes every move of its side, starting with
 those left in this turn, the rival ends its turns without moving, and the tide acts on both. Its
 sizes are those of each moment. It's the quickest way, and then the richest, with only scuttles,
@@ -200,6 +203,8 @@ That the game never stops with an error is mostly only tested too.
 - That following the hints plays one turn of the Champion's.
 - That a reload gives back the whole bout, that only a change to a bout replaces the save, and that
   the New bout dialog warns of an unfinished one.
+- That each mark can be pressed to its corners, and that "Steal!" covers no size, with a victim on
+  each side of the thief and facing each way.
 - That the keyboard previews each move as the pointer does, and that a held key makes one play.
 - That a red move takes two taps of a finger, and what cancels the first. The tests' taps never come
   as a double click, so a second tap that's that quick isn't tested.

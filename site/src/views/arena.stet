@@ -8,7 +8,7 @@ import ./effects { Effects, origin_of_gain }
 import ./geometry { center, hexagon }
 import ./route { Alarm, Route }
 import ./shore { Shore }
-import ./targets { Targets }
+import ./targets { Reaches, Targets }
 
 pub view Arena() {
   board = session.game.board
@@ -19,6 +19,7 @@ pub view Arena() {
     for id in crab_ids {
       if not board.crabs[id].is_out() { <Spot id={id}/> }
     }
+    <Reaches/>
     <Figures board={board}/>
     <Targets/>
     if session.bout.history.last() is some(entry) {

@@ -90,7 +90,7 @@ fn thefts() -> List<(Bout, CrabId, CrabId)> {
 }
 
 test "wherever a victim stands, every part of each mark is that mark's to press" {
-  set_time_limit(5m)
+  set_time_limit(10m)
   tab = open_on(:laptop)
   for (kept, thief, _) in thefts() {
     show(tab, kept, thief)

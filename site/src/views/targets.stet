@@ -1,43 +1,59 @@
 // The marks around the selected crab, each of which makes a move.
-import ../board { Move }
+import ../board { Board, Move }
 import ../danger { danger_after }
 import ../session
 import ../words
-import ./geometry { center }
+import ./geometry { center, polar }
+
+// A mark can be pressed from a little way off. These unseen areas all lie below the marks, so that
+// none takes a press from one that's drawn.
+pub view Reaches() {
+  board = session.game.board
+
+  // Thefts are listed first. They go on top, so that a press in a victim's ring never pivots.
+  for move in session.moves.reversed() key "{move.crab} {words.order(board, move)}" {
+    <Pressable
+      move={move}
+      class.glowing={session.hint == :move(move)}
+      transform={placement(board, move)}
+    >
+      match move.step {
+        :scuttle(_, _) => <circle class="reach" r="34"/>
+        :pivot(_) => <ellipse class="reach" cy="-72" rx="20" ry="28"/>
+        :steal(_) => <circle class="reach" r="50.5"/>
+        :split | :drop(_) => {}
+      }
+    </Pressable>
+  }
+}
 
 pub view Targets() {
   board = session.game.board
 
-  // Thefts are listed first. They go on top, so that a press on a victim never pivots the thief.
-  for move in session.moves.reversed() key "{move.crab} {words.order(board, move)}" {
-    next = board.after(move) else panic("a move on offer was refused")
-    mover = next.crabs[move.crab]
+  // A victim's ring crosses two arrows, so it goes under them.
+  in_layers = session.moves.reversed().sorted_by(move => move.step is not :steal(_))
+
+  for move in in_layers key "{move.crab} {words.order(board, move)}" {
     match move.step {
-      :scuttle(leading, _) => {
-        <Target
-          move={move}
-          transform="translate({center(mover.cell).text()}) rotate({30 + 60 * mover.sideways(leading)})"
-        >
-          <circle class="reach" r="34"/>
+      :scuttle(_, _) => {
+        <Target move={move}>
           <circle class="mark" r="19"/>
           <path class="chevrons" d="M-7 0 0-7 7 0M-7 8 0 1 7 8"/>
         </Target>
       }
-      :pivot(facing) => {
-        <Target
-          move={move}
-          transform="translate({center(mover.cell).text()}) rotate({60 * facing})"
-        >
-          <ellipse class="reach" cy="-72" rx="20" ry="28"/>
-          <path class="mark" d="M0-86 11-71H4.5V-58H-4.5V-71H-11Z"/>
-        </Target>
+      :pivot(_) => {
+        <Target move={move}><path class="mark" d="M0-86 11-71H4.5V-58H-4.5V-71H-11Z"/></Target>
       }
       :steal(victim) => {
-        <Target move={move} transform="translate({center(board.crabs[victim].cell).text()})">
-          <circle class="reach" r="46"/>
+        <Target move={move}>
           <circle class="lasso" r="48"/>
-          <rect class="mark prize" x="-30" y="35" width="60" height="22" rx="11"/>
-          <text y="51">"Steal!"</text>
+
+          // The label is on the victim's back, since its sizes are in front, and arrows may be on
+          // any side.
+          <g transform="translate({polar(60.0 * F64(board.crabs[victim].facing), -8.0).text()})">
+            <rect class="mark prize" x="-27" y="-10" width="54" height="20" rx="10"/>
+            <text y="5.3">"Steal!"</text>
+          </g>
         </Target>
       }
       :split | :drop(_) => {}
@@ -45,25 +61,50 @@ pub view Targets() {
   }
 }
 
-view Target(move: Move, children: view(), ...g) {
+// The transform that puts a move's mark and its reach in their place.
+fn placement(board: Board, move: Move) -> Text {
+  mover = (board.after(move) else panic("a move on offer was refused")).crabs[move.crab]
+  (cell, angle) = match move.step {
+    :scuttle(leading, _) => (mover.cell, 30 + 60 * mover.sideways(leading))
+    :steal(victim) => (board.crabs[victim].cell, 0)
+    else => (mover.cell, 60 * mover.facing)
+  }
+
+  "translate({center(cell).text()}) rotate({angle})"
+}
+
+view Target(move: Move, children: view()) {
   live danger = danger_after(session.game, move)
 
-  <g
+  <Pressable
+    move={move}
     class="target"
     class.hinted={session.hint == :move(move)}
+    class.previewed={session.previewed == move}
     class.risky={@danger is not none}
+    transform={placement(session.game.board, move)}
     aria-description={@danger.map(found => words.caution(session.game.board, move, found))}
     role="button"
     tabindex="0"
     aria-label={words.order(session.game.board, move)}
-    on.click={session.press(move, @danger is not none, event)}
-    on.pointerup={if session.tapped == move { event.stop_propagation() }}
     on.keydown.enter={if not event.repeat { session.take_step(move.step) }}
     on.keydown.space.prevent={if not event.repeat { session.take_step(move.step) }}
-    on.pointerenter={session.preview(move)}
-    on.pointerleave={session.preview(none)}
     on.focus={session.preview(move)}
     on.blur={session.preview(none)}
+  >
+    children()
+  </Pressable>
+}
+
+// Shapes that preview a move under the pointer, and make it when they're pressed.
+view Pressable(move: Move, children: view(), ...g) {
+  <g
+    class="pressable"
+    role="presentation"
+    on.click={session.press(move, danger_after(session.game, move) is not none, event)}
+    on.pointerup={if session.tapped == move { event.stop_propagation() }}
+    on.pointerenter={session.preview(move)}
+    on.pointerleave={session.preview(none)}
     ...
   >
     children()
