@@ -1,8 +1,10 @@
 import test_tabs { BrowserTab, css, wait }
 import ../board { Move }
 import ../bout { Bout }
+import ../game { Play }
 import ../helpers { Device, brawls, commentary, load, middle_of, open_on, press_at, standoff }
 import ../hex { Cell }
+import ../saved { Saved }
 import ./geometry { Point, polar }
 
 with test_tabs
@@ -124,4 +126,25 @@ test "wherever a victim stands, its label steals, and covers no size" {
     if tab.has_text(css(".caption"), "Tap again") { press_at(tab, device, middle_of(label)) }
     expect commentary(tab)[0].starts_with("{words.name(thief)} steals {words.name(victim)}’s")
   }
+}
+
+test "a press on the number of a teammate's anemone selects it, though an arrow is near" {
+  device = each(Device.all)
+  tab = open_on(device)
+  plays: List<Play> = [:rest, :move(Move(4, :scuttle(:left, 1)))]
+  show(tab, Saved { setup: :friend(:narrows), plays }.replayed(), 3)
+  press_on(tab, device, css("#crab-4 .claw-left text"))
+  expect tab.attribute(css("#spot-4"), "aria-pressed") == "true"
+  expect tab.is_visible("Indigo has 1 move left")
+
+  press_on(tab, device, css("#spot-3"))
+  press_on(tab, device, arrow("southwest"))
+  expect commentary(tab)[0] == "Jab pivots to face southwest."
+}
+
+test "a press on the selected crab's name makes no move" {
+  device = each(Device.all)
+  tab = open_on(device)
+  press_on(tab, device, css("#crab-0 .name"))
+  expect commentary(tab).is_empty()
 }
