@@ -1,6 +1,7 @@
-import test_tabs { BrowserTab, css, wait }
+import test_tabs { BoundingBox, BrowserTab, css, wait }
 import ../board { Move }
 import ../bout { Bout }
+import ../crab { facings }
 import ../game { Play }
 import ../helpers { Device, brawls, commentary, load, middle_of, open_on, press_at, standoff }
 import ../hex { Cell }
@@ -147,4 +148,82 @@ test "a press on the selected crab's name makes no move" {
   tab = open_on(device)
   press_on(tab, device, css("#crab-0 .name"))
   expect commentary(tab).is_empty()
+}
+
+// A crab to move and its neighbor, in each direction and facing each way.
+fn neighbors(are_teammates: Bool) -> List<(Bout, CrabId, CrabId)> {
+  var seen = Set<(Int, Int)>(), found = List<(Bout, CrabId, CrabId)>()
+  for kept in brawls(150) {
+    (crabs, side) = (kept.game.board.crabs, kept.game.turn)
+    for id in side.crab_ids() {
+      for other in (if are_teammates { side } else { side.rival() }).crab_ids() {
+        direction = crabs[id].cell.direction_to(crabs[other].cell) else continue
+        if crabs[id].is_out() or not crabs[other].claws.are_full() { continue }
+        if seen.add((direction, crabs[other].facing)) { found.push((kept, id, other)) }
+      }
+    }
+  }
+
+  expect found.size == 36
+  found
+}
+
+// Points of the window on a crab: round the heart of each anemone, and along its name.
+fn points_on(tab: BrowserTab, id: CrabId) -> List<Point> {
+  hearts = tab.bounding_boxes(css("#crab-{id} .pompom circle"))
+  name = tab.bounding_box(css("#crab-{id} .name"))
+  hearts.flat_map(heart => [(0.1, 0.3), (0.9, 0.3), (0.5, 0.95)].map(at => within(heart, at)))
+    + [(0.15, 0.5), (0.85, 0.5)].map(at => within(name, at))
+}
+
+fn within(box: BoundingBox, at: (F64, F64)) -> Point {
+  Point { x: box.x + at.0 * box.width, y: box.y + at.1 * box.height }
+}
+
+// Whether a point of the window is on or right beside an arrow of the crab in this cell.
+fn is_by_arrow(cell: BoundingBox, point: Point) -> Bool {
+  (middle, scale) = (middle_of(cell), cell.height / 106.0)
+  (x, y) = ((point.x - middle.x) / scale, (point.y - middle.y) / scale)
+  facings.any(facing => {
+    ahead = polar(60.0 * F64(facing), 1.0)
+    (out, aside) = (x * ahead.x + y * ahead.y, (x * ahead.y - y * ahead.x).abs())
+    55.0 < out < 89.0 and aside < if out < 68.0 { 8.0 } else { 14.0 }
+  })
+}
+
+test "wherever a neighbor stands, a press on it selects it, robs it or does nothing" {
+  set_time_limit(10m)
+  tab = open_on(:laptop)
+  are_teammates = each(true, false)
+  for (kept, id, other) in neighbors(are_teammates) {
+    show(tab, kept, id)
+    cell = tab.bounding_box(css("#spot-{id}"))
+
+    // Names can lie over other crabs, so only a teammate's anemones are sure to select it.
+    for at, point in points_on(tab, other) {
+      if is_by_arrow(cell, point) { continue }
+      press_at(tab, :laptop, point)
+      made = commentary(tab).reversed()[kept.history.size..].join(" ")
+      expect made == "" or made.starts_with("{words.name(id)} steals")
+      if made != "" { tab.press("u") }
+      if are_teammates and at < 6 {
+        expect tab.attribute(css("#spot-{other}"), "aria-pressed") == "true"
+      }
+
+      tab.press_in(css("#spot-{id}"), "enter")
+    }
+  }
+}
+
+test "over bare water and sand, an arrow can be pressed from well to each side and past its tip" {
+  set_time_limit(2m)
+  tab = open_on(:laptop)
+  kept = Bout(:friend(:narrows))
+  show(tab, kept, 0)
+  for facing in facings[1..] {
+    for (out, aside) in [(98.0, 0.0), (64.0, -17.0), (64.0, 17.0)] {
+      expect move_at(tab, beside(kept.game.board.crabs[0].cell, 60 * facing, out, aside: aside))
+        == words.order(kept.game.board, Move(0, :pivot(facing)))
+    }
+  }
 }
