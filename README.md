@@ -20,7 +20,9 @@ Beside the pool are the crab's quickest flanks of up to five moves: point at one
 or press its button to take the next step.
 
 Every arrow shows whole, and a press on any part of a mark makes that mark's move. "Steal!" lies on
-the victim's back, clear of its sizes and of the arrows.
+the victim's back, clear of its sizes and of the arrows. A press on a crab's body, anemone or name
+never pivots, unless an arrow is drawn there. It selects the crab if that's yours to move, steals if
+it's ringed, and otherwise does nothing. Over bare ground, a mark can be pressed from a little way off.
 
 A plan is worked out as it would be played. The thief makes every move of its side, starting with
 those left in this turn, the rival ends its turns without moving, and the tide acts on both. Its
@@ -204,7 +206,8 @@ That the game never stops with an error is mostly only tested too.
 - That a reload gives back the whole bout, that only a change to a bout replaces the save, and that
   the New bout dialog warns of an unfinished one.
 - That each mark can be pressed to its corners, and that "Steal!" covers no size, with a victim on
-  each side of the thief and facing each way.
+  each side of the thief and facing each way. Presses on a neighbor's anemones and name are tried
+  in the same way.
 - That the keyboard previews each move as the pointer does, and that a held key makes one play.
 - That a red move takes two taps of a finger, and what cancels the first. The tests' taps never come
   as a double click, so a second tap that's that quick isn't tested.

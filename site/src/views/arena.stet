@@ -8,7 +8,10 @@ import ./effects { Effects, origin_of_gain }
 import ./geometry { center, hexagon }
 import ./route { Alarm, Route }
 import ./shore { Shore }
-import ./targets { Reaches, Targets }
+import ./targets { Pressable, Reaches, Targets }
+
+// The crab that's under the pointer, whose cell lights up as if the pointer were on that.
+var hovered: CrabId? = none
 
 pub view Arena() {
   board = session.game.board
@@ -33,22 +36,7 @@ view Figures(board: Board) {
     if session.traced is some(raid) {
       <Route raid={raid} goal={board.crabs[raid.victim].cell}/>
     }
-    for id in crab_ids {
-      <g id="crab-{id}" class.faded={session.previewed?.crab == id}>
-        <Boxer
-          crab={board.crabs[id]}
-          side={side_of(id)}
-          name={words.name(id)}
-          origin={
-            if session.bout.history.last() is some(entry) {
-              origin_of_gain(entry, id)
-            } else {
-              none
-            }
-          }
-        />
-      </g>
-    }
+    for id in crab_ids { <Figure id={id}/> }
     if session.previewed is some(move) and board.after(move) is some(next) {
       <g class="preview" key={words.order(board, move)}>
         <Boxer crab={next.crabs[move.crab]} side={side_of(move.crab)}/>
@@ -62,6 +50,31 @@ view Figures(board: Board) {
   </g>
 }
 
+// A crab takes the presses on it, which select it, or rob it if that's on offer.
+view Figure(id: CrabId) {
+  <g
+    id="crab-{id}"
+    class="figure"
+    class.ready={session.ready_crabs.has(id)}
+    class.faded={session.previewed?.crab == id}
+    on.click={session.select(id)}
+    on.pointerenter={@hovered = id}
+    on.pointerleave={@hovered = none}
+    role="presentation"
+  >
+    <Pressable move={session.moves.first_where(move => move.step == :steal(id))}>
+      <Boxer
+        crab={session.game.board.crabs[id]}
+        side={side_of(id)}
+        name={words.name(id)}
+        origin={
+          if session.bout.history.last() is some(entry) { origin_of_gain(entry, id) } else { none }
+        }
+      />
+    </Pressable>
+  </g>
+}
+
 // The cell under a crab, which is pressed to select it.
 view Spot(id: CrabId) {
   is_ready = session.ready_crabs.has(id)
@@ -69,6 +82,7 @@ view Spot(id: CrabId) {
   <path
     id="spot-{id}"
     class="spot"
+    class.hovered={@hovered == id}
     d={hexagon(53.0)}
     transform="translate({center(session.game.board.crabs[id].cell).text()})"
     role="button"

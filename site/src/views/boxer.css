@@ -3,6 +3,10 @@
 
 path { stroke-linecap: round; stroke-linejoin: round }
 .shadow { fill: #12343b24 }
+
+/* No arrow reaches this far in, so the button for the crab's cell is left to take these presses. */
+.shadow, .shell { pointer-events: none }
+
 .guard { fill: none; stroke: var(--side); stroke-width: 4.5 }
 .plate { fill: var(--side); stroke: var(--side-dark); stroke-width: 1.8 }
 .mosaic { fill: var(--side-light); stroke: var(--side-dark); stroke-width: 1.1 }

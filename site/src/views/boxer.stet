@@ -28,7 +28,7 @@ pub view Boxer(crab: Crab, side: Side, name: Str = "", origin: Point? = none) {
         <Limbs/>
         <g transform="scale(-1 1)"><Limbs/></g>
       </g>
-      <Shell/>
+      <g class="shell"><Shell/></g>
       for claw in Claw.all {
         if crab.claws.get(claw) is some(anemone) {
           tip = claw_tip(crab, claw)
@@ -72,6 +72,8 @@ fn grip(claw: Claw, facing: Int) -> Point {
 
 // The legs and the claw on the right.
 view Limbs() {
+  // A press between two limbs is still on the crab.
+  <path fill="transparent" d="M16 3 29-5 40 12 37 24 28 34 12 11Z"/>
   for leg in 0..3 {
     <g transform="translate(12 11) rotate({26 * leg - 12})">
       <g class="leg" style.animation-delay="{-60 * leg}ms">

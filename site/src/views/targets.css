@@ -9,7 +9,9 @@
 .glowing .reach { fill: var(--gold); opacity: 0.6; animation: glow 0.6s infinite alternate }
 text { fill: var(--ink); font-size: 15px; font-weight: 800; text-anchor: middle }
 
+/* It crosses other crabs, so the reach below them takes its presses. */
 .lasso {
+  pointer-events: none;
   fill: none;
   stroke: var(--gold);
   stroke-width: 5;

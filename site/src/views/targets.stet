@@ -5,8 +5,8 @@ import ../session
 import ../words
 import ./geometry { center, polar }
 
-// A mark can be pressed from a little way off. These unseen areas all lie below the marks, so that
-// none takes a press from one that's drawn.
+// A mark can be pressed from a little way off. These unseen areas all lie below the crabs and the
+// marks, so that none takes a press from something that's drawn.
 pub view Reaches() {
   board = session.game.board
 
@@ -96,13 +96,20 @@ view Target(move: Move, children: view()) {
   </Pressable>
 }
 
-// Shapes that preview a move under the pointer, and make it when they're pressed.
-view Pressable(move: Move, children: view(), ...g) {
+// Shapes that preview a move under the pointer, and make it when they're pressed. With no move,
+// the press is left to what's around them.
+pub view Pressable(move: Move?, children: view(), ...g) {
+  fn press(click: PointerEvent) {
+    offered = move else return
+    click.stop_propagation()
+    session.press(offered, danger_after(session.game, offered) is not none, click)
+  }
+
   <g
-    class="pressable"
+    class.pressable={move is not none}
     role="presentation"
-    on.click={session.press(move, danger_after(session.game, move) is not none, event)}
-    on.pointerup={if session.tapped == move { event.stop_propagation() }}
+    on.click={press(event)}
+    on.pointerup={if move is not none and session.tapped == move { event.stop_propagation() }}
     on.pointerenter={session.preview(move)}
     on.pointerleave={session.preview(none)}
     ...
