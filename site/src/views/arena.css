@@ -10,14 +10,14 @@ svg {
 }
 
 /* The beach spills out of the picture, and mustn't cover the controls around it. */
-svg > :global([aria-hidden]) { pointer-events: none }
+svg :global([aria-hidden]) { pointer-events: none }
 
 .spot { fill: transparent; outline: none }
 .spot[aria-disabled="false"] { fill: #ffffff38; cursor: pointer }
-.spot[aria-disabled="false"]:is(:hover, .hovered) { fill: #ffffff8c }
+.spot[aria-disabled="false"].hovered { fill: #ffffff8c }
 .spot[aria-disabled][aria-pressed="true"] { fill: #fffbe9e6 }
 .spot:focus-visible { stroke: var(--ink); stroke-width: 9 }
 .figure { pointer-events: auto }
-.ready { cursor: pointer }
+.active { cursor: pointer }
 .faded { opacity: 0.3 }
 .preview { opacity: 0.85 }

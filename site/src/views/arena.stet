@@ -6,12 +6,10 @@ import ./beach { Beach }
 import ./boxer { Boxer }
 import ./effects { Effects, origin_of_gain }
 import ./geometry { center, hexagon }
+import ./pressable { Layers, Pressable }
 import ./route { Alarm, Route }
 import ./shore { Shore }
-import ./targets { Pressable, Reaches, Targets }
-
-// The crab that's under the pointer, whose cell lights up as if the pointer were on that.
-var hovered: CrabId? = none
+import ./targets { Reaches, Targets }
 
 pub view Arena() {
   board = session.game.board
@@ -19,12 +17,14 @@ pub view Arena() {
   <svg viewBox="-385 -355 770 710" role="group" aria-label="The tide pool" tabindex="-1">
     <Beach/>
     <Shore kind={session.game.kind} round={session.game.round} rocks={board.rocks}/>
-    for id in crab_ids {
-      if not board.crabs[id].is_out() { <Spot id={id}/> }
-    }
-    <Reaches/>
-    <Figures board={board}/>
-    <Targets/>
+    <Layers>
+      for id in crab_ids {
+        if not board.crabs[id].is_out() { <Spot id={id}/> }
+      }
+      <Reaches/>
+      <Figures board={board}/>
+      <Targets/>
+    </Layers>
     if session.bout.history.last() is some(entry) {
       <g aria-hidden="true" key={session.bout.history.size}><Effects entry={entry}/></g>
     }
@@ -52,46 +52,44 @@ view Figures(board: Board) {
 
 // A crab takes the presses on it, which select it, or rob it if that's on offer.
 view Figure(id: CrabId) {
-  <g
+  theft = session.moves.first_where(move => move.step == :steal(id))
+
+  <Pressable
+    aim={if theft is some(move) { :move(move) } else { :select(id) }}
     id="crab-{id}"
     class="figure"
-    class.ready={session.ready_crabs.has(id)}
+    class.active={theft is not none or session.ready_crabs.has(id)}
     class.faded={session.previewed?.crab == id}
-    on.click={session.select(id)}
-    on.pointerenter={@hovered = id}
-    on.pointerleave={@hovered = none}
-    role="presentation"
   >
-    <Pressable move={session.moves.first_where(move => move.step == :steal(id))}>
-      <Boxer
-        crab={session.game.board.crabs[id]}
-        side={side_of(id)}
-        name={words.name(id)}
-        origin={
-          if session.bout.history.last() is some(entry) { origin_of_gain(entry, id) } else { none }
-        }
-      />
-    </Pressable>
-  </g>
+    <Boxer
+      crab={session.game.board.crabs[id]}
+      side={side_of(id)}
+      name={words.name(id)}
+      origin={
+        if session.bout.history.last() is some(entry) { origin_of_gain(entry, id) } else { none }
+      }
+    />
+  </Pressable>
 }
 
 // The cell under a crab, which is pressed to select it.
 view Spot(id: CrabId) {
   is_ready = session.ready_crabs.has(id)
 
-  <path
+  <Pressable
+    aim={:select(id)}
     id="spot-{id}"
     class="spot"
-    class.hovered={@hovered == id}
-    d={hexagon(53.0)}
+    class.hovered={pressable.hovered == id}
     transform="translate({center(session.game.board.crabs[id].cell).text()})"
     role="button"
     tabindex={if is_ready { 0 } else { -1 }}
     aria-label={words.portrait(session.game.board, id)}
     aria-disabled={not is_ready}
     aria-pressed={session.selected == id}
-    on.click={session.select(id)}
     on.keydown.enter={session.select(id)}
     on.keydown.space.prevent={session.select(id)}
-  />
+  >
+    <path d={hexagon(53.0)}/>
+  </Pressable>
 }

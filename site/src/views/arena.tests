@@ -227,3 +227,31 @@ test "over bare water and sand, an arrow can be pressed from well to each side a
     }
   }
 }
+
+// Puts the mouse's button down at one point of the picture, and lets it go at another.
+fn slip(tab: BrowserTab, from: Point, to: Point) {
+  tab.point_at(css(".arena > svg"), from.x, from.y)
+  tab.pointer_down()
+  tab.point_at(css(".arena > svg"), to.x, to.y)
+  tab.pointer_up()
+}
+
+test "a press counts if it slips between parts of one mark or crab, but not onto another" {
+  tab = open_on(:laptop)
+  (pip, duchess) = (Cell(-3, 2), Cell(-1, 2))
+  (on_arrow, by_arrow) = (beside(pip, 180, 75.0), beside(pip, 180, 75.0, aside: 15.0))
+  for elsewhere in [beside(pip, 120, 75.0), beside(pip, 180, 120.0), center(pip)] {
+    slip(tab, on_arrow, elsewhere)
+    slip(tab, elsewhere, on_arrow)
+  }
+
+  expect commentary(tab).is_empty()
+  for (from, to) in [(on_arrow, by_arrow), (by_arrow, on_arrow)] {
+    slip(tab, from, to)
+    expect commentary(tab) == ["Pip pivots to face south."]
+    tab.click("Undo")
+  }
+
+  slip(tab, center(duchess), beside(duchess, 50, 32.0))
+  expect tab.attribute(css("#spot-1"), "aria-pressed") == "true"
+}

@@ -1,6 +1,5 @@
-.pressable { cursor: pointer }
-.target { outline: none; stroke-linejoin: round; stroke-linecap: round }
-.reach { fill: transparent }
+.target { cursor: pointer; outline: none; stroke-linejoin: round; stroke-linecap: round }
+.reach { fill: transparent; cursor: pointer }
 .mark { fill: #fffbe9; stroke: var(--ink); stroke-width: 2 }
 .chevrons { fill: none; stroke: var(--ink); stroke-width: 3 }
 .prize { fill: var(--gold) }

@@ -4,6 +4,7 @@ import ../danger { danger_after }
 import ../session
 import ../words
 import ./geometry { center, polar }
+import ./pressable { Pressable }
 
 // A mark can be pressed from a little way off. These unseen areas all lie below the crabs and the
 // marks, so that none takes a press from something that's drawn.
@@ -13,7 +14,7 @@ pub view Reaches() {
   // Thefts are listed first. They go on top, so that a press in a victim's ring never pivots.
   for move in session.moves.reversed() key "{move.crab} {words.order(board, move)}" {
     <Pressable
-      move={move}
+      aim={:move(move)}
       class.glowing={session.hint == :move(move)}
       transform={placement(board, move)}
     >
@@ -77,7 +78,7 @@ view Target(move: Move, children: view()) {
   live danger = danger_after(session.game, move)
 
   <Pressable
-    move={move}
+    aim={:move(move)}
     class="target"
     class.hinted={session.hint == :move(move)}
     class.previewed={session.previewed == move}
@@ -94,26 +95,4 @@ view Target(move: Move, children: view()) {
   >
     children()
   </Pressable>
-}
-
-// Shapes that preview a move under the pointer, and make it when they're pressed. With no move,
-// the press is left to what's around them.
-pub view Pressable(move: Move?, children: view(), ...g) {
-  fn press(click: PointerEvent) {
-    offered = move else return
-    click.stop_propagation()
-    session.press(offered, danger_after(session.game, offered) is not none, click)
-  }
-
-  <g
-    class.pressable={move is not none}
-    role="presentation"
-    on.click={press(event)}
-    on.pointerup={if move is not none and session.tapped == move { event.stop_propagation() }}
-    on.pointerenter={session.preview(move)}
-    on.pointerleave={session.preview(none)}
-    ...
-  >
-    children()
-  </g>
 }
