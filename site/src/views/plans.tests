@@ -1,5 +1,6 @@
-import test_tabs { BrowserTab, css, wait }
-import ../helpers { Device, commentary, middle_of, open_on, press_at }
+import test_tabs { BoundingBox, BrowserTab, css, wait }
+import ../bout { Bout }
+import ../helpers { Device, brawls, commentary, load, middle_of, open_on, press_at }
 
 with test_tabs
 
@@ -12,4 +13,68 @@ test "on a first visit, two presses on one spot follow one plan" {
   wait(1s)
   press_at(tab, device, spot)
   expect commentary(tab) == ["Pip scuttles 1 northeast.", "Pip pivots to face northwest."]
+}
+
+// Plans whose next move would begin a turn and isn't the theft. There's one for each round, and one
+// for each way that the move changes the rows above its own and the warnings below.
+fn first_moves() -> List<(Bout, Raid)> {
+  var rounds = Set<Int>(), changes = Set<(Int, Int, Bool)>(), found = List<(Bout, Raid)>()
+  for kept in brawls(6).filter(kept => kept.game.moves_left == 2) {
+    game = kept.game
+    for id in game.turn.crab_ids() {
+      for above, plan in planner.raids(game, id, planner.longest_plan) {
+        if plan.approach.is_empty() { continue }
+        next = game.after(:move(plan.moves()[0])) else panic("refused")
+        then_above =
+          planner.raids(next, id, planner.longest_plan).count(other => other.victim < plan.victim)
+        has_fewer_warnings =
+          planner.threats(next, game.turn).size < planner.threats(game, game.turn).size
+        if changes.add((above, then_above, has_fewer_warnings)) or rounds.add(game.round) {
+          found.push((kept, plan))
+        }
+      }
+    }
+  }
+
+  expect rounds.size >= 12 and changes.has((0, 1, false)) and changes.has((1, 0, false))
+  expect changes.has((2, 2, false)) and changes.has((0, 0, true))
+  found
+}
+
+// A browser rounds its layout to a fraction of a pixel.
+fn covers(outer: BoundingBox, inner: BoundingBox) -> Bool {
+  outer.x <= inner.x + 0.1
+    and outer.y <= inner.y + 0.1
+    and outer.x + outer.width >= inner.x + inner.width - 0.1
+    and outer.y + outer.height >= inner.y + inner.height - 0.1
+}
+
+test "whatever a turn's first move changes, its plan's button covers all that it did" {
+  set_time_limit(10m)
+  cases = first_moves()
+
+  // The last window is so short that the panel scrolls.
+  for (device, height) in [(Device.laptop, 800), (:phone, 844), (:laptop, 500)] {
+    tab = open_on(device)
+    tab.resize(device.width, height)
+    for (kept, plan) in cases {
+      load(tab, kept)
+      tab.press_in(css("#spot-{plan.thief}"), "enter")
+      button = "Next move against {words.name(plan.victim)}"
+
+      // At the very foot, a page that gets shorter has to scroll.
+      tab.scroll_by("Rules", 0.0, 2000.0)
+      tab.hover(button)
+      before = tab.bounding_box(button)
+      press_at(tab, device, middle_of(before))
+      wait(1s)
+
+      // A pressed button is drawn a little smaller, for a moment of real time after a tap.
+      while tab.count(css("button:active")) > 0 { wait(10ms) }
+      expect commentary(tab).size == kept.history.size + 1
+      expect covers(tab.bounding_box(button), before)
+    }
+
+    tab.close()
+  }
 }
