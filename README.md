@@ -19,6 +19,9 @@ Press one of your crabs, and then a circle to scuttle, an arrow to pivot or a ri
 Beside the pool are the crab's quickest flanks of up to five moves: point at one to see its route,
 or press its button to take the next step.
 
+When a plan's button makes a turn's first move, and that isn't the theft, it stays where it was and
+gets no smaller until the next play. Rows that no longer fit above it go below it.
+
 Every arrow shows whole, and a press on any part of a mark makes that mark's move. "Steal!" lies on
 the victim's back, clear of its sizes and of the arrows. A press on a crab's body, anemone or name
 never pivots, unless an arrow is drawn there. It selects the crab if that's yours to move, steals if
@@ -208,6 +211,7 @@ That the game never stops with an error is mostly only tested too.
 - That each mark can be pressed to its corners, and that "Steal!" covers no size, with a victim on
   each side of the thief and facing each way. Presses on a neighbor's anemones and name are tried
   in the same way.
+- That a plan's button stays put, as rows and warnings come and go, on a laptop and on a phone.
 - That the keyboard previews each move as the pointer does, and that a held key makes one play.
 - That a red move takes two taps of a finger, and what cancels the first. The tests' taps never come
   as a double click, so a second tap that's that quick isn't tested.

@@ -6,6 +6,10 @@ h1 { margin: 0; color: #c93d1c; font: 800 1.7rem/1 var(--font-heading); letter-s
 h1 span { display: block; margin-top: 0.2em; color: var(--ink); font-size: 0.58em; font-style: italic }
 
 aside { display: flex; flex-direction: column; gap: 0.9rem; padding: 1rem; background: var(--deep) }
+
+/* The browser would scroll by itself to follow the caption or a row, and so move a plan's button. */
+main, aside { overflow-anchor: none }
+
 footer { display: flex; flex-wrap: wrap; justify-content: space-between; padding-top: 0.6rem; border-top: 1px solid #ffffff1f }
 footer button { padding-inline: 0.5rem }
 
@@ -16,10 +20,13 @@ footer button { padding-inline: 0.5rem }
 }
 
 @media (min-width: 800px) {
-  main { grid-template: 100dvh / minmax(0, 1fr) clamp(19rem, 29vw, 25rem) }
+  main { --panel: clamp(19rem, 29vw, 25rem); grid-template: 100dvh / minmax(0, 1fr) var(--panel) }
   .stage { display: flex; flex-direction: column }
   .arena { flex: 1; min-height: 0 }
-  aside { overflow-y: auto; padding: 1.2rem }
+  aside { overflow-y: auto; padding: 1.2rem 0 1.2rem 1.2rem }
+
+  /* A scroll bar fits in the margin that this leaves, so it doesn't move the plans' buttons. */
+  aside > :global(*) { width: calc(var(--panel) - 2.4rem) }
 }
 
 /* On a wide stage, the heading fits in the corners that the pool leaves free. */

@@ -6,6 +6,7 @@ import ./session
 import ./views/arena { Arena }
 import ./views/briefing { Briefing }
 import ./views/gauges { Commentary, Score, TideGauge }
+import ./views/hold { Controls }
 import ./views/new_bout { NewBout }
 import ./views/orders { Caption, Orders, Status }
 import ./views/plans { Plans }
@@ -41,13 +42,15 @@ view Page() {
         <Score bout={session.bout}/>
       }
       <Status/>
-      <Orders/>
-      if session.bout.history.is_empty() and session.bout.setup is not :lesson(_) {
-        <button class="primary" on.click={session.start(:lesson(:bigger))}>
-          <Icon name={icons.graduation_cap}/>"New here? Learn in two minutes"
-        </button>
-      }
-      <Plans/>
+      <Controls>
+        <Orders/>
+        if session.bout.history.is_empty() and session.bout.setup is not :lesson(_) {
+          <button class="primary" on.click={session.start(:lesson(:bigger))}>
+            <Icon name={icons.graduation_cap}/>"New here? Learn in two minutes"
+          </button>
+        }
+        <Plans/>
+      </Controls>
       <Commentary kind={session.game.kind} history={session.bout.history}/>
       <footer>
         <button class="ghost" on.click={@sheet = :new_bout}>

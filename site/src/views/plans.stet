@@ -3,16 +3,22 @@ import icons { Icon }
 import ../planner { Raid }
 import ../session
 import ../words
+import ./hold
 
 pub view Plans() {
   id = session.selected else return
 
-  <section class="plans" tabindex="-1">
+  <section class="plans" tabindex="-1" style.padding-top="{hold.listed?.gap else 0.0}px">
     <h2>"{words.name(id)}’s flanks " <span>"if the rival stands still"</span></h2>
     if session.plans.is_empty() { <p>"{words.name(id)} has no quick way past any guard."</p> }
     <ul>
-      for plan in session.plans key plan.victim {
-        <li on.pointerenter={session.hover(plan)} on.pointerleave={session.hover(none)}>
+      for plan in hold.rows() key plan.victim {
+        <li
+          id={hold.row_id(plan)}
+          style.min-height="{hold.least_height(plan)}px"
+          on.pointerenter={session.hover(plan)}
+          on.pointerleave={session.hover(none)}
+        >
           <RaidButton raid={plan} title={words.loot(plan.victim, plan.theft)}>
             <small>{words.itinerary(session.game, plan)}</small>
           </RaidButton>
@@ -20,7 +26,7 @@ pub view Plans() {
             class="plain follow"
             class.now={plan.length() <= session.game.moves_left}
             aria-label="Next move against {words.name(plan.victim)}"
-            on.click={if not session.is_stray(event) { session.follow(plan) }}
+            on.click={if not session.is_stray(event) { hold.follow(plan) }}
           >
             <Icon name={icons.step_forward}/>
             {plan.length().with_noun("move", "moves")}

@@ -1,0 +1,1 @@
+div { display: flex; flex: none; flex-direction: column; gap: inherit }
