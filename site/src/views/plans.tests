@@ -1,6 +1,6 @@
 import test_tabs { BoundingBox, BrowserTab, css, wait }
 import ../bout { Bout }
-import ../helpers { Device, brawls, commentary, load, middle_of, open_on, press_at }
+import ../helpers { Device, brawls, commentary, load, middle_of, open_on, press_at, standoff }
 
 with test_tabs
 
@@ -77,4 +77,15 @@ test "whatever a turn's first move changes, its plan's button covers all that it
 
     tab.close()
   }
+}
+
+test "a double click on a plan's button steals and keeps the prize, and a later click goes on" {
+  tab = open_on(:laptop)
+  load(tab, standoff())
+  tab.double_click("Next move against Baron")
+  expect commentary(tab)[0] == "Pip steals Baron’s 3 with a bigger 5."
+  expect tab.texts(css(".score b")) == ["18", "12"] and tab.is_visible("Coral has 1 move left")
+  wait(1s)
+  tab.click("Next move against Baron")
+  expect commentary(tab)[0] == "Pip drops the left 3."
 }
