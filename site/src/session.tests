@@ -3,7 +3,10 @@ import random
 import test_tabs { BrowserTab, css, open_tab, wait }
 import ./board { crab_ids }
 import ./game { Game }
-import ./helpers { approach_on_jab, finds_theft, is_risky, load }
+import ./helpers {
+  Device, approach_on_jab, commentary, finds_theft, is_risky, load, middle_of, open_on, press_at,
+  standoff,
+}
 import ./opponent
 import ./words
 
@@ -242,6 +245,43 @@ test "a key that's held on any control makes one play" {
     expect tab.count(css(".commentary li")) == skirmish.size + 1
     tab.press("u")
   }
+}
+
+test "a double click or tap on any control makes one play, whichever move of the turn it is" {
+  set_time_limit(5m)
+  device = each(Device.all)
+  tab = open_on(device)
+  var halfway = standoff()
+  expect halfway.play(:move(Move(2, :pivot(1))))
+  for kept in [Bout(:friend(:narrows)), standoff(), halfway] {
+    load(tab, kept)
+    listed = planner.raids(kept.game, 0, planner.longest_plan)
+    controls = kept.game.moves()
+        .filter(move => move.crab == 0)
+        .map(move => control(kept.game, move))
+      + listed.map(plan => "Next move against {words.name(plan.victim)}")
+    for target in controls {
+      tab.hover(target)
+      if device == :laptop {
+        tab.double_click(target)
+      } else {
+        spot = middle_of(tab.bounding_box(target))
+        for _ in 0..2 { press_at(tab, device, spot) }
+      }
+
+      expect commentary(tab).size == kept.history.size + 1
+      tab.press("u")
+      wait(1s)
+    }
+  }
+}
+
+test "a double click on the barb of an arrow pivots, and doesn't then rob the victim below it" {
+  tab = open_on(:laptop)
+  load(tab, standoff())
+  tab.point_at(css(".arena > svg"), -91.0, -72.0)
+  tab.double_click(css(".arena > svg"))
+  expect commentary(tab)[0] == "Pip pivots to face north."
 }
 
 test "a bout that was saved before there was a choice of sides opens as it was, as coral" {
