@@ -20,7 +20,8 @@ Beside the pool are the crab's quickest flanks of up to five moves: point at one
 or press its button to take the next step.
 
 When a plan's button makes a turn's first move, and that isn't the theft, it stays where it was and
-gets no smaller until the next play. Rows that no longer fit above it go below it.
+gets no smaller until the next play. Rows that no longer fit above it go below it. A double click on
+it makes one move, and so do two taps within half a second.
 
 Every arrow shows whole, and a press on any part of a mark makes that mark's move. "Steal!" lies on
 the victim's back, clear of its sizes and of the arrows. A press on a crab's body, anemone or name
@@ -212,6 +213,8 @@ That the game never stops with an error is mostly only tested too.
   each side of the thief and facing each way. Presses on a neighbor's anemones and name are tried
   in the same way.
 - That a plan's button stays put, as rows and warnings come and go, on a laptop and on a phone.
+- That a double click on a mark, an order or a plan's button makes one play, and a double tap on a
+  mark or a plan's button.
 - That the keyboard previews each move as the pointer does, and that a held key makes one play.
 - That a red move takes two taps of a finger, and what cancels the first. The tests' taps never come
   as a double click, so a second tap that's that quick isn't tested.

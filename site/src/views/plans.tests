@@ -89,3 +89,13 @@ test "a double click on a plan's button steals and keeps the prize, and a later 
   tab.click("Next move against Baron")
   expect commentary(tab)[0] == "Pip drops the left 3."
 }
+
+test "a double tap on a plan's button makes one move, and a tap a second later makes the next" {
+  tab = open_on(:phone)
+  load(tab, standoff())
+  for _ in 0..2 { tab.tap("Next move against Baron") }
+  expect commentary(tab)[0] == "Pip steals Baron’s 3 with a bigger 5."
+  wait(1s)
+  tab.tap("Next move against Baron")
+  expect commentary(tab)[0] == "Pip drops the left 3."
+}
