@@ -1118,3 +1118,38 @@ test "with a side to choose and a bout to replace, Start is in view without scro
   expect button.y + button.height <= frame.y + frame.height
   expect not tab.overflows_horizontally(css("dialog"))
 }
+
+fn open_lesson_five() -> BrowserTab {
+  tab = open_tab("/")
+  tab.click("Lessons")
+  for solution in solutions[..4] {
+    for label in [solution.0, solution.1] { tab.click(label) }
+    wait(1s)
+    tab.click("Next lesson")
+  }
+
+  tab
+}
+
+test "lesson 5 names Split, and its hints split and pass" {
+  tab = open_lesson_five()
+  while not tab.is_disabled("Hint") { follow_hint(tab) }
+
+  wait(1s)
+  expect tab.has_text(css(".commentary"), "Pip splits 4 into 2 + 2.")
+  expect tab.texts(css(".result h2")) == ["That’s it!"]
+  expect tab.has_text(css(".briefing p"), "Split")
+}
+
+test "lesson 5 isn't passed without a split, even by a safe turn" {
+  (orders, advice): (List<Str>, Str) = each(
+    (["End turn"], "Jab could steal Pip’s 4 past an empty left claw."),
+    (
+      ["Split", "Undo", "Steal Baron’s 2 with a bigger 4", "Pivot to face southwest"],
+      "You’re out of danger, but you didn’t split. Press Split to guard both sides.",
+    ),
+  )
+  tab = open_lesson_five()
+  for order in orders { tab.click(order) }
+  expect result_card(tab) == advice and tab.texts(css(".result h2")) == ["Not quite"]
+}
