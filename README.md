@@ -58,6 +58,9 @@ over a reload. Only one is saved: if several tabs are open, each plays its own, 
 change is kept. The New bout dialog says when it would replace a bout that has begun and isn't over,
 even one that's waiting behind the lessons.
 
+Lesson 5 is passed only by a turn that splits and ends out of danger. Its hint is Split for as long as
+that can be played, and a safe turn without one is told to split.
+
 ## Rules
 
 - A turn is two moves, by any of your crabs: scuttle one or two cells sideways, pivot, steal, split
@@ -106,7 +109,8 @@ side's crabs, and it moves only its own.
 The computer, at every level, won't split a crab if that lets it be robbed next turn when it would
 otherwise have been safe. The commentary says so when such a split had looked like its best turn. It
 chooses a whole turn at once, and keeps to it over a reload. Hints give the Champion's turn a
-move at a time, so someone who follows them keeps this rule too. In a bout to the bell they all
+move at a time, so someone who follows them keeps this rule too. The one exception is lesson 5's
+Split. In a bout to the bell they all
 play for the count, and in the last turn every level wins if any turn would.
 
 ## How the two kinds play
@@ -186,6 +190,8 @@ That the game never stops with an error is mostly only tested too.
 - **The computer** chooses a whole, legal turn. If a crab splits in it and could then be robbed, it
   could also have been robbed after that turn without the split. This says nothing of the other
   crabs. That it ever splits, and that it goes on to play the turn that it chose, are only tested.
+- **Lesson 5** isn't passed by a turn that has no split, or that leaves a crab open to a theft. That
+  the page judges the turn that was played, and that the lesson can be passed, are only tested.
 
 ## What's only tested
 
@@ -207,6 +213,8 @@ That the game never stops with an error is mostly only tested too.
 - That the computer opens after its pause when you're indigo, and that the marks, the advice, the
   score and the card are then for indigo.
 - That following the hints plays one turn of the Champion's.
+- Which turns pass each lesson, of all that can be played, and that the hints lead to one while any
+  is left.
 - That a reload gives back the whole bout, that only a change to a bout replaces the save, and that
   the New bout dialog warns of an unfinished one.
 - That each mark can be pressed to its corners, and that "Steal!" covers no size, with a victim on

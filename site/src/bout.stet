@@ -90,6 +90,8 @@ pub fn Bout.can_undo(self) -> Bool {
   @history.any(entry => @setup.awaits_person(@side, entry.before))
 }
 
+pub fn Bout.plays(self) -> List<Play> { @history.map(entry => entry.play) }
+
 pub fn Bout.is_unfinished(self) -> Bool { not @history.is_empty() and not @game.is_over() }
 
 // The computer's level, if it's the computer's turn.
@@ -168,6 +170,7 @@ spec fn is_one_play_on(before: Bout, after: Bout, play: Play) -> Bool {
 
 // The play to suggest next. If a turn began as advised, this is the rest of that same turn.
 pub fn Bout.hint(self) -> Play {
+  if @setup is :lesson(lesson) and lesson.required_play(@game) is some(play) { return play }
   if @game.moves_left == 1
       and @history.last() is some(entry)
       and advised_turn(entry.before) is [first, second]

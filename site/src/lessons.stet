@@ -1,20 +1,21 @@
 // Puzzles of one turn each, which teach the rules in order.
 import json { Json }
-import ./board { Board }
+import ./board { Board, CrabId, Move }
 import ./claws { AnemoneSize, Claws, whole }
 import ./crab { Crab }
-import ./game { Game }
+import ./game { Game, Play }
 import ./hex { Cell }
 import ./planner
+import ./reach
 
-pub type Goal = win | stay_safe
+pub type Goal = win | stay_safe | split_safely
 
 pub table Lesson | title: Str          | goal: Goal {
   bigger         | "The bigger pompom" | :win
   facing         | "About face"        | :win
   flank          | "The bare side"     | :win
   free_claw      | "A claw to spare"   | :win
-  split          | "One becomes two"   | :stay_safe
+  split          | "One becomes two"   | :split_safely
   tide           | "Mind the tide"     | :stay_safe
   teamwork       | "The old one-two"   | :win
 }
@@ -26,18 +27,36 @@ pub table briefing(lesson: Lesson) -> Str {
   :facing    => "Each claw covers the two colored edges on its side. Press an arrow to turn your 4 toward Jab, and steal."
   :flank     => "Only the claws that face each other count. Your 2 can’t beat a 5, so get round to Jab’s empty claw and steal."
   :free_claw => "Nothing guards a crab’s back, but a thief needs a free claw. Drop the anemone that you don’t need, and steal."
-  :split     => "There’s a thief on each side, and a tie holds one off. Guard both sides, and end your turn out of danger."
+  :split     => "There’s a thief on each side, and a tie holds one off. Press Split to guard both sides, and end your turn out of danger."
   :tide      => "Anemones wither on dry sand, and yours is down to 1. Reach the water, with your guard toward Jab."
   :teamwork  => "Two moves can go to two crabs, so press one to select it. Leave Jab with nothing."
 }
 
 pub fn Lesson.next(self) -> Lesson? { Lesson.all.get(Int(self) + 1) }
 
-// Judges the game as coral's turn has left it.
-pub fn Lesson.is_passed(self, game: Game) -> Bool {
+// Judges coral's turn, by its plays and the game that they left.
+pub fn Lesson.is_passed(self, plays: [Play], game: Game) -> Bool {
+  // Nobody passes lesson 5 without splitting, or with a crab that could then be robbed.
+  claim if result and self == :split {
+    any id: CrabId { plays.has(:move(Move { crab: id, step: :split })) }
+  }
+
+  claim if result and self == :split and not game.is_over() {
+    every id: CrabId { not reach.can_be_robbed(game.left_by(:coral), id) }
+  }
+
+  if @goal == :split_safely and not plays.any(is_split) { return false }
   if game.winner() is some(winner) { return winner == :coral }
-  @goal == :stay_safe and planner.threats(game, :coral).is_empty()
+  @goal != :win and planner.threats(game, :coral).is_empty()
 }
+
+// The play that the lesson insists on, while it can be made. The Champion might not choose it.
+pub fn Lesson.required_play(self, game: Game) -> Play? {
+  if @goal != :split_safely { return none }
+  game.moves().map(move => Play.move(move)).first_where(is_split)
+}
+
+fn is_split(play: Play) -> Bool { play is :move(move) and move.step == :split }
 
 pub fn Lesson.opening(self) -> Game {
   match self {

@@ -2,14 +2,13 @@ import ./board { Move }
 import ./bout { Bout }
 import ./game { Play }
 import ./helpers { finds_theft }
-import ./opponent
 
-test "each lesson can be passed by the champion, and not by doing nothing" {
+test "each lesson can be passed by its hints, and not by doing nothing" {
   lesson = each(Lesson.all)
-  start = lesson.opening()
-  solved = start.after_all(opponent.decide(start, :champion, 0).plays) else panic("refused")
-  expect lesson.is_passed(solved)
-  expect not lesson.is_passed(start.left_by(:coral))
+  var solved = Bout(:lesson(lesson))
+  while solved.awaits_person() { expect solved.play(solved.hint()) }
+  expect passes(lesson, solved)
+  expect not lesson.is_passed([Play.rest], lesson.opening().left_by(:coral))
 }
 
 // The lesson after each way that the rest of its turn could be played.
@@ -22,7 +21,7 @@ fn endings(start: Bout) -> List<Bout> {
   })
 }
 
-fn passes(lesson: Lesson, end: Bout) -> Bool { lesson.is_passed(end.game) }
+fn passes(lesson: Lesson, end: Bout) -> Bool { lesson.is_passed(end.plays(), end.game) }
 
 test "of all the turns in each lesson, just those that do what it teaches pass" {
   lesson = each(Lesson.all)

@@ -193,7 +193,8 @@ fn theft_count(count: Int) -> Text {
 pub fn shortfall(lesson: Lesson, game: Game) -> Text {
   if game.is_over() { return "The sun took your last anemone." }
   if lesson.goal == :win { return "Indigo still has an anemone." }
-  "{warning(game.board, planner.threats(game, :coral)[0])}."
+  if planner.threats(game, :coral).first() is some(raid) { return "{warning(game.board, raid)}." }
+  "You’re out of danger, but you didn’t split. Press Split to guard both sides."
 }
 
 // What the player most needs to know about the crab that's selected.

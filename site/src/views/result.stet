@@ -17,7 +17,7 @@ const cheerleader = Crab {
 pub view LessonResult(lesson: Lesson) {
   if session.can_play { return }
 
-  if not lesson.is_passed(session.game) {
+  if not lesson.is_passed(session.bout.plays(), session.game) {
     <Card side={:indigo} title="Not quite">
       <p>{words.shortfall(lesson, session.game)}</p>
       <button class="primary" on.click={session.start(:lesson(lesson))}>"Try again"</button>
