@@ -56,7 +56,8 @@ empty-clawed first.
 There are seven short lessons, three computer rivals, four pools, hints and undo. A bout is kept
 over a reload. Only one is saved: if several tabs are open, each plays its own, and the last to
 change is kept. The New bout dialog says when it would replace a bout that has begun and isn't over,
-even one that's waiting behind the lessons.
+even one that's waiting behind the lessons. It warns only of its own tab's bout, and not of one that
+another tab has saved.
 
 Lesson 5 is passed only by a turn that splits and ends out of danger. Its hint is Split for as long as
 that can be played, and a safe turn without one is told to split.
@@ -239,7 +240,8 @@ The page is in site/src. The rules have no vars or views, and build up from hex,
 through theft, tide and board, to game. The planner, outlook and opponent search those rules, and
 danger.stet decides what's red. reach.stet says what it means that a crab can be robbed, and
 frontier.stet proves that the planner's search misses nothing. session.stet has the page's state, and
-views/ draws it.
+views/ draws it. There, pressable.stet takes the presses on the pool, and hold.stet keeps a plan's
+button in place.
 
 The page uses Stet's look, icons, dialog and shortcuts. It leaves out these parts:
 
