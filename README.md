@@ -21,12 +21,13 @@ or press its button to take the next step.
 
 When a plan's button makes a turn's first move, and that isn't the theft, it stays where it was and
 gets no smaller until the next play. Rows that no longer fit above it go below it. A double click on
-it makes one move, and so do two taps within half a second.
+a plan's button makes one move, and so do two taps within half a second.
 
-Every arrow shows whole, and a press on any part of a mark makes that mark's move. "Steal!" lies on
-the victim's back, clear of its sizes and of the arrows. A press on a crab's body, anemone or name
-never pivots, unless an arrow is drawn there. It selects the crab if that's yours to move, steals if
-it's ringed, and otherwise does nothing. Over bare ground, a mark can be pressed from a little way off.
+No crab or other mark covers an arrow, and a press on any part of one makes its pivot. At the shore's
+east and west tips, a phone's screen cuts some off. "Steal!" lies on the victim's back, clear of its
+sizes. A press on a crab's body, anemone or name never pivots, unless an arrow is drawn there. It
+selects the crab if that's yours to move, steals if it's ringed, and otherwise does nothing. Over
+bare ground, a mark can be pressed from a little way off.
 
 A plan is worked out as it would be played. The thief makes every move of its side, starting with
 those left in this turn, the rival ends its turns without moving, and the tide acts on both. Its
@@ -110,9 +111,9 @@ side's crabs, and it moves only its own.
 The computer, at every level, won't split a crab if that lets it be robbed next turn when it would
 otherwise have been safe. The commentary says so when such a split had looked like its best turn. It
 chooses a whole turn at once, and keeps to it over a reload. Hints give the Champion's turn a
-move at a time, so someone who follows them keeps this rule too. The one exception is lesson 5's
-Split. In a bout to the bell they all
-play for the count, and in the last turn every level wins if any turn would.
+move at a time, so someone who follows them keeps this rule too. Only lesson 5's Split is hinted
+whatever the Champion would do. In a bout to the bell they all play for the count, and in the last
+turn every level wins if any turn would.
 
 ## How the two kinds play
 

@@ -4,7 +4,7 @@
 path { stroke-linecap: round; stroke-linejoin: round }
 .shadow { fill: #12343b24 }
 
-/* No arrow reaches this far in, so the button for the crab's cell is left to take these presses. */
+/* No arrow reaches a crab's middle, so a press there goes through to the button for its cell. */
 .shadow, .shell { pointer-events: none }
 
 .guard { fill: none; stroke: var(--side); stroke-width: 4.5 }
