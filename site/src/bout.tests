@@ -70,9 +70,10 @@ test "through a whole bout on either side, each player can move only in its own 
 
 test "the history has the raid that talked the computer out of a split" {
   // Indigo's 5 holds off the 5 next to it, but half of it wouldn't.
-  standoff = Game(board_with([crab_at(-2, 3, right: 5)], [crab_at(-1, 3, left: 5)]), turn: :indigo)
+  indigo_holding_off =
+    Game(board_with([crab_at(-2, 3, right: 5)], [crab_at(-1, 3, left: 5)]), turn: :indigo)
   fears = List.filled_by(20, seed => {
-    var bout = Bout { setup: :computer(:flats, :hatchling), game: standoff, history: [] }
+    var bout = Bout { setup: :computer(:flats, :hatchling), game: indigo_holding_off, history: [] }
     bout.play_for_computer(u32(seed))
     bout.history[0].feared
   })

@@ -34,20 +34,42 @@ pub fn last_turn(coral: [Crab], indigo: [Crab]) -> Game {
   Game(board_with(coral, indigo), round: 12, turn: :indigo, kind: :bell)
 }
 
-// A game that's been played at random for a while, with the crabs drawn toward each other.
+// Of a few random moves, the one that leaves the crabs nearest the middle. Crabs that only wandered
+// would seldom meet, and would all wither long before the bell.
+pub fn crowding_move(game: Game, edit dice: random.Rng, tries: Int = 3) -> Move {
+  moves = game.moves()
+  drawn = List.filled_by(tries, _ => moves[dice.below(moves.size)])
+  drawn.min_by(move => spread_after(game.board, move)) else panic("no move was drawn")
+}
+
+fn spread_after(board: Board, move: Move) -> Int {
+  (board.after(move) else panic("refused")).crabs.sum(member => member.cell.ring())
+}
+
+// A game that's been played at random for a while, and isn't over.
 pub fn scuffle(seed: u32, kind: Kind = :finish) -> Game {
   var dice = random.new(seed)
   var game = Pool.all[dice.below(Pool.all.size)].opening(kind: kind)
   for _ in 0..4 + dice.below(30) {
-    moves = game.moves()
-    tries = List.filled_by(3, _ => moves[dice.below(moves.size)])
-    next = tries
-      .filter_map(move => game.after(:move(move)))
-      .min_by(option => option.board.crabs.sum(member => member.cell.ring()))
-    if next is some(chosen) and not chosen.is_over() { game = chosen }
+    next = game.after(:move(crowding_move(game, edit dice))) else panic("refused")
+    if not next.is_over() { game = next }
   }
 
   game
+}
+
+// Bouts between friends, stopped after each move of random play.
+pub fn brawls(count: Int) -> List<Bout> {
+  var dice = random.new(1), found = List<Bout>()
+  for at in 0..count {
+    var bout = Bout(:friend(Pool.all[at % Pool.all.size]))
+    while not bout.game.is_over() {
+      found.push(bout)
+      expect bout.play(:move(crowding_move(bout.game, edit dice)))
+    }
+  }
+
+  found
 }
 
 // In the Doorstep, these bring Pip near enough to rob Jab if he splits, which he'd like to.
@@ -164,7 +186,7 @@ pub fn expect_no_weak_split(game: Game, plays: [Play]) {
 }
 
 // Between friends in the Narrows, Pip can rob Baron, who stands to his northeast.
-pub fn standoff() -> Bout {
+pub fn pip_beside_baron() -> Bout {
   plays = [
     Move(0, :pivot(5)),
     Move(0, :scuttle(:right, 2)),
@@ -172,27 +194,6 @@ pub fn standoff() -> Bout {
     Move(4, :scuttle(:right, 1)),
   ].map(move => Play.move(move))
   Saved { setup: :friend(:narrows), plays }.replayed()
-}
-
-// Bouts between friends, stopped after each move of random play in which the crabs crowd together.
-pub fn brawls(count: Int) -> List<Bout> {
-  var dice = random.new(1), found = List<Bout>()
-  for at in 0..count {
-    var bout = Bout(:friend(Pool.all[at % Pool.all.size]))
-    while not bout.game.is_over() {
-      found.push(bout)
-      moves = bout.game.moves()
-      tries = List.filled_by(3, _ => moves[dice.below(moves.size)])
-      move = tries.min_by(tried => spread(bout.game.board, tried))
-      expect bout.play(:move(move else panic("there are three tries")))
-    }
-  }
-
-  found
-}
-
-fn spread(board: Board, move: Move) -> Int {
-  (board.after(move) else panic("refused")).crabs.sum(member => member.cell.ring())
 }
 
 // A laptop is worked with a mouse, and a phone with a finger.

@@ -7,11 +7,11 @@ import ./kind { Kind }
 import ./pools { Pool }
 
 // Coral's 5 holds off the 5 next to it, but half of it wouldn't.
-const standoff = Game(board_with([crab_at(-1, 3, left: 5)], [crab_at(-2, 3, right: 5)]))
+const coral_holding_off = Game(board_with([crab_at(-1, 3, left: 5)], [crab_at(-2, 3, right: 5)]))
 
 test "a split is weak if it lets in a thief that the whole anemone kept out" {
-  expect split_weakness(standoff, [split_by(0), :rest])?.theft.prize.size == 3
-  expect split_weakness(standoff, [:rest]) is none
+  expect split_weakness(coral_holding_off, [split_by(0), :rest])?.theft.prize.size == 3
+  expect split_weakness(coral_holding_off, [:rest]) is none
 }
 
 test "a split isn't weak if the half still holds, or if the crab was open anyway" {
@@ -27,7 +27,7 @@ test "it splits when no rival is near" {
 }
 
 test "it says which raid talked it out of a split" {
-  fears = List.filled_by(20, seed => decide(standoff, :hatchling, u32(seed)).feared)
+  fears = List.filled_by(20, seed => decide(coral_holding_off, :hatchling, u32(seed)).feared)
   expect fears.any(fear => fear is some(raid) and (raid.thief, raid.victim) == (3, 0))
 }
 
@@ -117,7 +117,7 @@ fn is_open_after(game: Game, plays: [Play], id: CrabId) -> Bool {
 }
 
 test "it never says that it gave up a split which it makes after all" {
-  decisions = List.filled_by(200, seed => decide(standoff, :hatchling, u32(seed)))
+  decisions = List.filled_by(200, seed => decide(coral_holding_off, :hatchling, u32(seed)))
   splitting = decisions.filter(decision => decision.plays.has(split_by(0)))
   expect not splitting.is_empty() and splitting.all(decision => decision.feared is none)
 }

@@ -1,4 +1,5 @@
 import random
+import ./helpers { crowding_move }
 
 test "however it's played, a bout is over by round 17" (pool: Pool, seed: u32) {
   var game = pool.opening(), dice = random.new(seed)
@@ -16,13 +17,7 @@ test "a bout to the bell is over within 24 turns, and only goes to the count aft
 ) {
   var game = pool.opening(kind: :bell), dice = random.new(seed), turns = 0
   while not game.is_over() {
-    // Crabs that only wander would all wither long before the bell.
-    moves = game.moves()
-    tries = List.filled_by(8, _ => game.after(:move(moves[dice.below(moves.size)])))
-    next = tries
-        .filter_map(tried => tried)
-        .min_by(tried => tried.board.crabs.sum(member => member.cell.ring()))
-      else panic("a move was refused")
+    next = game.after(:move(crowding_move(game, edit dice, tries: 8))) else panic("refused")
     if next.turn != game.turn { turns += 1 }
     game = next
     expect game.round <= 12 and turns <= 24

@@ -5,7 +5,7 @@ import ./board { crab_ids }
 import ./game { Game }
 import ./helpers {
   Device, approach_on_jab, commentary, finds_theft, is_risky, load, middle_of, open_on, press_at,
-  standoff,
+  pip_beside_baron,
 }
 import ./opponent
 import ./words
@@ -251,9 +251,9 @@ test "a double click or tap on any control makes one play, whichever move of the
   set_time_limit(5m)
   device = each(Device.all)
   tab = open_on(device)
-  var halfway = standoff()
+  var halfway = pip_beside_baron()
   expect halfway.play(:move(Move(2, :pivot(1))))
-  for kept in [Bout(:friend(:narrows)), standoff(), halfway] {
+  for kept in [Bout(:friend(:narrows)), pip_beside_baron(), halfway] {
     load(tab, kept)
     listed = planner.raids(kept.game, 0, planner.longest_plan)
     controls = kept.game.moves()
@@ -281,7 +281,7 @@ test "a double click or tap on any control makes one play, whichever move of the
 
 test "a double click on the barb of an arrow pivots, and doesn't then rob the victim below it" {
   tab = open_on(:laptop)
-  load(tab, standoff())
+  load(tab, pip_beside_baron())
   tab.point_at(css(".arena > svg"), -91.0, -72.0)
   tab.double_click(css(".arena > svg"))
   expect commentary(tab)[0] == "Pip pivots to face north."

@@ -3,7 +3,7 @@ import ../board { Move }
 import ../bout { Bout }
 import ../crab { facings }
 import ../game { Play }
-import ../helpers { Device, brawls, commentary, load, middle_of, open_on, press_at, standoff }
+import ../helpers { Device, brawls, commentary, load, middle_of, open_on, press_at, pip_beside_baron }
 import ../hex { Cell }
 import ../saved { Saved }
 import ./geometry { Point, polar }
@@ -19,9 +19,9 @@ fn arrow(facing: Str) -> Text { css("[aria-label=\"Pivot to face {facing}\"] .ma
 
 const steal_label = css(".target text", text: "Steal!")
 
-test "in the standoff, the arrow beside Baron pivots, and his label and his middle steal" {
+test "when Pip can rob Baron, the arrow beside Baron pivots, and his label and his middle steal" {
   tab = open_on(:laptop)
-  load(tab, standoff())
+  load(tab, pip_beside_baron())
   press_on(tab, :laptop, arrow("northeast"))
   expect commentary(tab)[0] == "Pip pivots to face northeast."
   expect tab.texts(css(".score b")) == ["15", "15"]
@@ -34,9 +34,9 @@ test "in the standoff, the arrow beside Baron pivots, and his label and his midd
   }
 }
 
-test "in the standoff, the arrow beside Baron is red, and takes two taps" {
+test "when Pip can rob Baron, the arrow beside Baron is red, and takes two taps" {
   tab = open_on(:phone)
-  load(tab, standoff())
+  load(tab, pip_beside_baron())
   press_on(tab, :phone, arrow("northeast"))
   expect commentary(tab).size == 4
   expect tab.has_text(css(".caption"), "Baron could steal Pip’s 5 past an empty left claw")

@@ -1,6 +1,8 @@
 import test_tabs { BoundingBox, BrowserTab, css, wait }
 import ../bout { Bout }
-import ../helpers { Device, brawls, commentary, load, middle_of, open_on, press_at, standoff }
+import ../helpers {
+  Device, brawls, commentary, load, middle_of, open_on, press_at, pip_beside_baron,
+}
 
 with test_tabs
 
@@ -81,7 +83,7 @@ test "whatever a turn's first move changes, its plan's button covers all that it
 
 test "a double click on a plan's button steals and keeps the prize, and a later click goes on" {
   tab = open_on(:laptop)
-  load(tab, standoff())
+  load(tab, pip_beside_baron())
   tab.double_click("Next move against Baron")
   expect commentary(tab)[0] == "Pip steals Baron’s 3 with a bigger 5."
   expect tab.texts(css(".score b")) == ["18", "12"] and tab.is_visible("Coral has 1 move left")
@@ -92,7 +94,7 @@ test "a double click on a plan's button steals and keeps the prize, and a later 
 
 test "a double tap on a plan's button makes one move, and a tap a second later makes the next" {
   tab = open_on(:phone)
-  load(tab, standoff())
+  load(tab, pip_beside_baron())
   for _ in 0..2 { tab.tap("Next move against Baron") }
   expect commentary(tab)[0] == "Pip steals Baron’s 3 with a bigger 5."
   wait(1s)
