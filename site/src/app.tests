@@ -1,15 +1,11 @@
 import test_tabs { BrowserTab, css, open_blank_tab, open_tab, wait }
+import ./page_helpers {
+  as_coral, as_indigo, command, commentary, end_turns, follow_hint, is_red, listed_plans, load_text,
+  new_bout_offer, open_bout, open_on, play_count, result_card, select_crab, start_bout,
+  wait_for_release,
+}
 
 with test_tabs
-
-// Opens the page, with both sides played by the test.
-fn open_for_two() -> BrowserTab {
-  tab = open_tab("/")
-  tab.click("New bout")
-  tab.click(css("label", showing: "A friend"))
-  tab.click("Start")
-  tab
-}
 
 test "the pool starts full" {
   tab = open_tab("/")
@@ -79,7 +75,7 @@ test "undo stops the computer in the middle of its turn" {
   expect tab.is_visible("Indigo has 1 move left")
   tab.click("Undo")
   wait(5s)
-  expect tab.is_visible("Round 1") and tab.count(css(".commentary li")) == 0
+  expect tab.is_visible("Round 1") and play_count(tab) == 0
 }
 
 test "a side that never moves is left on the sand, and loses" {
@@ -110,7 +106,7 @@ test "the score and the commentary follow a split and a drop" {
   expect tab.texts(css(".score b")) == ["15", "15"]
   tab.click("Drop left 2")
   expect tab.texts(css(".score b")) == ["13", "15"]
-  expect tab.texts(css(".commentary li")) == ["Pip drops the left 2.", "Pip splits 5 into 2 + 3."]
+  expect commentary(tab) == ["Pip drops the left 2.", "Pip splits 5 into 2 + 3."]
 }
 
 test "a plan is listed, drawn, and followed a move at a time" {
@@ -128,7 +124,7 @@ test "a plan is listed, drawn, and followed a move at a time" {
 }
 
 test "a warning comes true if it's ignored" {
-  tab = open_for_two()
+  tab = open_bout(["A friend"])
   for label in ["Pivot to face northwest", "Scuttle 2 northeast", "End turn"] { tab.click(label) }
   tab.click("Scuttle 1 northeast")
   expect tab.count(css(".alarm")) == 0
@@ -151,7 +147,7 @@ test "a warning comes true if it's ignored" {
 }
 
 test "a double click on End turn doesn't end a friend's turn too" {
-  tab = open_for_two()
+  tab = open_bout(["A friend"])
   tab.double_click("End turn")
   wait(5s)
   expect tab.is_visible("Indigo has 2 moves left")
@@ -161,14 +157,11 @@ test "a new bout has the rival and pool that were chosen, and none of the old co
   tab = open_tab("/")
   tab.click("End turn")
   wait(1s)
-  tab.click("New bout")
-  tab.click(css("label", showing: "Champion"))
-  tab.click(css("label", showing: "Elbow"))
-  tab.click("Abandon and start")
+  start_bout(tab, ["Champion", "Elbow"], button: "Abandon and start")
   wait(5s)
   expect tab.texts(css(".score span")) == ["You", "Champion"]
   expect tab.count(css(`.rock[transform="translate(150.0 -86.6)"]`)) == 1
-  expect tab.count(css(".commentary li")) == 0
+  expect play_count(tab) == 0
 }
 
 test "canceling a new bout leaves the old one alone" {
@@ -196,8 +189,7 @@ test "a reload in the computer's turn carries on, and can still be undone" {
 test "a save that can't be read gives a fresh bout" {
   tab = open_tab("/")
   tab.click("Split")
-  tab.store(:local, "bout", `{"plays":[{"move":{"crab":9}}]}`)
-  tab.reload()
+  load_text(tab, `{"plays":[{"move":{"crab":9}}]}`)
   expect tab.is_visible("Coral has 2 moves left")
 }
 
@@ -246,7 +238,7 @@ test "a lesson that's failed says why, and can be tried again" {
   tab.click("End turn")
   wait(5s)
   expect tab.texts(css(".result p")) == ["Indigo still has an anemone."]
-  expect tab.count(css(".commentary li")) == 1
+  expect play_count(tab) == 1
   tab.click("Try again")
   expect tab.is_visible("Lesson 1 of 7") and tab.is_visible("Coral has 2 moves left")
 }
@@ -269,13 +261,13 @@ test "the keys play, but not for the computer or behind the rules" {
   tab.press("s")
   tab.click("Close")
   for key in ["c", "c", "s", "e", "e", "s"] { tab.press(key) }
-  expect tab.texts(css(".commentary li")) == ["Coral ends its turn.", "Mango splits 4 into 2 + 2."]
+  expect commentary(tab) == ["Coral ends its turn.", "Mango splits 4 into 2 + 2."]
   tab.press("u")
   expect tab.is_visible("Coral has 1 move left")
 }
 
 test "regrowth is called out, and shows on the anemones" {
-  tab = open_for_two()
+  tab = open_bout(["A friend"])
   for label in ["Split", "End turn", "End turn", "End turn"] { tab.click(label) }
   expect tab.texts(css(".callout")) == ["+2"]
   expect tab.texts(css("#crab-0 .pompom")) == ["3", "4"]
@@ -301,7 +293,7 @@ test "no run of random presses breaks the page" {
 }
 
 test "a double click on a turn's last move doesn't move for a friend" {
-  tab = open_for_two()
+  tab = open_bout(["A friend"])
   tab.click("Scuttle 1 east")
   tab.double_click("Split")
   expect tab.is_visible("Indigo has 2 moves left")
@@ -313,7 +305,7 @@ test "leaving the lessons comes back to this tab's bout, whatever another has sa
   first.click("Lessons")
   second.click("Scuttle 1 east")
   first.click("Back to the bout")
-  expect first.texts(css(".commentary li")) == ["Pip splits 5 into 2 + 3."]
+  expect commentary(first) == ["Pip splits 5 into 2 + 3."]
 }
 
 test "anemones, guards and marks are drawn on the side that their names say" {
@@ -344,7 +336,7 @@ test "a look at the lessons in an idle tab doesn't erase the bout that another h
   idle.click("Lessons")
   idle.click("Back to the bout")
   busy.reload()
-  expect busy.texts(css(".commentary li")) == ["Pip splits 5 into 2 + 3."]
+  expect commentary(busy) == ["Pip splits 5 into 2 + 3."]
 }
 
 test "the keyboard can see what a split would do without making it" {
@@ -377,11 +369,11 @@ test "holding Enter on a mark makes one move" {
   tab.key_down("enter")
   tab.key_repeat("enter")
   tab.key_up("enter")
-  expect tab.texts(css(".commentary li")) == ["Pip scuttles 1 east."]
+  expect commentary(tab) == ["Pip scuttles 1 east."]
 }
 
 test "Rematch can't be pressed while the bout's last play is still being shown" {
-  tab = open_for_two()
+  tab = open_bout(["A friend"])
   while not tab.is_visible("Indigo wins") { tab.press("e") }
   expect tab.count("Rematch") == 0
   wait(1s)
@@ -411,24 +403,9 @@ test "the move that ends the computer's turn is saved" {
   expect tab.is_visible("Round 2") and tab.is_visible("Coral has 2 moves left")
 }
 
-// Opens a bout between friends, in which nobody has moved for this many turns.
-fn open_after_resting(turns: Int) -> BrowserTab {
-  tab = open_for_two()
-  for _ in 0..turns { tab.click("End turn") }
-  tab
-}
-
-// The prize and the length of each of the selected crab's plans.
-fn listed_plans(tab: BrowserTab) -> List<Text> {
-  (titles, lengths) = (tab.texts(css(".plans b")), tab.texts(css(".follow")))
-  List.filled_by(
-    titles.size,
-    at => "{titles[at].split(' ').list()[..2].join(" ")} in {lengths[at]}",
-  )
-}
-
 test "a plan that's followed as the tide goes out keeps its thief, and takes what it named" {
-  tab = open_after_resting(12)
+  tab = open_bout(["A friend"])
+  end_turns(tab, 12)
   tab.click(css("#spot-2"))
   expect listed_plans(tab) == ["Baron’s 1 in 5 moves"]
   for _ in 0..5 {
@@ -436,7 +413,7 @@ test "a plan that's followed as the tide goes out keeps its thief, and takes wha
     tab.click("Next move against Baron")
   }
 
-  expect tab.texts(css(".commentary li"))[0].starts_with("Mango steals Baron’s 1")
+  expect commentary(tab)[0].starts_with("Mango steals Baron’s 1")
   expect tab.is_visible("Round 9")
 }
 
@@ -449,14 +426,16 @@ test "the plans that are listed allow for the tide" {
     (10, 1, ["Jab’s 1 in 5 moves"]),
     (12, 1, []),
   )
-  tab = open_after_resting(turns)
+  tab = open_bout(["A friend"])
+  end_turns(tab, turns)
   tab.click(css("#spot-{id}"))
   expect listed_plans(tab) == plans
   expect tab.texts(css(".plans h2 span")) == ["if the rival stands still"]
 }
 
 test "a crab that's about to wither away is in danger, and each move that leaves it so is red" {
-  tab = open_after_resting(12)
+  tab = open_bout(["A friend"])
+  end_turns(tab, 12)
   warning = "The sun would take Mango’s last anemone"
   expect tab.texts(css(".threats li")) == [warning]
   expect tab.texts(css("#alarm-2")) == ["!"] and tab.count(css(".alarm")) == 1
@@ -475,12 +454,8 @@ test "a crab that's about to wither away is in danger, and each move that leaves
   expect tab.texts(css(".caption")) == ["Scuttle 2 northwest."]
 }
 
-fn is_red(tab: BrowserTab, mark: Str) -> Bool {
-  tab.count(css(".risky[aria-label=\"{mark}\"]")) == 1
-}
-
 test "a move that uncovers a teammate is red, and a theft from the crab that moves is told first" {
-  tab = open_for_two()
+  tab = open_bout(["A friend"])
   for (id, order) in [
     (2, "Scuttle 1 west"),
     (0, "Pivot to face northwest"),
@@ -488,8 +463,7 @@ test "a move that uncovers a teammate is red, and a theft from the crab that mov
     (5, "Scuttle 1 southeast"),
     (0, "Scuttle 2 northeast"),
   ] {
-    tab.press_in(css("#spot-{id}"), "enter")
-    tab.click(order)
+    command(tab, id, [order])
   }
 
   expect tab.count(css(".threats")) == 0
@@ -502,7 +476,8 @@ test "a move that uncovers a teammate is red, and a theft from the crab that mov
 }
 
 test "a theft's warning explains a prize that the sun will shrink, in the list and in a preview" {
-  tab = open_after_resting(7)
+  tab = open_bout(["A friend"])
+  end_turns(tab, 7)
   tab.click(css("#spot-4"))
   for label in [
     "Pivot to face southwest",
@@ -517,7 +492,7 @@ test "a theft's warning explains a prize that the sun will shrink, in the list a
   why = "once the sun shrinks Mango’s 2"
   expect tab.texts(css("#crab-2 .pompom")) == ["2"]
   expect tab.texts(css(".threats li")) == ["Baron could steal Mango’s 1 with a bigger 3, {why}"]
-  tab.press_in(css("#spot-2"), "enter")
+  select_crab(tab, 2)
   tab.hover("Pivot to face south")
   expect tab.texts(css(".caption"))
     == ["Pivot to face south. Then Baron could steal Mango’s 1 from behind, {why}."]
@@ -535,81 +510,48 @@ test "the line under the pool and the rules both give all three reasons for a re
   }
 }
 
-// What the New bout dialog warns of, and then what its button reads. This cancels it again.
-fn new_bout_words(tab: BrowserTab) -> List<Text> {
-  tab.click("New bout")
-  words = tab.texts(css("dialog .replaces, dialog .primary"))
-  tab.click("Cancel")
-  words
-}
-
 test "a new bout says that it replaces an unfinished one, even from behind the lessons" {
-  tab = open_for_two()
-  expect new_bout_words(tab) == ["Start"]
-  for _ in 0..2 { tab.click("End turn") }
+  tab = open_bout(["A friend"])
+  expect new_bout_offer(tab).prompt == ["Start"]
+  end_turns(tab, 2)
   warned: List<Text> = ["This replaces your unfinished bout, in round 2", "Abandon and start"]
-  expect new_bout_words(tab) == warned
-  expect tab.is_visible("Round 2") and tab.count(css(".commentary li")) == 2
+  expect new_bout_offer(tab).prompt == warned
+  expect tab.is_visible("Round 2") and play_count(tab) == 2
 
   tab.click("Lessons")
-  expect new_bout_words(tab) == warned
+  expect new_bout_offer(tab).prompt == warned
   tab.click("Scuttle 2 east")
   tab.click("Steal Jab’s 3 with a bigger 4")
-  expect new_bout_words(tab) == warned
+  expect new_bout_offer(tab).prompt == warned
 
-  for label in ["New bout", "Abandon and start"] { tab.click(label) }
+  start_bout(tab, [], button: "Abandon and start")
   tab.reload()
-  expect tab.is_visible("Round 1") and new_bout_words(tab) == ["Start"]
+  expect tab.is_visible("Round 1") and new_bout_offer(tab).prompt == ["Start"]
 }
 
 test "a new bout has no warning if the old one was undone or is over, whatever a lesson has had" {
-  tab = open_for_two()
+  tab = open_bout(["A friend"])
   if each(true, false) {
     for label in ["Split", "Undo"] { tab.click(label) }
   } else {
     while not tab.is_visible("Indigo wins") { tab.press("e") }
   }
 
-  expect new_bout_words(tab) == ["Start"]
+  expect new_bout_offer(tab).prompt == ["Start"]
   for label in ["Lessons", "Scuttle 1 east"] { tab.click(label) }
-  expect new_bout_words(tab) == ["Start"]
-}
-
-fn open_on_phone() -> BrowserTab {
-  tab = open_blank_tab()
-  tab.add_touch_screen()
-  tab.resize(390, 844)
-  tab.visit("/")
-  tab
+  expect new_bout_offer(tab).prompt == ["Start"]
 }
 
 test "on a phone, each crab's name is at least 10 pixels high" {
   // A line of text is about a sixth taller than its letters.
-  names = open_on_phone().bounding_boxes(css(".arena .name"))
+  names = open_on(:phone).bounding_boxes(css(".arena .name"))
   expect names.size == 6 and names.all(name => name.height >= 11.7)
 }
 
-fn open_to_the_bell() -> BrowserTab {
-  tab = open_tab("/")
-  tab.click("New bout")
-  for choice in ["A friend", "To the bell"] { tab.click(css("label", showing: choice)) }
-  tab.click("Start")
-  tab
-}
-
-fn end_turns(tab: BrowserTab, turns: Int) {
-  for _ in 0..turns { tab.click("End turn") }
-}
-
-// Selects a crab, and presses each of these marks or buttons.
-fn command(tab: BrowserTab, id: Int, orders: [Str]) {
-  tab.press_in(css("#spot-{id}"), "enter")
-  for order in orders { tab.click(order) }
-}
-
-// Brings Pip, Jab, Duchess and Baron into the middle seven cells, and then ends this many turns.
-fn open_after_approach(turns: Int) -> BrowserTab {
-  tab = open_to_the_bell()
+// Brings Pip, Jab, Duchess and Baron into the middle seven cells of a bout to the bell, and then
+// ends this many turns.
+fn open_in_the_middle(turns: Int) -> BrowserTab {
+  tab = open_bout(["A friend", "To the bell"])
   command(tab, 0, ["Pivot to face northwest", "Scuttle 2 northeast"])
   command(tab, 3, ["Pivot to face southeast", "Scuttle 2 southwest"])
   command(tab, 1, ["Pivot to face northeast", "Scuttle 1 northwest"])
@@ -618,13 +560,8 @@ fn open_after_approach(turns: Int) -> BrowserTab {
   tab
 }
 
-fn result_card(tab: BrowserTab) -> Text {
-  wait(1s)
-  tab.texts(css(".result p")).join("")
-}
-
 test "in a bout to the bell, crabs that never move are dried out by its quicker tide" {
-  tab = open_to_the_bell()
+  tab = open_bout(["A friend", "To the bell"])
   bars = List.filled_by(12, i => tab.attribute(css(".tide rect:nth-of-type({i + 1})"), "height"))
   expect bars == ["28", "28", "21", "21", "14", "14", "14", "14", "14", "14", "14", "14"]
 
@@ -652,12 +589,12 @@ test "in a bout to the bell, crabs that never move are dried out by its quicker 
 }
 
 test "the bell ends a level bout, over a reload too, and undo and Rematch carry on to the bell" {
-  tab = open_after_approach(20)
+  tab = open_in_the_middle(20)
   for _ in 0..2 {
     expect result_card(tab)
       == "Coral wins at the bell, 11 to 11, since Indigo had the last move. Coral made no thefts, and Indigo made no thefts."
     expect tab.is_visible("Round 12") and tab.is_visible("Coral wins")
-    expect tab.texts(css(".commentary li"))[0] == "Indigo ends its turn. The bell rings."
+    expect commentary(tab)[0] == "Indigo ends its turn. The bell rings."
     expect tab.count(css(".target")) == 0
       and tab.is_disabled("End turn")
       and tab.is_disabled("Split")
@@ -675,7 +612,7 @@ test "the bell ends a level bout, over a reload too, and undo and Rematch carry 
 }
 
 test "a level count goes to the side with more crabs" {
-  tab = open_to_the_bell()
+  tab = open_bout(["A friend", "To the bell"])
   command(tab, 0, ["Pivot to face northwest", "Scuttle 2 northeast"])
   command(tab, 4, ["Pivot to face southwest", "Scuttle 1 southeast"])
   command(tab, 0, ["Scuttle 1 northeast", "Split"])
@@ -684,33 +621,24 @@ test "a level count goes to the side with more crabs" {
   expect result_card(tab).starts_with("Indigo wins at the bell, 10 to 10, with more crabs.")
 }
 
-// The kind that the New bout dialog starts on. This cancels it again.
-fn offered_kind(tab: BrowserTab) -> List<Text> {
-  tab.click("New bout")
-  checked = tab.texts(css(".kinds label:has(:checked) b"))
-  tab.click("Cancel")
-  checked
-}
-
 test "the dialog starts on the current bout's kind, and the lessons are to the finish" {
-  expect offered_kind(open_tab("/")) == ["To the finish"]
-  tab = open_to_the_bell()
+  expect new_bout_offer(open_tab("/")).kind == "To the finish"
+  tab = open_bout(["A friend", "To the bell"])
   tab.reload()
-  expect offered_kind(tab) == ["To the bell"]
+  expect new_bout_offer(tab).kind == "To the bell"
 
   tab.click("Lessons")
-  expect tab.is_visible("The tide ebbs after round 3") and offered_kind(tab) == ["To the bell"]
+  expect tab.is_visible("The tide ebbs after round 3") and new_bout_offer(tab).kind == "To the bell"
   tab.click("Back to the bout")
   expect tab.is_visible("The tide ebbs after round 2")
 
-  tab.click("New bout")
-  tab.click(css("label", showing: "To the finish"))
-  tab.click("Start")
-  expect tab.is_visible("The tide ebbs after round 3") and offered_kind(tab) == ["To the finish"]
+  start_bout(tab, ["To the finish"])
+  expect tab.is_visible("The tide ebbs after round 3")
+    and new_bout_offer(tab).kind == "To the finish"
 }
 
 test "a bout to the bell says so from its start, and one to the finish never does" {
-  tab = open_to_the_bell()
+  tab = open_bout(["A friend", "To the bell"])
   expect tab.texts(css(".commentary p"))
     == ["Claws up! Hold more than your rival when the bell rings."]
   var gauges = List<Text>()
@@ -730,9 +658,7 @@ test "a bout to the bell says so from its start, and one to the finish never doe
   if each(true, false) {
     tab.click("Lessons")
   } else {
-    for target in ["New bout", css("label", showing: "To the finish"), "Abandon and start"] {
-      tab.click(target)
-    }
+    start_bout(tab, ["To the finish"], button: "Abandon and start")
   }
 
   expect tab.texts(css(".commentary p")) == ["Claws up! The side that’s left empty-clawed loses."]
@@ -740,11 +666,9 @@ test "a bout to the bell says so from its start, and one to the finish never doe
 }
 
 test "on a phone, the gauge fits beside the title with the bell in it, and doesn't move the pool" {
-  tab = open_on_phone()
+  tab = open_on(:phone)
   header = tab.bounding_box(css("#stage > header"))
-  tab.click("New bout")
-  for choice in ["A friend", "To the bell"] { tab.click(css("label", showing: choice)) }
-  tab.click("Start")
+  start_bout(tab, ["A friend", "To the bell"])
   for _ in 1..=4 {
     (title, lines) = (tab.bounding_box(css("h1")), tab.bounding_boxes(css(".tide small")))
     expect lines.size == 2 and not tab.overflows_horizontally(css("html, #stage > header"))
@@ -771,33 +695,33 @@ test "the rules explain both kinds of bout" {
 }
 
 test "plans and red marks stop at the bell" {
-  tab = open_after_approach(16)
-  command(tab, 0, [])
+  tab = open_in_the_middle(16)
+  select_crab(tab, 0)
   expect listed_plans(tab) == ["Jab’s 5 in 3 moves", "Baron’s 3 in 3 moves"]
-  command(tab, 1, [])
+  select_crab(tab, 1)
   expect listed_plans(tab) == ["Jab’s 5 in 4 moves"]
 
   end_turns(tab, 1)
-  command(tab, 3, [])
+  select_crab(tab, 3)
   expect is_red(tab, "Scuttle 1 southwest")
 
   end_turns(tab, 1)
   for id in [0, 1] {
-    command(tab, id, [])
+    select_crab(tab, id)
     expect tab.is_visible("Round 12") and listed_plans(tab).is_empty()
   }
 
   end_turns(tab, 1)
-  command(tab, 3, [])
+  select_crab(tab, 3)
   expect tab.count("Scuttle 1 southwest") == 1 and not is_red(tab, "Scuttle 1 southwest")
 }
 
 test "a red move in round 12 can lose the bout to a theft with the very last move" {
-  tab = open_after_approach(18)
-  command(tab, 0, [])
+  tab = open_in_the_middle(18)
+  select_crab(tab, 0)
   expect is_red(tab, "Scuttle 1 northeast")
   command(tab, 0, ["Scuttle 1 northeast", "End turn"])
-  command(tab, 4, [])
+  select_crab(tab, 4)
   expect listed_plans(tab) == ["Pip’s 5 in 2 moves"]
   command(tab, 4, ["Drop left 3", "Next move against Pip"])
   expect result_card(tab)
@@ -805,18 +729,18 @@ test "a red move in round 12 can lose the bout to a theft with the very last mov
 }
 
 test "in round 12, each preview ends with the totals that the bell would find" {
-  tab = open_after_approach(17)
-  command(tab, 3, [])
+  tab = open_in_the_middle(17)
+  select_crab(tab, 3)
   tab.hover("Split")
   expect tab.texts(css(".caption")) == ["Split 5 into 2 + 3."]
 
   end_turns(tab, 1)
-  command(tab, 1, [])
+  select_crab(tab, 1)
   tab.hover("Scuttle 1 southeast")
   expect is_red(tab, "Scuttle 1 southeast")
   expect tab.texts(css(".caption"))[0].ends_with(". At the bell: Coral 9, Indigo 11.")
 
-  command(tab, 0, [])
+  select_crab(tab, 0)
   tab.hover("Split")
   expect tab.texts(css(".caption")) == ["Split 5 into 2 + 3. At the bell: Coral 13, Indigo 11."]
   tab.click("Split")
@@ -824,13 +748,8 @@ test "in round 12, each preview ends with the totals that the bell would find" {
   expect result_card(tab).starts_with("Coral wins at the bell, 13 to 11.")
 }
 
-fn follow_hint(tab: BrowserTab) {
-  tab.click("Hint")
-  tab.press_in(if tab.count(css(".hinted")) == 1 { css(".hinted") } else { "End turn" }, "enter")
-}
-
 test "following the hints wins the last turn for indigo" {
-  tab = open_after_approach(19)
+  tab = open_in_the_middle(19)
   while not tab.is_disabled("Hint") { follow_hint(tab) }
 
   expect result_card(tab).starts_with("Indigo wins at the bell")
@@ -838,16 +757,13 @@ test "following the hints wins the last turn for indigo" {
 
 test "the computer's last turn rings the bell, and undo takes back both" {
   set_time_limit(2m)
-  tab = open_tab("/")
-  tab.click("New bout")
-  tab.click(css("label", showing: "To the bell"))
-  tab.click("Start")
+  tab = open_bout(["To the bell"])
   while not tab.has_text(css(".turn"), "wins") {
     follow_hint(tab)
     wait(2s)
   }
 
-  expect tab.texts(css(".commentary li"))[0].ends_with("The bell rings.")
+  expect commentary(tab)[0].ends_with("The bell rings.")
   expect result_card(tab).starts_with("Coral wins at the bell")
   expect tab.texts(css(".result h2")) == ["You beat the Hatchling!"]
   tab.click("Undo")
@@ -857,9 +773,9 @@ test "the computer's last turn rings the bell, and undo takes back both" {
 
 // Mango is down to a 1 on dry sand, so each of her marks is red. Duchess's aren't.
 fn open_with_mango_withering() -> BrowserTab {
-  tab = open_on_phone()
-  for target in ["New bout", css("label", showing: "A friend"), "Start"] { tab.tap(target) }
-  for _ in 0..12 { tab.press("e") }
+  tab = open_on(:phone)
+  start_bout(tab, ["A friend"], device: :phone)
+  end_turns(tab, 12, device: :phone)
   tab.tap(css("#spot-2"))
   tab
 }
@@ -867,8 +783,6 @@ fn open_with_mango_withering() -> BrowserTab {
 fn asks_for_second_tap(tab: BrowserTab) -> Bool {
   tab.has_text(css(".caption"), "Tap again to do it")
 }
-
-fn play_count(tab: BrowserTab) -> Int { tab.count(css(".commentary li")) }
 
 test "a finger's first tap on a red mark says why it's red, and the second makes the move" {
   tab = open_with_mango_withering()
@@ -880,7 +794,7 @@ test "a finger's first tap on a red mark says why it's red, and the second makes
   for target in [css("#spot-1"), css("#spot-2"), "Scuttle 1 west"] { tab.tap(target) }
   expect play_count(tab) == 12
   tab.tap("Scuttle 1 west")
-  expect tab.texts(css(".commentary li"))[0] == "Mango scuttles 1 west."
+  expect commentary(tab)[0] == "Mango scuttles 1 west."
   expect not asks_for_second_tap(tab)
 }
 
@@ -941,32 +855,10 @@ test "a red button takes two taps too, and stays where it is between them" {
   tab.tap("Split")
   expect tab.texts(css(".caption"))
     == ["Split 2 into 1 + 1. The sun would take Mango’s last anemone. Tap again to do it."]
-
-  // A pressed button is drawn a little smaller, and Chromium keeps it pressed for a moment of real
-  // time after a tap.
-  while tab.count(css("button:active")) > 0 { wait(10ms) }
+  wait_for_release(tab)
   expect play_count(tab) == 10 and tab.bounding_box("Split") == place
   tab.tap("Split")
   expect play_count(tab) == 11
-}
-
-const as_coral = "Coral, moving first"
-const as_indigo = "Indigo, moving second"
-
-// Opens the New bout dialog, makes these choices in order, and starts.
-fn start_bout(tab: BrowserTab, choices: [Str]) {
-  tab.click("New bout")
-  for choice in choices { tab.click(css("label", showing: choice)) }
-  tab.click(css("dialog .primary"))
-}
-
-// The side that the New bout dialog starts on. This cancels it again.
-fn offered_side(tab: BrowserTab) -> List<Text> {
-  tab.click("New bout")
-  tab.click(css("label", showing: "Champion"))
-  checked = tab.texts(css(".sides label:has(:checked)"))
-  tab.click("Cancel")
-  checked
 }
 
 test "a side is offered against the computer, and the choice means nothing between friends" {
@@ -982,17 +874,13 @@ test "a side is offered against the computer, and the choice means nothing betwe
   wait(5s)
   expect tab.texts(css(".score span")) == ["Coral", "Indigo"]
   expect play_count(tab) == 0 and not tab.is_disabled("End turn")
-  expect offered_side(tab) == [as_coral]
+  expect new_bout_offer(tab).side == as_coral
 }
 
-fn open_as_indigo() -> BrowserTab {
-  tab = open_tab("/")
-  start_bout(tab, ["Scrapper", as_indigo, "Narrows", "To the finish"])
-  tab
-}
+const indigo_against_scrapper: List<Str> = ["Scrapper", as_indigo, "Narrows", "To the finish"]
 
 test "as indigo, the computer opens the bout, and then the marks and the advice are for indigo" {
-  tab = open_as_indigo()
+  tab = open_bout(indigo_against_scrapper)
   expect tab.is_visible("Coral has 2 moves left")
   expect tab.count(css(".target, .plans")) == 0
   expect tab.is_disabled("End turn") and tab.is_disabled("Hint") and tab.is_disabled("Split")
@@ -1022,30 +910,30 @@ fn position(tab: BrowserTab) -> (List<Text>, List<Text?>) {
 }
 
 test "a reload and a look at the lessons both keep a bout as indigo" {
-  tab = open_as_indigo()
+  tab = open_bout(indigo_against_scrapper)
   wait(2s)
   tab.click("Split")
   before = position(tab)
   tab.reload()
   wait(5s)
   expect position(tab) == before and tab.is_visible("Indigo has 1 move left")
-  expect offered_side(tab) == [as_indigo]
+  expect new_bout_offer(tab).side == as_indigo
 
   tab.click("Lessons")
   wait(5s)
-  expect tab.is_visible("Coral has 2 moves left") and offered_side(tab) == [as_indigo]
+  expect tab.is_visible("Coral has 2 moves left") and new_bout_offer(tab).side == as_indigo
   tab.click("Scuttle 2 east")
-  expect tab.texts(css(".commentary li")) == ["Pip scuttles 2 east."]
+  expect commentary(tab) == ["Pip scuttles 2 east."]
 
   tab.click("Back to the bout")
   wait(5s)
   expect position(tab) == before
   tab.click("Drop left 2")
-  expect tab.texts(css(".commentary li"))[0] == "Jab drops the left 2."
+  expect commentary(tab)[0] == "Jab drops the left 2."
 }
 
 test "as indigo, undo takes back the computer's reply, but never its opening" {
-  tab = open_as_indigo()
+  tab = open_bout(indigo_against_scrapper)
   for _ in 0..2 {
     wait(1s)
     expect tab.is_disabled("Undo")
@@ -1054,7 +942,7 @@ test "as indigo, undo takes back the computer's reply, but never its opening" {
 
   opened = position(tab)
   expect tab.is_visible("Indigo has 2 moves left")
-  expect new_bout_words(tab)
+  expect new_bout_offer(tab).prompt
     == ["This replaces your unfinished bout, in round 1", "Abandon and start"]
   tab.click("End turn")
   wait(2s)
@@ -1066,8 +954,7 @@ test "as indigo, undo takes back the computer's reply, but never its opening" {
 
 test "indigo loses to the Champion by standing still, and the computer opens the rematch" {
   set_time_limit(2m)
-  tab = open_tab("/")
-  start_bout(tab, ["Champion", as_indigo, "To the bell"])
+  tab = open_bout(["Champion", as_indigo, "To the bell"])
   for _ in 1..=7 {
     wait(2s)
     tab.press("e")
@@ -1085,9 +972,10 @@ test "indigo loses to the Champion by standing still, and the computer opens the
 
 test "the computer opens after its whole pause, even if it was about to move in the old bout" {
   tab = open_tab("/")
-  if each(true, false) { tab.click("End turn") } else { start_bout(tab, [as_indigo]) }
+  has_played = each(true, false)
+  if has_played { tab.click("End turn") } else { start_bout(tab, [as_indigo]) }
   wait(600ms)
-  start_bout(tab, [as_indigo])
+  start_bout(tab, [as_indigo], button: if has_played { "Abandon and start" } else { "Start" })
   wait(800ms)
   expect play_count(tab) == 0
   wait(200ms)
@@ -1095,7 +983,7 @@ test "the computer opens after its whole pause, even if it was about to move in 
 }
 
 test "after a bout as indigo, coral can be chosen again" {
-  tab = open_as_indigo()
+  tab = open_bout(indigo_against_scrapper)
   start_bout(tab, [as_coral])
   tab.reload()
   wait(5s)
@@ -1109,7 +997,7 @@ test "the rules say that either side may be taken" {
 }
 
 test "with a side to choose and a bout to replace, Start is in view without scrolling" {
-  tab = open_on_phone()
+  tab = open_on(:phone)
   (width, height) = each((390, 844), (1280, 720))
   tab.resize(width, height)
   for label in ["Split", "New bout"] { tab.click(label) }

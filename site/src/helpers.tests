@@ -1,6 +1,5 @@
-import json
+// Positions for the tests to start from, and plain searches to compare the rules with.
 import random
-import test_tabs { BoundingBox, BrowserTab, css, open_blank_tab }
 import ./board { Board, CrabId, Move, Side, crab_ids, side_of }
 import ./bout { Bout }
 import ./claws { Anemone, AnemoneSize, Claws, whole }
@@ -12,7 +11,6 @@ import ./planner { Raid }
 import ./pools { Pool }
 import ./saved { Saved }
 import ./tide { Round }
-import ./views/geometry { Point }
 
 // A size of 0 leaves that claw empty.
 pub fn crab_at(q: Int, r: Int, facing: Facing = 0, left: Int = 0, right: Int = 0) -> Crab {
@@ -195,42 +193,3 @@ pub fn pip_beside_baron() -> Bout {
   ].map(move => Play.move(move))
   Saved { setup: :friend(:narrows), plays }.replayed()
 }
-
-// A laptop is worked with a mouse, and a phone with a finger.
-pub table Device | width: Int | height: Int {
-  laptop         | 1280       | 800
-  phone          | 390        | 844
-}
-
-pub fn open_on(device: Device) -> BrowserTab {
-  tab = open_blank_tab()
-  if device == :phone { tab.add_touch_screen() }
-  tab.resize(device.width, device.height)
-  tab.visit("/")
-  tab
-}
-
-pub fn load(tab: BrowserTab, kept: Bout) {
-  tab.store(:local, "bout", json.encode(Saved.of(kept)))
-  tab.reload()
-}
-
-pub fn middle_of(box: BoundingBox) -> Point {
-  Point { x: box.x + box.width / 2.0, y: box.y + box.height / 2.0 }
-}
-
-// Clicks or taps a point of the window, whatever is there.
-pub fn press_at(tab: BrowserTab, device: Device, point: Point) {
-  origin = tab.bounding_box(css("main"))
-  if device == :phone {
-    tab.finger_down(css("main"), point.x - origin.x, point.y - origin.y)
-    tab.finger_up()
-  } else {
-    tab.point_at(css("main"), point.x - origin.x, point.y - origin.y)
-    tab.pointer_down()
-    tab.pointer_up()
-  }
-}
-
-// The newest play comes first.
-pub fn commentary(tab: BrowserTab) -> List<Text> { tab.texts(css(".commentary li")) }

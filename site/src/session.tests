@@ -3,24 +3,15 @@ import random
 import test_tabs { BrowserTab, css, open_tab, wait }
 import ./board { crab_ids }
 import ./game { Game }
-import ./helpers {
-  Device, approach_on_jab, commentary, finds_theft, is_risky, load, middle_of, open_on, press_at,
-  pip_beside_baron,
-}
+import ./helpers { approach_on_jab, finds_theft, is_risky, pip_beside_baron }
 import ./opponent
+import ./page_helpers {
+  Device, commentary, control, load, load_text, middle_of, open_on, play_count, press_at,
+  select_crab, start_bout,
+}
 import ./words
 
 with test_tabs
-
-// The mark or the button that makes a move, if it also matches `filter`.
-fn control(position: Game, move: Move, filter: Str = "") -> Text {
-  held = position.board.crabs[move.crab].claws
-  match move.step {
-    :split => css(".orders button{filter}", showing: "Split")
-    :drop(claw) => css(".orders button{filter}", showing: "Drop {claw.name} {held.size_in(claw)}")
-    else => css(".target{filter}[aria-label=\"{words.order(position.board, move)}\"]")
-  }
-}
 
 test "through a whole bout, the red marks and alarms on the page are those that a search finds" {
   set_time_limit(5m)
@@ -39,19 +30,19 @@ test "through a whole bout, the red marks and alarms on the page are those that 
       is_ready = side_of(id) == position.turn and not position.board.crabs[id].is_out()
       is_open = is_ready and finds_theft(position.left_by(position.turn), id)
       expect (tab.count(css("#alarm-{id}")) == 1) == (is_open or dying.has(id))
-      if is_ready { tab.press_in(css("#spot-{id}"), "enter") }
+      if is_ready { select_crab(tab, id) }
 
       for move in position.moves().filter(move => move.crab == id) {
-        is_red = tab.count(control(position, move, filter: ".risky")) == 1
-        expect is_red == is_risky(position, move)
-        if is_red { red.push(move) }
+        is_marked = tab.count(control(position, move, filter: ".risky")) == 1
+        expect is_marked == is_risky(position, move)
+        if is_marked { red.push(move) }
       }
     }
 
     next = opponent.decide(position, :scrapper, 1).plays[0]
     expect played.play(next)
     if next is :move(move) {
-      tab.press_in(css("#spot-{move.crab}"), "enter")
+      select_crab(tab, move.crab)
       tab.press_in(control(position, move), "enter")
     } else {
       tab.press_in("End turn", "enter")
@@ -77,7 +68,7 @@ test "the computer finishes the turn that it chose, after a reload and a look at
   tab.click("Lessons")
   tab.click("Back to the bout")
   wait(1s)
-  expect tab.texts(css(".commentary li"))[0] == "Jab drops the right 3."
+  expect commentary(tab)[0] == "Jab drops the right 3."
 }
 
 test "a turn's second hint doesn't take back its first" {
@@ -121,8 +112,11 @@ test "whatever two tabs do, what's saved is the bout that was last changed" {
         bouts[at].undo()
       }
       :new_bout => {
-        tab.click("New bout")
-        tab.click(if before.history.is_empty() { "Start" } else { "Abandon and start" })
+        start_bout(
+          tab,
+          [],
+          button: if before.history.is_empty() { "Start" } else { "Abandon and start" },
+        )
         bouts[at] = Bout(:friend(:flats))
         kept = bouts[at]
       }
@@ -136,7 +130,7 @@ test "whatever two tabs do, what's saved is the bout that was last changed" {
     }
 
     if bouts[at] != before { kept = bouts[at] }
-    expect tab.count(css(".commentary li")) == bouts[at].history.size
+    expect play_count(tab) == bouts[at].history.size
     expect tab.stored(:local, "bout") == json.encode(Saved.of(kept))
   }
 }
@@ -144,8 +138,7 @@ test "whatever two tabs do, what's saved is the bout that was last changed" {
 test "opening the page leaves a save alone, even one that it can't wholly use" {
   text = each(`{"plays":[{"move":{"crab":3,"step":"split"}}]}`, `{"from_a_later_release":1}`, "?")
   tab = open_tab("/")
-  tab.store(:local, "bout", text)
-  tab.reload()
+  load_text(tab, text)
   expect tab.is_visible("Coral has 2 moves left") and tab.stored(:local, "bout") == text
 }
 
@@ -164,21 +157,22 @@ test "the commentary says that the computer gave up a split, and still does late
   }
 
   expect tab.has_text(css(".commentary"), line)
-  told = tab.texts(css(".commentary li"))
+  told = commentary(tab)
   if each(true, false) {
     tab.reload()
   } else {
     for label in ["Lessons", "Back to the bout"] { tab.click(label) }
   }
 
-  expect tab.texts(css(".commentary li")) == told
+  expect commentary(tab) == told
 }
 
 // Pip stands next to Jab and Baron, and coral has every kind of move.
 const skirmish: List<Play> =
   approach_on_jab + [Play.rest, :move(Move(0, :scuttle(:right, 1))), :rest, :rest]
 
-fn open_after(plays: [Play]) -> (BrowserTab, Game) {
+// Opens a bout between friends in the Doorstep, after these plays.
+fn resume_in_doorstep(plays: [Play]) -> (BrowserTab, Game) {
   kept = Saved { setup: :friend(:doorstep), plays }.replayed()
   tab = open_tab("/")
   load(tab, kept)
@@ -187,7 +181,7 @@ fn open_after(plays: [Play]) -> (BrowserTab, Game) {
 
 test "every move and its danger are shown to the keyboard, as they are to the pointer" {
   set_time_limit(2m)
-  (tab, position) = open_after(each(approach_on_jab, skirmish))
+  (tab, position) = resume_in_doorstep(each(approach_on_jab, skirmish))
   for move in position.moves() {
     caption = "{words.order(position.board, move)}." + match danger.danger_after(position, move) {
       some(:sun(id)) => " {words.sun_warning(id)}."
@@ -196,7 +190,7 @@ test "every move and its danger are shown to the keyboard, as they are to the po
       none => ""
     }
 
-    tab.press_in(css("#spot-{move.crab}"), "enter")
+    select_crab(tab, move.crab)
 
     tab.hover(control(position, move))
     expect tab.texts(css(".caption")) == [caption] and tab.count(css(".preview")) == 1
@@ -212,7 +206,7 @@ test "every move and its danger are shown to the keyboard, as they are to the po
 
 test "whatever was pointed at, a hint takes its place, and a change of crab forgets it" {
   set_time_limit(2m)
-  (tab, position) = open_after(skirmish)
+  (tab, position) = resume_in_doorstep(skirmish)
   controls = position.moves().filter(move => move.crab == 0).map(move => control(position, move))
   shortcut = each("c", "h")
   for target in controls
@@ -223,26 +217,26 @@ test "whatever was pointed at, a hint takes its place, and a change of crab forg
     expect tab.has_text(css(".caption"), "Hint") == (shortcut == "h")
 
     // The pointer leaves while Pip's controls aren't there to hear it.
-    for id in [1, 2] { tab.press_in(css("#spot-{id}"), "enter") }
+    for id in [1, 2] { select_crab(tab, id) }
     tab.hover("Rules")
-    tab.press_in(css("#spot-0"), "enter")
+    select_crab(tab, 0)
     expect tab.count(css(".preview, .route")) == 0
   }
 }
 
 test "a key that's held on any control makes one play" {
   set_time_limit(2m)
-  (tab, position) = open_after(skirmish)
+  (tab, position) = resume_in_doorstep(skirmish)
   held = each("enter", "space")
   controls = position.moves().map(move => (move.crab, control(position, move)))
     + [(0, "End turn"), (0, "Next move against Squall")]
   for (id, target) in controls {
-    tab.press_in(css("#spot-{id}"), "enter")
+    select_crab(tab, id)
     tab.focus(target)
     tab.key_down(held)
     for _ in 0..3 { tab.key_repeat(held) }
     tab.key_up(held)
-    expect tab.count(css(".commentary li")) == skirmish.size + 1
+    expect play_count(tab) == skirmish.size + 1
     tab.press("u")
   }
 }
@@ -272,7 +266,7 @@ test "a double click or tap on any control makes one play, whichever move of the
         for _ in 0..2 { press_at(tab, device, spot) }
       }
 
-      expect commentary(tab).size == kept.history.size + 1
+      expect play_count(tab) == kept.history.size + 1
       tab.press("u")
       wait(1s)
     }
@@ -289,21 +283,19 @@ test "a double click on the barb of an arrow pivots, and doesn't then rob the vi
 
 test "a bout that was saved before there was a choice of sides opens as it was, as coral" {
   tab = open_tab("/")
-  tab.store(
-    :local,
-    "bout",
+  load_text(
+    tab,
     `{"setup":{"computer":["elbow","scrapper"]},"kind":"bell","plays":["rest",{"move":{"crab":3,"step":"split"}},"rest"],"fears":[]}`,
   )
-  tab.reload()
   wait(5s)
-  expect tab.texts(css(".commentary li"))
+  expect commentary(tab)
     == ["Indigo ends its turn.", "Jab splits 5 into 2 + 3.", "Coral ends its turn."]
   expect tab.texts(css(".score span")) == ["You", "Scrapper"]
   expect tab.is_visible("Coral has 2 moves left") and not tab.is_disabled("End turn")
 }
 
 // In the Narrows, these bring Pip, Jab, Duchess and Baron into the middle seven cells.
-const approach: List<Play> = [
+const into_the_middle: List<Play> = [
   :move(Move(0, :pivot(5))),
   :move(Move(0, :scuttle(:right, 2))),
   :move(Move(3, :pivot(2))),
@@ -314,11 +306,12 @@ const approach: List<Play> = [
   :move(Move(4, :scuttle(:left, 1))),
 ]
 
-fn open_as_indigo(plays: [Play]) -> BrowserTab {
+// Opens a bout to the bell against the Hatchling, after these plays.
+fn resume_as_indigo(plays: [Play]) -> BrowserTab {
   kept = Saved { setup: :computer(:narrows, :hatchling), kind: :bell, side: :indigo, plays }
   tab = open_tab("/")
   load(tab, kept.replayed())
-  expect tab.count(css(".commentary li")) == plays.size
+  expect play_count(tab) == plays.size
   tab
 }
 
@@ -331,7 +324,7 @@ test "as indigo, the last move is yours, and the card says who won" {
       "Coral wins at the bell, 11 to 11, since Indigo had the last move.",
     ),
   )
-  tab = open_as_indigo(approach + List.filled(19, Play.rest))
+  tab = resume_as_indigo(into_the_middle + List.filled(19, Play.rest))
   for order in orders { tab.click(order) }
   wait(1s)
   expect tab.texts(css(".result h2")) == [title]
@@ -340,7 +333,7 @@ test "as indigo, the last move is yours, and the card says who won" {
 
 test "as indigo, the warnings are for indigo's crabs, and only in its turn" {
   // Mango and Squall are both down to a 1 on dry sand, and it's coral's turn in round 6.
-  tab = open_as_indigo(approach + List.filled(6, Play.rest))
+  tab = resume_as_indigo(into_the_middle + List.filled(6, Play.rest))
   expect tab.count(css(".alarm, .threats, .target")) == 0
   wait(2s)
   expect tab.has_text(css(".threats"), "The sun would take Squall’s last anemone")

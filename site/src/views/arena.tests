@@ -3,8 +3,11 @@ import ../board { Move }
 import ../bout { Bout }
 import ../crab { facings }
 import ../game { Play }
-import ../helpers { Device, brawls, commentary, load, middle_of, open_on, press_at, pip_beside_baron }
+import ../helpers { brawls, pip_beside_baron }
 import ../hex { Cell }
+import ../page_helpers {
+  Device, commentary, load, middle_of, open_on, play_count, press_at, select_crab,
+}
 import ../saved { Saved }
 import ./geometry { Point, polar }
 
@@ -38,7 +41,7 @@ test "when Pip can rob Baron, the arrow beside Baron is red, and takes two taps"
   tab = open_on(:phone)
   load(tab, pip_beside_baron())
   press_on(tab, :phone, arrow("northeast"))
-  expect commentary(tab).size == 4
+  expect play_count(tab) == 4
   expect tab.has_text(css(".caption"), "Baron could steal Pip’s 5 past an empty left claw")
   expect tab.has_text(css(".caption"), "Tap again to do it")
   press_on(tab, :phone, arrow("northeast"))
@@ -54,10 +57,9 @@ test "in lesson 7, Duchess's arrow beside Jab pivots her" {
   expect tab.texts(css("#crab-3 .pompom")) == ["5", "4"]
 }
 
-// This doesn't use the pointer, which would leave a preview behind.
-fn show(tab: BrowserTab, kept: Bout, id: CrabId) {
+fn load_and_select(tab: BrowserTab, kept: Bout, id: CrabId) {
   load(tab, kept)
-  tab.press_in(css("#spot-{id}"), "enter")
+  select_crab(tab, id)
 }
 
 // A point that's `out` from a cell's middle at this angle, and then `aside` to the right.
@@ -96,7 +98,7 @@ test "wherever a victim stands, every part of each mark is that mark's to press"
   set_time_limit(10m)
   tab = open_on(:laptop)
   for (kept, thief, _) in thefts() {
-    show(tab, kept, thief)
+    load_and_select(tab, kept, thief)
     board = kept.game.board
     for move in kept.game.moves().filter(move => move.crab == thief) {
       cell = (board.after(move) else panic("refused")).crabs[thief].cell
@@ -118,7 +120,7 @@ test "wherever a victim stands, its label steals, and covers no size" {
   device = each(Device.all)
   tab = open_on(device)
   for (kept, thief, victim) in thefts() {
-    show(tab, kept, thief)
+    load_and_select(tab, kept, thief)
     order = words.order(kept.game.board, Move(thief, :steal(victim)))
     label = tab.bounding_box(css("[aria-label=\"{order}\"] .mark"))
     expect not tab.bounding_boxes(css(".arena .pompom text")).any(size => size.overlaps(label))
@@ -133,7 +135,7 @@ test "a press on the number of a teammate's anemone selects it, though an arrow 
   device = each(Device.all)
   tab = open_on(device)
   plays: List<Play> = [:rest, :move(Move(4, :scuttle(:left, 1)))]
-  show(tab, Saved { setup: :friend(:narrows), plays }.replayed(), 3)
+  load_and_select(tab, Saved { setup: :friend(:narrows), plays }.replayed(), 3)
   press_on(tab, device, css("#crab-4 .claw-left text"))
   expect tab.attribute(css("#spot-4"), "aria-pressed") == "true"
   expect tab.is_visible("Indigo has 1 move left")
@@ -196,7 +198,7 @@ test "wherever a neighbor stands, a press on it selects it, robs it or does noth
   tab = open_on(:laptop)
   are_teammates = each(true, false)
   for (kept, id, other) in neighbors(are_teammates) {
-    show(tab, kept, id)
+    load_and_select(tab, kept, id)
     cell = tab.bounding_box(css("#spot-{id}"))
 
     // Names can lie over other crabs, so only a teammate's anemones are sure to select it.
@@ -210,7 +212,7 @@ test "wherever a neighbor stands, a press on it selects it, robs it or does noth
         expect tab.attribute(css("#spot-{other}"), "aria-pressed") == "true"
       }
 
-      tab.press_in(css("#spot-{id}"), "enter")
+      select_crab(tab, id)
     }
   }
 }
@@ -219,7 +221,7 @@ test "over bare water and sand, an arrow can be pressed from well to each side a
   set_time_limit(2m)
   tab = open_on(:laptop)
   kept = Bout(:friend(:narrows))
-  show(tab, kept, 0)
+  load_and_select(tab, kept, 0)
   for facing in facings[1..] {
     for (out, aside) in [(98.0, 0.0), (64.0, -17.0), (64.0, 17.0)] {
       expect move_at(tab, beside(kept.game.board.crabs[0].cell, 60 * facing, out, aside: aside))

@@ -1,7 +1,8 @@
-import test_tabs { BoundingBox, BrowserTab, css, wait }
+import test_tabs { BoundingBox, css, wait }
 import ../bout { Bout }
-import ../helpers {
-  Device, brawls, commentary, load, middle_of, open_on, press_at, pip_beside_baron,
+import ../helpers { brawls, pip_beside_baron }
+import ../page_helpers {
+  Device, commentary, load, middle_of, open_on, play_count, press_at, select_crab, wait_for_release,
 }
 
 with test_tabs
@@ -61,7 +62,7 @@ test "whatever a turn's first move changes, its plan's button covers all that it
     tab.resize(device.width, height)
     for (kept, plan) in cases {
       load(tab, kept)
-      tab.press_in(css("#spot-{plan.thief}"), "enter")
+      select_crab(tab, plan.thief)
       button = "Next move against {words.name(plan.victim)}"
 
       // At the very foot, a page that gets shorter has to scroll.
@@ -70,10 +71,8 @@ test "whatever a turn's first move changes, its plan's button covers all that it
       before = tab.bounding_box(button)
       press_at(tab, device, middle_of(before))
       wait(1s)
-
-      // A pressed button is drawn a little smaller, for a moment of real time after a tap.
-      while tab.count(css("button:active")) > 0 { wait(10ms) }
-      expect commentary(tab).size == kept.history.size + 1
+      wait_for_release(tab)
+      expect play_count(tab) == kept.history.size + 1
       expect covers(tab.bounding_box(button), before)
     }
 
