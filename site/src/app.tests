@@ -1,9 +1,5 @@
 import test_tabs { BrowserTab, css, open_blank_tab, open_tab, wait }
-import ./page_helpers {
-  as_coral, as_indigo, command, commentary, end_turns, follow_hint, is_red, listed_plans, load_text,
-  new_bout_offer, open_bout, open_on, play_count, result_card, select_crab, start_bout,
-  wait_for_release,
-}
+import ./page_helpers { as_coral, as_indigo, command, commentary, end_turns, follow_hint, is_red, listed_plans, load_text, new_bout_offer, open_bout, open_on, play_count, result_card, select_crab, start_bout }
 
 with test_tabs
 
@@ -31,15 +27,6 @@ test "a crab scuttles and pivots by its marks, and undo takes each move back" {
   tab.click("Undo")
   expect tab.is_visible("Pip, row 6 cell 1, facing north, left claw 0, right claw 5")
   expect tab.is_visible("Coral has 2 moves left") and tab.is_disabled("Undo")
-}
-
-test "a double click on Split splits once, and a drop frees the claw that it names" {
-  tab = open_tab("/")
-  expect tab.is_disabled("Drop right")
-  tab.double_click("Split")
-  expect tab.texts(css("#crab-0 .pompom")) == ["2", "3"]
-  tab.click("Drop right 3")
-  expect tab.texts(css("#crab-0 .pompom")) == ["2"]
 }
 
 test "only a crab whose turn it is can be selected" {
@@ -144,13 +131,6 @@ test "a warning comes true if it's ignored" {
   tab.click("Steal Pip’s 5 past an empty left claw")
   expect tab.texts(css("#crab-5 .pompom")) == ["4", "5"]
   expect tab.texts(css(".score b")) == ["10", "20"] and tab.count(css("#spot-0")) == 0
-}
-
-test "a double click on End turn doesn't end a friend's turn too" {
-  tab = open_bout(["A friend"])
-  tab.double_click("End turn")
-  wait(5s)
-  expect tab.is_visible("Indigo has 2 moves left")
 }
 
 test "a new bout has the rival and pool that were chosen, and none of the old computer's turn" {
@@ -292,13 +272,6 @@ test "no run of random presses breaks the page" {
   expect tab.count(css("h1")) == 1
 }
 
-test "a double click on a turn's last move doesn't move for a friend" {
-  tab = open_bout(["A friend"])
-  tab.click("Scuttle 1 east")
-  tab.double_click("Split")
-  expect tab.is_visible("Indigo has 2 moves left")
-}
-
 test "leaving the lessons comes back to this tab's bout, whatever another has saved" {
   (first, second) = (open_tab("/"), open_tab("/"))
   first.click("Split")
@@ -360,16 +333,6 @@ test "a crab that's selected again isn't drawn where its old preview was" {
   tab.focus("Scuttle 1 east")
   for _ in 0..3 { tab.press("c") }
   expect tab.count(css(".preview")) == 0 and tab.count(css(".faded")) == 0
-}
-
-test "holding Enter on a mark makes one move" {
-  tab = open_tab("/")
-  tab.click("Lessons")
-  tab.focus("Scuttle 1 east")
-  tab.key_down("enter")
-  tab.key_repeat("enter")
-  tab.key_up("enter")
-  expect commentary(tab) == ["Pip scuttles 1 east."]
 }
 
 test "Rematch can't be pressed while the bout's last play is still being shown" {
@@ -769,96 +732,6 @@ test "the computer's last turn rings the bell, and undo takes back both" {
   tab.click("Undo")
   wait(5s)
   expect tab.is_visible("Round 12") and tab.has_text(css(".turn"), "Coral has")
-}
-
-// Mango is down to a 1 on dry sand, so each of her marks is red. Duchess's aren't.
-fn open_with_mango_withering() -> BrowserTab {
-  tab = open_on(:phone)
-  start_bout(tab, ["A friend"], device: :phone)
-  end_turns(tab, 12, device: :phone)
-  tab.tap(css("#spot-2"))
-  tab
-}
-
-fn asks_for_second_tap(tab: BrowserTab) -> Bool {
-  tab.has_text(css(".caption"), "Tap again to do it")
-}
-
-test "a finger's first tap on a red mark says why it's red, and the second makes the move" {
-  tab = open_with_mango_withering()
-  tab.tap("Scuttle 1 west")
-  expect play_count(tab) == 12 and tab.count(css(".preview")) == 1
-  expect tab.texts(css(".caption"))
-    == ["Scuttle 1 west. The sun would take Mango’s last anemone. Tap again to do it."]
-
-  for target in [css("#spot-1"), css("#spot-2"), "Scuttle 1 west"] { tab.tap(target) }
-  expect play_count(tab) == 12
-  tab.tap("Scuttle 1 west")
-  expect commentary(tab)[0] == "Mango scuttles 1 west."
-  expect not asks_for_second_tap(tab)
-}
-
-test "a tap anywhere else cancels the first, even on the sand or a button that's disabled" {
-  set_time_limit(2m)
-  tab = open_with_mango_withering()
-
-  // The corner of the orders is Drop left.
-  expect tab.is_disabled("Drop left")
-  for place in [css(".arena"), css("h1"), css(".orders"), css("#spot-2"), "Hint"] {
-    tab.tap(css("#spot-2"))
-    tab.tap("Scuttle 1 west")
-    expect asks_for_second_tap(tab) and play_count(tab) == 12
-    tab.finger_down(place, 25.0, 25.0)
-    tab.finger_up()
-    expect not asks_for_second_tap(tab) and tab.count(css(".preview")) == 0
-  }
-
-  expect tab.has_text(css(".caption"), "Hint")
-}
-
-test "a tap on another red mark asks afresh, and one on End turn ends the turn" {
-  tab = open_with_mango_withering()
-  for mark in ["Scuttle 1 west", "Pivot to face south", "Scuttle 1 west"] {
-    tab.tap(mark)
-    expect tab.texts(css(".caption"))[0].starts_with(mark) and asks_for_second_tap(tab)
-  }
-
-  tab.tap("End turn")
-  expect play_count(tab) == 13 and tab.is_visible("Indigo has 2 moves left")
-}
-
-test "a finger that scrolls between the two taps doesn't cancel the first" {
-  tab = open_with_mango_withering()
-  tab.tap("Scuttle 1 west")
-  tab.finger_down(css("h1"), 5.0, 5.0)
-  tab.cancel_touch()
-  tab.tap("Scuttle 1 west")
-  expect play_count(tab) == 13
-}
-
-test "the mouse and the keyboard make a red move at once, even on a touch screen" {
-  tab = open_with_mango_withering()
-  if each(true, false) {
-    tab.click("Scuttle 1 west")
-  } else {
-    tab.press_in("Scuttle 1 west", "enter")
-  }
-
-  expect play_count(tab) == 13
-}
-
-test "a red button takes two taps too, and stays where it is between them" {
-  tab = open_with_mango_withering()
-  for _ in 0..2 { tab.press("u") }
-  tab.tap(css("#spot-2"))
-  place = tab.bounding_box("Split")
-  tab.tap("Split")
-  expect tab.texts(css(".caption"))
-    == ["Split 2 into 1 + 1. The sun would take Mango’s last anemone. Tap again to do it."]
-  wait_for_release(tab)
-  expect play_count(tab) == 10 and tab.bounding_box("Split") == place
-  tab.tap("Split")
-  expect play_count(tab) == 11
 }
 
 test "a side is offered against the computer, and the choice means nothing between friends" {

@@ -80,6 +80,14 @@ pub const approach_on_jab: List<Play> = [
   :move(Move(0, :scuttle(:right, 2))),
 ]
 
+// Those same plays and a few more leave Pip next to Jab and Baron, and give coral every kind of move.
+pub const skirmish: List<Play> =
+  approach_on_jab + [Play.rest, :move(Move(0, :scuttle(:right, 1))), :rest, :rest]
+
+pub fn friends_in_doorstep(plays: [Play]) -> Bout {
+  Saved { setup: :friend(:doorstep), plays }.replayed()
+}
+
 // Each round that a bout of each kind can reach.
 pub const stages: List<(Kind, Round)> = List.filled_by(17, i => (Kind.finish, i + 1))
   + List.filled_by(bell_round, i => (Kind.bell, i + 1))

@@ -44,6 +44,13 @@ pub fn start_bout(
   press(tab, device, button)
 }
 
+// A first visit, which is reloaded with this bout as its save.
+pub fn resume(kept: Bout) -> BrowserTab {
+  tab = open_tab("/")
+  load(tab, kept)
+  tab
+}
+
 pub fn load(tab: BrowserTab, kept: Bout) { load_text(tab, json.encode(Saved.of(kept))) }
 
 pub fn load_text(tab: BrowserTab, save: Str) {

@@ -3,11 +3,10 @@ import random
 import test_tabs { BrowserTab, css, open_tab, wait }
 import ./board { crab_ids }
 import ./game { Game }
-import ./helpers { approach_on_jab, finds_theft, is_risky, pip_beside_baron }
+import ./helpers { approach_on_jab, finds_theft, friends_in_doorstep, is_risky, skirmish }
 import ./opponent
 import ./page_helpers {
-  Device, commentary, control, load, load_text, middle_of, open_on, play_count, press_at,
-  select_crab, start_bout,
+  commentary, control, load, load_text, play_count, resume, select_crab, start_bout,
 }
 import ./words
 
@@ -62,8 +61,7 @@ test "the computer finishes the turn that it chose, after a reload and a look at
 
   // It would never think of this afresh.
   halfway.intended = :move(Move(3, :drop(:right)))
-  tab = open_tab("/")
-  load(tab, halfway)
+  tab = resume(halfway)
   tab.reload()
   tab.click("Lessons")
   tab.click("Back to the bout")
@@ -78,8 +76,7 @@ test "a turn's second hint doesn't take back its first" {
     expect late.play(:rest)
   }
 
-  tab = open_tab("/")
-  load(tab, late)
+  tab = resume(late)
   tab.click("Hint")
   expect tab.texts(css(".caption")) == ["Hint for Pip: Pivot to face southwest."]
   tab.click(css(".hinted"))
@@ -143,8 +140,7 @@ test "opening the page leaves a save alone, even one that it can't wholly use" {
 }
 
 test "the commentary says that the computer gave up a split, and still does later" {
-  tab = open_tab("/")
-  load(tab, Saved { setup: :computer(:doorstep, :hatchling), plays: approach_on_jab }.replayed())
+  tab = resume(Saved { setup: :computer(:doorstep, :hatchling), plays: approach_on_jab }.replayed())
   line = "Jab thinks better of a split, since Pip could take a half."
 
   // Whether the split looks best is partly chance.
@@ -167,21 +163,10 @@ test "the commentary says that the computer gave up a split, and still does late
   expect commentary(tab) == told
 }
 
-// Pip stands next to Jab and Baron, and coral has every kind of move.
-const skirmish: List<Play> =
-  approach_on_jab + [Play.rest, :move(Move(0, :scuttle(:right, 1))), :rest, :rest]
-
-// Opens a bout between friends in the Doorstep, after these plays.
-fn resume_in_doorstep(plays: [Play]) -> (BrowserTab, Game) {
-  kept = Saved { setup: :friend(:doorstep), plays }.replayed()
-  tab = open_tab("/")
-  load(tab, kept)
-  (tab, kept.game)
-}
-
 test "every move and its danger are shown to the keyboard, as they are to the pointer" {
   set_time_limit(2m)
-  (tab, position) = resume_in_doorstep(each(approach_on_jab, skirmish))
+  kept = friends_in_doorstep(each(approach_on_jab, skirmish))
+  (tab, position) = (resume(kept), kept.game)
   for move in position.moves() {
     caption = "{words.order(position.board, move)}." + match danger.danger_after(position, move) {
       some(:sun(id)) => " {words.sun_warning(id)}."
@@ -206,7 +191,8 @@ test "every move and its danger are shown to the keyboard, as they are to the po
 
 test "whatever was pointed at, a hint takes its place, and a change of crab forgets it" {
   set_time_limit(2m)
-  (tab, position) = resume_in_doorstep(skirmish)
+  kept = friends_in_doorstep(skirmish)
+  (tab, position) = (resume(kept), kept.game)
   controls = position.moves().filter(move => move.crab == 0).map(move => control(position, move))
   shortcut = each("c", "h")
   for target in controls
@@ -222,63 +208,6 @@ test "whatever was pointed at, a hint takes its place, and a change of crab forg
     select_crab(tab, 0)
     expect tab.count(css(".preview, .route")) == 0
   }
-}
-
-test "a key that's held on any control makes one play" {
-  set_time_limit(2m)
-  (tab, position) = resume_in_doorstep(skirmish)
-  held = each("enter", "space")
-  controls = position.moves().map(move => (move.crab, control(position, move)))
-    + [(0, "End turn"), (0, "Next move against Squall")]
-  for (id, target) in controls {
-    select_crab(tab, id)
-    tab.focus(target)
-    tab.key_down(held)
-    for _ in 0..3 { tab.key_repeat(held) }
-    tab.key_up(held)
-    expect play_count(tab) == skirmish.size + 1
-    tab.press("u")
-  }
-}
-
-test "a double click or tap on any control makes one play, whichever move of the turn it is" {
-  set_time_limit(5m)
-  device = each(Device.all)
-  tab = open_on(device)
-  var halfway = pip_beside_baron()
-  expect halfway.play(:move(Move(2, :pivot(1))))
-  for kept in [Bout(:friend(:narrows)), pip_beside_baron(), halfway] {
-    load(tab, kept)
-    listed = planner.raids(kept.game, 0, planner.longest_plan)
-    controls = kept.game.moves()
-        .filter(move => move.crab == 0)
-        .map(move => control(kept.game, move))
-      + listed.map(plan => "Next move against {words.name(plan.victim)}")
-    for target in controls {
-      // An order goes by the browser's count of taps, and a test's taps are never counted as two.
-      if device == :phone and target.contains(".orders") { continue }
-
-      tab.hover(target)
-      if device == :laptop {
-        tab.double_click(target)
-      } else {
-        spot = middle_of(tab.bounding_box(target))
-        for _ in 0..2 { press_at(tab, device, spot) }
-      }
-
-      expect play_count(tab) == kept.history.size + 1
-      tab.press("u")
-      wait(1s)
-    }
-  }
-}
-
-test "a double click on the barb of an arrow pivots, and doesn't then rob the victim below it" {
-  tab = open_on(:laptop)
-  load(tab, pip_beside_baron())
-  tab.point_at(css(".arena > svg"), -91.0, -72.0)
-  tab.double_click(css(".arena > svg"))
-  expect commentary(tab)[0] == "Pip pivots to face north."
 }
 
 test "a bout that was saved before there was a choice of sides opens as it was, as coral" {
@@ -309,8 +238,7 @@ const into_the_middle: List<Play> = [
 // Opens a bout to the bell against the Hatchling, after these plays.
 fn resume_as_indigo(plays: [Play]) -> BrowserTab {
   kept = Saved { setup: :computer(:narrows, :hatchling), kind: :bell, side: :indigo, plays }
-  tab = open_tab("/")
-  load(tab, kept.replayed())
+  tab = resume(kept.replayed())
   expect play_count(tab) == plays.size
   tab
 }

@@ -5,9 +5,7 @@ import ../crab { facings }
 import ../game { Play }
 import ../helpers { brawls, pip_beside_baron }
 import ../hex { Cell }
-import ../page_helpers {
-  Device, commentary, load, middle_of, open_on, play_count, press_at, select_crab,
-}
+import ../page_helpers { Device, commentary, load, middle_of, open_on, play_count, press_at, select_crab }
 import ../saved { Saved }
 import ./geometry { Point, polar }
 

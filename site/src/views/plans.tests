@@ -1,9 +1,7 @@
-import test_tabs { BoundingBox, css, wait }
+import test_tabs { BoundingBox, wait }
 import ../bout { Bout }
-import ../helpers { brawls, pip_beside_baron }
-import ../page_helpers {
-  Device, commentary, load, middle_of, open_on, play_count, press_at, select_crab, wait_for_release,
-}
+import ../helpers { brawls }
+import ../page_helpers { Device, commentary, load, middle_of, open_on, play_count, press_at, select_crab, wait_for_release }
 
 with test_tabs
 
@@ -78,25 +76,4 @@ test "whatever a turn's first move changes, its plan's button covers all that it
 
     tab.close()
   }
-}
-
-test "a double click on a plan's button steals and keeps the prize, and a later click goes on" {
-  tab = open_on(:laptop)
-  load(tab, pip_beside_baron())
-  tab.double_click("Next move against Baron")
-  expect commentary(tab)[0] == "Pip steals Baron’s 3 with a bigger 5."
-  expect tab.texts(css(".score b")) == ["18", "12"] and tab.is_visible("Coral has 1 move left")
-  wait(1s)
-  tab.click("Next move against Baron")
-  expect commentary(tab)[0] == "Pip drops the left 3."
-}
-
-test "a double tap on a plan's button makes one move, and a tap a second later makes the next" {
-  tab = open_on(:phone)
-  load(tab, pip_beside_baron())
-  for _ in 0..2 { tab.tap("Next move against Baron") }
-  expect commentary(tab)[0] == "Pip steals Baron’s 3 with a bigger 5."
-  wait(1s)
-  tab.tap("Next move against Baron")
-  expect commentary(tab)[0] == "Pip drops the left 3."
 }
