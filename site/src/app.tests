@@ -1,5 +1,8 @@
 import test_tabs { BrowserTab, css, open_blank_tab, open_tab, wait }
-import ./page_helpers { as_coral, as_indigo, command, commentary, end_turns, follow_hint, is_red, listed_plans, load_text, new_bout_offer, open_bout, open_on, play_count, result_card, select_crab, start_bout }
+import ./page_helpers {
+  as_coral, as_indigo, command, commentary, end_turns, follow_hint, is_red, listed_plans,
+  new_bout_offer, open_bout, open_on, play_count, result_card, select_crab, start_bout,
+}
 
 with test_tabs
 
@@ -153,76 +156,6 @@ test "canceling a new bout leaves the old one alone" {
   expect tab.is_visible("Coral has 1 move left") and tab.is_visible("Hatchling")
 }
 
-test "a reload in the computer's turn carries on, and can still be undone" {
-  tab = open_tab("/")
-  tab.click("Split")
-  tab.click("End turn")
-  wait(1s)
-  tab.reload()
-  expect tab.is_visible("Indigo has 1 move left")
-  wait(1s)
-  expect tab.is_visible("Round 2") and tab.texts(css("#crab-0 .pompom")) == ["2", "3"]
-  tab.click("Undo")
-  expect tab.is_visible("Coral has 1 move left")
-}
-
-test "a save that can't be read gives a fresh bout" {
-  tab = open_tab("/")
-  tab.click("Split")
-  load_text(tab, `{"plays":[{"move":{"crab":9}}]}`)
-  expect tab.is_visible("Coral has 2 moves left")
-}
-
-test "two tabs play their own bouts at once" {
-  (first, second) = (open_tab("/"), open_tab("/"))
-  first.click("End turn")
-  second.click("Split")
-  wait(2s)
-  expect first.is_visible("Round 2") and first.texts(css("#crab-0 .pompom")) == ["5"]
-  expect second.is_visible("Coral has 1 move left")
-}
-
-const solutions = [
-  ("Scuttle 2 east", "Steal Jab’s 3 with a bigger 4"),
-  ("Pivot to face south", "Steal Jab’s 3 with a bigger 4"),
-  ("Scuttle 2 east", "Steal Jab’s 5 past an empty right claw"),
-  ("Drop right 4", "Steal Jab’s 5 from behind"),
-  ("Split", "End turn"),
-  ("Pivot to face northeast", "Scuttle 2 northwest"),
-]
-
-test "the lessons can be played through, and the bout is still there afterward" {
-  tab = open_tab("/")
-  tab.click("Split")
-  tab.click("Lessons")
-  for solution in solutions {
-    tab.click(solution.0)
-    tab.click(solution.1)
-    wait(2s)
-    tab.click("Next lesson")
-  }
-
-  expect tab.is_visible("Lesson 7 of 7")
-  tab.click(css("#spot-1"))
-  tab.click("Steal Jab’s 5 from behind")
-  tab.click(css("#spot-0"))
-  tab.click("Steal Jab’s 4 past an empty left claw")
-  wait(2s)
-  tab.click("Play a bout")
-  expect tab.is_visible("Coral has 1 move left") and tab.texts(css("#crab-0 .pompom")) == ["2", "3"]
-}
-
-test "a lesson that's failed says why, and can be tried again" {
-  tab = open_tab("/")
-  tab.click("New here? Learn in two minutes")
-  tab.click("End turn")
-  wait(5s)
-  expect tab.texts(css(".result p")) == ["Indigo still has an anemone."]
-  expect play_count(tab) == 1
-  tab.click("Try again")
-  expect tab.is_visible("Lesson 1 of 7") and tab.is_visible("Coral has 2 moves left")
-}
-
 test "a hint picks out a crab and its move, and goes once that's made" {
   tab = open_tab("/")
   tab.click("Lessons")
@@ -272,15 +205,6 @@ test "no run of random presses breaks the page" {
   expect tab.count(css("h1")) == 1
 }
 
-test "leaving the lessons comes back to this tab's bout, whatever another has saved" {
-  (first, second) = (open_tab("/"), open_tab("/"))
-  first.click("Split")
-  first.click("Lessons")
-  second.click("Scuttle 1 east")
-  first.click("Back to the bout")
-  expect commentary(first) == ["Pip splits 5 into 2 + 3."]
-}
-
 test "anemones, guards and marks are drawn on the side that their names say" {
   tab = open_tab("/")
   spot = tab.bounding_box(css("#spot-1"))
@@ -301,15 +225,6 @@ test "a plan lights up only while this turn has the moves for it" {
   expect tab.texts(css(".follow.now")) == ["2 moves"]
   tab.click("Scuttle 1 east")
   expect tab.texts(css(".follow")) == ["2 moves"] and tab.count(css(".follow.now")) == 0
-}
-
-test "a look at the lessons in an idle tab doesn't erase the bout that another has saved" {
-  (idle, busy) = (open_tab("/"), open_tab("/"))
-  busy.click("Split")
-  idle.click("Lessons")
-  idle.click("Back to the bout")
-  busy.reload()
-  expect commentary(busy) == ["Pip splits 5 into 2 + 3."]
 }
 
 test "the keyboard can see what a split would do without making it" {
@@ -341,29 +256,6 @@ test "Rematch can't be pressed while the bout's last play is still being shown" 
   expect tab.count("Rematch") == 0
   wait(1s)
   expect tab.count("Rematch") == 1
-}
-
-test "however a lesson ends, nothing covers the pool until its last play has been shown" {
-  tab = open_tab("/")
-  tab.click("Lessons")
-  for solution in solutions {
-    for is_solved in [false, true] {
-      if is_solved { tab.click(solution.0) }
-      tab.click(if is_solved { solution.1 } else { "End turn" })
-      wait(600ms)
-      expect tab.count(css("#stage button")) == 0
-      wait(400ms)
-      tab.click(if is_solved { "Next lesson" } else { "Try again" })
-    }
-  }
-}
-
-test "the move that ends the computer's turn is saved" {
-  tab = open_tab("/")
-  tab.click("End turn")
-  wait(2s)
-  tab.reload()
-  expect tab.is_visible("Round 2") and tab.is_visible("Coral has 2 moves left")
 }
 
 test "a plan that's followed as the tide goes out keeps its thief, and takes what it named" {
@@ -878,39 +770,4 @@ test "with a side to choose and a bout to replace, Start is in view without scro
   (frame, button) = (tab.bounding_box(css("dialog")), tab.bounding_box("Abandon and start"))
   expect button.y + button.height <= frame.y + frame.height
   expect not tab.overflows_horizontally(css("dialog"))
-}
-
-fn open_lesson_five() -> BrowserTab {
-  tab = open_tab("/")
-  tab.click("Lessons")
-  for solution in solutions[..4] {
-    for label in [solution.0, solution.1] { tab.click(label) }
-    wait(1s)
-    tab.click("Next lesson")
-  }
-
-  tab
-}
-
-test "lesson 5 names Split, and its hints split and pass" {
-  tab = open_lesson_five()
-  while not tab.is_disabled("Hint") { follow_hint(tab) }
-
-  wait(1s)
-  expect tab.has_text(css(".commentary"), "Pip splits 4 into 2 + 2.")
-  expect tab.texts(css(".result h2")) == ["That’s it!"]
-  expect tab.has_text(css(".briefing p"), "Split")
-}
-
-test "lesson 5 isn't passed without a split, even by a safe turn" {
-  (orders, advice): (List<Str>, Str) = each(
-    (["End turn"], "Jab could steal Pip’s 4 past an empty left claw."),
-    (
-      ["Split", "Undo", "Steal Baron’s 2 with a bigger 4", "Pivot to face southwest"],
-      "You’re out of danger, but you didn’t split. Press Split to guard both sides.",
-    ),
-  )
-  tab = open_lesson_five()
-  for order in orders { tab.click(order) }
-  expect result_card(tab) == advice and tab.texts(css(".result h2")) == ["Not quite"]
 }

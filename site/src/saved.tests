@@ -1,6 +1,9 @@
+import random
+import test_tabs { css, open_tab, wait }
 import ./board { Move }
 import ./helpers { approach_on_jab, expect_no_weak_split }
 import ./opponent
+import ./page_helpers { commentary, load, load_text, play_count, resume, start_bout }
 import ./pools { Pool }
 
 test "a saved bout is replayed only as far as it's legal" {
@@ -80,4 +83,170 @@ test "only a bout against the computer can be saved as indigo" {
     (:lesson(:bigger), :coral),
   )
   expect Saved { setup, side: :indigo }.replayed().side == side
+}
+
+// The rest of these tests save and reload on the page.
+
+test "a reload in the computer's turn carries on, and can still be undone" with test_tabs {
+  tab = open_tab("/")
+  tab.click("Split")
+  tab.click("End turn")
+  wait(1s)
+  tab.reload()
+  expect tab.is_visible("Indigo has 1 move left")
+  wait(1s)
+  expect tab.is_visible("Round 2") and tab.texts(css("#crab-0 .pompom")) == ["2", "3"]
+  tab.click("Undo")
+  expect tab.is_visible("Coral has 1 move left")
+}
+
+test "the move that ends the computer's turn is saved" with test_tabs {
+  tab = open_tab("/")
+  tab.click("End turn")
+  wait(2s)
+  tab.reload()
+  expect tab.is_visible("Round 2") and tab.is_visible("Coral has 2 moves left")
+}
+
+test "the computer finishes the turn that it chose, after a reload and a look at the lessons"
+    with test_tabs {
+  var halfway = Bout(:computer(:flats, :scrapper))
+  expect halfway.play(:rest) and halfway.play(:move(Move(3, :split)))
+
+  // It would never think of this afresh.
+  halfway.intended = :move(Move(3, :drop(:right)))
+  tab = resume(halfway)
+  tab.reload()
+  tab.click("Lessons")
+  tab.click("Back to the bout")
+  wait(1s)
+  expect commentary(tab)[0] == "Jab drops the right 3."
+}
+
+test "the commentary says that the computer gave up a split, and still does later" with test_tabs {
+  tab = resume(Saved { setup: :computer(:doorstep, :hatchling), plays: approach_on_jab }.replayed())
+  line = "Jab thinks better of a split, since Pip could take a half."
+
+  // Whether the split looks best is partly chance.
+  wait(2s)
+  for _ in 0..20 {
+    if tab.has_text(css(".commentary"), line) { break }
+    tab.click("Undo")
+    tab.click("Scuttle 2 northeast")
+    wait(2s)
+  }
+
+  expect tab.has_text(css(".commentary"), line)
+  told = commentary(tab)
+  if each(true, false) {
+    tab.reload()
+  } else {
+    for label in ["Lessons", "Back to the bout"] { tab.click(label) }
+  }
+
+  expect commentary(tab) == told
+}
+
+test "a save that can't be read gives a fresh bout" with test_tabs {
+  tab = open_tab("/")
+  tab.click("Split")
+  load_text(tab, `{"plays":[{"move":{"crab":9}}]}`)
+  expect tab.is_visible("Coral has 2 moves left")
+}
+
+test "opening the page leaves a save alone, even one that it can't wholly use" with test_tabs {
+  text = each(`{"plays":[{"move":{"crab":3,"step":"split"}}]}`, `{"from_a_later_release":1}`, "?")
+  tab = open_tab("/")
+  load_text(tab, text)
+  expect tab.is_visible("Coral has 2 moves left") and tab.stored(:local, "bout") == text
+}
+
+test "a bout that was saved before there was a choice of sides opens as it was, as coral"
+    with test_tabs {
+  tab = open_tab("/")
+  load_text(
+    tab,
+    `{"setup":{"computer":["elbow","scrapper"]},"kind":"bell","plays":["rest",{"move":{"crab":3,"step":"split"}},"rest"],"fears":[]}`,
+  )
+  wait(5s)
+  expect commentary(tab)
+    == ["Indigo ends its turn.", "Jab splits 5 into 2 + 3.", "Coral ends its turn."]
+  expect tab.texts(css(".score span")) == ["You", "Scrapper"]
+  expect tab.is_visible("Coral has 2 moves left") and not tab.is_disabled("End turn")
+}
+
+test "two tabs play their own bouts at once" with test_tabs {
+  (first, second) = (open_tab("/"), open_tab("/"))
+  first.click("End turn")
+  second.click("Split")
+  wait(2s)
+  expect first.is_visible("Round 2") and first.texts(css("#crab-0 .pompom")) == ["5"]
+  expect second.is_visible("Coral has 1 move left")
+}
+
+test "leaving the lessons comes back to this tab's bout, whatever another has saved"
+    with test_tabs {
+  (first, second) = (open_tab("/"), open_tab("/"))
+  first.click("Split")
+  first.click("Lessons")
+  second.click("Scuttle 1 east")
+  first.click("Back to the bout")
+  expect commentary(first) == ["Pip splits 5 into 2 + 3."]
+}
+
+test "a look at the lessons in an idle tab doesn't erase the bout that another has saved"
+    with test_tabs {
+  (idle, busy) = (open_tab("/"), open_tab("/"))
+  busy.click("Split")
+  idle.click("Lessons")
+  idle.click("Back to the bout")
+  busy.reload()
+  expect commentary(busy) == ["Pip splits 5 into 2 + 3."]
+}
+
+type Errand = play | undo | new_bout | lesson | reload
+
+test "whatever two tabs do, what's saved is the bout that was last changed" with test_tabs {
+  set_time_limit(2m)
+  tabs = [open_tab("/"), open_tab("/")]
+  var dice = random.new(1), kept = Bout(:friend(:flats))
+  var bouts = [copy kept, copy kept]
+  for tab in tabs { load(tab, kept) }
+
+  // Plays are the likeliest, so that the two bouts differ most of the time.
+  errands: List<Errand> = [:play, :play, :play, :undo, :new_bout, :lesson, :lesson, :reload]
+  for _ in 0..40 {
+    at = dice.below(2)
+    (tab, before) = (tabs[at], copy bouts[at])
+    match errands[dice.below(errands.size)] {
+      :play => {
+        tab.press("e")
+        expect bouts[at].play(:rest)
+      }
+      :undo => {
+        tab.press("u")
+        bouts[at].undo()
+      }
+      :new_bout => {
+        start_bout(
+          tab,
+          [],
+          button: if before.history.is_empty() { "Start" } else { "Abandon and start" },
+        )
+        bouts[at] = Bout(:friend(:flats))
+        kept = bouts[at]
+      }
+      :lesson => for label in ["Lessons", "End turn", "Undo", "Back to the bout"] {
+        tab.click(label)
+      }
+      :reload => {
+        tab.reload()
+        bouts[at] = kept
+      }
+    }
+
+    if bouts[at] != before { kept = bouts[at] }
+    expect play_count(tab) == bouts[at].history.size
+    expect tab.stored(:local, "bout") == json.encode(Saved.of(kept))
+  }
 }

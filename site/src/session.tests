@@ -1,13 +1,9 @@
-import json
-import random
 import test_tabs { BrowserTab, css, open_tab, wait }
 import ./board { crab_ids }
 import ./game { Game }
 import ./helpers { approach_on_jab, finds_theft, friends_in_doorstep, is_risky, skirmish }
 import ./opponent
-import ./page_helpers {
-  commentary, control, load, load_text, play_count, resume, select_crab, start_bout,
-}
+import ./page_helpers { control, load, play_count, resume, select_crab }
 import ./words
 
 with test_tabs
@@ -55,20 +51,6 @@ test "through a whole bout, the red marks and alarms on the page are those that 
   expect red.any(move => move.step == :split) and red.any(move => move.step is :drop(_))
 }
 
-test "the computer finishes the turn that it chose, after a reload and a look at the lessons" {
-  var halfway = Bout(:computer(:flats, :scrapper))
-  expect halfway.play(:rest) and halfway.play(:move(Move(3, :split)))
-
-  // It would never think of this afresh.
-  halfway.intended = :move(Move(3, :drop(:right)))
-  tab = resume(halfway)
-  tab.reload()
-  tab.click("Lessons")
-  tab.click("Back to the bout")
-  wait(1s)
-  expect commentary(tab)[0] == "Jab drops the right 3."
-}
-
 test "a turn's second hint doesn't take back its first" {
   var late = Bout(:computer(:flats, :hatchling))
   while late.game.round < 9 {
@@ -83,84 +65,6 @@ test "a turn's second hint doesn't take back its first" {
   if each(false, true) { tab.reload() }
   tab.click("Hint")
   expect tab.texts(css(".caption")) == ["Hint: End your turn."]
-}
-
-type Errand = play | undo | new_bout | lesson | reload
-
-test "whatever two tabs do, what's saved is the bout that was last changed" {
-  set_time_limit(2m)
-  tabs = [open_tab("/"), open_tab("/")]
-  var dice = random.new(1), kept = Bout(:friend(:flats))
-  var bouts = [copy kept, copy kept]
-  for tab in tabs { load(tab, kept) }
-
-  // Plays are the likeliest, so that the two bouts differ most of the time.
-  errands: List<Errand> = [:play, :play, :play, :undo, :new_bout, :lesson, :lesson, :reload]
-  for _ in 0..40 {
-    at = dice.below(2)
-    (tab, before) = (tabs[at], copy bouts[at])
-    match errands[dice.below(errands.size)] {
-      :play => {
-        tab.press("e")
-        expect bouts[at].play(:rest)
-      }
-      :undo => {
-        tab.press("u")
-        bouts[at].undo()
-      }
-      :new_bout => {
-        start_bout(
-          tab,
-          [],
-          button: if before.history.is_empty() { "Start" } else { "Abandon and start" },
-        )
-        bouts[at] = Bout(:friend(:flats))
-        kept = bouts[at]
-      }
-      :lesson => for label in ["Lessons", "End turn", "Undo", "Back to the bout"] {
-        tab.click(label)
-      }
-      :reload => {
-        tab.reload()
-        bouts[at] = kept
-      }
-    }
-
-    if bouts[at] != before { kept = bouts[at] }
-    expect play_count(tab) == bouts[at].history.size
-    expect tab.stored(:local, "bout") == json.encode(Saved.of(kept))
-  }
-}
-
-test "opening the page leaves a save alone, even one that it can't wholly use" {
-  text = each(`{"plays":[{"move":{"crab":3,"step":"split"}}]}`, `{"from_a_later_release":1}`, "?")
-  tab = open_tab("/")
-  load_text(tab, text)
-  expect tab.is_visible("Coral has 2 moves left") and tab.stored(:local, "bout") == text
-}
-
-test "the commentary says that the computer gave up a split, and still does later" {
-  tab = resume(Saved { setup: :computer(:doorstep, :hatchling), plays: approach_on_jab }.replayed())
-  line = "Jab thinks better of a split, since Pip could take a half."
-
-  // Whether the split looks best is partly chance.
-  wait(2s)
-  for _ in 0..20 {
-    if tab.has_text(css(".commentary"), line) { break }
-    tab.click("Undo")
-    tab.click("Scuttle 2 northeast")
-    wait(2s)
-  }
-
-  expect tab.has_text(css(".commentary"), line)
-  told = commentary(tab)
-  if each(true, false) {
-    tab.reload()
-  } else {
-    for label in ["Lessons", "Back to the bout"] { tab.click(label) }
-  }
-
-  expect commentary(tab) == told
 }
 
 test "every move and its danger are shown to the keyboard, as they are to the pointer" {
@@ -208,19 +112,6 @@ test "whatever was pointed at, a hint takes its place, and a change of crab forg
     select_crab(tab, 0)
     expect tab.count(css(".preview, .route")) == 0
   }
-}
-
-test "a bout that was saved before there was a choice of sides opens as it was, as coral" {
-  tab = open_tab("/")
-  load_text(
-    tab,
-    `{"setup":{"computer":["elbow","scrapper"]},"kind":"bell","plays":["rest",{"move":{"crab":3,"step":"split"}},"rest"],"fears":[]}`,
-  )
-  wait(5s)
-  expect commentary(tab)
-    == ["Indigo ends its turn.", "Jab splits 5 into 2 + 3.", "Coral ends its turn."]
-  expect tab.texts(css(".score span")) == ["You", "Scrapper"]
-  expect tab.is_visible("Coral has 2 moves left") and not tab.is_disabled("End turn")
 }
 
 // In the Narrows, these bring Pip, Jab, Duchess and Baron into the middle seven cells.
