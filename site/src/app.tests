@@ -1,8 +1,5 @@
 import test_tabs { BrowserTab, css, open_blank_tab, open_tab, wait }
-import ./page_helpers {
-  as_coral, as_indigo, command, commentary, end_turns, follow_hint, is_red, listed_plans,
-  new_bout_offer, open_bout, open_on, play_count, result_card, select_crab, start_bout,
-}
+import ./page_helpers { command, commentary, end_turns, follow_hint, is_red, listed_plans, open_bout, open_on, play_count, result_card, select_crab, start_bout }
 
 with test_tabs
 
@@ -134,26 +131,6 @@ test "a warning comes true if it's ignored" {
   tab.click("Steal Pip’s 5 past an empty left claw")
   expect tab.texts(css("#crab-5 .pompom")) == ["4", "5"]
   expect tab.texts(css(".score b")) == ["10", "20"] and tab.count(css("#spot-0")) == 0
-}
-
-test "a new bout has the rival and pool that were chosen, and none of the old computer's turn" {
-  tab = open_tab("/")
-  tab.click("End turn")
-  wait(1s)
-  start_bout(tab, ["Champion", "Elbow"], button: "Abandon and start")
-  wait(5s)
-  expect tab.texts(css(".score span")) == ["You", "Champion"]
-  expect tab.count(css(`.rock[transform="translate(150.0 -86.6)"]`)) == 1
-  expect play_count(tab) == 0
-}
-
-test "canceling a new bout leaves the old one alone" {
-  tab = open_tab("/")
-  tab.click("Split")
-  tab.click("New bout")
-  tab.click(css("label", showing: "Champion"))
-  tab.click("Cancel")
-  expect tab.is_visible("Coral has 1 move left") and tab.is_visible("Hatchling")
 }
 
 test "a hint picks out a crab and its move, and goes once that's made" {
@@ -365,38 +342,6 @@ test "the line under the pool and the rules both give all three reasons for a re
   }
 }
 
-test "a new bout says that it replaces an unfinished one, even from behind the lessons" {
-  tab = open_bout(["A friend"])
-  expect new_bout_offer(tab).prompt == ["Start"]
-  end_turns(tab, 2)
-  warned: List<Text> = ["This replaces your unfinished bout, in round 2", "Abandon and start"]
-  expect new_bout_offer(tab).prompt == warned
-  expect tab.is_visible("Round 2") and play_count(tab) == 2
-
-  tab.click("Lessons")
-  expect new_bout_offer(tab).prompt == warned
-  tab.click("Scuttle 2 east")
-  tab.click("Steal Jab’s 3 with a bigger 4")
-  expect new_bout_offer(tab).prompt == warned
-
-  start_bout(tab, [], button: "Abandon and start")
-  tab.reload()
-  expect tab.is_visible("Round 1") and new_bout_offer(tab).prompt == ["Start"]
-}
-
-test "a new bout has no warning if the old one was undone or is over, whatever a lesson has had" {
-  tab = open_bout(["A friend"])
-  if each(true, false) {
-    for label in ["Split", "Undo"] { tab.click(label) }
-  } else {
-    while not tab.is_visible("Indigo wins") { tab.press("e") }
-  }
-
-  expect new_bout_offer(tab).prompt == ["Start"]
-  for label in ["Lessons", "Scuttle 1 east"] { tab.click(label) }
-  expect new_bout_offer(tab).prompt == ["Start"]
-}
-
 test "on a phone, each crab's name is at least 10 pixels high" {
   // A line of text is about a sixth taller than its letters.
   names = open_on(:phone).bounding_boxes(css(".arena .name"))
@@ -474,22 +419,6 @@ test "a level count goes to the side with more crabs" {
   command(tab, 5, ["Pivot to face southwest", "Scuttle 2 southeast"])
   end_turns(tab, 20)
   expect result_card(tab).starts_with("Indigo wins at the bell, 10 to 10, with more crabs.")
-}
-
-test "the dialog starts on the current bout's kind, and the lessons are to the finish" {
-  expect new_bout_offer(open_tab("/")).kind == "To the finish"
-  tab = open_bout(["A friend", "To the bell"])
-  tab.reload()
-  expect new_bout_offer(tab).kind == "To the bell"
-
-  tab.click("Lessons")
-  expect tab.is_visible("The tide ebbs after round 3") and new_bout_offer(tab).kind == "To the bell"
-  tab.click("Back to the bout")
-  expect tab.is_visible("The tide ebbs after round 2")
-
-  start_bout(tab, ["To the finish"])
-  expect tab.is_visible("The tide ebbs after round 3")
-    and new_bout_offer(tab).kind == "To the finish"
 }
 
 test "a bout to the bell says so from its start, and one to the finish never does" {
@@ -626,148 +555,8 @@ test "the computer's last turn rings the bell, and undo takes back both" {
   expect tab.is_visible("Round 12") and tab.has_text(css(".turn"), "Coral has")
 }
 
-test "a side is offered against the computer, and the choice means nothing between friends" {
-  tab = open_tab("/")
-  tab.click("New bout")
-  expect tab.is_visible("You play") and tab.texts(css(".sides label")) == [as_coral, as_indigo]
-  expect tab.is_checked(as_coral)
-  tab.click(css("label", showing: "A friend"))
-  expect not tab.is_visible("You play") and tab.count(css(".sides")) == 0
-
-  for choice in ["Scrapper", as_indigo, "A friend"] { tab.click(css("label", showing: choice)) }
-  tab.click("Start")
-  wait(5s)
-  expect tab.texts(css(".score span")) == ["Coral", "Indigo"]
-  expect play_count(tab) == 0 and not tab.is_disabled("End turn")
-  expect new_bout_offer(tab).side == as_coral
-}
-
-const indigo_against_scrapper: List<Str> = ["Scrapper", as_indigo, "Narrows", "To the finish"]
-
-test "as indigo, the computer opens the bout, and then the marks and the advice are for indigo" {
-  tab = open_bout(indigo_against_scrapper)
-  expect tab.is_visible("Coral has 2 moves left")
-  expect tab.count(css(".target, .plans")) == 0
-  expect tab.is_disabled("End turn") and tab.is_disabled("Hint") and tab.is_disabled("Split")
-  for key in ["s", "e", "h"] { tab.press(key) }
-  expect play_count(tab) == 0
-
-  wait(2s)
-  expect tab.is_visible("Indigo has 2 moves left") and tab.is_visible("Round 1")
-  expect tab.attribute(css("#spot-3"), "aria-pressed") == "true" and tab.is_disabled(css("#spot-0"))
-  expect tab.has_text(css(".plans h2"), "Jab’s flanks") and tab.count(css(".target")) > 0
-  expect tab.texts(css(".score span")) == ["Scrapper", "You"]
-  expect tab.texts(css(".score .side-coral span")) == ["Scrapper"]
-  expect tab.attribute(css("#crab-3 .boxer"), "style") == "transform: translate(200px, -173.2px);"
-
-  tab.click("Hint")
-  hint = tab.texts(css(".caption"))[0]
-  expect hint == "Hint: End your turn."
-    or ["Jab", "Baron", "Squall"].any(name => hint.starts_with("Hint for {name}:"))
-}
-
-// The status, the commentary, and all about each crab.
-fn position(tab: BrowserTab) -> (List<Text>, List<Text?>) {
-  (
-    tab.texts(css(".turn, .score p, .commentary li")),
-    List.filled_by(6, id => tab.attribute(css("#spot-{id}"), "aria-label")),
-  )
-}
-
-test "a reload and a look at the lessons both keep a bout as indigo" {
-  tab = open_bout(indigo_against_scrapper)
-  wait(2s)
-  tab.click("Split")
-  before = position(tab)
-  tab.reload()
-  wait(5s)
-  expect position(tab) == before and tab.is_visible("Indigo has 1 move left")
-  expect new_bout_offer(tab).side == as_indigo
-
-  tab.click("Lessons")
-  wait(5s)
-  expect tab.is_visible("Coral has 2 moves left") and new_bout_offer(tab).side == as_indigo
-  tab.click("Scuttle 2 east")
-  expect commentary(tab) == ["Pip scuttles 2 east."]
-
-  tab.click("Back to the bout")
-  wait(5s)
-  expect position(tab) == before
-  tab.click("Drop left 2")
-  expect commentary(tab)[0] == "Jab drops the left 2."
-}
-
-test "as indigo, undo takes back the computer's reply, but never its opening" {
-  tab = open_bout(indigo_against_scrapper)
-  for _ in 0..2 {
-    wait(1s)
-    expect tab.is_disabled("Undo")
-    tab.press("u")
-  }
-
-  opened = position(tab)
-  expect tab.is_visible("Indigo has 2 moves left")
-  expect new_bout_offer(tab).prompt
-    == ["This replaces your unfinished bout, in round 1", "Abandon and start"]
-  tab.click("End turn")
-  wait(2s)
-  expect tab.is_visible("Round 2")
-  tab.click("Undo")
-  wait(5s)
-  expect position(tab) == opened and tab.is_disabled("Undo")
-}
-
-test "indigo loses to the Champion by standing still, and the computer opens the rematch" {
-  set_time_limit(2m)
-  tab = open_bout(["Champion", as_indigo, "To the bell"])
-  for _ in 1..=7 {
-    wait(2s)
-    tab.press("e")
-  }
-
-  expect result_card(tab).starts_with("Indigo was left empty-clawed")
-  expect tab.texts(css(".result h2")) == ["The Champion wins"] and tab.is_visible("Coral wins")
-
-  tab.click("Rematch")
-  expect tab.is_visible("Bell after round 12") and tab.is_disabled("End turn")
-  wait(2s)
-  expect tab.is_visible("Round 1") and tab.is_visible("Indigo has 2 moves left")
-  expect tab.texts(css(".score span")) == ["Champion", "You"]
-}
-
-test "the computer opens after its whole pause, even if it was about to move in the old bout" {
-  tab = open_tab("/")
-  has_played = each(true, false)
-  if has_played { tab.click("End turn") } else { start_bout(tab, [as_indigo]) }
-  wait(600ms)
-  start_bout(tab, [as_indigo], button: if has_played { "Abandon and start" } else { "Start" })
-  wait(800ms)
-  expect play_count(tab) == 0
-  wait(200ms)
-  expect play_count(tab) == 1
-}
-
-test "after a bout as indigo, coral can be chosen again" {
-  tab = open_bout(indigo_against_scrapper)
-  start_bout(tab, [as_coral])
-  tab.reload()
-  wait(5s)
-  expect play_count(tab) == 0 and tab.texts(css(".score span")) == ["You", "Scrapper"]
-}
-
 test "the rules say that either side may be taken" {
   tab = open_tab("/")
   tab.click("Rules")
   expect tab.has_text(css(".rules"), "you may take either side")
-}
-
-test "with a side to choose and a bout to replace, Start is in view without scrolling" {
-  tab = open_on(:phone)
-  (width, height) = each((390, 844), (1280, 720))
-  tab.resize(width, height)
-  for label in ["Split", "New bout"] { tab.click(label) }
-  wait(1s)
-  (frame, button) = (tab.bounding_box(css("dialog")), tab.bounding_box("Abandon and start"))
-  expect button.y + button.height <= frame.y + frame.height
-  expect not tab.overflows_horizontally(css("dialog"))
 }

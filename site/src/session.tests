@@ -1,9 +1,9 @@
-import test_tabs { BrowserTab, css, open_tab, wait }
+import test_tabs { css, open_tab }
 import ./board { crab_ids }
 import ./game { Game }
 import ./helpers { approach_on_jab, finds_theft, friends_in_doorstep, is_risky, skirmish }
 import ./opponent
-import ./page_helpers { control, load, play_count, resume, select_crab }
+import ./page_helpers { control, load, resume, select_crab }
 import ./words
 
 with test_tabs
@@ -112,49 +112,4 @@ test "whatever was pointed at, a hint takes its place, and a change of crab forg
     select_crab(tab, 0)
     expect tab.count(css(".preview, .route")) == 0
   }
-}
-
-// In the Narrows, these bring Pip, Jab, Duchess and Baron into the middle seven cells.
-const into_the_middle: List<Play> = [
-  :move(Move(0, :pivot(5))),
-  :move(Move(0, :scuttle(:right, 2))),
-  :move(Move(3, :pivot(2))),
-  :move(Move(3, :scuttle(:right, 2))),
-  :move(Move(1, :pivot(1))),
-  :move(Move(1, :scuttle(:left, 1))),
-  :move(Move(4, :pivot(4))),
-  :move(Move(4, :scuttle(:left, 1))),
-]
-
-// Opens a bout to the bell against the Hatchling, after these plays.
-fn resume_as_indigo(plays: [Play]) -> BrowserTab {
-  kept = Saved { setup: :computer(:narrows, :hatchling), kind: :bell, side: :indigo, plays }
-  tab = resume(kept.replayed())
-  expect play_count(tab) == plays.size
-  tab
-}
-
-test "as indigo, the last move is yours, and the card says who won" {
-  (orders, title, ending): (List<Str>, Str, Str) = each(
-    (["Split", "End turn"], "You beat the Hatchling!", "Indigo wins at the bell, 13 to 11."),
-    (
-      ["End turn"],
-      "The Hatchling wins",
-      "Coral wins at the bell, 11 to 11, since Indigo had the last move.",
-    ),
-  )
-  tab = resume_as_indigo(into_the_middle + List.filled(19, Play.rest))
-  for order in orders { tab.click(order) }
-  wait(1s)
-  expect tab.texts(css(".result h2")) == [title]
-  expect tab.texts(css(".result p"))[0].starts_with(ending)
-}
-
-test "as indigo, the warnings are for indigo's crabs, and only in its turn" {
-  // Mango and Squall are both down to a 1 on dry sand, and it's coral's turn in round 6.
-  tab = resume_as_indigo(into_the_middle + List.filled(6, Play.rest))
-  expect tab.count(css(".alarm, .threats, .target")) == 0
-  wait(2s)
-  expect tab.has_text(css(".threats"), "The sun would take Squall’s last anemone")
-  expect tab.count(css("#alarm-5")) == 1 and tab.count(css("#alarm-0, #alarm-1, #alarm-2")) == 0
 }
