@@ -1,5 +1,5 @@
 import test_tabs { css, open_blank_tab, open_tab, wait }
-import ./page_helpers { command, commentary, end_turns, is_red, listed_plans, open_bout, open_on, play_count, select_crab }
+import ./page_helpers { commentary, open_bout, open_on, play_count }
 
 with test_tabs
 
@@ -96,43 +96,6 @@ test "the score and the commentary follow a split and a drop" {
   expect commentary(tab) == ["Pip drops the left 2.", "Pip splits 5 into 2 + 3."]
 }
 
-test "a plan is listed, drawn, and followed a move at a time" {
-  tab = open_tab("/")
-  expect tab.texts(css(".plans b"))
-    == ["Baron’s 3 with a bigger 5", "Squall’s 4 past an empty right claw"]
-  expect tab.texts(css(".follow")) == ["4 moves", "5 moves"]
-  expect tab.count(css(".route")) == 0
-  tab.hover("Next move against Baron")
-  expect tab.attribute(css(".tracks"), "d") == "M-200.0 173.2L-200.0 173.2L-150.0 86.6L-50.0 -86.6"
-  tab.click("Next move against Baron")
-  tab.hover("End turn")
-  expect tab.attribute(css(".tracks"), "d") == "M-200.0 173.2L-150.0 86.6L-50.0 -86.6"
-  expect tab.is_visible("Scuttle 1 northeast → Scuttle 2 northeast → Steal with the right claw")
-}
-
-test "a warning comes true if it's ignored" {
-  tab = open_bout(["A friend"])
-  for label in ["Pivot to face northwest", "Scuttle 2 northeast", "End turn"] { tab.click(label) }
-  tab.click("Scuttle 1 northeast")
-  expect tab.count(css(".alarm")) == 0
-
-  // Pip's 5 covers both the cells above it only while it faces northwest.
-  expect tab.count(css(`.risky[aria-label^="Pivot"]`)) == 5
-  warning = "Squall could steal Pip’s 5 past an empty left claw"
-  tab.hover("Pivot to face north")
-  expect tab.texts(css(".caption")) == ["Pivot to face north. Then {warning}."]
-  tab.click("Pivot to face north")
-  tab.click("End turn")
-  expect tab.texts(css(".threats li")) == [warning] and tab.count(css("#alarm-0")) == 1
-
-  tab.click("End turn")
-  tab.click(css("#spot-5"))
-  tab.click("Scuttle 1 east")
-  tab.click("Steal Pip’s 5 past an empty left claw")
-  expect tab.texts(css("#crab-5 .pompom")) == ["4", "5"]
-  expect tab.texts(css(".score b")) == ["10", "20"] and tab.count(css("#spot-0")) == 0
-}
-
 test "a hint picks out a crab and its move, and goes once that's made" {
   tab = open_tab("/")
   tab.click("Lessons")
@@ -196,14 +159,6 @@ test "anemones, guards and marks are drawn on the side that their names say" {
   expect tab.bounding_box("Scuttle 1 east").x > middle
 }
 
-test "a plan lights up only while this turn has the moves for it" {
-  tab = open_tab("/")
-  tab.click("Lessons")
-  expect tab.texts(css(".follow.now")) == ["2 moves"]
-  tab.click("Scuttle 1 east")
-  expect tab.texts(css(".follow")) == ["2 moves"] and tab.count(css(".follow.now")) == 0
-}
-
 test "the keyboard can see what a split would do without making it" {
   tab = open_tab("/")
   tab.focus("Split")
@@ -233,101 +188,6 @@ test "Rematch can't be pressed while the bout's last play is still being shown" 
   expect tab.count("Rematch") == 0
   wait(1s)
   expect tab.count("Rematch") == 1
-}
-
-test "a plan that's followed as the tide goes out keeps its thief, and takes what it named" {
-  tab = open_bout(["A friend"])
-  end_turns(tab, 12)
-  tab.click(css("#spot-2"))
-  expect listed_plans(tab) == ["Baron’s 1 in 5 moves"]
-  for _ in 0..5 {
-    if tab.is_visible("Indigo has 2 moves left") { tab.click("End turn") }
-    tab.click("Next move against Baron")
-  }
-
-  expect commentary(tab)[0].starts_with("Mango steals Baron’s 1")
-  expect tab.is_visible("Round 9")
-}
-
-test "the plans that are listed allow for the tide" {
-  (turns, id, plans): (Int, Int, List<Text>) = each(
-    (0, 0, ["Baron’s 3 in 4 moves", "Squall’s 4 in 5 moves"]),
-    (0, 1, []),
-    (6, 0, ["Baron’s 3 in 4 moves", "Squall’s 2 in 5 moves"]),
-    (6, 1, ["Squall’s 2 in 5 moves"]),
-    (10, 1, ["Jab’s 1 in 5 moves"]),
-    (12, 1, []),
-  )
-  tab = open_bout(["A friend"])
-  end_turns(tab, turns)
-  tab.click(css("#spot-{id}"))
-  expect listed_plans(tab) == plans
-  expect tab.texts(css(".plans h2 span")) == ["if the rival stands still"]
-}
-
-test "a crab that's about to wither away is in danger, and each move that leaves it so is red" {
-  tab = open_bout(["A friend"])
-  end_turns(tab, 12)
-  warning = "The sun would take Mango’s last anemone"
-  expect tab.texts(css(".threats li")) == [warning]
-  expect tab.texts(css("#alarm-2")) == ["!"] and tab.count(css(".alarm")) == 1
-  tab.click(css("#spot-1"))
-  expect tab.count(css(".target")) > 0 and tab.count(css(".risky")) == 0
-  tab.click(css("#spot-2"))
-  expect (tab.count(css(".target")), tab.count(css(".target.risky"))) == (6, 6)
-
-  tab.click("Pivot to face northeast")
-  tab.hover("Scuttle 1 northwest")
-  expect is_red(tab, "Scuttle 1 northwest")
-  expect tab.texts(css(".caption")) == ["Scuttle 1 northwest. {warning}."]
-  expect tab.attribute("Scuttle 1 northwest", "aria-description") == warning
-  tab.hover("Scuttle 2 northwest")
-  expect not is_red(tab, "Scuttle 2 northwest")
-  expect tab.texts(css(".caption")) == ["Scuttle 2 northwest."]
-}
-
-test "a move that uncovers a teammate is red, and a theft from the crab that moves is told first" {
-  tab = open_bout(["A friend"])
-  for (id, order) in [
-    (2, "Scuttle 1 west"),
-    (0, "Pivot to face northwest"),
-    (5, "Pivot to face southwest"),
-    (5, "Scuttle 1 southeast"),
-    (0, "Scuttle 2 northeast"),
-  ] {
-    command(tab, id, [order])
-  }
-
-  expect tab.count(css(".threats")) == 0
-  tab.hover("Scuttle 1 southwest")
-  expect is_red(tab, "Scuttle 1 southwest")
-  expect tab.has_text(css(".caption"), "Then Squall could steal Duchess’s 3")
-  tab.hover("Scuttle 1 northeast")
-  expect is_red(tab, "Scuttle 1 northeast") and tab.has_text(css(".caption"), "could steal Pip’s 5")
-  expect tab.count("Pivot to face southwest") == 1 and not is_red(tab, "Pivot to face southwest")
-}
-
-test "a theft's warning explains a prize that the sun will shrink, in the list and in a preview" {
-  tab = open_bout(["A friend"])
-  end_turns(tab, 7)
-  tab.click(css("#spot-4"))
-  for label in [
-    "Pivot to face southwest",
-    "Scuttle 2 southeast",
-    "End turn",
-    "Scuttle 1 southeast",
-    "End turn",
-  ] {
-    tab.click(label)
-  }
-
-  why = "once the sun shrinks Mango’s 2"
-  expect tab.texts(css("#crab-2 .pompom")) == ["2"]
-  expect tab.texts(css(".threats li")) == ["Baron could steal Mango’s 1 with a bigger 3, {why}"]
-  select_crab(tab, 2)
-  tab.hover("Pivot to face south")
-  expect tab.texts(css(".caption"))
-    == ["Pivot to face south. Then Baron could steal Mango’s 1 from behind, {why}."]
 }
 
 test "on a phone, each crab's name is at least 10 pixels high" {

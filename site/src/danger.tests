@@ -1,6 +1,13 @@
+import test_tabs { css, open_tab }
+import ./bout { Bout }
 import ./helpers {
-  board_with, crab_at, endangered_by, ended_with, expect_comes_true, last_turn, positions,
+  board_with, crab_at, endangered_by, ended_with, expect_comes_true, finds_theft, is_risky,
+  last_turn, positions,
 }
+import ./kind { Kind }
+import ./opponent
+import ./page_helpers { command, control, end_turns, is_red, load, open_bout, select_crab }
+import ./words
 
 fn raid_after(game: Game, move: Move) -> Raid? {
   if danger_after(game, move) is some(:theft(raid)) { raid } else { none }
@@ -96,4 +103,141 @@ test "a move is marked exactly when playing on shows a danger" (seed: u32) {
       expect_comes_true(end, raid)
     }
   }
+}
+
+// The rest of these tests read the red marks and the warnings back from the page.
+
+test "a warning comes true if it's ignored" with test_tabs {
+  tab = open_bout(["A friend"])
+  for label in ["Pivot to face northwest", "Scuttle 2 northeast", "End turn"] { tab.click(label) }
+  tab.click("Scuttle 1 northeast")
+  expect tab.count(css(".alarm")) == 0
+
+  // Pip's 5 covers both the cells above it only while it faces northwest.
+  expect tab.count(css(`.risky[aria-label^="Pivot"]`)) == 5
+  warning = "Squall could steal Pip’s 5 past an empty left claw"
+  tab.hover("Pivot to face north")
+  expect tab.texts(css(".caption")) == ["Pivot to face north. Then {warning}."]
+  tab.click("Pivot to face north")
+  tab.click("End turn")
+  expect tab.texts(css(".threats li")) == [warning] and tab.count(css("#alarm-0")) == 1
+
+  tab.click("End turn")
+  tab.click(css("#spot-5"))
+  tab.click("Scuttle 1 east")
+  tab.click("Steal Pip’s 5 past an empty left claw")
+  expect tab.texts(css("#crab-5 .pompom")) == ["4", "5"]
+  expect tab.texts(css(".score b")) == ["10", "20"] and tab.count(css("#spot-0")) == 0
+}
+
+test "a crab that's about to wither away is in danger, and each move that leaves it so is red"
+    with test_tabs {
+  tab = open_bout(["A friend"])
+  end_turns(tab, 12)
+  warning = "The sun would take Mango’s last anemone"
+  expect tab.texts(css(".threats li")) == [warning]
+  expect tab.texts(css("#alarm-2")) == ["!"] and tab.count(css(".alarm")) == 1
+  tab.click(css("#spot-1"))
+  expect tab.count(css(".target")) > 0 and tab.count(css(".risky")) == 0
+  tab.click(css("#spot-2"))
+  expect (tab.count(css(".target")), tab.count(css(".target.risky"))) == (6, 6)
+
+  tab.click("Pivot to face northeast")
+  tab.hover("Scuttle 1 northwest")
+  expect is_red(tab, "Scuttle 1 northwest")
+  expect tab.texts(css(".caption")) == ["Scuttle 1 northwest. {warning}."]
+  expect tab.attribute("Scuttle 1 northwest", "aria-description") == warning
+  tab.hover("Scuttle 2 northwest")
+  expect not is_red(tab, "Scuttle 2 northwest")
+  expect tab.texts(css(".caption")) == ["Scuttle 2 northwest."]
+}
+
+test "a move that uncovers a teammate is red, and a theft from the crab that moves is told first"
+    with test_tabs {
+  tab = open_bout(["A friend"])
+  for (id, order) in [
+    (2, "Scuttle 1 west"),
+    (0, "Pivot to face northwest"),
+    (5, "Pivot to face southwest"),
+    (5, "Scuttle 1 southeast"),
+    (0, "Scuttle 2 northeast"),
+  ] {
+    command(tab, id, [order])
+  }
+
+  expect tab.count(css(".threats")) == 0
+  tab.hover("Scuttle 1 southwest")
+  expect is_red(tab, "Scuttle 1 southwest")
+  expect tab.has_text(css(".caption"), "Then Squall could steal Duchess’s 3")
+  tab.hover("Scuttle 1 northeast")
+  expect is_red(tab, "Scuttle 1 northeast") and tab.has_text(css(".caption"), "could steal Pip’s 5")
+  expect tab.count("Pivot to face southwest") == 1 and not is_red(tab, "Pivot to face southwest")
+}
+
+test "a theft's warning explains a prize that the sun will shrink, in the list and in a preview"
+    with test_tabs {
+  tab = open_bout(["A friend"])
+  end_turns(tab, 7)
+  tab.click(css("#spot-4"))
+  for label in [
+    "Pivot to face southwest",
+    "Scuttle 2 southeast",
+    "End turn",
+    "Scuttle 1 southeast",
+    "End turn",
+  ] {
+    tab.click(label)
+  }
+
+  why = "once the sun shrinks Mango’s 2"
+  expect tab.texts(css("#crab-2 .pompom")) == ["2"]
+  expect tab.texts(css(".threats li")) == ["Baron could steal Mango’s 1 with a bigger 3, {why}"]
+  select_crab(tab, 2)
+  tab.hover("Pivot to face south")
+  expect tab.texts(css(".caption"))
+    == ["Pivot to face south. Then Baron could steal Mango’s 1 from behind, {why}."]
+}
+
+test "through a whole bout, the red marks and alarms on the page are those that a search finds"
+    with test_tabs {
+  set_time_limit(5m)
+  tab = open_tab("/")
+  kind = each(Kind.all)
+  var played = Bout(:friend(:narrows), kind: kind), red = List<Move>()
+  load(tab, played)
+  while not played.game.is_over() {
+    position = copy played.game
+    dying = crab_ids.filter(
+      id => position.left_by(position.turn).board.crabs[id].is_out()
+        and not position.board.crabs[id].is_out()
+    )
+    expect tab.texts(css(".threats .sun")) == dying.map(words.sun_warning)
+    for id in crab_ids {
+      is_ready = side_of(id) == position.turn and not position.board.crabs[id].is_out()
+      is_open = is_ready and finds_theft(position.left_by(position.turn), id)
+      expect (tab.count(css("#alarm-{id}")) == 1) == (is_open or dying.has(id))
+      if is_ready { select_crab(tab, id) }
+
+      for move in position.moves().filter(move => move.crab == id) {
+        is_marked = tab.count(control(position, move, filter: ".risky")) == 1
+        expect is_marked == is_risky(position, move)
+        if is_marked { red.push(move) }
+      }
+    }
+
+    next = opponent.decide(position, :scrapper, 1).plays[0]
+    expect played.play(next)
+    if next is :move(move) {
+      select_crab(tab, move.crab)
+      tab.press_in(control(position, move), "enter")
+    } else {
+      tab.press_in("End turn", "enter")
+    }
+  }
+
+  // The bout has to be long and close enough to show something.
+  expect if kind == :bell { played.game.has_bell_rung } else { played.game.round >= 13 }
+  expect red.any(move => side_of(move.crab) == :coral)
+    and red.any(move => side_of(move.crab) == :indigo)
+  expect red.any(move => move.step == :split) and red.any(move => move.step is :drop(_))
 }

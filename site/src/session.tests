@@ -1,55 +1,12 @@
-import test_tabs { css, open_tab }
+import test_tabs { css }
 import ./board { crab_ids }
 import ./game { Game }
-import ./helpers { approach_on_jab, finds_theft, friends_in_doorstep, is_risky, skirmish }
+import ./helpers { approach_on_jab, friends_in_doorstep, skirmish }
 import ./opponent
-import ./page_helpers { control, load, resume, select_crab }
+import ./page_helpers { control, resume, select_crab }
 import ./words
 
 with test_tabs
-
-test "through a whole bout, the red marks and alarms on the page are those that a search finds" {
-  set_time_limit(5m)
-  tab = open_tab("/")
-  kind = each(Kind.all)
-  var played = Bout(:friend(:narrows), kind: kind), red = List<Move>()
-  load(tab, played)
-  while not played.game.is_over() {
-    position = copy played.game
-    dying = crab_ids.filter(
-      id => position.left_by(position.turn).board.crabs[id].is_out()
-        and not position.board.crabs[id].is_out()
-    )
-    expect tab.texts(css(".threats .sun")) == dying.map(words.sun_warning)
-    for id in crab_ids {
-      is_ready = side_of(id) == position.turn and not position.board.crabs[id].is_out()
-      is_open = is_ready and finds_theft(position.left_by(position.turn), id)
-      expect (tab.count(css("#alarm-{id}")) == 1) == (is_open or dying.has(id))
-      if is_ready { select_crab(tab, id) }
-
-      for move in position.moves().filter(move => move.crab == id) {
-        is_marked = tab.count(control(position, move, filter: ".risky")) == 1
-        expect is_marked == is_risky(position, move)
-        if is_marked { red.push(move) }
-      }
-    }
-
-    next = opponent.decide(position, :scrapper, 1).plays[0]
-    expect played.play(next)
-    if next is :move(move) {
-      select_crab(tab, move.crab)
-      tab.press_in(control(position, move), "enter")
-    } else {
-      tab.press_in("End turn", "enter")
-    }
-  }
-
-  // The bout has to be long and close enough to show something.
-  expect if kind == :bell { played.game.has_bell_rung } else { played.game.round >= 13 }
-  expect red.any(move => side_of(move.crab) == :coral)
-    and red.any(move => side_of(move.crab) == :indigo)
-  expect red.any(move => move.step == :split) and red.any(move => move.step is :drop(_))
-}
 
 test "a turn's second hint doesn't take back its first" {
   var late = Bout(:computer(:flats, :hatchling))

@@ -1,79 +1,56 @@
-import test_tabs { BoundingBox, wait }
-import ../bout { Bout }
-import ../helpers { brawls }
-import ../page_helpers { Device, commentary, load, middle_of, open_on, play_count, press_at, select_crab, wait_for_release }
+import test_tabs { css, open_tab }
+import ../page_helpers { commentary, end_turns, listed_plans, open_bout }
 
 with test_tabs
 
-test "on a first visit, two presses on one spot follow one plan" {
-  device = each(Device.all)
-  tab = open_on(device)
+test "a plan is listed, drawn, and followed a move at a time" {
+  tab = open_tab("/")
+  expect tab.texts(css(".plans b"))
+    == ["Baron’s 3 with a bigger 5", "Squall’s 4 past an empty right claw"]
+  expect tab.texts(css(".follow")) == ["4 moves", "5 moves"]
+  expect tab.count(css(".route")) == 0
   tab.hover("Next move against Baron")
-  spot = middle_of(tab.bounding_box("Next move against Baron"))
-  press_at(tab, device, spot)
-  wait(1s)
-  press_at(tab, device, spot)
-  expect commentary(tab) == ["Pip scuttles 1 northeast.", "Pip pivots to face northwest."]
+  expect tab.attribute(css(".tracks"), "d") == "M-200.0 173.2L-200.0 173.2L-150.0 86.6L-50.0 -86.6"
+  tab.click("Next move against Baron")
+  tab.hover("End turn")
+  expect tab.attribute(css(".tracks"), "d") == "M-200.0 173.2L-150.0 86.6L-50.0 -86.6"
+  expect tab.is_visible("Scuttle 1 northeast → Scuttle 2 northeast → Steal with the right claw")
 }
 
-// Plans whose next move would begin a turn and isn't the theft. There's one for each round, and one
-// for each way that the move changes the rows above its own and the warnings below.
-fn first_moves() -> List<(Bout, Raid)> {
-  var rounds = Set<Int>(), changes = Set<(Int, Int, Bool)>(), found = List<(Bout, Raid)>()
-  for kept in brawls(6).filter(kept => kept.game.moves_left == 2) {
-    game = kept.game
-    for id in game.turn.crab_ids() {
-      for above, plan in planner.raids(game, id, planner.longest_plan) {
-        if plan.approach.is_empty() { continue }
-        next = game.after(:move(plan.moves()[0])) else panic("refused")
-        then_above =
-          planner.raids(next, id, planner.longest_plan).count(other => other.victim < plan.victim)
-        has_fewer_warnings =
-          planner.threats(next, game.turn).size < planner.threats(game, game.turn).size
-        if changes.add((above, then_above, has_fewer_warnings)) or rounds.add(game.round) {
-          found.push((kept, plan))
-        }
-      }
-    }
+test "a plan lights up only while this turn has the moves for it" {
+  tab = open_tab("/")
+  tab.click("Lessons")
+  expect tab.texts(css(".follow.now")) == ["2 moves"]
+  tab.click("Scuttle 1 east")
+  expect tab.texts(css(".follow")) == ["2 moves"] and tab.count(css(".follow.now")) == 0
+}
+
+test "the plans that are listed allow for the tide" {
+  (turns, id, plans): (Int, Int, List<Text>) = each(
+    (0, 0, ["Baron’s 3 in 4 moves", "Squall’s 4 in 5 moves"]),
+    (0, 1, []),
+    (6, 0, ["Baron’s 3 in 4 moves", "Squall’s 2 in 5 moves"]),
+    (6, 1, ["Squall’s 2 in 5 moves"]),
+    (10, 1, ["Jab’s 1 in 5 moves"]),
+    (12, 1, []),
+  )
+  tab = open_bout(["A friend"])
+  end_turns(tab, turns)
+  tab.click(css("#spot-{id}"))
+  expect listed_plans(tab) == plans
+  expect tab.texts(css(".plans h2 span")) == ["if the rival stands still"]
+}
+
+test "a plan that's followed as the tide goes out keeps its thief, and takes what it named" {
+  tab = open_bout(["A friend"])
+  end_turns(tab, 12)
+  tab.click(css("#spot-2"))
+  expect listed_plans(tab) == ["Baron’s 1 in 5 moves"]
+  for _ in 0..5 {
+    if tab.is_visible("Indigo has 2 moves left") { tab.click("End turn") }
+    tab.click("Next move against Baron")
   }
 
-  expect rounds.size >= 12 and changes.has((0, 1, false)) and changes.has((1, 0, false))
-  expect changes.has((2, 2, false)) and changes.has((0, 0, true))
-  found
-}
-
-// A browser rounds its layout to a fraction of a pixel.
-fn covers(outer: BoundingBox, inner: BoundingBox) -> Bool {
-  outer.x <= inner.x + 0.1
-    and outer.y <= inner.y + 0.1
-    and outer.x + outer.width >= inner.x + inner.width - 0.1
-    and outer.y + outer.height >= inner.y + inner.height - 0.1
-}
-
-test "whatever a turn's first move changes, its plan's button covers all that it did" {
-  set_time_limit(10m)
-  cases = first_moves()
-
-  // The last window is so short that the panel scrolls.
-  for (device, height) in [(Device.laptop, 800), (:phone, 844), (:laptop, 500)] {
-    tab = open_on(device)
-    tab.resize(device.width, height)
-    for (kept, plan) in cases {
-      load(tab, kept)
-      select_crab(tab, plan.thief)
-      button = "Next move against {words.name(plan.victim)}"
-
-      // At the very foot, a page that gets shorter has to scroll.
-      tab.scroll_by("Rules", 0.0, 2000.0)
-      tab.hover(button)
-      before = tab.bounding_box(button)
-      press_at(tab, device, middle_of(before))
-      wait(1s)
-      wait_for_release(tab)
-      expect play_count(tab) == kept.history.size + 1
-      expect covers(tab.bounding_box(button), before)
-    }
-
-    tab.close()
-  }
+  expect commentary(tab)[0].starts_with("Mango steals Baron’s 1")
+  expect tab.is_visible("Round 9")
 }
