@@ -80,7 +80,8 @@ pub const approach_on_jab: List<Play> = [
   :move(Move(0, :scuttle(:right, 2))),
 ]
 
-// Those same plays and a few more leave Pip next to Jab and Baron, and give coral every kind of move.
+// Those same plays and a few more leave Pip next to Jab and Baron, and give coral every kind of
+// move.
 pub const skirmish: List<Play> =
   approach_on_jab + [Play.rest, :move(Move(0, :scuttle(:right, 1))), :rest, :rest]
 

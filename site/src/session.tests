@@ -1,27 +1,86 @@
-import test_tabs { css }
-import ./board { crab_ids }
-import ./game { Game }
+// Selecting, previewing and playing moves on the page, and the computer's replies.
+import test_tabs { css, open_tab, wait }
 import ./helpers { approach_on_jab, friends_in_doorstep, skirmish }
-import ./opponent
-import ./page_helpers { control, resume, select_crab }
+import ./page_helpers { commentary, control, play_count, resume, select_crab }
 import ./words
 
 with test_tabs
 
-test "a turn's second hint doesn't take back its first" {
-  var late = Bout(:computer(:flats, :hatchling))
-  while late.game.round < 9 {
-    for next in opponent.decide(late.game, :hatchling, 0).plays { expect late.play(next) }
-    expect late.play(:rest)
-  }
+test "a crab scuttles and pivots by its marks, and undo takes each move back" {
+  tab = open_tab("/")
+  tab.click("Pivot to face northwest")
+  expect tab.is_visible("Coral has 1 move left")
+  tab.press_in("Scuttle 2 northeast", "enter")
+  expect tab.is_visible("Pip, row 4 cell 3, facing northwest, left claw 0, right claw 5")
+  tab.click("Undo")
+  tab.click("Undo")
+  expect tab.is_visible("Pip, row 6 cell 1, facing north, left claw 0, right claw 5")
+  expect tab.is_visible("Coral has 2 moves left") and tab.is_disabled("Undo")
+}
 
-  tab = resume(late)
-  tab.click("Hint")
-  expect tab.texts(css(".caption")) == ["Hint for Pip: Pivot to face southwest."]
-  tab.click(css(".hinted"))
-  if each(false, true) { tab.reload() }
-  tab.click("Hint")
-  expect tab.texts(css(".caption")) == ["Hint: End your turn."]
+test "only a crab whose turn it is can be selected" {
+  tab = open_tab("/")
+  tab.click(css("#spot-2"))
+  expect tab.is_disabled(css("#spot-4"))
+  tab.click("Split")
+  expect tab.texts(css("#crab-2 .pompom")) == ["2", "2"]
+}
+
+test "the score and the commentary follow a split and a drop" {
+  tab = open_tab("/")
+  tab.click("Split")
+  expect tab.texts(css(".score b")) == ["15", "15"]
+  tab.click("Drop left 2")
+  expect tab.texts(css(".score b")) == ["13", "15"]
+  expect commentary(tab) == ["Pip drops the left 2.", "Pip splits 5 into 2 + 3."]
+}
+
+test "the keys play, but not for the computer or behind the rules" {
+  tab = open_tab("/")
+  tab.click("Rules")
+  tab.press("s")
+  tab.click("Close")
+  for key in ["c", "c", "s", "e", "e", "s"] { tab.press(key) }
+  expect commentary(tab) == ["Coral ends its turn.", "Mango splits 4 into 2 + 2."]
+  tab.press("u")
+  expect tab.is_visible("Coral has 1 move left")
+}
+
+test "the computer takes its turn, and nobody can move for it" {
+  tab = open_tab("/")
+  tab.click("End turn")
+  expect tab.is_visible("Indigo has 2 moves left")
+  expect tab.count(css(".target")) == 0 and tab.is_disabled("End turn") and tab.is_disabled("Split")
+  wait(2s)
+  expect tab.is_visible("Coral has 2 moves left") and tab.is_visible("Round 2")
+}
+
+test "undo stops the computer in the middle of its turn" {
+  tab = open_tab("/")
+  tab.click("End turn")
+  wait(1s)
+  expect tab.is_visible("Indigo has 1 move left")
+  tab.click("Undo")
+  wait(5s)
+  expect tab.is_visible("Round 1") and play_count(tab) == 0
+}
+
+test "pointing at a move shows it without making it" {
+  tab = open_tab("/")
+  tab.hover("Split")
+  expect tab.texts(css(".preview .pompom")) == ["2", "3"]
+  expect tab.texts(css(".caption")) == ["Split 5 into 2 + 3."]
+  tab.hover("End turn")
+  expect tab.count(css(".preview")) == 0 and tab.texts(css("#crab-0 .pompom")) == ["5"]
+}
+
+test "the keyboard can see what a split would do without making it" {
+  tab = open_tab("/")
+  tab.focus("Split")
+  expect tab.texts(css(".preview .pompom")) == ["2", "3"]
+  expect tab.texts(css(".caption")) == ["Split 5 into 2 + 3."]
+  tab.press("tab")
+  expect tab.count(css(".preview")) == 0
 }
 
 test "every move and its danger are shown to the keyboard, as they are to the pointer" {
@@ -50,23 +109,9 @@ test "every move and its danger are shown to the keyboard, as they are to the po
   }
 }
 
-test "whatever was pointed at, a hint takes its place, and a change of crab forgets it" {
-  set_time_limit(2m)
-  kept = friends_in_doorstep(skirmish)
-  (tab, position) = (resume(kept), kept.game)
-  controls = position.moves().filter(move => move.crab == 0).map(move => control(position, move))
-  shortcut = each("c", "h")
-  for target in controls
-      + ["Next move against Jab", "Next move against Baron", "Next move against Squall"] {
-    tab.hover(target)
-    expect tab.count(css(".preview, .route")) == 1
-    tab.press(shortcut)
-    expect tab.has_text(css(".caption"), "Hint") == (shortcut == "h")
-
-    // The pointer leaves while Pip's controls aren't there to hear it.
-    for id in [1, 2] { select_crab(tab, id) }
-    tab.hover("Rules")
-    select_crab(tab, 0)
-    expect tab.count(css(".preview, .route")) == 0
-  }
+test "a crab that's selected again isn't drawn where its old preview was" {
+  tab = open_tab("/")
+  tab.focus("Scuttle 1 east")
+  for _ in 0..3 { tab.press("c") }
+  expect tab.count(css(".preview")) == 0 and tab.count(css(".faded")) == 0
 }

@@ -1,15 +1,58 @@
-import test_tabs { BoundingBox, BrowserTab, css }
+import test_tabs { BoundingBox, BrowserTab, css, open_tab }
 import ../board { Move }
 import ../bout { Bout }
 import ../crab { facings }
 import ../game { Play }
 import ../helpers { brawls, pip_beside_baron }
 import ../hex { Cell }
-import ../page_helpers { Device, commentary, load, middle_of, open_on, play_count, press_at, select_crab }
+import ../page_helpers {
+  Device, commentary, load, middle_of, open_bout, open_on, play_count, press_at, select_crab,
+}
 import ../saved { Saved }
 import ./geometry { Point, polar }
 
 with test_tabs
+
+test "the pool starts full" {
+  tab = open_tab("/")
+  expect tab.count(css(".cell.wet")) == 37
+  expect tab.count(css(".rock")) == 2
+}
+
+test "a crab is drawn where it stands, with a guard on each side that holds an anemone" {
+  tab = open_tab("/")
+  expect tab.attribute(css("#crab-3 .boxer"), "style") == "transform: translate(200px, -173.2px);"
+  expect tab.attribute(css("#crab-3 .turned"), "style") == "transform: rotate(180deg);"
+  expect tab.texts(css("#crab-3 .claw-right")) == ["5"]
+  expect (tab.count(css("#crab-3 .guard.left")), tab.count(css("#crab-3 .guard.right"))) == (0, 1)
+}
+
+test "anemones, guards and marks are drawn on the side that their names say" {
+  tab = open_tab("/")
+  spot = tab.bounding_box(css("#spot-1"))
+  middle = spot.x + spot.width / 2.0
+  expect tab.bounding_box(css("#crab-1 .claw-right text")).x > middle
+  expect tab.bounding_box(css("#crab-1 .guard.right")).x
+    > tab.bounding_box(css("#crab-1 .guard.left")).x
+
+  tab.click(css("#spot-1"))
+  northeast = tab.bounding_box("Pivot to face northeast")
+  expect northeast.x > middle and northeast.y < tab.bounding_box("Pivot to face southeast").y
+  expect tab.bounding_box("Scuttle 1 east").x > middle
+}
+
+test "regrowth is called out, and shows on the anemones" {
+  tab = open_bout(["A friend"])
+  for label in ["Split", "End turn", "End turn", "End turn"] { tab.click(label) }
+  expect tab.texts(css(".callout")) == ["+2"]
+  expect tab.texts(css("#crab-0 .pompom")) == ["3", "4"]
+}
+
+test "on a phone, each crab's name is at least 10 pixels high" {
+  // A line of text is about a sixth taller than its letters.
+  names = open_on(:phone).bounding_boxes(css(".arena .name"))
+  expect names.size == 6 and names.all(name => name.height >= 11.7)
+}
 
 // Presses the middle of what's drawn there, which needn't be what takes the press.
 fn press_on(tab: BrowserTab, device: Device, drawn: Str) {
