@@ -3,7 +3,7 @@ import ./board { Move }
 import ./bout { Bout }
 import ./game { Play }
 import ./helpers { finds_theft }
-import ./page_helpers { follow_hint, play_count, result_card }
+import ./page_helpers { command, follow_hint, play_count, result_card }
 
 test "each lesson can be passed by its hints, and not by doing nothing" {
   lesson = each(Lesson.all)
@@ -145,4 +145,22 @@ test "lesson 5 isn't passed without a split, even by a safe turn" with test_tabs
   tab = open_lesson_five()
   for order in orders { tab.click(order) }
   expect result_card(tab) == advice and tab.texts(css(".result h2")) == ["Not quite"]
+}
+
+test "each card says how its lesson went, and what comes next" with test_tabs {
+  tab = open_lesson_five()
+  command(tab, 0, ["Split", "End turn"])
+  expect tab.is_visible("The turn is over")
+  expect result_card(tab) == "Up next: Mind the tide." and tab.is_visible("That’s it!")
+
+  for label in ["Next lesson", "End turn"] { tab.click(label) }
+  expect result_card(tab) == "The sun took your last anemone." and tab.is_visible("Not quite")
+
+  tab.click("Try again")
+  command(tab, 0, [solutions[5].0, solutions[5].1])
+  wait(1s)
+  tab.click("Next lesson")
+  command(tab, 1, ["Steal Jab’s 5 from behind"])
+  command(tab, 0, ["Steal Jab’s 4 past an empty left claw"])
+  expect result_card(tab) == "That’s every trick in the pool." and tab.is_visible("You’re ready")
 }

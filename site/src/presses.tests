@@ -4,8 +4,8 @@ import ./board { Move }
 import ./bout { Bout }
 import ./helpers { friends_in_doorstep, pip_beside_baron, skirmish }
 import ./page_helpers {
-  Device, commentary, control, end_turns, load, middle_of, open_bout, open_on, play_count, press_at,
-  resume, select_crab, start_bout, wait_for_release,
+  Device, commentary, control, end_turns, is_red, load, middle_of, open_bout, open_on, play_count,
+  press_at, resume, select_crab, start_bout, wait_for_release,
 }
 import ./planner
 import ./words
@@ -201,6 +201,13 @@ test "a red button takes two taps too, and stays where it is between them" {
   expect play_count(tab) == 10 and tab.bounding_box("Split") == place
   tab.tap("Split")
   expect play_count(tab) == 11
+}
+
+test "a plan's button makes a red move at one tap" {
+  tab = open_with_mango_withering()
+  expect is_red(tab, "Pivot to face northeast") and tab.count(css(".target:not(.risky)")) == 0
+  tab.tap("Next move against Baron")
+  expect commentary(tab)[0] == "Mango pivots to face northeast." and not asks_for_second_tap(tab)
 }
 
 test "the mouse and the keyboard make a red move at once, even on a touch screen" {

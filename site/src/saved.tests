@@ -175,6 +175,18 @@ test "a bout that was saved before there was a choice of sides opens as it was, 
   expect tab.is_visible("Coral has 2 moves left") and not tab.is_disabled("End turn")
 }
 
+test "a bout that was saved as indigo opens, and is saved again in the same format" with test_tabs {
+  choices = `{"setup":{"computer":["elbow","champion"]},"kind":"bell","side":"indigo",`
+  tab = open_tab("/")
+  load_text(tab, choices + `"plays":["rest",{"move":{"crab":3,"step":"split"}}],"fears":[]}`)
+  expect tab.texts(css(".score span")) == ["Champion", "You"]
+  expect commentary(tab)[0] == "Jab splits 5 into 2 + 3."
+  expect tab.is_visible("Indigo has 1 move left")
+  tab.click("Undo")
+  expect tab.is_disabled("Undo")
+  expect tab.stored(:local, "bout") == choices + `"plays":["rest"],"fears":[]}`
+}
+
 test "two tabs play their own bouts at once" with test_tabs {
   (first, second) = (open_tab("/"), open_tab("/"))
   first.click("End turn")

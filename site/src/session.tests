@@ -1,7 +1,7 @@
 // Selecting, previewing and playing moves on the page, and the computer's replies.
 import test_tabs { css, open_tab, wait }
 import ./helpers { approach_on_jab, friends_in_doorstep, skirmish }
-import ./page_helpers { commentary, control, play_count, resume, select_crab }
+import ./page_helpers { command, commentary, control, play_count, resume, select_crab }
 import ./words
 
 with test_tabs
@@ -24,6 +24,15 @@ test "only a crab whose turn it is can be selected" {
   expect tab.is_disabled(css("#spot-4"))
   tab.click("Split")
   expect tab.texts(css("#crab-2 .pompom")) == ["2", "2"]
+}
+
+test "the selected crab is still selected after the computer's turn, but not after a reload" {
+  tab = open_tab("/")
+  command(tab, 2, ["End turn"])
+  wait(2s)
+  expect tab.is_visible("Round 2") and tab.attribute(css("#spot-2"), "aria-pressed") == "true"
+  tab.reload()
+  expect tab.attribute(css("#spot-0"), "aria-pressed") == "true"
 }
 
 test "the score and the commentary follow a split and a drop" {

@@ -1,4 +1,4 @@
-import test_tabs { BoundingBox, wait }
+import test_tabs { BoundingBox, css, wait }
 import ../bout { Bout }
 import ../helpers { brawls }
 import ../page_helpers {
@@ -79,4 +79,18 @@ test "whatever a turn's first move changes, its plan's button covers all that it
 
     tab.close()
   }
+}
+
+test "a hold outlasts a look at another crab, but doesn't come back after an undo" {
+  tab = open_on(:laptop)
+  button = "Next move against Baron"
+  before = tab.bounding_box(button)
+  tab.click(button)
+  for id in [2, 0] { tab.click(css("#spot-{id}")) }
+  wait(1s)
+  expect covers(tab.bounding_box(button), before)
+
+  for label in ["Undo", "Pivot to face northwest"] { tab.click(label) }
+  expect commentary(tab) == ["Pip pivots to face northwest."]
+  expect tab.bounding_box(button).y < before.y - 20.0
 }

@@ -1,6 +1,6 @@
 import test_tabs { css, open_tab, wait }
 import ../page_helpers {
-  as_coral, as_indigo, end_turns, new_bout_offer, open_bout, open_on, play_count, start_bout,
+  Offer, as_coral, as_indigo, end_turns, new_bout_offer, open_bout, open_on, play_count, start_bout,
 }
 
 with test_tabs
@@ -39,6 +39,34 @@ test "the dialog starts on the current bout's kind, and the lessons are to the f
   start_bout(tab, ["To the finish"])
   expect tab.is_visible("The tide ebbs after round 3")
     and new_bout_offer(tab).kind == "To the finish"
+}
+
+test "Rematch and the dialog keep all four choices, and a lesson keeps just the side and the kind" {
+  set_time_limit(2m)
+  tab = open_bout(["Champion", as_indigo, "Elbow", "To the bell"])
+  tab.reload()
+  wait(2s)
+  while not tab.is_disabled("End turn") {
+    end_turns(tab, 1)
+    wait(3s)
+  }
+
+  expect tab.texts(css(".result h2")) == ["The Champion wins"]
+  chosen = Offer {
+    rival: "Champion",
+    side: as_indigo,
+    pool: "Elbow",
+    kind: "To the bell",
+    prompt: ["Start"],
+  }
+
+  expect new_bout_offer(tab, opener: "Change rival or pool") == chosen
+  tab.click("Rematch")
+  expect tab.stored(:local, "bout")
+    == `{"setup":{"computer":["elbow","champion"]},"kind":"bell","side":"indigo","plays":[],"fears":[]}`
+
+  tab.click("Lessons")
+  expect new_bout_offer(tab) == Offer { ..chosen, rival: "Hatchling", pool: "Narrows" }
 }
 
 test "a side is offered against the computer, and the choice means nothing between friends" {

@@ -1,5 +1,5 @@
 import test_tabs { css, open_tab }
-import ../page_helpers { commentary, end_turns, listed_plans, open_bout }
+import ../page_helpers { commentary, end_turns, listed_plans, open_bout, play_count }
 
 with test_tabs
 
@@ -15,6 +15,15 @@ test "a plan is listed, drawn, and followed a move at a time" {
   tab.hover("End turn")
   expect tab.attribute(css(".tracks"), "d") == "M-200.0 173.2L-150.0 86.6L-50.0 -86.6"
   expect tab.is_visible("Scuttle 1 northeast → Scuttle 2 northeast → Steal with the right claw")
+}
+
+test "a click on a plan's words keeps its route on the pool, and a second lets it go" {
+  tab = open_tab("/")
+  for routes in [1, 0] {
+    tab.click(css(".raid", showing: "Squall’s 4"))
+    tab.hover("Rules")
+    expect play_count(tab) == 0 and tab.count(css(".route")) == routes
+  }
 }
 
 test "a plan lights up only while this turn has the moves for it" {
