@@ -5,7 +5,7 @@ import ./claws { AnemoneSize, Claws, whole }
 import ./crab { Crab }
 import ./game { Game, Play }
 import ./hex { Cell }
-import ./planner
+import ./planner { Raid }
 import ./reach
 
 pub type Goal = win | stay_safe | split_safely
@@ -34,20 +34,37 @@ pub table briefing(lesson: Lesson) -> Str {
 
 pub fn Lesson.next(self) -> Lesson? { Lesson.all.get(Int(self) + 1) }
 
-// Judges coral's turn, by its plays and the game that they left.
-pub fn Lesson.is_passed(self, plays: [Play], game: Game) -> Bool {
-  // Nobody passes lesson 5 without splitting, or with a crab that could then be robbed.
-  claim if result and self == :split {
-    any id: CrabId { plays.has(:move(Move { crab: id, step: :split })) }
-  }
+// Why a turn didn't pass its lesson.
+pub type Shortfall = withered | rival_still_armed | open_to(Raid) | no_split
 
-  claim if result and self == :split and not game.is_over() {
+// Judges coral's turn, by its plays and the game that they left. Returns none if it passes.
+pub fn Lesson.shortfall(self, plays: [Play], game: Game) -> Shortfall? {
+  spec has_split = any id: CrabId { plays.has(:move(Move { crab: id, step: :split })) }
+
+  // Nobody passes lesson 5 without splitting, or with a crab that could then be robbed.
+  claim if result is none and self == :split { has_split }
+  claim if result is none and self == :split and not game.is_over() {
     every id: CrabId { not reach.can_be_robbed(game.left_by(:coral), id) }
   }
 
-  if @goal == :split_safely and not plays.any(is_split) { return false }
-  if game.winner() is some(winner) { return winner == :coral }
-  @goal != :win and planner.threats(game, :coral).is_empty()
+  // Nobody is failed for a reason that isn't so, or for something that the lesson didn't ask.
+  claim match result {
+    some(:withered) => game.winner() == :indigo
+    some(:rival_still_armed) => @goal == :win and game.board.total(:indigo) > 0
+    some(:open_to(raid)) => @goal != :win and reach.can_be_robbed(game.left_by(:coral), raid.victim)
+    some(:no_split) => self == :split and not has_split
+    none => true
+  }
+
+  // Indigo never moves in a lesson, so only the sun can beat coral.
+  if game.winner() == :indigo { return :withered }
+  if not game.is_over() {
+    if @goal == :win { return :rival_still_armed }
+    if planner.threats(game, :coral).first() is some(raid) { return :open_to(raid) }
+  }
+
+  if @goal == :split_safely and not plays.any(is_split) { return :no_split }
+  none
 }
 
 // The play that the lesson insists on, while it can be made. The Champion might not choose it.

@@ -10,7 +10,7 @@ test "each lesson can be passed by its hints, and not by doing nothing" {
   var solved = Bout(:lesson(lesson))
   while solved.awaits_person() { expect solved.play(solved.hint()) }
   expect passes(lesson, solved)
-  expect not lesson.is_passed([Play.rest], lesson.opening().left_by(:coral))
+  expect lesson.shortfall([Play.rest], lesson.opening().left_by(:coral)) is not none
 }
 
 // The lesson after each way that the rest of its turn could be played.
@@ -23,7 +23,7 @@ fn endings(start: Bout) -> List<Bout> {
   })
 }
 
-fn passes(lesson: Lesson, end: Bout) -> Bool { lesson.is_passed(end.plays(), end.game) }
+fn passes(lesson: Lesson, end: Bout) -> Bool { lesson.shortfall(end.plays(), end.game) is none }
 
 test "of all the turns in each lesson, just those that do what it teaches pass" {
   lesson = each(Lesson.all)
@@ -35,6 +35,22 @@ test "of all the turns in each lesson, just those that do what it teaches pass" 
       :split => is_safe and has_split
       :tide => is_safe or has_won
       else => has_won
+    }
+  }
+}
+
+test "of all the turns in each lesson, those that fail are told the first thing that went wrong" {
+  lesson = each(Lesson.all)
+  for end in endings(Bout(:lesson(lesson))) {
+    reason = lesson.shortfall(end.plays(), end.game) else continue
+    expect if end.game.board.total(:coral) == 0 {
+      reason == :withered
+    } else if lesson is not :split | :tide {
+      reason == :rival_still_armed
+    } else if finds_theft(end.game, 0) {
+      reason is :open_to(raid) and raid.victim == 0
+    } else {
+      reason == :no_split
     }
   }
 }

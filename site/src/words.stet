@@ -5,7 +5,7 @@ import ./claws { Claw }
 import ./danger { Danger }
 import ./game { Game }
 import ./kind { Kind, bell_round }
-import ./lessons { Lesson }
+import ./lessons { Shortfall }
 import ./planner { Raid }
 import ./theft { Encounter, Theft }
 import ./tide
@@ -190,11 +190,13 @@ fn theft_count(count: Int) -> Text {
 }
 
 // Why a lesson wasn't passed.
-pub fn shortfall(lesson: Lesson, game: Game) -> Text {
-  if game.is_over() { return "The sun took your last anemone." }
-  if lesson.goal == :win { return "Indigo still has an anemone." }
-  if planner.threats(game, :coral).first() is some(raid) { return "{warning(game.board, raid)}." }
-  "You’re out of danger, but you didn’t split. Press Split to guard both sides."
+pub fn shortfall(board: Board, reason: Shortfall) -> Text {
+  match reason {
+    :withered => "The sun took your last anemone."
+    :rival_still_armed => "Indigo still has an anemone."
+    :open_to(raid) => "{warning(board, raid)}."
+    :no_split => "You’re out of danger, but you didn’t split. Press Split to guard both sides."
+  }
 }
 
 // What the player most needs to know about the crab that's selected.

@@ -17,9 +17,9 @@ const cheerleader = Crab {
 pub view LessonResult(lesson: Lesson) {
   if session.can_play { return }
 
-  if not lesson.is_passed(session.bout.plays(), session.game) {
+  if lesson.shortfall(session.bout.plays(), session.game) is some(reason) {
     <Card side={:indigo} title="Not quite">
-      <p>{words.shortfall(lesson, session.game)}</p>
+      <p>{words.shortfall(session.game.board, reason)}</p>
       <button class="primary" on.click={session.start(:lesson(lesson))}>"Try again"</button>
     </Card>
   } else if lesson.next() is some(next) {
