@@ -22,7 +22,7 @@ const pairings: List<(Level, Level)> = [
 data Outcome { winner: Side, thefts: Int, quiet_rounds: Int, is_withered: Bool, is_counted: Bool }
 
 fn fight(kind: Kind, coral: Level, indigo: Level, seed: Int) -> Outcome {
-  var bout = Bout(:friend(Pool.all[seed % Pool.all.size]), kind: kind), dice = random.new(seed)
+  var bout = Bout(:friend(Pool.all[seed % Pool.all.size], kind)), dice = random.new(seed)
   while not bout.game.is_over() {
     level = if bout.game.turn == :coral { coral } else { indigo }
     for play in opponent.decide(bout.game, level, u32(dice.below(1_000_000))).plays {

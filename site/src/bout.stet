@@ -2,39 +2,9 @@
 import json { Json }
 import ./board { Board, CrabId, Side, side_of }
 import ./game { Game, Play, is_sequel }
-import ./kind { Kind }
-import ./lessons { Lesson }
 import ./opponent { Level }
 import ./planner { Raid }
-import ./pools { Pool }
-
-pub type Setup = computer(Pool, Level) | friend(Pool) | lesson(Lesson)
-
-pub Setup is Json
-
-pub fn Setup.pool(self) -> Pool? {
-  match self {
-    :computer(pool, _) | :friend(pool) => pool
-    :lesson(_) => none
-  }
-}
-
-// Returns none unless the computer plays a side.
-pub fn Setup.level(self) -> Level? {
-  if self is :computer(_, level) { level } else { none }
-}
-
-// A lesson is always to the finish.
-fn Setup.opening(self, kind: Kind) -> Game {
-  match self {
-    :computer(pool, _) | :friend(pool) => pool.opening(kind: kind)
-    :lesson(lesson) => lesson.opening()
-  }
-}
-
-fn Setup.awaits_person(self, side: Side, game: Game) -> Bool {
-  not game.is_over() and (game.turn == side or self is :friend(_))
-}
+import ./setup { Setup }
 
 // The thief that kept one of the computer's crabs from splitting.
 pub data Fear is Json { thief: CrabId, victim: CrabId }
@@ -54,40 +24,34 @@ pub fn Entry.growth(self, id: CrabId) -> Int {
   @after.board.crabs[id].claws.total() - @unweathered().crabs[id].claws.total()
 }
 
-// `side` is the one that the person plays. `intended` is the play that the computer has chosen to
-// finish its turn with.
+// `intended` is the play that the computer has chosen to finish its turn with.
 pub type Bout {
   pub readonly setup: Setup,
-  pub readonly side: Side = :coral,
   pub readonly game: Game,
   pub readonly history: List<Entry>,
   pub intended: Play? = none,
 }
   // However it's played, undone or loaded, no bout outlasts round 17.
   claim @game.ends_in_time() and every entry in @history { entry.before.ends_in_time() }
-  // There's only a side to choose against the computer.
-  claim @side == :coral or @setup is :computer(_, _)
+  // It's always of the kind that was chosen.
+  claim @game.kind == @setup.kind()
+    and every entry in @history { entry.before.kind == @setup.kind() }
 
-pub fn Bout.new(setup: Setup, kind: Kind = :finish, side: Side = :coral) -> Bout {
-  claim if setup is :computer(_, _) { result.side == side }
+pub fn Bout.new(setup: Setup) -> Bout {
+  claim result.setup == setup
 
-  Bout {
-    setup,
-    side: if setup is :computer(_, _) { side } else { :coral },
-    game: setup.opening(kind),
-    history: [],
-  }
+  Bout { setup, game: setup.opening(), history: [] }
 }
 
-pub fn Bout.awaits_person(self) -> Bool { @setup.awaits_person(@side, @game) }
+pub fn Bout.awaits_person(self) -> Bool { @setup.awaits_person(@game) }
 
 // The computer's opening isn't a person's to take back.
 pub fn Bout.can_undo(self) -> Bool {
   claim result == any entry in @history {
-    not entry.before.is_over() and (@setup is :friend(_) or entry.before.turn == @side)
+    not entry.before.is_over() and (@setup is :friend(_, _) or entry.before.turn == @setup.side())
   }
 
-  @history.any(entry => @setup.awaits_person(@side, entry.before))
+  @history.any(entry => @setup.awaits_person(entry.before))
 }
 
 pub fn Bout.plays(self) -> List<Play> { @history.map(entry => entry.play) }
@@ -114,7 +78,7 @@ pub fn Bout.play(edit self, play: Play, feared: Fear? = none) -> Bool {
     @history == old @history + [Entry { before: old @game, play, after: @game, feared }]
   }
 
-  claim @setup == old @setup and @side == old @side
+  claim @setup == old @setup
 
   after = @game.after(play) else return false
   @history.push(Entry { before: @game, play, after, feared })
@@ -125,12 +89,13 @@ pub fn Bout.play(edit self, play: Play, feared: Fear? = none) -> Bool {
 
 // Returns false, and changes nothing, if the play isn't allowed or isn't a person's to make.
 pub fn Bout.play_for_person(edit self, play: Play) -> Bool {
-  claim result == ((old @game).allows(play) and (@setup is :friend(_) or old @game.turn == @side))
+  claim result
+    == ((old @game).allows(play) and (@setup is :friend(_, _) or old @game.turn == @setup.side()))
   claim if result { is_one_play_on(old self, self, play) } else { identical(self, old self) }
 
   // Nobody moves the computer's crabs for it.
-  claim if result and @setup is :computer(_, _) and play is :move(move) {
-    side_of(move.crab) == @side
+  claim if result and @setup is :computer(_, _, _, _) and play is :move(move) {
+    side_of(move.crab) == @setup.side()
   }
 
   @awaits_person() and @play(play)
@@ -139,7 +104,9 @@ pub fn Bout.play_for_person(edit self, play: Play) -> Bool {
 // Makes one play, if it's the computer's turn. It chooses a whole turn at once and keeps to that,
 // since a split may only be safe because of the move that follows it.
 pub fn Bout.play_for_computer(edit self, seed: u32) {
-  claim if old (@setup is :computer(_, _) and @game.turn != @side and not @game.is_over()) {
+  claim if old (@setup is :computer(_, _, _, _)
+      and @game.turn != @setup.side()
+      and not @game.is_over()) {
     @history.last() is some(entry) and is_one_play_on(old self, self, entry.play)
   } else {
     identical(self, old self)
@@ -147,7 +114,7 @@ pub fn Bout.play_for_computer(edit self, seed: u32) {
 
   // It never moves a person's crab, whatever a save says that it intended.
   claim every at in old @history.size..@history.size {
-    if @history[at].play is :move(move) { side_of(move.crab) != @side }
+    if @history[at].play is :move(move) { side_of(move.crab) != @setup.side() }
   }
 
   level = @awaited_level() else return
@@ -165,7 +132,6 @@ spec fn is_one_play_on(before: Bout, after: Bout, play: Play) -> Bool {
   is_sequel(before.game, play, after.game)
     and after.history.size == before.history.size + 1
     and after.setup == before.setup
-    and after.side == before.side
 }
 
 // The play to suggest next. If a turn began as advised, this is the rest of that same turn.
@@ -192,12 +158,12 @@ pub fn Bout.undo(edit self) {
   }
 
   claim @history == (old @history)[..@history.size]
-  claim @setup == old @setup and @side == old @side
+  claim @setup == old @setup
 
   // It stops at the last play that a person made, and no sooner.
   claim if old @can_undo() { @awaits_person() }
   claim every at in @history.size + 1..old @history.size {
-    not @setup.awaits_person(@side, (old @history)[at].before)
+    not @setup.awaits_person((old @history)[at].before)
   }
 
   if not @can_undo() { return }

@@ -1,41 +1,36 @@
 import ./board { Move }
-import ./helpers { board_with, crab_at, expect_no_weak_split, melee }
+import ./helpers { board_with, bout_after, crab_at, expect_no_weak_split, melee }
+import ./kind { Kind }
+import ./pools { Pool }
 
-fn played(setup: Setup) -> Bout {
-  var bout = Bout(setup)
-  for play in [Play.move(Move(0, :split)), :rest, :move(Move(3, :split)), :rest] {
-    expect bout.play(play)
-  }
-
-  bout
-}
+const each_side_splits: List<Play> = [:move(Move(0, :split)), :rest, :move(Move(3, :split)), :rest]
 
 test "undo takes back the computer's reply with the play that it answered" {
-  var bout = played(:computer(:flats, :scrapper))
+  var bout = bout_after(:computer(:flats, :finish, :scrapper, :coral), each_side_splits)
   bout.undo()
   expect (bout.history.size, bout.game.turn, bout.game.moves_left) == (1, :coral, 1)
   bout.undo()
   bout.undo()
-  expect bout == Bout(:computer(:flats, :scrapper))
+  expect bout == Bout(:computer(:flats, :finish, :scrapper, :coral))
 }
 
 test "between friends, undo takes back one play" {
-  var bout = played(:friend(:flats))
+  var bout = bout_after(:friend(:flats, :finish), each_side_splits)
   bout.undo()
   expect (bout.history.size, bout.game.turn) == (3, :indigo)
 }
 
 test "undo in the computer's turn drops the rest of that turn too" {
-  var bout = Bout(:computer(:flats, :scrapper))
+  var bout = Bout(:computer(:flats, :finish, :scrapper, :coral))
   expect bout.play(:rest)
   bout.play_for_computer(1)
   expect bout.intended is not none
   bout.undo()
-  expect bout == Bout(:computer(:flats, :scrapper))
+  expect bout == Bout(:computer(:flats, :finish, :scrapper, :coral))
 }
 
 test "as indigo, undo stops at the computer's opening, and leaves it alone" {
-  var bout = Bout(:computer(:flats, :scrapper), side: :indigo)
+  var bout = Bout(:computer(:flats, :finish, :scrapper, :indigo))
   while not bout.awaits_person() {
     bout.play_for_computer(1)
     opened = copy bout
@@ -53,7 +48,7 @@ test "as indigo, undo stops at the computer's opening, and leaves it alone" {
 
 test "through a whole bout on either side, each player can move only in its own turn" {
   side = each(Side.all)
-  var bout = Bout(:computer(each(Pool.all), :hatchling), kind: each(Kind.all), side: side)
+  var bout = Bout(:computer(each(Pool.all), each(Kind.all), :hatchling, side))
   while not bout.game.is_over() {
     (before, next) = (copy bout, opponent.decide(bout.game, :hatchling, 1).plays[0])
     if bout.game.turn == side {
@@ -73,7 +68,12 @@ test "the history has the raid that talked the computer out of a split" {
   indigo_holding_off =
     Game(board_with([crab_at(-2, 3, right: 5)], [crab_at(-1, 3, left: 5)]), turn: :indigo)
   fears = List.filled_by(20, seed => {
-    var bout = Bout { setup: :computer(:flats, :hatchling), game: indigo_holding_off, history: [] }
+    var bout = Bout {
+      setup: :computer(:flats, :finish, :hatchling, :coral),
+      game: indigo_holding_off,
+      history: [],
+    }
+
     bout.play_for_computer(u32(seed))
     bout.history[0].feared
   })
@@ -83,9 +83,10 @@ test "the history has the raid that talked the computer out of a split" {
 
 // After round 12, a deal may have bigger anemones than a bout could.
 fn dealt(seed: u32) -> Bout {
+  kind = each(Kind.all)
   Bout {
-    setup: :friend(:flats),
-    game: melee(seed, 1 + Int(seed) % 12, kind: each(Kind.all)),
+    setup: :friend(:flats, kind),
+    game: melee(seed, 1 + Int(seed) % 12, kind: kind),
     history: [],
   }
 }

@@ -203,7 +203,7 @@ test "through a whole bout, the red marks and alarms on the page are those that 
   set_time_limit(5m)
   tab = open_tab("/")
   kind = each(Kind.all)
-  var played = Bout(:friend(:narrows), kind: kind), red = List<Move>()
+  var played = Bout(:friend(:narrows, kind)), red = List<Move>()
   load(tab, played)
   while not played.game.is_over() {
     position = copy played.game

@@ -9,7 +9,7 @@ import ./hex { Cell }
 import ./kind { Kind, bell_round }
 import ./planner { Raid }
 import ./pools { Pool }
-import ./saved { Saved }
+import ./setup { Setup }
 import ./tide { Round }
 
 // A size of 0 leaves that claw empty.
@@ -47,7 +47,7 @@ fn spread_after(board: Board, move: Move) -> Int {
 // A game that's been played at random for a while, and isn't over.
 pub fn scuffle(seed: u32, kind: Kind = :finish) -> Game {
   var dice = random.new(seed)
-  var game = Pool.all[dice.below(Pool.all.size)].opening(kind: kind)
+  var game = Pool.all[dice.below(Pool.all.size)].opening(kind)
   for _ in 0..4 + dice.below(30) {
     next = game.after(:move(crowding_move(game, edit dice))) else panic("refused")
     if not next.is_over() { game = next }
@@ -56,11 +56,17 @@ pub fn scuffle(seed: u32, kind: Kind = :finish) -> Game {
   game
 }
 
+pub fn bout_after(setup: Setup, plays: [Play]) -> Bout {
+  var bout = Bout(setup)
+  for play in plays { expect bout.play(play) }
+  bout
+}
+
 // Bouts between friends, stopped after each move of random play.
 pub fn brawls(count: Int) -> List<Bout> {
   var dice = random.new(1), found = List<Bout>()
   for at in 0..count {
-    var bout = Bout(:friend(Pool.all[at % Pool.all.size]))
+    var bout = Bout(:friend(Pool.all[at % Pool.all.size], :finish))
     while not bout.game.is_over() {
       found.push(bout)
       expect bout.play(:move(crowding_move(bout.game, edit dice)))
@@ -84,10 +90,6 @@ pub const approach_on_jab: List<Play> = [
 // move.
 pub const skirmish: List<Play> =
   approach_on_jab + [Play.rest, :move(Move(0, :scuttle(:right, 1))), :rest, :rest]
-
-pub fn friends_in_doorstep(plays: [Play]) -> Bout {
-  Saved { setup: :friend(:doorstep), plays }.replayed()
-}
 
 // Each round that a bout of each kind can reach.
 pub const stages: List<(Kind, Round)> = List.filled_by(17, i => (Kind.finish, i + 1))
@@ -200,5 +202,5 @@ pub fn pip_beside_baron() -> Bout {
     Move(4, :pivot(2)),
     Move(4, :scuttle(:right, 1)),
   ].map(move => Play.move(move))
-  Saved { setup: :friend(:narrows), plays }.replayed()
+  bout_after(:friend(:narrows, :finish), plays)
 }

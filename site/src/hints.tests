@@ -1,7 +1,7 @@
 // Hints, on the page.
 import test_tabs { css, open_tab }
 import ./bout { Bout }
-import ./helpers { friends_in_doorstep, skirmish }
+import ./helpers { bout_after, skirmish }
 import ./opponent
 import ./page_helpers { control, resume, select_crab }
 
@@ -27,7 +27,7 @@ test "a hint can be read while a mark has the focus" {
 }
 
 test "a turn's second hint doesn't take back its first" {
-  var late = Bout(:computer(:flats, :hatchling))
+  var late = Bout(:computer(:flats, :finish, :hatchling, :coral))
   while late.game.round < 9 {
     for next in opponent.decide(late.game, :hatchling, 0).plays { expect late.play(next) }
     expect late.play(:rest)
@@ -44,7 +44,7 @@ test "a turn's second hint doesn't take back its first" {
 
 test "whatever was pointed at, a hint takes its place, and a change of crab forgets it" {
   set_time_limit(2m)
-  kept = friends_in_doorstep(skirmish)
+  kept = bout_after(:friend(:doorstep, :finish), skirmish)
   (tab, position) = (resume(kept), kept.game)
   controls = position.moves().filter(move => move.crab == 0).map(move => control(position, move))
   shortcut = each("c", "h")

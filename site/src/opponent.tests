@@ -140,7 +140,7 @@ fn duel(start: Game, coral: Level, indigo: Level) -> Game {
 
 test "the champion beats the hatchling from either side" {
   set_time_limit(2m)
-  start = Pool.elbow.opening(kind: each(Kind.all))
+  start = Pool.elbow.opening(each(Kind.all))
   expect duel(start, :champion, :hatchling).winner() == :coral
   expect duel(start, :hatchling, :champion).winner() == :indigo
 }
@@ -148,7 +148,7 @@ test "the champion beats the hatchling from either side" {
 test "bouts to the finish end as they did before there was a bell" {
   set_time_limit(2m)
   (pool, total): (Pool, Int) = each((:flats, 2), (:narrows, 6), (:elbow, 5), (:doorstep, 6))
-  end = duel(pool.opening(), :champion, :scrapper)
+  end = duel(pool.opening(:finish), :champion, :scrapper)
   expect (end.round, end.board.total(:coral), end.board.total(:indigo)) == (14, total, 0)
 }
 

@@ -22,7 +22,7 @@ const team = [
   Crab { cell: Cell(1, 2), facing: 0, claws: Claws { left: whole(4) } },
 ]
 
-pub fn Pool.opening(self, kind: Kind = :finish) -> Game {
+pub fn Pool.opening(self, kind: Kind) -> Game {
   [a, b, c] = team
   crabs = [a, b, c, across_from(a), across_from(b), across_from(c)]
   board = Board.of(crabs, [@rock, @rock.mirrored()]) else panic("a crab starts on a rock")

@@ -2,7 +2,7 @@ import random
 import ./helpers { crowding_move }
 
 test "however it's played, a bout is over by round 17" (pool: Pool, seed: u32) {
-  var game = pool.opening(), dice = random.new(seed)
+  var game = pool.opening(:finish), dice = random.new(seed)
   expect game.board.total(:coral) == 15 and game.board.total(:indigo) == 15
   while not game.is_over() {
     moves = game.moves()
@@ -15,7 +15,7 @@ test "a bout to the bell is over within 24 turns, and only goes to the count aft
   pool: Pool,
   seed: u32,
 ) {
-  var game = pool.opening(kind: :bell), dice = random.new(seed), turns = 0
+  var game = pool.opening(:bell), dice = random.new(seed), turns = 0
   while not game.is_over() {
     next = game.after(:move(crowding_move(game, edit dice, tries: 8))) else panic("refused")
     if next.turn != game.turn { turns += 1 }

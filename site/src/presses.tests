@@ -2,7 +2,7 @@
 import test_tabs { BrowserTab, css, open_tab, wait }
 import ./board { Move }
 import ./bout { Bout }
-import ./helpers { friends_in_doorstep, pip_beside_baron, skirmish }
+import ./helpers { bout_after, pip_beside_baron, skirmish }
 import ./page_helpers {
   Device, commentary, control, end_turns, is_red, load, middle_of, open_bout, open_on, play_count,
   press_at, resume, select_crab, start_bout, wait_for_release,
@@ -70,7 +70,7 @@ test "a double click or tap on any control makes one play, whichever move of the
   tab = open_on(device)
   var halfway = pip_beside_baron()
   expect halfway.play(:move(Move(2, :pivot(1))))
-  for kept in [Bout(:friend(:narrows)), pip_beside_baron(), halfway] {
+  for kept in [Bout(:friend(:narrows, :finish)), pip_beside_baron(), halfway] {
     load(tab, kept)
     listed = planner.raids(kept.game, 0, planner.longest_plan)
     controls = kept.game.moves()
@@ -108,7 +108,7 @@ test "holding Enter on a mark makes one move" {
 
 test "a key that's held on any control makes one play" {
   set_time_limit(2m)
-  kept = friends_in_doorstep(skirmish)
+  kept = bout_after(:friend(:doorstep, :finish), skirmish)
   (tab, position) = (resume(kept), kept.game)
   held = each("enter", "space")
   controls = position.moves().map(move => (move.crab, control(position, move)))

@@ -1,13 +1,24 @@
 // A bout is saved as its plays, so that nothing can be loaded that the rules wouldn't have allowed.
 import json { Json }
 import ./board { Side }
-import ./bout { Bout, Fear, Setup }
+import ./bout { Bout, Fear }
 import ./game { Play }
 import ./kind { Kind }
+import ./lessons { Lesson }
+import ./opponent { Level }
+import ./pools { Pool }
+import ./setup { Setup }
 
-// Each of the `fears` is keyed by the position of its play.
+// Saves were written before there were kinds or sides, so they keep those two beside the rest of a
+// Setup. Only this file knows that.
+type Matchup = computer(Pool, Level) | friend(Pool) | lesson(Lesson)
+
+Matchup is Json
+
+// The defaults give a first visit its bout, and an older save what it lacks. Each of the `fears` is
+// keyed by the position of its play.
 pub data Saved is Json {
-  setup: Setup = :computer(:narrows, :hatchling),
+  setup: Matchup = :computer(:narrows, :hatchling),
   kind: Kind = :finish,
   side: Side = :coral,
   plays: List<Play> = [],
@@ -16,10 +27,16 @@ pub data Saved is Json {
 }
 
 pub fn Saved.of(bout: Bout) -> Saved {
+  claim result.chosen() == bout.setup
+
   var saved = Saved {
-    setup: bout.setup,
-    kind: bout.game.kind,
-    side: bout.side,
+    setup: match bout.setup {
+      :computer(pool, _, level, _) => :computer(pool, level)
+      :friend(pool, _) => :friend(pool)
+      :lesson(lesson) => :lesson(lesson)
+    },
+    kind: bout.setup.kind(),
+    side: bout.setup.side(),
     intended: bout.intended,
   }
 
@@ -31,9 +48,17 @@ pub fn Saved.of(bout: Bout) -> Saved {
   saved
 }
 
+fn Saved.chosen(self) -> Setup {
+  match @setup {
+    :computer(pool, level) => :computer(pool, @kind, level, @side)
+    :friend(pool) => :friend(pool, @kind)
+    :lesson(lesson) => :lesson(lesson)
+  }
+}
+
 // This stops at the first play that isn't allowed.
 pub fn Saved.replayed(self) -> Bout {
-  var bout = Bout(@setup, kind: @kind, side: @side)
+  var bout = Bout(@chosen())
   for at, play in @plays {
     if not bout.play(play, feared: @fears.get(at)) { return bout }
   }

@@ -1,10 +1,9 @@
 import random
 import test_tabs { css, open_tab, wait }
 import ./board { Move }
-import ./helpers { approach_on_jab, expect_no_weak_split }
+import ./helpers { approach_on_jab, bout_after, expect_no_weak_split }
 import ./opponent
 import ./page_helpers { commentary, load, load_text, play_count, resume, start_bout }
-import ./pools { Pool }
 
 test "a saved bout is replayed only as far as it's legal" {
   split = Play.move(Move(0, :split))
@@ -16,9 +15,8 @@ fn reloaded(bout: Bout) -> Bout { json.decode<Saved>(json.encode(Saved.of(bout))
 
 test "at every play of a bout, a reload gives back all of it" (seed: u32) {
   set_time_limit(2m)
-  setup = Setup.computer(:doorstep, :hatchling)
-  var bout =
-    Saved { setup, kind: each(Kind.all), side: each(Side.all), plays: approach_on_jab }.replayed()
+  setup = Setup.computer(:doorstep, each(Kind.all), :hatchling, each(Side.all))
+  var bout = bout_after(setup, approach_on_jab)
   while not bout.game.is_over() {
     if bout.awaits_person() {
       expect bout.play(opponent.decide(bout.game, :hatchling, seed).plays[0])
@@ -35,7 +33,7 @@ test "the computer keeps to its turn, though it's reloaded after every play" (
   seed: u32,
 ) {
   set_time_limit(2m)
-  var bout = Bout(:computer(pool, :hatchling), side: each(Side.all))
+  var bout = Bout(:computer(pool, :finish, :hatchling, each(Side.all)))
   while not bout.game.is_over() {
     (start, played) = (copy bout.game, bout.history.size)
     plays = opponent.decide(start, :hatchling, seed).plays
@@ -77,12 +75,12 @@ test "a save from before there were kinds is of a bout to the finish" {
 }
 
 test "only a bout against the computer can be saved as indigo" {
-  (setup, side): (Setup, Side) = each(
+  (setup, side): (Matchup, Side) = each(
     (:computer(:flats, :champion), :indigo),
     (:friend(:flats), :coral),
     (:lesson(:bigger), :coral),
   )
-  expect Saved { setup, side: :indigo }.replayed().side == side
+  expect Saved { setup, side: :indigo }.replayed().setup.side() == side
 }
 
 // The rest of these tests save and reload on the page.
@@ -110,7 +108,7 @@ test "the move that ends the computer's turn is saved" with test_tabs {
 
 test "the computer finishes the turn that it chose, after a reload and a look at the lessons"
     with test_tabs {
-  var halfway = Bout(:computer(:flats, :scrapper))
+  var halfway = Bout(:computer(:flats, :finish, :scrapper, :coral))
   expect halfway.play(:rest) and halfway.play(:move(Move(3, :split)))
 
   // It would never think of this afresh.
@@ -124,7 +122,7 @@ test "the computer finishes the turn that it chose, after a reload and a look at
 }
 
 test "the commentary says that the computer gave up a split, and still does later" with test_tabs {
-  tab = resume(Saved { setup: :computer(:doorstep, :hatchling), plays: approach_on_jab }.replayed())
+  tab = resume(bout_after(:computer(:doorstep, :finish, :hatchling, :coral), approach_on_jab))
   line = "Jab thinks better of a split, since Pip could take a half."
 
   // Whether the split looks best is partly chance.
@@ -221,7 +219,7 @@ type Errand = play | undo | new_bout | lesson | reload
 test "whatever two tabs do, what's saved is the bout that was last changed" with test_tabs {
   set_time_limit(2m)
   tabs = [open_tab("/"), open_tab("/")]
-  var dice = random.new(1), kept = Bout(:friend(:flats))
+  var dice = random.new(1), kept = Bout(:friend(:flats, :finish))
   var bouts = [copy kept, copy kept]
   for tab in tabs { load(tab, kept) }
 
@@ -245,7 +243,7 @@ test "whatever two tabs do, what's saved is the bout that was last changed" with
           [],
           button: if before.history.is_empty() { "Start" } else { "Abandon and start" },
         )
-        bouts[at] = Bout(:friend(:flats))
+        bouts[at] = Bout(:friend(:flats, :finish))
         kept = bouts[at]
       }
       :lesson => for label in ["Lessons", "End turn", "Undo", "Back to the bout"] {

@@ -1,12 +1,12 @@
 // The bout that's on the page, and what the player is pointing at.
 import storage
-import ./board { CrabId, Move, Side, Step, side_of }
-import ./bout { Bout, Setup }
+import ./board { CrabId, Move, Step }
+import ./bout { Bout }
 import ./danger
 import ./game { Play, moves_per_turn }
-import ./kind { Kind }
 import ./planner { Raid }
 import ./saved { Saved }
+import ./setup { Setup }
 
 // The computer waits this long before each move, so that a person can follow it.
 const pause = 900ms
@@ -35,8 +35,8 @@ pub var hint: Play? = none
 var hovered_raid: (CrabId, CrabId)? = none
 var pinned_raid: (CrabId, CrabId)? = none
 
-// The bout that a new one would replace. A lesson is never that bout.
-pub live current_bout = if @bout.setup is :lesson(_) { @set_aside.replayed() } else { @bout }
+// A new bout replaces the one on the page, or in a lesson, the one that's waiting behind it.
+pub live bout_to_replace = if @bout.setup is :lesson(_) { @set_aside.replayed() } else { @bout }
 
 pub live game = @bout.game
 pub live can_play = @bout.awaits_person()
@@ -79,9 +79,9 @@ task play_for_computer {
   }
 }
 
-pub fn start(setup: Setup, kind: Kind = :finish, side: Side = :coral) {
+pub fn start(setup: Setup) {
   if @bout.setup is not :lesson(_) { @set_aside = Saved.of(@bout) }
-  show(Bout(setup, kind: kind, side: side))
+  show(Bout(setup))
   save()
 }
 

@@ -1,6 +1,6 @@
 // Selecting, previewing and playing moves on the page, and the computer's replies.
 import test_tabs { css, open_tab, wait }
-import ./helpers { approach_on_jab, friends_in_doorstep, skirmish }
+import ./helpers { approach_on_jab, bout_after, skirmish }
 import ./page_helpers { command, commentary, control, play_count, resume, select_crab }
 import ./words
 
@@ -94,7 +94,7 @@ test "the keyboard can see what a split would do without making it" {
 
 test "every move and its danger are shown to the keyboard, as they are to the pointer" {
   set_time_limit(2m)
-  kept = friends_in_doorstep(each(approach_on_jab, skirmish))
+  kept = bout_after(:friend(:doorstep, :finish), each(approach_on_jab, skirmish))
   (tab, position) = (resume(kept), kept.game)
   for move in position.moves() {
     caption = "{words.order(position.board, move)}." + match danger.danger_after(position, move) {

@@ -2,11 +2,11 @@
 import test_tabs { BrowserTab, css, open_tab, wait }
 import ./board { Move }
 import ./game { Play }
+import ./helpers { bout_after }
 import ./page_helpers {
   as_coral, as_indigo, commentary, new_bout_offer, open_bout, play_count, result_card, resume,
   start_bout,
 }
-import ./saved { Saved }
 
 with test_tabs
 
@@ -137,8 +137,7 @@ const into_the_middle: List<Play> = [
 
 // Opens a bout to the bell against the Hatchling, after these plays.
 fn resume_as_indigo(plays: [Play]) -> BrowserTab {
-  kept = Saved { setup: :computer(:narrows, :hatchling), kind: :bell, side: :indigo, plays }
-  tab = resume(kept.replayed())
+  tab = resume(bout_after(:computer(:narrows, :bell, :hatchling, :indigo), plays))
   expect play_count(tab) == plays.size
   tab
 }

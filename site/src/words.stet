@@ -165,7 +165,7 @@ pub table opening_call(kind: Kind) -> Str {
 
 pub fn verdict(bout: Bout, winner: Side) -> Text {
   level = bout.setup.level() else return "{team(winner)} wins!"
-  if winner == bout.side { "You beat the {level.title}!" } else { "The {level.title} wins" }
+  if winner == bout.setup.side() { "You beat the {level.title}!" } else { "The {level.title} wins" }
 }
 
 pub fn summary(bout: Bout, winner: Side) -> Text {

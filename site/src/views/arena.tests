@@ -3,12 +3,11 @@ import ../board { Move }
 import ../bout { Bout }
 import ../crab { facings }
 import ../game { Play }
-import ../helpers { brawls, pip_beside_baron }
+import ../helpers { bout_after, brawls, pip_beside_baron }
 import ../hex { Cell }
 import ../page_helpers {
   Device, commentary, load, middle_of, open_bout, open_on, play_count, press_at, select_crab,
 }
-import ../saved { Saved }
 import ./geometry { Point, polar }
 
 with test_tabs
@@ -176,7 +175,7 @@ test "a press on the number of a teammate's anemone selects it, though an arrow 
   device = each(Device.all)
   tab = open_on(device)
   plays: List<Play> = [:rest, :move(Move(4, :scuttle(:left, 1)))]
-  load_and_select(tab, Saved { setup: :friend(:narrows), plays }.replayed(), 3)
+  load_and_select(tab, bout_after(:friend(:narrows, :finish), plays), 3)
   press_on(tab, device, css("#crab-4 .claw-left text"))
   expect tab.attribute(css("#spot-4"), "aria-pressed") == "true"
   expect tab.is_visible("Indigo has 1 move left")
@@ -261,7 +260,7 @@ test "wherever a neighbor stands, a press on it selects it, robs it or does noth
 test "over bare water and sand, an arrow can be pressed from well to each side and past its tip" {
   set_time_limit(2m)
   tab = open_on(:laptop)
-  kept = Bout(:friend(:narrows))
+  kept = Bout(:friend(:narrows, :finish))
   load_and_select(tab, kept, 0)
   for facing in facings[1..] {
     for (out, aside) in [(98.0, 0.0), (64.0, -17.0), (64.0, 17.0)] {

@@ -46,8 +46,8 @@ pub view Score(bout: Bout) {
 }
 
 fn player(bout: Bout, side: Side) -> Text {
-  :computer(_, level) = bout.setup else return words.team(side)
-  if side == bout.side { "You" } else { level.title }
+  level = bout.setup.level() else return words.team(side)
+  if side == bout.setup.side() { "You" } else { level.title }
 }
 
 // The newest play comes first.

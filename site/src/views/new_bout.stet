@@ -9,22 +9,26 @@ import ../words
 import ./shore { Shore }
 
 pub view NewBout(on.close) {
-  // With no level, the rival is a friend.
-  var level: Level? = if session.bout.setup is :friend(_) {
-    none
-  } else {
-    session.bout.setup.level() else Level.hatchling
+  // The rival and the pool start as they are on the page. A lesson has neither, and gets the
+  // Hatchling and the Narrows. With no level, the rival is a friend.
+  var pool: Pool = session.bout.setup.pool() else Pool.narrows
+  var level: Level? = match session.bout.setup {
+    :lesson(_) => Level.hatchling
+    else => session.bout.setup.level()
   }
 
-  var side: Side = session.current_bout.side
-  var pool: Pool = session.bout.setup.pool() else Pool.narrows
-  var kind: Kind = session.current_bout.game.kind
+  // The kind and the side are kept through the lessons, which are all to the finish and as coral.
+  // So these two come from the bout that's waiting, if there is one.
+  var kind: Kind = session.bout_to_replace.setup.kind()
+  var side: Side = session.bout_to_replace.setup.side()
 
   fn begin() {
     session.start(
-      if @level is some(level) { :computer(@pool, level) } else { :friend(@pool) },
-      kind: @kind,
-      side: @side,
+      if @level is some(level) {
+        :computer(@pool, @kind, level, @side)
+      } else {
+        :friend(@pool, @kind)
+      }
     )
     on.close()
   }
@@ -73,7 +77,7 @@ pub view NewBout(on.close) {
               on.change={@pool = choice}
             />
             <svg viewBox="-390 -360 780 720" aria-hidden="true">
-              <Shore kind={@kind} round={1} rocks={choice.opening().board.rocks}/>
+              <Shore kind={@kind} round={1} rocks={choice.opening(@kind).board.rocks}/>
             </svg>
             <small>{choice.title}</small>
           </label>
@@ -88,15 +92,15 @@ pub view NewBout(on.close) {
           </label>
         }
       </fieldset>
-      if session.current_bout.is_unfinished() {
+      if session.bout_to_replace.is_unfinished() {
         <p class="replaces">
-          "This replaces your unfinished bout, in round {session.current_bout.game.round}"
+          "This replaces your unfinished bout, in round {session.bout_to_replace.game.round}"
         </p>
       }
       <footer>
         <button type="button" on.click={on.close()}>"Cancel"</button>
         <button class="primary">
-          if session.current_bout.is_unfinished() { "Abandon and start" } else { "Start" }
+          if session.bout_to_replace.is_unfinished() { "Abandon and start" } else { "Start" }
         </button>
       </footer>
     </form>

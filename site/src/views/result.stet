@@ -41,16 +41,7 @@ pub view Result(on.new_bout) {
   <Card side={winner} title={words.verdict(session.bout, winner)}>
     <p>{words.summary(session.bout, winner)}</p>
     <div class="row">
-      <button
-        class="primary"
-        on.click={session.start(
-          session.bout.setup,
-          kind: session.game.kind,
-          side: session.bout.side,
-        )}
-      >
-        "Rematch"
-      </button>
+      <button class="primary" on.click={session.start(session.bout.setup)}>"Rematch"</button>
       <button on.click={on.new_bout()}>"Change rival or pool"</button>
     </div>
   </Card>
