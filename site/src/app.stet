@@ -1,6 +1,7 @@
 import icons { Icon }
 import ./bout { Bout }
 import ./keys
+import ./presses
 import ./saved { Saved }
 import ./session
 import ./views/arena { Arena }
@@ -21,7 +22,7 @@ type Sheet = new_bout | rules
 var sheet: Sheet? = none
 
 view Page() {
-  <main class="dark" on.keydown={keys.press(event)} on.pointerup={session.cancel_tap()}>
+  <main class="dark" on.keydown={keys.press(event)} on.pointerup={presses.on_page_lift()}>
     <div id="stage" class="stage">
       <header>
         <h1>"Pompoms " <span>"at Low Tide"</span></h1>

@@ -1,4 +1,3 @@
-// Whether a press makes a move: double presses, held keys, and a finger's taps on a red move.
 import test_tabs { BrowserTab, css, open_tab, wait }
 import ./board { Move }
 import ./bout { Bout }

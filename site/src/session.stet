@@ -2,8 +2,8 @@
 import storage
 import ./board { CrabId, Move, Step }
 import ./bout { Bout }
-import ./danger
-import ./game { Play, moves_per_turn }
+import ./danger { Danger, danger_after }
+import ./game { Play }
 import ./planner { Raid }
 import ./saved { Saved }
 import ./setup { Setup }
@@ -46,6 +46,10 @@ pub live ready_crabs =
 
 pub live selected: CrabId? = if @ready_crabs.has(@chosen) { @chosen } else { @ready_crabs.first() }
 pub live moves = @game.moves().filter(move => move.crab == @selected)
+
+// Why each of those moves is red, if it is.
+live dangers: Map<Move, Danger?> = Map.of(@moves, move => (move, danger_after(@game, move)))
+
 pub live previewed = @moves.first_where(move => move == (@pointed_at else @tapped))
 
 pub live plans: List<Raid> = if @selected is some(id) {
@@ -116,6 +120,8 @@ pub fn ask_for_hint() {
   stop_pointing()
 }
 
+pub fn danger_of(move: Move) -> Danger? { try @dangers.get(move) }
+
 pub fn preview(move: Move?) { @pointed_at = move }
 
 pub fn hover(raid: Raid?) { @hovered_raid = raid?.parties() }
@@ -132,21 +138,8 @@ pub fn follow(plan: Raid) {
   take_step(plan.moves()[0].step)
 }
 
-// Whether this is the rest of a double click that has already ended a turn. Between friends, it
-// would otherwise play for the other side.
-pub fn is_stray(click: PointerEvent) -> Bool {
-  click.click_count > 1 and @game.moves_left == moves_per_turn
-}
+pub fn tap_once(move: Move) { @tapped = move }
 
-// A click or a tap on the mark or the button for a move. A red one takes two taps.
-pub fn press(move: Move, is_red: Bool, click: PointerEvent) {
-  // The second tap may well come as soon as a double click would.
-  if @tapped == move { return take_step(move.step) }
-  if is_stray(click) { return }
-  if click.touch and is_red { @tapped = move } else { take_step(move.step) }
-}
-
-// This hears a finger lift, and not the click, since a disabled button has no click.
 pub fn cancel_tap() {
   if @tapped is not none { stop_pointing() }
 }

@@ -2,7 +2,7 @@
 import icons { Icon }
 import ../board { Move, Step }
 import ../claws { Claw }
-import ../danger { danger_after }
+import ../presses
 import ../session
 import ../words
 
@@ -31,10 +31,7 @@ pub view Orders() {
     <button disabled={not session.can_play} on.click={session.ask_for_hint()}>
       <Icon name={icons.lightbulb}/>"Hint"
     </button>
-    <button
-      disabled={not session.can_play}
-      on.click={if not session.is_stray(event) { session.end_turn() }}
-    >
+    <button disabled={not session.can_play} on.click={presses.on_end_turn(event)}>
       <Icon name={icons.check}/>"End turn"
     </button>
   </div>
@@ -53,7 +50,7 @@ view DropButton(claw: Claw) {
 
 view StepButton(step: Step, children: view()) {
   live move: Move? = session.moves.first_where(offered => offered.step == step)
-  live caution = if @move is some(offered) and danger_after(session.game, offered) is some(found) {
+  live caution = if @move is some(offered) and session.danger_of(offered) is some(found) {
     words.caution(session.game.board, offered, found)
   } else {
     none
@@ -64,10 +61,8 @@ view StepButton(step: Step, children: view()) {
     class.hinted={@move is some(offered) and session.hint == :move(offered)}
     class.risky={@caution is not none}
     aria-description={@caution}
-    on.click={if @move is some(offered) { session.press(offered, @caution is not none, event) }}
-    on.pointerup={
-      if @move is some(offered) and session.tapped == offered { event.stop_propagation() }
-    }
+    on.click={if @move is some(offered) { presses.on_move(offered, event) }}
+    on.pointerup={if @move is some(offered) { presses.on_move_lift(offered, event) }}
     on.pointerenter={session.preview(@move)}
     on.pointerleave={session.preview(none)}
     on.focus={session.preview(@move)}
@@ -83,14 +78,14 @@ pub view Caption() {
     if session.previewed is some(move) {
       <span>
         "{words.order(session.game.board, move)}."
-        if danger_after(session.game, move) is some(found) {
+        if session.danger_of(move) is some(found) {
           <strong>
             if found is :theft(_) { " Then" }
             " {words.caution(session.game.board, move, found)}."
           </strong>
         }
         if session.game.board_at_bell(move) is some(end) { " {words.totals_at_bell(end)}." }
-        if session.tapped == move { <b>" Tap again to do it."</b> }
+        if presses.awaits_second_tap(move) { <b>" Tap again to do it."</b> }
       </span>
     } else if session.hint is some(:move(move)) {
       <b>"Hint for {words.name(move.crab)}: {words.order(session.game.board, move)}."</b>

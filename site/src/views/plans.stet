@@ -1,24 +1,10 @@
 // The raids that the selected crab could make, and those that its side should fear.
 import icons { Icon }
 import ../planner { Raid }
+import ../presses
 import ../session
 import ../words
 import ./hold
-
-// Two taps that are closer than this many milliseconds are a double tap.
-const double_tap_time = 500.0
-
-var last_press: F64? = none
-
-// A mark goes once it's pressed, but a plan's button stays, and would take the rest of a double
-// click. A browser doesn't count taps that land a little apart, so they're timed too.
-fn press(plan: Raid, click: PointerEvent) {
-  is_double_tap =
-    click.touch and @last_press is some(earlier) and click.time_stamp - earlier < double_tap_time
-  if click.click_count > 1 or is_double_tap { return }
-  @last_press = click.time_stamp
-  hold.follow(plan)
-}
 
 pub view Plans() {
   id = session.selected else return
@@ -41,7 +27,7 @@ pub view Plans() {
             class="plain follow"
             class.now={plan.length() <= session.game.moves_left}
             aria-label="Next move against {words.name(plan.victim)}"
-            on.click={press(plan, event)}
+            on.click={presses.on_plan(plan, event)}
           >
             <Icon name={icons.step_forward}/>
             {plan.length().with_noun("move", "moves")}

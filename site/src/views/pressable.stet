@@ -1,6 +1,7 @@
-// Presses on the picture. A mark or a crab is pressed by several parts, in different layers.
+// Which mark or crab a press on the picture is for. Each is pressed by several parts, in different
+// layers.
 import ../board { CrabId, Move }
-import ../danger { danger_after }
+import ../presses
 import ../session
 
 // What a press is for.
@@ -26,8 +27,8 @@ pub view Layers(children: view()) {
 }
 
 pub view Pressable(aim: Aim, children: view(), ...g) {
-  // That tap may be quick, and on another part than the first was.
-  awaits_second_tap = aim is :move(move) and session.tapped == move
+  // A second tap may be quick, and on another part than the first was, so Stet mustn't drop it.
+  awaits_second_tap = aim is :move(move) and presses.awaits_second_tap(move)
 
   <g
     role="presentation"
@@ -35,7 +36,7 @@ pub view Pressable(aim: Aim, children: view(), ...g) {
     on.click={press(aim, event)}
     on.mousedown={@began_on = aim}
     on.mouseup={@ended_on = aim}
-    on.pointerup={if awaits_second_tap { event.stop_propagation() }}
+    on.pointerup={if aim is :move(move) { presses.on_move_lift(move, event) }}
     on.pointerenter={match aim {
       :move(move) => session.preview(move)
       :select(id) => @hovered = id
@@ -52,7 +53,7 @@ pub view Pressable(aim: Aim, children: view(), ...g) {
 
 fn press(aim: Aim, click: PointerEvent) {
   match aim {
-    :move(move) => session.press(move, danger_after(session.game, move) is not none, click)
+    :move(move) => presses.on_move(move, click)
     :select(id) => session.select(id)
   }
 }

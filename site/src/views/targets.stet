@@ -1,6 +1,6 @@
 // The marks around the selected crab, each of which makes a move.
 import ../board { Board, Move }
-import ../danger { danger_after }
+import ../presses
 import ../session
 import ../words
 import ./geometry { center, polar }
@@ -75,7 +75,7 @@ fn placement(board: Board, move: Move) -> Text {
 }
 
 view Target(move: Move, children: view()) {
-  live danger = danger_after(session.game, move)
+  live danger = session.danger_of(move)
 
   <Pressable
     aim={:move(move)}
@@ -88,8 +88,8 @@ view Target(move: Move, children: view()) {
     role="button"
     tabindex="0"
     aria-label={words.order(session.game.board, move)}
-    on.keydown.enter={if not event.repeat { session.take_step(move.step) }}
-    on.keydown.space.prevent={if not event.repeat { session.take_step(move.step) }}
+    on.keydown.enter={presses.on_mark_key(move, event)}
+    on.keydown.space.prevent={presses.on_mark_key(move, event)}
     on.focus={session.preview(move)}
     on.blur={session.preview(none)}
   >
