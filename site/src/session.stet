@@ -7,6 +7,7 @@ import ./game { Play }
 import ./planner { Raid }
 import ./saved { Saved }
 import ./setup { Setup }
+import ./views/hold
 
 // The computer waits this long before each move, so that a person can follow it.
 const pause = 900ms
@@ -124,7 +125,7 @@ pub fn danger_of(move: Move) -> Danger? { try @dangers.get(move) }
 
 pub fn preview(move: Move?) { @pointed_at = move }
 
-pub fn hover(raid: Raid?) { @hovered_raid = raid?.parties() }
+pub fn hover(raid: read Raid?) { @hovered_raid = raid?.parties() }
 
 pub fn is_pinned(raid: Raid) -> Bool { @pinned_raid == raid.parties() }
 
@@ -166,9 +167,10 @@ fn play(next: Play) {
   clear_marks()
 }
 
-// These were about the old position.
+// Every change of position ends with this, since these were about the old one.
 fn clear_marks() {
   @hint = none
+  hold.let_go()
   stop_pointing()
 }
 

@@ -4,39 +4,42 @@ import ../planner { Raid }
 import ../presses
 import ../session
 import ../words
-import ./hold
+import ./hold { Row }
 
 pub view Plans() {
+  live layout = hold.layout()
   id = session.selected else return
 
-  <section class="plans" tabindex="-1" style.padding-top="{hold.listed?.gap else 0.0}px">
+  <section class="plans" tabindex="-1" style.padding-top="{@layout.gap}px">
     <h2>"{words.name(id)}’s flanks " <span>"if the rival stands still"</span></h2>
     if session.plans.is_empty() { <p>"{words.name(id)} has no quick way past any guard."</p> }
     <ul>
-      for plan in hold.rows() key plan.victim {
-        <li
-          id={hold.row_id(plan)}
-          style.min-height="{hold.least_height(plan)}px"
-          on.pointerenter={session.hover(plan)}
-          on.pointerleave={session.hover(none)}
-        >
-          <RaidButton raid={plan} title={words.loot(plan.victim, plan.theft)}>
-            <small>{words.itinerary(session.game, plan)}</small>
-          </RaidButton>
-          <button
-            class="plain follow"
-            class.now={plan.length() <= session.game.moves_left}
-            aria-label="Next move against {words.name(plan.victim)}"
-            on.click={presses.on_plan(plan, event)}
-          >
-            <Icon name={icons.step_forward}/>
-            {plan.length().with_noun("move", "moves")}
-          </button>
-        </li>
-      }
+      for row in @layout.rows key row.plan.victim { <PlanRow row={row}/> }
     </ul>
   </section>
   if not session.withering.is_empty() or not session.threats.is_empty() { <Threats/> }
+}
+
+view PlanRow(row: Row) {
+  <li
+    id={row.id}
+    style.min-height="{row.least_height}px"
+    on.pointerenter={session.hover(row.plan)}
+    on.pointerleave={session.hover(none)}
+  >
+    <RaidButton raid={row.plan} title={words.loot(row.plan.victim, row.plan.theft)}>
+      <small>{words.itinerary(session.game, row.plan)}</small>
+    </RaidButton>
+    <button
+      class="plain follow"
+      class.now={row.plan.length() <= session.game.moves_left}
+      aria-label="Next move against {words.name(row.plan.victim)}"
+      on.click={presses.on_plan(row.plan, event)}
+    >
+      <Icon name={icons.step_forward}/>
+      {row.plan.length().with_noun("move", "moves")}
+    </button>
+  </li>
 }
 
 view Threats() {
