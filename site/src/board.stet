@@ -91,6 +91,7 @@ pub fn Board.crabs_left(self, side: Side) -> Int {
 
 // Returns false, and changes nothing, if the move isn't allowed.
 pub fn Board.apply(edit self, move: Move) -> Bool {
+  // These three say all that a move does. The rest give SPEC.md's rules on sizes and thefts.
   claim result == (old self).allows(move)
   claim result or identical(self, old self)
   claim if result { is_outcome(old self, move, self) }
@@ -104,11 +105,6 @@ pub fn Board.apply(edit self, move: Move) -> Bool {
       == old (@total(side_of(move.crab)) - @crabs[move.crab].claws.size_in(claw))
   }
 
-  // Nothing but a theft touches another crab.
-  claim every id: CrabId {
-    id == move.crab or move.step == :steal(id) or @crabs[id] == old @crabs[id]
-  }
-
   // A theft depends on its two crabs alone, and takes exactly its prize from the victim.
   claim if move.step is :steal(victim) and side_of(victim) != side_of(move.crab) {
     if old theft.attempt(@crabs[move.crab], @crabs[victim]) is some(haul) {
@@ -117,8 +113,6 @@ pub fn Board.apply(edit self, move: Move) -> Bool {
       not result
     }
   }
-
-  claim every id: CrabId { is_sidestep(old @crabs[id], @crabs[id]) }
 
   id = move.crab
   if @crabs[id].is_out() { return false }
@@ -193,14 +187,6 @@ spec fn with_claw(member: Crab, claw: Claw, held: Anemone?) -> Crab {
     :left => Crab { ..member, claws: Claws { left: held, right: member.claws.right } }
     :right => Crab { ..member, claws: Claws { left: member.claws.left, right: held } }
   }
-}
-
-// A crab that has left its cell went one or two cells straight to one side, without turning.
-spec fn is_sidestep(before: Crab, after: Crab) -> Bool {
-  after.cell == before.cell
-    or (after.facing == before.facing and any distance in [-2, -1, 1, 2] {
-      after.cell == before.cell.toward((before.facing + 1) % 6, distance: distance)
-    })
 }
 
 // Regrows or withers one side's anemones, as its turn ends.

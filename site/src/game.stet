@@ -63,15 +63,15 @@ pub fn Game.is_bell_round(self) -> Bool { @kind == :bell and @round == bell_roun
 
 // Returns false, and changes nothing, if the play isn't allowed.
 pub fn Game.play(edit self, play: Play) -> Bool {
+  // These three say all that a play does.
   claim result == (old self).allows(play)
   claim result or identical(self, old self)
   claim if result { is_sequel(old self, play, self) }
-  claim if old @is_over() { not result }
-  claim if result and play is :move(move) { side_of(move.crab) == old @turn }
 
   // No play empties both sides at once, so there are no draws.
   claim if result { is_armed(@board, :coral) or is_armed(@board, :indigo) }
 
+  // Bout relies on this for its limit of 17 rounds.
   claim if (old self).ends_in_time() { @ends_in_time() }
 
   if @is_over() { return false }
@@ -89,6 +89,7 @@ pub fn Game.play(edit self, play: Play) -> Bool {
   true
 }
 
+// When a play is legal. None is once the bout is over, and no crab moves out of turn.
 pub spec fn Game.allows(self, play: Play) -> Bool {
   is_contested(@board) and not @has_bell_rung and match play {
     :move(move) => side_of(move.crab) == @turn and @board.allows(move)

@@ -94,6 +94,7 @@ proof fn step_is_short(start: Game, thief: CrabId, step: Step, end: Game) {
   // Taking the move and the rival's turn one at a time keeps the proof quick.
   if start.after(:move(Move(thief, step))) is some(moved) {
     prove is_within(thief, 2, start.board, moved.board)
+    prove every id: CrabId { end.board.crabs[id].cell == moved.board.crabs[id].cell }
     prove is_within(thief, 0, moved.board, end.board)
   }
 }
