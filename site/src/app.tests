@@ -1,5 +1,6 @@
 // The page as a whole. README.md says where each subject's tests are.
-import test_tabs { css, open_blank_tab, open_tab }
+import test_tabs { css, open_blank_tab, open_tab, wait }
+import ./page_helpers { Device, commentary, open_on, press, start_bout }
 
 with test_tabs
 
@@ -20,4 +21,24 @@ test "no run of random presses breaks the page" {
   tab = open_tab("/")
   tab.run_random_steps(150)
   expect tab.count(css("h1")) == 1
+}
+
+test "README.md's example goes from a first visit to a theft" {
+  device = each(Device.all)
+  tab = open_on(device)
+  start_bout(tab, ["A friend"], device: device)
+  expect tab.attribute(css("#spot-0"), "aria-pressed") == "true"
+  for (target, told) in [
+    ("Pivot to face northwest", "Pip pivots to face northwest."),
+    ("Scuttle 2 northeast", "Pip scuttles 2 northeast."),
+    ("End turn", "Indigo ends its turn."),
+    ("Scuttle 1 northeast", "Pip scuttles 1 northeast."),
+    (css(".target text", text: "Steal!"), "Pip steals Baron’s 3 with a bigger 5."),
+  ] {
+    wait(1s)
+    press(tab, device, target)
+    expect commentary(tab)[0] == told
+  }
+
+  expect tab.texts(css(".score b")) == ["18", "12"]
 }

@@ -58,7 +58,7 @@ pub fn load_text(tab: BrowserTab, save: Str) {
   tab.reload()
 }
 
-fn press(tab: BrowserTab, device: Device, target: Str) {
+pub fn press(tab: BrowserTab, device: Device, target: Str) {
   if device == :phone { tab.tap(target) } else { tab.click(target) }
 }
 
