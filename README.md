@@ -132,7 +132,8 @@ bout that has begun and isn't over, even one that's waiting. The computer's open
 - A finger's first tap on a red mark or button shows its preview and "Tap again to do it", and a
   second tap on the same one makes the move. A tap anywhere else cancels that, and does what it
   usually does. Scrolling doesn't cancel it.
-- A double click or a held key makes one play. So do two taps on a plan's button within half a second.
+- A double click or a held key on a move's mark or button makes one play. So do two taps on a plan's
+  button within half a second.
 - When a plan's button makes a turn's first move, and that isn't the theft, it stays where it was and
   gets no smaller until the next play or undo. Rows that no longer fit above it go below it.
 
@@ -171,15 +172,17 @@ page shows it or turns a press into a move.
   that crab's scuttles, pivots and drops would rob that rival, and every rival that such a run could
   rob in five moves has a plan. A run that splits, ends a turn early or robs someone else first can be
   quicker.
-- **A crab is warned** of a theft exactly when some turn of the rival's could rob it, even by two
-  crabs working together, and of the sun exactly when that would take its last anemone.
+- **A crab is warned** of a theft exactly when some turn of the rival's could rob it if its side did
+  no more, even by two crabs working together. It's warned of the sun exactly when that would take its
+  last anemone as the turn ends.
 - **A move is red** exactly when it has one of the three dangers, and is given the first that applies.
   If that's a theft, it can be played, and no one thief could take a bigger prize through that danger.
-  A crab that's safe if the turn ends now is still safe if it ends after a move that isn't red.
+  A prize that only another theft would uncover isn't counted. A crab that's safe if the turn ends now
+  is still safe if it ends after a move that isn't red.
 - **The computer** chooses a whole, legal turn, and keeps its rule about splits. That protects only
   the crab that splits.
-- **Lesson 5** isn't passed by a turn that has no split, or that leaves a crab open to a theft. No
-  lesson is failed for a reason that's untrue of the turn that's judged.
+- **Lesson 5** isn't passed by a turn that has no split, or that leaves a crab open to a theft. Any
+  lesson is failed only if coral has lost, or has missed something that the lesson asks for.
 
 The program also checks two things as it runs. It refuses a starting position with two things in one
 cell, and it replays a save through the rules only as far as that's legal.
